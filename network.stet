@@ -1,0 +1,102 @@
+// A network as its user describes it. Nothing here is checked until the network is surveyed.
+
+import ./problem { Problem }
+
+pub type NodeId = index of Network.nodes
+pub type EdgeId = index of Network.edges
+
+// A load or a capacity, in whatever unit the user chooses for the whole network.
+pub type Amount = Int where it >= 0
+
+// A larger priority is more important.
+pub type Role = source(capacity: Amount) | consumer(load: Amount, priority: Int) | junction
+
+// A fixed edge has no switch, and always conducts.
+pub type Position = fixed | closed | open
+
+// A faulted source is out of service, and supplies nothing.
+pub data Node { name: Text, role: Role, is_faulted: Bool = false }
+
+// Supply can flow either way along an edge, so the order of its ends doesn't matter.
+pub data Edge {
+  name: Text,
+  from: NodeId,
+  to: NodeId,
+  capacity: Amount,
+  position: Position,
+  is_faulted: Bool = false,
+}
+
+pub data Network { nodes: List<Node> = [], edges: List<Edge> = [] }
+
+pub fn Network.add_source(edit self, name: Str, capacity: Amount) -> ignorable NodeId {
+  @add_node(name, :source(capacity))
+}
+
+pub fn Network.add_consumer(
+  edit self,
+  name: Str,
+  load: Amount,
+  priority: Int = 0,
+) -> ignorable NodeId {
+  @add_node(name, :consumer(load, priority))
+}
+
+pub fn Network.add_junction(edit self, name: Str) -> ignorable NodeId { @add_node(name, :junction) }
+
+fn Network.add_node(edit self, name: Str, role: Role) -> NodeId {
+  @nodes.push(Node { name, role })
+  NodeId(@nodes.size - 1)
+}
+
+pub fn Network.add_edge(
+  edit self,
+  name: Str,
+  from: NodeId,
+  to: NodeId,
+  capacity: Amount,
+  position: Position,
+) -> ignorable EdgeId {
+  @edges.push(Edge { name, from, to, capacity, position })
+  EdgeId(@edges.size - 1)
+}
+
+pub fn Node.load(self) -> Amount {
+  if @role is :consumer(load, _) { load } else { 0 }
+}
+
+pub fn Edge.conducts(self) -> Bool { @position is not :open }
+
+pub fn Edge.other_end(self, node: NodeId) -> NodeId {
+  if node == @from { @to } else { @from }
+}
+
+pub type Part = node(NodeId) | edge(EdgeId)
+
+pub fn Network.name_of(self, part: Part) -> Str {
+  match part {
+    :node(node) => @nodes[node].name
+    :edge(edge) => @edges[edge].name
+  }
+}
+
+// The edges that meet at each node, whatever their positions.
+pub type Wiring = SideTable<NodeId, List<EdgeId>>
+
+// Returns the wiring, after checking what stays the same however the switches are set.
+pub fn Network.wiring(self) -> Wiring fails Problem {
+  // With the total in range, no sum of some of the loads can overflow.
+  var total = 0
+  for node in @nodes {
+    total = total.checked_add(node.load()) else fail :total_load_too_large
+  }
+
+  var wiring = Wiring.filled(@nodes, [])
+  for id: EdgeId, edge in @edges {
+    if Int(edge.from) >= @nodes.size or Int(edge.to) >= @nodes.size { fail :unknown_node(id) }
+    wiring[edge.from].push(id)
+    wiring[edge.to].push(id)
+  }
+
+  wiring
+}
