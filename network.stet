@@ -65,6 +65,8 @@ pub fn Node.load(self) -> Amount {
   if @role is :consumer(load, _) { load } else { 0 }
 }
 
+pub fn Node.is_working_source(self) -> Bool { @role is :source(_) and not @is_faulted }
+
 pub fn Edge.conducts(self) -> Bool { @position is not :open }
 
 pub fn Edge.other_end(self, node: NodeId) -> NodeId {
