@@ -75,6 +75,14 @@ pub fn Edge.other_end(self, node: NodeId) -> NodeId {
 
 pub type Part = node(NodeId) | edge(EdgeId)
 
+pub type Operation = open(EdgeId) | close(EdgeId)
+
+pub fn Operation.edge(self) -> EdgeId {
+  match self {
+    :open(edge) | :close(edge) => edge
+  }
+}
+
 pub fn Network.name_of(self, part: Part) -> Str {
   match part {
     :node(node) => @nodes[node].name

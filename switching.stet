@@ -2,16 +2,26 @@
 
 pub module
 
-import ./network
+import ./network as parts
 import ./problem
+import ./replay
 
-pub type Network = network.Network
-pub type Node = network.Node
-pub type NodeId = network.NodeId
-pub type Role = network.Role
-pub type Edge = network.Edge
-pub type EdgeId = network.EdgeId
-pub type Position = network.Position
-pub type Amount = network.Amount
-pub type Part = network.Part
+pub type Network = parts.Network
+pub type Node = parts.Node
+pub type NodeId = parts.NodeId
+pub type Role = parts.Role
+pub type Edge = parts.Edge
+pub type EdgeId = parts.EdgeId
+pub type Position = parts.Position
+pub type Amount = parts.Amount
+pub type Part = parts.Part
 pub type Problem = problem.Problem
+pub type Refusal = problem.Refusal
+pub type Operation = parts.Operation
+pub type Plan = replay.Plan
+
+// Tries your own list of operations, and returns what it leads to. It fails at the first step that
+// isn't safe, or if a fault is still fed at the end.
+pub fn check(network: Network, operations: [Operation]) -> Plan fails Refusal {
+  Plan.of(network, operations)
+}

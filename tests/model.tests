@@ -1,7 +1,7 @@
 // A slow, plain version of SPEC.md's rules. It reads a network's fields, and calls none of the
 // package's code.
 
-import switching { Network }
+import switching { Network, Operation }
 
 // Marks the nodes that conducting edges connect to `start`, leaving out the edge `without`.
 fn reach(network: Network, start: Int, without: Int? = none) -> List<Bool> {
@@ -78,4 +78,54 @@ pub fn source_loads(network: Network) -> List<Int> {
       0
     }
   })
+}
+
+// Whether each node, and then each edge, is faulted and fed.
+pub fn fed_faults(network: Network) -> List<Bool> {
+  is_live = live_nodes(network)
+  nodes = List.filled_by(is_live.size, at => network.nodes[at].is_faulted and is_live[at])
+  nodes + network.edges.map(
+    edge => edge.is_faulted and edge.position != :open and is_live[Int(edge.to)]
+  )
+}
+
+// How far each node, and then each edge, is beyond its capacity.
+pub fn excesses(network: Network) -> List<Int> {
+  var result = List<Int>()
+  for at, load in source_loads(network) {
+    result.push(
+      if network.nodes[at].role is :source(capacity) { max(load - capacity, 0) } else { 0 }
+    )
+  }
+
+  for at, load in edge_loads(network) { result.push(max(load - network.edges[at].capacity, 0)) }
+  result
+}
+
+pub fn unserved(network: Network) -> List<Int> {
+  var result = List<Int>()
+  for at, is_live in live_nodes(network) {
+    if not is_live and network.nodes[at].role is :consumer(_, _) { result.push(at) }
+  }
+
+  result
+}
+
+// Returns the network after a step, or none if the step can't be taken or isn't safe.
+pub fn after_step(before: Network, operation: Operation) -> Network? {
+  var after = copy before
+  match operation {
+    :open(edge) if before.edges[edge].position == :closed => after.edges[edge].position = :open
+    :close(edge) if before.edges[edge].position == :open => after.edges[edge].position = :closed
+    else => return none
+  }
+
+  if has_loop(after) or joins_sources(after) { return none }
+  if operation is :close(_) and fed_faults(after).has(true) { return none }
+  earlier = excesses(before)
+  for at, excess in excesses(after) {
+    if excess > earlier[at] { return none }
+  }
+
+  after
 }

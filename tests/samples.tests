@@ -1,7 +1,72 @@
-// Small random networks, with tight capacities so that the limits matter.
+// Networks for the tests. The random ones have tight capacities, so that the limits matter.
 
 import random
-import switching { Edge, Network, NodeId }
+import switching { Edge, EdgeId, Network, NodeId, Plan, Position }
+
+// Draws a network from a list of lines such as "north=50 -- mill:10 .. farm:3!2 == barn".
+// - `north=50` is a source, `mill:10` a consumer, `farm:3!2` one with a priority, and `barn` a
+//   junction. A node that's already there needs only its name.
+// - `--` is a closed switch, `..` an open one and `==` a fixed edge. A capacity may follow, as in
+//   `--20`, and is otherwise 1000. The edge's name is that of its ends, as in "north-mill".
+pub fn drawn(lines: [Str], faults: [Str] = []) -> Network {
+  var network = Network {}
+  for line in lines {
+    words = line.words().list()
+    var from = draw_node(edit network, words[0])
+    for at in 1..words.size by 2 {
+      to = draw_node(edit network, words[at + 1])
+      position: Position = match words[at][..2] {
+        "--" => :closed
+        ".." => :open
+        "==" => :fixed
+        else => panic("{words[at]} isn't an edge")
+      }
+
+      capacity = if words[at].size > 2 { number(words[at][2..]) } else { 1000 }
+      name = "{network.nodes[from].name}-{network.nodes[to].name}"
+      network.add_edge(name, from, to, capacity, position)
+      from = to
+    }
+  }
+
+  for name in faults {
+    if name.has('-') {
+      network.edges[edge(network, name)].is_faulted = true
+    } else {
+      network.nodes[node(network, name)].is_faulted = true
+    }
+  }
+
+  network
+}
+
+fn draw_node(edit network: Network, word: Str) -> NodeId {
+  if word.cut('=') is (name, some(capacity)) { return network.add_source(name, number(capacity)) }
+  if word.cut(':') is (name, some(rest)) {
+    (load, priority) = rest.cut('!')
+    return network.add_consumer(name, number(load), number(priority else "0"))
+  }
+
+  if network.nodes.any(each => each.name == word) {
+    node(network, word)
+  } else {
+    network.add_junction(word)
+  }
+}
+
+fn number(text: Str) -> Int { text.to_int() else panic("{text} isn't a number") }
+
+pub fn node(network: Network, name: Str) -> NodeId {
+  NodeId(network.nodes.find_where(each => each.name == name) else panic("no node {name}"))
+}
+
+pub fn edge(network: Network, name: Str) -> EdgeId {
+  EdgeId(network.edges.find_where(each => each.name == name) else panic("no edge {name}"))
+}
+
+pub fn unserved_names(plan: Plan) -> List<Text> {
+  plan.unserved.map(id => plan.network.nodes[id].name)
+}
 
 // A network that runs as separate trees, with ties between them. It may have faults, overloads,
 // and parts with no supply.
@@ -15,13 +80,13 @@ pub fn radial_network(seed: Int, max_nodes: Int = 12) -> Network {
       continue
     }
 
-    node = if rng.chance(0.25) {
+    added = if rng.chance(0.25) {
       network.add_junction("j{at}")
     } else {
       network.add_consumer("c{at}", load: rng.between(0, 6), priority: rng.between(-1, 1))
     }
 
-    add_edge(edit network, edit rng, NodeId(rng.below(at)), node)
+    add_edge(edit network, edit rng, NodeId(rng.below(at)), added)
     network.edges[network.edges.size - 1].position = match rng.below(10) {
       0 => :open
       1 | 2 => :fixed
