@@ -10,6 +10,8 @@ pub type Problem =
   // The edge is part of a loop of edges that all conduct.
   | loop_through(EdgeId)
   | joined_sources(NodeId, NodeId)
+  // No switch lies between this source and a fault. Shut it down, and mark it as faulted.
+  | cannot_isolate(NodeId)
   | fed_fault(Part)
   | overload(Part)
   // The operation names an edge that isn't in this network.
@@ -36,6 +38,7 @@ fn describe(network: Network, problem: Problem) -> Text {
     :total_load_too_large => "the loads add up to more than {Int.max_value()}"
     :loop_through(edge) => "there's a loop through {edge.name}"
     :joined_sources(one, other) => "the sources {one.name} and {other.name} are joined"
+    :cannot_isolate(source) => "no switch lies between {source.name} and a fault, so it has to be shut down and marked as faulted"
     :fed_fault(part) => "the fault at {network.name_of(part)} is fed"
     :overload(part) => "{network.name_of(part)} is pushed beyond its capacity"
     :unknown_edge(edge) => "the network has no edge {Int(edge)}"

@@ -3,6 +3,7 @@
 pub module
 
 import ./network as parts
+import ./planner/planner
 import ./problem
 import ./replay
 
@@ -19,6 +20,12 @@ pub type Problem = problem.Problem
 pub type Refusal = problem.Refusal
 pub type Operation = parts.Operation
 pub type Plan = replay.Plan
+
+// Finds a safe list of operations that isolates the faults.
+pub fn plan(network: Network) -> Plan fails Refusal {
+  operations = planner.propose(network) catch reason { fail Refusal.of(network, reason) }
+  check(network, operations) catch refusal { panic("the planner has a bug: {refusal}") }
+}
 
 // Tries your own list of operations, and returns what it leads to. It fails at the first step that
 // isn't safe, or if a fault is still fed at the end.

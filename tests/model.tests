@@ -129,3 +129,13 @@ pub fn after_step(before: Network, operation: Operation) -> Network? {
 
   after
 }
+
+// Whether a working source would still feed a fault with every switch open.
+pub fn has_inseparable_fault(network: Network) -> Bool {
+  var opened = copy network
+  for edit edge in opened.edges {
+    if edge.position == :closed { edge.position = :open }
+  }
+
+  fed_faults(opened).has(true)
+}

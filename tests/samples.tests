@@ -64,6 +64,16 @@ pub fn edge(network: Network, name: Str) -> EdgeId {
   EdgeId(network.edges.find_where(each => each.name == name) else panic("no edge {name}"))
 }
 
+// The operations in words, as in "open a-b, close b-c".
+pub fn steps(plan: Plan) -> Text {
+  plan.operations
+    .map(operation => match operation {
+      :open(id) => "open {plan.network.edges[id].name}"
+      :close(id) => "close {plan.network.edges[id].name}"
+    })
+    .join(", ")
+}
+
 pub fn unserved_names(plan: Plan) -> List<Text> {
   plan.unserved.map(id => plan.network.nodes[id].name)
 }

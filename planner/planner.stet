@@ -1,0 +1,29 @@
+// Proposes the operations for a plan. It first looks for a good layout, and then for an order in
+// which to reach it. Nothing in this folder is trusted, since replay.stet checks what it proposes.
+
+import ../network { EdgeId, Network, NodeId, Operation }
+import ../problem { Problem }
+import ../trees { Trees }
+import ./draft { Draft }
+import ./sections { Sections }
+
+pub fn propose(network: Network) -> List<Operation> fails Problem {
+  wiring = network.wiring()
+  _ = Trees.of(network, wiring)
+  sections = Sections.of(network)
+  for id: NodeId, node in network.nodes {
+    if node.is_working_source() and sections.around(id).is_faulted { fail :cannot_isolate(id) }
+  }
+
+  draft = Draft.new(network, wiring, sections)
+  operations_for(draft)
+}
+
+fn operations_for(draft: Draft) -> List<Operation> {
+  var opens = List<Operation>()
+  for id: EdgeId, edge in draft.network.edges {
+    if draft.position(id) != edge.position { opens.push(:open(id)) }
+  }
+
+  opens
+}

@@ -1,0 +1,68 @@
+// Groups the nodes that fixed edges join. No switch can split such a section, so it gets supply
+// whole or not at all.
+
+import graph { UnionFind }
+import ../network { Amount, EdgeId, Network, NodeId }
+
+pub type SectionId = index of Sections.all
+
+// A healthy switch on the edge of a section, with its end in that section and its other end.
+pub data Exit { edge: EdgeId, inside: NodeId, outside: NodeId }
+
+pub data Section {
+  nodes: List<NodeId> = [],
+  // The switches that lead to other healthy sections.
+  exits: List<Exit> = [],
+  load: Amount = 0,
+  is_faulted: Bool = false,
+}
+
+pub data Sections { all: List<Section>, of_node: SideTable<NodeId, SectionId> }
+
+// The network has to be free of loops.
+pub fn Sections.of(network: Network) -> Sections {
+  var sections = grouped(network)
+  for id: NodeId, node in network.nodes {
+    edit section = sections.all[sections.of_node[id]]
+    section.nodes.push(id)
+    section.load += node.load()
+    if node.is_faulted { section.is_faulted = true }
+  }
+
+  for edge in network.edges {
+    if edge.is_faulted and edge.position is :fixed {
+      sections.all[sections.of_node[edge.from]].is_faulted = true
+    }
+  }
+
+  for id: EdgeId, edge in network.edges {
+    (from, to) = (sections.of_node[edge.from], sections.of_node[edge.to])
+    if from == to
+        or edge.is_faulted
+        or sections.all[from].is_faulted
+        or sections.all[to].is_faulted {
+      continue
+    }
+
+    sections.all[from].exits.push(Exit { edge: id, inside: edge.from, outside: edge.to })
+    sections.all[to].exits.push(Exit { edge: id, inside: edge.to, outside: edge.from })
+  }
+
+  sections
+}
+
+fn grouped(network: Network) -> Sections {
+  var groups = UnionFind.new()
+  for edge in network.edges {
+    if edge.position is :fixed { _ = groups.union(Int(edge.from), Int(edge.to)) }
+  }
+
+  var ids = Map<Int, SectionId>(), of_node = SideTable<NodeId, SectionId>.new()
+  for group in groups.labels(network.nodes.size) {
+    of_node.push(ids.get_or_insert(group, SectionId(ids.size)))
+  }
+
+  Sections { all: List.filled(ids.size, Section {}), of_node }
+}
+
+pub fn Sections.around(self, node: NodeId) -> read Section { @all[@of_node[node]] }

@@ -1,0 +1,34 @@
+// The rules in NOTES.md, judged by the plain model on random networks.
+
+import switching { Network, Plan, Refusal, plan }
+import ./model
+import ./samples
+
+fn expect_safe_and_exact(start: Network, result: Plan) {
+  var network = copy start
+  for operation in result.operations {
+    network = model.after_step(network, operation) else panic("{operation} isn't safe")
+  }
+
+  expect not model.fed_faults(network).has(true)
+  expect result.network == network and result.edge_loads.items == model.edge_loads(network)
+  expect result.unserved.map(id => Int(id)) == model.unserved(network)
+
+  // No switch is operated twice.
+  expect Set.of(result.operations.map(operation => operation.edge())).size == result.operations.size
+}
+
+fn expect_rules(network: Network) {
+  if model.has_inseparable_fault(network) {
+    expect plan(network) fails Refusal { problem: :cannot_isolate(_), .. }
+    return
+  }
+
+  result = plan(network)
+  expect_safe_and_exact(network, result)
+}
+
+test "a plan keeps every rule" (seed: u32) {
+  expect_rules(samples.radial_network(seed))
+  expect_rules(samples.radial_network(seed, max_nodes: 30))
+}
