@@ -21,7 +21,8 @@ pub type Refusal = problem.Refusal
 pub type Operation = parts.Operation
 pub type Plan = replay.Plan
 
-// Finds a safe list of operations that isolates the faults.
+// Finds a safe list of operations that isolates the faults, relieves the overloads and restores
+// as much supply as it can, highest priority first.
 pub fn plan(network: Network) -> Plan fails Refusal {
   operations = planner.propose(network) catch reason { fail Refusal.of(network, reason) }
   check(network, operations) catch refusal { panic("the planner has a bug: {refusal}") }

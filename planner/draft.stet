@@ -3,7 +3,7 @@
 
 import ../network { Amount, EdgeId, Network, NodeId, Position, Wiring }
 import ../trees { Link }
-import ./sections { Sections }
+import ./sections { SectionId, Sections }
 
 // `load` is what's fed at or through the node, and `limit` is the most that its link, or the
 // source itself, may carry.
@@ -14,6 +14,10 @@ pub type Draft {
   pub readonly wiring: read Wiring,
   pub readonly sections: read Sections,
   pub readonly feeds: SideTable<NodeId, Feed>,
+  // The nodes whose load is beyond their limit.
+  pub readonly overloaded: Set<NodeId> = Set(),
+  // What each change replaced, oldest first, so that an attempt can be undone.
+  journal: List<(NodeId, Feed)> = [],
 }
 
 // The network as it stands, less the faults and all that's fed through them.
@@ -34,6 +38,8 @@ pub fn Draft.new(network: Network, wiring: Wiring, sections: Sections) -> Draft 
 
 pub fn Draft.is_live(self, node: NodeId) -> Bool { @feeds[node].is_live }
 
+pub fn Draft.serves(self, section: SectionId) -> Bool { @is_live(@sections.all[section].nodes[0]) }
+
 fn Draft.hangs_by(self, node: NodeId, edge: EdgeId) -> Bool {
   @feeds[node].link is some(link) and link.edge == edge
 }
@@ -48,6 +54,116 @@ pub fn Draft.position(self, id: EdgeId) -> Position {
   if @hangs_by(edge.from, id) or @hangs_by(edge.to, id) { :closed } else { :open }
 }
 
+// Feeds the dead section at the far end of the link, and any others that `should_cross` leads to.
+pub fn Draft.connect(edit self, link: Link, should_cross: fn(EdgeId, NodeId) -> Bool) {
+  edge = @network.edges[link.edge]
+  top = edge.other_end(link.parent)
+  @spread(top, Feed { is_live: true, link, limit: edge.capacity }, should_cross)
+  @add_load(link.parent, @feeds[top].load)
+}
+
+// Opens the switch that feeds `top`.
+pub fn Draft.disconnect(edit self, top: NodeId) {
+  link = @feeds[top].link else panic("a source can't be disconnected")
+  @add_load(link.parent, -@feeds[top].load)
+  for node in @branch(top) { @set(node, Feed {}) }
+}
+
+// A live node and all those that are fed through it, each after its parent.
+pub fn Draft.branch(self, top: NodeId) -> List<NodeId> {
+  var nodes: List<NodeId> = [top], next = 0
+  while next < nodes.size {
+    node = nodes[next]
+    for edge in @wiring[node] {
+      child = @network.edges[edge].other_end(node)
+      if child != node and @hangs_by(child, edge) { nodes.push(child) }
+    }
+
+    next += 1
+  }
+
+  nodes
+}
+
+// Whether the node is fed by a switch, and so is the top of a branch that can be moved or shed.
+pub fn Draft.is_behind_switch(self, node: NodeId) -> Bool {
+  @feeds[node].link is some(link) and @network.edges[link.edge].position is not :fixed
+}
+
+// Cuts off all that's fed through an overload, so that it can be restored by priority.
+pub fn Draft.shed_overloads(edit self) {
+  for top in @beyond_overloads() {
+    if @is_live(top) and @is_behind_switch(top) { @disconnect(top) }
+  }
+
+  // What's left is a section that overloads one of its own fixed edges.
+  for node in @overloaded.keys() {
+    if @is_live(node) and @section_top(node) is some(top) { @disconnect(top) }
+  }
+
+  // No switch can help a source's own section. Its load becomes its limit, so that it can't grow.
+  for node in @overloaded.keys() {
+    @set(node, Feed { ..@feeds[node], limit: @feeds[node].load })
+  }
+}
+
+// The nodes that are overloaded or fed through one that is, each after its parent.
+fn Draft.beyond_overloads(self) -> List<NodeId> {
+  var found = Set<NodeId>()
+  for source: NodeId, node in @network.nodes {
+    if not node.is_working_source() { continue }
+    for member in @branch(source) {
+      if @overloaded.has(member) or (@feeds[member].link is some(link) and found.has(link.parent)) {
+        found.add(member)
+      }
+    }
+  }
+
+  found.keys()
+}
+
+// The node by which the supply enters this one's section, unless that's a source.
+fn Draft.section_top(self, member: NodeId) -> NodeId? {
+  var node = member
+  while not @is_behind_switch(node) { node = try @feeds[node].link?.parent }
+  node
+}
+
+// Runs `attempt`, and undoes what it did unless it returns true.
+pub fn Draft.try_out(edit self, attempt: fn(edit Draft) -> Bool) -> Bool {
+  mark = @journal.size
+  if attempt(edit self) { return true }
+  for (node, feed) in reverse @journal.split_off(mark) { @write(node, feed) }
+  false
+}
+
+// Frees the journal. It can't be called inside `try_out`.
+pub fn Draft.settle(edit self) { @journal.clear() }
+
+fn Draft.set(edit self, node: NodeId, feed: Feed) {
+  @journal.push((node, @feeds[node]))
+  @write(node, feed)
+}
+
+fn Draft.write(edit self, node: NodeId, feed: Feed) {
+  before = replace(edit @feeds[node], feed)
+  if feed.load > feed.limit {
+    @overloaded.add(node)
+  } else if before.load > before.limit {
+    _ = @overloaded.swap_remove(node)
+  }
+}
+
+// Changes the load on a node, and on all those between it and its source.
+fn Draft.add_load(edit self, from: NodeId, change: Int) {
+  var node = from
+  loop {
+    feed = @feeds[node]
+    @set(node, Feed { ..feed, load: feed.load + change })
+    node = feed.link?.parent else return
+  }
+}
+
 // Gives `top` its feed, and spreads the supply from there along fixed edges, and through each
 // healthy switch to a dead node that `should_cross` accepts.
 fn Draft.spread(edit self, top: NodeId, top_feed: Feed, should_cross: fn(EdgeId, NodeId) -> Bool) {
@@ -55,7 +171,7 @@ fn Draft.spread(edit self, top: NodeId, top_feed: Feed, should_cross: fn(EdgeId,
   waiting.push_back((top, top_feed))
   while waiting.pop_front() is some((node, feed)) {
     if @is_live(node) { continue }
-    @feeds[node] = Feed { ..feed, load: @network.nodes[node].load() }
+    @set(node, Feed { ..feed, load: @network.nodes[node].load() })
     reached.push(node)
     for id in @wiring[node] {
       edge = @network.edges[id]
@@ -75,7 +191,8 @@ fn Draft.spread(edit self, top: NodeId, top_feed: Feed, should_cross: fn(EdgeId,
 
   for node in reverse reached {
     if node != top and @feeds[node].link is some(link) {
-      @feeds[link.parent].load += @feeds[node].load
+      parent = @feeds[link.parent]
+      @set(link.parent, Feed { ..parent, load: parent.load + @feeds[node].load })
     }
   }
 }

@@ -5,6 +5,7 @@ import ../network { EdgeId, Network, NodeId, Operation }
 import ../problem { Problem }
 import ../trees { Trees }
 import ./draft { Draft }
+import ./restoring
 import ./sections { Sections }
 
 pub fn propose(network: Network) -> List<Operation> fails Problem {
@@ -15,15 +16,19 @@ pub fn propose(network: Network) -> List<Operation> fails Problem {
     if node.is_working_source() and sections.around(id).is_faulted { fail :cannot_isolate(id) }
   }
 
-  draft = Draft.new(network, wiring, sections)
+  var draft = Draft.new(network, wiring, sections)
+  draft.shed_overloads()
+  restoring.restore(edit draft)
   operations_for(draft)
 }
 
+// With the openings first, each state is a part of either the first layout or the last.
 fn operations_for(draft: Draft) -> List<Operation> {
-  var opens = List<Operation>()
+  var opens = List<Operation>(), closes = List<Operation>()
   for id: EdgeId, edge in draft.network.edges {
-    if draft.position(id) != edge.position { opens.push(:open(id)) }
+    if draft.position(id) == edge.position { continue }
+    if edge.conducts() { opens.push(:open(id)) } else { closes.push(:close(id)) }
   }
 
-  opens
+  opens + closes
 }

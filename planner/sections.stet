@@ -9,11 +9,33 @@ pub type SectionId = index of Sections.all
 // A healthy switch on the edge of a section, with its end in that section and its other end.
 pub data Exit { edge: EdgeId, inside: NodeId, outside: NodeId }
 
+// The consumers of one priority: how much they draw, and how many they are.
+pub data Share { priority: Int, load: Amount, consumers: Size }
+
+Share is Ordered
+
+// What it's worth to serve some consumers, as their shares from the highest priority down. Worths
+// compare with `<`, so no amount at a lower priority makes up for a loss at a higher one.
+pub type Worth = List<Share>
+
+pub fn worth_of(network: Network, nodes: [NodeId]) -> Worth {
+  var shares = Map<Int, Share>()
+  for node in nodes {
+    :consumer(load, priority) = network.nodes[node].role else continue
+    edit share = shares.get_or_insert(priority, Share { priority, load: 0, consumers: 0 })
+    share.load += load
+    share.consumers += 1
+  }
+
+  shares.values().sorted().reversed()
+}
+
 pub data Section {
   nodes: List<NodeId> = [],
   // The switches that lead to other healthy sections.
   exits: List<Exit> = [],
   load: Amount = 0,
+  worth: Worth = [],
   is_faulted: Bool = false,
 }
 
@@ -28,6 +50,8 @@ pub fn Sections.of(network: Network) -> Sections {
     section.load += node.load()
     if node.is_faulted { section.is_faulted = true }
   }
+
+  for edit section in sections.all { section.worth = worth_of(network, section.nodes) }
 
   for edge in network.edges {
     if edge.is_faulted and edge.position is :fixed {

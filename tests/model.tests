@@ -130,12 +130,70 @@ pub fn after_step(before: Network, operation: Operation) -> Network? {
   after
 }
 
-// Whether a working source would still feed a fault with every switch open.
-pub fn has_inseparable_fault(network: Network) -> Bool {
+pub fn with_switches_open(network: Network) -> Network {
   var opened = copy network
   for edit edge in opened.edges {
     if edge.position == :closed { edge.position = :open }
   }
 
-  fed_faults(opened).has(true)
+  opened
+}
+
+pub fn has_inseparable_fault(network: Network) -> Bool {
+  fed_faults(with_switches_open(network)).has(true)
+}
+
+// The consumers who still have supply once every fault is cut off, and then every overload.
+pub fn soundly_supplied(network: Network) -> List<Int> {
+  is_faulted =
+    network.nodes.map(node => node.is_faulted) + network.edges.map(edge => edge.is_faulted)
+  relieved = cut_beyond_overloads(cut_off(network, is_faulted))
+  is_live = live_nodes(cut_off(relieved, excesses(relieved).map(excess => excess > 0)))
+  List
+    .filled_by(is_live.size, at => at)
+    .filter(at => is_live[at] and network.nodes[at].role is :consumer(_, _))
+}
+
+fn cut_beyond_overloads(network: Network) -> Network {
+  size = network.nodes.size
+  is_live = live_nodes(network)
+  var result = copy network
+  for part, excess in excesses(network) {
+    if excess == 0 { continue }
+    if part < size {
+      open_around(edit result, reach(network, part))
+    } else {
+      is_spared = live_nodes(network, without: part - size)
+      open_around(edit result, List.filled_by(size, at => is_live[at] and not is_spared[at]))
+    }
+  }
+
+  result
+}
+
+// Cuts off each marked node or edge, with all that's fixed to it, unless that has a working source.
+fn cut_off(network: Network, is_marked: [Bool]) -> Network {
+  size = network.nodes.size
+  opened = with_switches_open(network)
+  var result = copy network
+  for part, is_bad in is_marked {
+    if not is_bad { continue }
+    if part >= size and network.edges[part - size].position != :fixed {
+      result.edges[part - size].position = :open
+      continue
+    }
+
+    node = if part < size { part } else { Int(network.edges[part - size].from) }
+    if not live_nodes(opened)[node] { open_around(edit result, reach(opened, node)) }
+  }
+
+  result
+}
+
+fn open_around(edit network: Network, is_inside: [Bool]) {
+  for edit edge in network.edges {
+    if edge.position == :closed and (is_inside[Int(edge.from)] or is_inside[Int(edge.to)]) {
+      edge.position = :open
+    }
+  }
 }

@@ -1,6 +1,6 @@
 // The rules in NOTES.md, judged by the plain model on random networks.
 
-import switching { Network, Plan, Refusal, plan }
+import switching { EdgeId, Network, Plan, Refusal, plan }
 import ./model
 import ./samples
 
@@ -18,6 +18,23 @@ fn expect_safe_and_exact(start: Network, result: Plan) {
   expect Set.of(result.operations.map(operation => operation.edge())).size == result.operations.size
 }
 
+fn expect_sound_supply_kept(start: Network, result: Plan) {
+  is_live = model.live_nodes(result.network)
+  for at in model.soundly_supplied(start) { expect is_live[at] }
+}
+
+fn expect_overloads_relieved(result: Plan) {
+  expect model.excesses(result.network) == model.excesses(model.with_switches_open(result.network))
+}
+
+// The plan is allowed to miss a clever layout, but not one that's a single step away.
+fn expect_no_easy_gain(result: Plan) {
+  for id: EdgeId, _ in result.network.edges {
+    after = model.after_step(result.network, :close(id)) else continue
+    expect model.unserved(after).size == result.unserved.size
+  }
+}
+
 fn expect_rules(network: Network) {
   if model.has_inseparable_fault(network) {
     expect plan(network) fails Refusal { problem: :cannot_isolate(_), .. }
@@ -26,6 +43,9 @@ fn expect_rules(network: Network) {
 
   result = plan(network)
   expect_safe_and_exact(network, result)
+  expect_sound_supply_kept(network, result)
+  expect_overloads_relieved(result)
+  expect_no_easy_gain(result)
 }
 
 test "a plan keeps every rule" (seed: u32) {

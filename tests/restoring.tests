@@ -1,0 +1,58 @@
+import switching { plan }
+import ./samples { drawn, edge, node, steps, unserved_names }
+
+test "the branch beyond a fault moves whole to a neighbor with just enough room" {
+  result = plan(drawn(["north=50 -- a:1 -- b:2 -- c:4 -- d:8 .. e:3 -- south=15"], faults: ["b"]))
+  expect steps(result) == "open a-b, open b-c, close d-e" and unserved_names(result) == ["b"]
+  expect result.edge_loads.items == [1, 0, 0, 4, 12, 15]
+}
+
+test "a lost source's consumers are shared between two neighbors" {
+  network = drawn(["west=5 .. a:5 -- b:3 -- c:3 .. east=6", "b -- north=50"], faults: ["north"])
+  expect plan(network).unserved.is_empty()
+}
+
+test "scarce room goes to the highest priority, however small its load" {
+  network = drawn(["north=10 .. hub -- mall:10!1", "hub -- clinic:1!2", "hub -- farm:9!-1"])
+  expect unserved_names(plan(network)) == ["mall"]
+}
+
+test "a consumer on the way to a more important one is served too" {
+  network = drawn(["north=6 .. shed:5 -- clinic:1!2", "north .. school:5!1"])
+  expect unserved_names(plan(network)) == ["school"]
+}
+
+test "a sound supply isn't taken away for a higher priority" {
+  expect unserved_names(plan(drawn(["north=5 -- shed:5 .. clinic:1!9"]))) == ["clinic"]
+}
+
+test "a fixed edge's capacity counts in the direction that it's newly fed" {
+  result = plan(drawn(["west=50 .. a:1 ==2 b:9 .. east=50"]))
+  expect steps(result) == "close b-east" and result.edge_loads.items == [0, 1, 10]
+}
+
+test "a consumer with no load is restored, and an empty junction is left alone" {
+  expect steps(plan(drawn(["pole .. north=0 .. sensor:0"]))) == "close north-sensor"
+}
+
+test "an overloaded edge is relieved by moving a branch" {
+  result = plan(drawn(["north=50 --10 a:6 -- b:4 -- c:3 .. south=3"]))
+  expect steps(result) == "open b-c, close c-south" and result.overloaded.is_empty()
+}
+
+test "with no room anywhere, an overload sheds its lowest priority" {
+  result = plan(drawn(["north=10 -- hub -- mall:6!1", "hub -- clinic:4!2", "hub -- farm:1"]))
+  expect steps(result) == "open hub-farm" and unserved_names(result) == ["farm"]
+}
+
+test "an overload that no switch can clear is reduced and reported" {
+  network = drawn(["north=4 ==3 a:5 -- b:1 .. south=1"])
+  result = plan(network)
+  expect steps(result) == "open a-b, close b-south"
+  expect result.overloaded == [:node(node(network, "north")), :edge(edge(network, "north-a"))]
+}
+
+test "a consumer beside an overloaded edge keeps its supply" {
+  network = drawn(["north=9 -- shed:5 ==2 pole -- farm:3", "north .. clinic:5!9"])
+  expect unserved_names(plan(network)) == ["farm", "clinic"]
+}
