@@ -40,7 +40,7 @@ pub fn Draft.is_live(self, node: NodeId) -> Bool { @feeds[node].is_live }
 
 pub fn Draft.serves(self, section: SectionId) -> Bool { @is_live(@sections.all[section].nodes[0]) }
 
-fn Draft.hangs_by(self, node: NodeId, edge: EdgeId) -> Bool {
+pub fn Draft.hangs_by(self, node: NodeId, edge: EdgeId) -> Bool {
   @feeds[node].link is some(link) and link.edge == edge
 }
 
@@ -54,12 +54,39 @@ pub fn Draft.position(self, id: EdgeId) -> Position {
   if @hangs_by(edge.from, id) or @hangs_by(edge.to, id) { :closed } else { :open }
 }
 
+// Whether the edge is an open switch that could feed either of its ends from the other.
+pub fn Draft.is_spare_tie(self, id: EdgeId) -> Bool {
+  edge = @network.edges[id]
+  @sections.is_usable[id] and @is_live(edge.from) and @is_live(edge.to) and @position(id) is :open
+}
+
 // Feeds the dead section at the far end of the link, and any others that `should_cross` leads to.
 pub fn Draft.connect(edit self, link: Link, should_cross: fn(EdgeId, NodeId) -> Bool) {
   edge = @network.edges[link.edge]
   top = edge.other_end(link.parent)
   @spread(top, Feed { is_live: true, link, limit: edge.capacity }, should_cross)
   @add_load(link.parent, @feeds[top].load)
+}
+
+// Feeds the branch under `top` through a tie instead. The tie's parent is outside the branch.
+pub fn Draft.transfer(edit self, top: NodeId, tie: Link) {
+  old_link = @feeds[top].link else panic("a source can't be moved")
+  moved = @feeds[top].load
+  @add_load(old_link.parent, -moved)
+
+  // The edges between the tie and the old top now carry supply the other way.
+  var link = tie, left_behind = 0
+  loop {
+    edge = @network.edges[link.edge]
+    node = edge.other_end(link.parent)
+    before = @feeds[node]
+    @set(node, Feed { is_live: true, link, load: moved - left_behind, limit: edge.capacity })
+    if node == top { break }
+    link = Link { edge: before.link?.edge else panic("the tie isn't under the top"), parent: node }
+    left_behind = before.load
+  }
+
+  @add_load(tie.parent, moved)
 }
 
 // Opens the switch that feeds `top`.
@@ -80,6 +107,17 @@ pub fn Draft.branch(self, top: NodeId) -> List<NodeId> {
     }
 
     next += 1
+  }
+
+  nodes
+}
+
+// A live node and those above it, up to its source.
+pub fn Draft.path(self, from: NodeId) -> List<NodeId> {
+  var nodes: List<NodeId> = [from], node = from
+  while @feeds[node].link is some(link) {
+    node = link.parent
+    nodes.push(node)
   }
 
   nodes
@@ -124,9 +162,7 @@ fn Draft.beyond_overloads(self) -> List<NodeId> {
 
 // The node by which the supply enters this one's section, unless that's a source.
 fn Draft.section_top(self, member: NodeId) -> NodeId? {
-  var node = member
-  while not @is_behind_switch(node) { node = try @feeds[node].link?.parent }
-  node
+  try @path(member).first_where(node => @is_behind_switch(node))
 }
 
 // Runs `attempt`, and undoes what it did unless it returns true.
@@ -176,14 +212,14 @@ fn Draft.spread(edit self, top: NodeId, top_feed: Feed, should_cross: fn(EdgeId,
     for id in @wiring[node] {
       edge = @network.edges[id]
       child = edge.other_end(node)
-      if @is_live(child) or edge.is_faulted or @sections.around(child).is_faulted { continue }
+      if @is_live(child) { continue }
       next =
         (child, Feed { is_live: true, link: Link { edge: id, parent: node }, limit: edge.capacity })
 
       // A section is finished before any switch is crossed, or it could be entered twice.
       if edge.position is :fixed {
         waiting.push_front(next)
-      } else if should_cross(id, child) {
+      } else if @sections.is_usable[id] and should_cross(id, child) {
         waiting.push_back(next)
       }
     }

@@ -4,6 +4,7 @@ import ../network { Amount, EdgeId }
 import ../trees { Link }
 import ./draft { Draft }
 import ./sections { Exit, SectionId }
+import ./transfers
 
 pub fn restore(edit draft: Draft) {
   for section in wanted(draft) {
@@ -31,19 +32,35 @@ fn is_better(a: Route, b: Route) -> Bool {
   (a.closes, a.load, a.exit.edge) < (b.closes, b.load, b.exit.edge)
 }
 
-// Searches outward from a dead section, and feeds it by the best route that has room.
+// Searches outward from a dead section, and feeds it by the best route that has room. Failing that,
+// it takes the best for which room can be made.
 fn serve(edit draft: Draft, goal: SectionId) -> Bool {
-  var routes = Heap<Route>(), entered_by = Map<SectionId, Exit?>()
+  var routes = Heap<Route>(), entered_by = Map<SectionId, Exit?>(), crowded = List<Exit>()
   entered_by[goal] = none
   extend(edit routes, draft, goal, load: 0, closes: 0)
   while routes.pop(is_better) is some(route) {
     next = draft.sections.of_node[route.exit.outside]
     if draft.serves(next) {
-      if feed_along(edit draft, route.exit, entered_by) { return true }
+      fits = draft.try_out((edit trial) => {
+        feed_along(edit trial, route.exit, entered_by)
+        trial.overloaded.is_empty()
+      })
+
+      if fits { return true }
+      crowded.push(route.exit)
     } else if not entered_by.has(next) {
       entered_by[next] = route.exit
       extend(edit routes, draft, next, route.load, route.closes)
     }
+  }
+
+  for exit in crowded {
+    fits = draft.try_out((edit trial) => {
+      feed_along(edit trial, exit, entered_by)
+      transfers.make_room(edit trial)
+    })
+
+    if fits { return true }
   }
 
   false
@@ -59,16 +76,13 @@ fn extend(edit routes: Heap<Route>, draft: Draft, through: SectionId, load: Amou
   }
 }
 
-// Feeds the route that ends at `last`, unless that would overload something.
-fn feed_along(edit draft: Draft, last: Exit, entered_by: Map<SectionId, Exit?>) -> Bool {
+// Feeds the route that ends at `last`.
+fn feed_along(edit draft: Draft, last: Exit, entered_by: Map<SectionId, Exit?>) {
   var switches = Set<EdgeId>(), node = last.inside
   while entered_by[draft.sections.of_node[node]] is some(exit) {
     switches.add(exit.edge)
     node = exit.inside
   }
 
-  draft.try_out((edit trial) => {
-    trial.connect(Link { edge: last.edge, parent: last.outside }, (edge, _) => switches.has(edge))
-    trial.overloaded.is_empty()
-  })
+  draft.connect(Link { edge: last.edge, parent: last.outside }, (edge, _) => switches.has(edge))
 }

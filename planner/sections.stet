@@ -39,7 +39,12 @@ pub data Section {
   is_faulted: Bool = false,
 }
 
-pub data Sections { all: List<Section>, of_node: SideTable<NodeId, SectionId> }
+pub data Sections {
+  all: List<Section>,
+  of_node: SideTable<NodeId, SectionId>,
+  // Whether the edge is a healthy switch between two healthy sections.
+  is_usable: SideTable<EdgeId, Bool>,
+}
 
 // The network has to be free of loops.
 pub fn Sections.of(network: Network) -> Sections {
@@ -68,6 +73,7 @@ pub fn Sections.of(network: Network) -> Sections {
       continue
     }
 
+    sections.is_usable[id] = true
     sections.all[from].exits.push(Exit { edge: id, inside: edge.from, outside: edge.to })
     sections.all[to].exits.push(Exit { edge: id, inside: edge.to, outside: edge.from })
   }
@@ -86,7 +92,8 @@ fn grouped(network: Network) -> Sections {
     of_node.push(ids.get_or_insert(group, SectionId(ids.size)))
   }
 
-  Sections { all: List.filled(ids.size, Section {}), of_node }
+  is_usable = SideTable<EdgeId, Bool>.filled(network.edges, false)
+  Sections { all: List.filled(ids.size, Section {}), of_node, is_usable }
 }
 
 pub fn Sections.around(self, node: NodeId) -> read Section { @all[@of_node[node]] }

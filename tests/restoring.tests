@@ -56,3 +56,24 @@ test "a consumer beside an overloaded edge keeps its supply" {
   network = drawn(["north=9 -- shed:5 ==2 pole -- farm:3", "north .. clinic:5!9"])
   expect unserved_names(plan(network)) == ["farm", "clinic"]
 }
+
+test "a full neighbor makes room by passing a branch on" {
+  result = plan(drawn(["a:4 .. b:3 -- north=8", "b -- c:5 .. south=5"]))
+  expect steps(result) == "open b-c, close a-b, close c-south" and result.unserved.is_empty()
+}
+
+test "room can be passed along a chain of full feeders" {
+  result = plan(drawn(["a:4 .. one=4 -- b:4 .. two=4 -- c:4 .. three=4 -- d:4 .. four=4"]))
+
+  expect result.unserved.is_empty() and result.operations.size == 7
+}
+
+test "a transfer can get round a thin edge within one feeder" {
+  result = plan(drawn(["north=50 --5 a:1 -- b:4 .. north", "a .. c:4"]))
+  expect result.unserved.is_empty() and result.operations.size == 3
+}
+
+test "nothing is moved if that wouldn't make enough room" {
+  result = plan(drawn(["a:4 .. b:5 -- north=8", "b -- c:2 .. south=5"]))
+  expect steps(result) == "" and unserved_names(result) == ["a"]
+}

@@ -1,0 +1,87 @@
+// Clears a draft's overloads by moving whole branches to their neighbors.
+
+import ../network { EdgeId, NodeId, Position }
+import ../trees { Link }
+import ./draft { Draft }
+
+// How many of an attempt's transfers may overload a neighbor, which then has to pass load on in its
+// turn. It bounds the search, and has no bearing on safety.
+const max_spills = 4
+
+// Feeding the branch under `top` through `tie`. `spill` is the most by which that overloads any
+// part of the branch's new path, and `added_steps` is what it does to the number of operations.
+pub data Transfer { top: NodeId, tie: Link, spill: Int, added_steps: Int }
+
+// Returns whether it cleared every overload. If not, the caller has to undo what it did.
+pub fn make_room(edit draft: Draft) -> Bool {
+  // A switch that this attempt has opened isn't closed again, so it can't go round in circles.
+  var opened = Set<EdgeId>(), spills = 0
+
+  // Load that leaves the lowest overload may leave those above it too.
+  while draft.overloaded.keys().min_by(node => draft.feeds[node].load) is some(crowded) {
+    transfer = best_relief(draft, crowded, opened) else return false
+    if transfer.spill > 0 { spills += 1 }
+    if spills > max_spills { return false }
+    opened.add(draft.feeds[transfer.top].link?.edge else panic("a branch hangs by a switch"))
+    draft.transfer(transfer.top, transfer.tie)
+  }
+
+  true
+}
+
+// The transfer that leaves the least overload, then takes the fewest steps, then moves the least.
+fn best_relief(draft: Draft, crowded: NodeId, opened: Set<EdgeId>) -> Transfer? {
+  excess = draft.feeds[crowded].load - draft.feeds[crowded].limit
+  branch = Set.of(draft.branch(crowded))
+  var options = List<Transfer>()
+  for node in branch {
+    for edge in draft.wiring[node] {
+      parent = draft.network.edges[edge].other_end(node)
+      if draft.is_spare_tie(edge) and not branch.has(parent) and not opened.has(edge) {
+        options.append(through(draft, Link { edge, parent }))
+      }
+    }
+  }
+
+  options.retain(option => draft.feeds[option.top].load > 0)
+  try options.min_by(option => {
+    moved = draft.feeds[option.top].load
+    (i128(max(excess - moved, 0)) + option.spill, option.added_steps, moved)
+  })
+}
+
+// Each transfer that closes this tie, whose ends are both live.
+pub fn through(draft: Draft, tie: Link) -> List<Transfer> {
+  edge = draft.network.edges[tie.edge]
+  var giving = draft.path(edge.other_end(tie.parent)), taking = draft.path(tie.parent)
+
+  // Above the node where the two paths meet, no load changes.
+  while giving.last() is some(shared_node) and taking.last() == shared_node {
+    _ = giving.pop()
+    _ = taking.pop()
+  }
+
+  // The largest branch that the new path has room for.
+  var room = i128(edge.capacity), found = List<Transfer>()
+  for node in taking {
+    room = min(room, max(draft.feeds[node].limit - draft.feeds[node].load, 0))
+  }
+
+  for top in giving {
+    feed = draft.feeds[top]
+    if feed.link is some(link) and draft.is_behind_switch(top) {
+      added_steps = steps_to(draft, tie.edge, :closed) + steps_to(draft, link.edge, :open)
+      found.push(Transfer { top, tie, spill: Int(max(feed.load - room, 0)), added_steps })
+    }
+
+    // In a larger branch, this node's link is turned round, and carries all but this node's load.
+    room = min(room, i128(feed.limit) + feed.load)
+  }
+
+  found
+}
+
+// Moving a switch adds an operation, unless that puts it back where it was at the start.
+fn steps_to(draft: Draft, switch: EdgeId, position: Position) -> Int {
+  if draft.network.edges[switch].position == position { -1 } else { 1 }
+}
