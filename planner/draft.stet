@@ -16,6 +16,8 @@ pub type Draft {
   pub readonly feeds: SideTable<NodeId, Feed>,
   // The nodes whose load is beyond their limit.
   pub readonly overloaded: Set<NodeId> = Set(),
+  // How many switches aren't where they were at the start.
+  pub readonly steps: Size = 0,
   // What each change replaced, oldest first, so that an attempt can be undone.
   journal: List<(NodeId, Feed)> = [],
 }
@@ -182,12 +184,21 @@ fn Draft.set(edit self, node: NodeId, feed: Feed) {
 }
 
 fn Draft.write(edit self, node: NodeId, feed: Feed) {
-  before = replace(edit @feeds[node], feed)
+  before = @feeds[node]
+  is_rewired = before.is_live != feed.is_live or before.link != feed.link
+  if is_rewired { @steps -= @steps_at(node) }
+  @feeds[node] = feed
+  if is_rewired { @steps += @steps_at(node) }
+
   if feed.load > feed.limit {
     @overloaded.add(node)
   } else if before.load > before.limit {
     _ = @overloaded.swap_remove(node)
   }
+}
+
+fn Draft.steps_at(self, node: NodeId) -> Size {
+  @wiring[node].count(edge => @position(edge) != @network.edges[edge].position)
 }
 
 // Changes the load on a node, and on all those between it and its source.

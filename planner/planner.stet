@@ -7,6 +7,7 @@ import ../trees { Trees }
 import ./draft { Draft }
 import ./restoring
 import ./sections { Sections }
+import ./tidying
 
 pub fn propose(network: Network) -> List<Operation> fails Problem {
   wiring = network.wiring()
@@ -19,6 +20,7 @@ pub fn propose(network: Network) -> List<Operation> fails Problem {
   var draft = Draft.new(network, wiring, sections)
   draft.shed_overloads()
   restoring.restore(edit draft)
+  tidying.tidy(edit draft)
   operations_for(draft)
 }
 

@@ -77,3 +77,21 @@ test "nothing is moved if that wouldn't make enough room" {
   result = plan(drawn(["a:4 .. b:5 -- north=8", "b -- c:2 .. south=5"]))
   expect steps(result) == "" and unserved_names(result) == ["a"]
 }
+
+test "a branch can be passed on through a tie that's open at both ends" {
+  result = plan(drawn(["a:4 .. b:3 -- north=8", "b -- c:5 .. line .. south=5"]))
+  expect result.unserved.is_empty() and result.operations.size == 4
+}
+
+test "an island isn't split if one tie can take it all" {
+  expect steps(plan(drawn(["west=5 .. a:5!1 -- b:3 .. east=8"]))) == "close b-east"
+}
+
+test "an empty spur on an overloaded feeder isn't opened" {
+  expect steps(plan(drawn(["spur -- north=5 -- a:5 -- b:1"]))) == "open a-b"
+}
+
+test "one switch that sheds a whole branch is better than several" {
+  result = plan(drawn(["north=5 -- a:5!1 -- hub -- b:1", "hub -- c:1"]))
+  expect steps(result) == "open a-hub"
+}

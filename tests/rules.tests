@@ -35,6 +35,14 @@ fn expect_no_easy_gain(result: Plan) {
   }
 }
 
+fn expect_no_needless_steps(start: Network, result: Plan) {
+  is_sound =
+    not model.fed_faults(start).has(true) and model.excesses(start).all(excess => excess == 0)
+  if is_sound and model.unserved(start) == model.unserved(result.network) {
+    expect result.operations.is_empty()
+  }
+}
+
 fn expect_rules(network: Network) {
   if model.has_inseparable_fault(network) {
     expect plan(network) fails Refusal { problem: :cannot_isolate(_), .. }
@@ -46,6 +54,7 @@ fn expect_rules(network: Network) {
   expect_sound_supply_kept(network, result)
   expect_overloads_relieved(result)
   expect_no_easy_gain(result)
+  expect_no_needless_steps(network, result)
 }
 
 test "a plan keeps every rule" (seed: u32) {

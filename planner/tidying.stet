@@ -1,0 +1,52 @@
+// Takes needless operations out of a draft, without losing a consumer or overloading anything.
+
+import ../network { EdgeId, NodeId }
+import ../trees { Link }
+import ./draft { Draft }
+import ./transfers
+
+pub fn tidy(edit draft: Draft) {
+  loop {
+    steps = draft.steps
+    cut_off_idle_branches(edit draft)
+    for id: EdgeId, edge in draft.network.edges {
+      if edge.conducts() and draft.is_spare_tie(id) { put_back(edit draft, id) }
+    }
+
+    draft.settle()
+    if draft.steps == steps { return }
+  }
+}
+
+// Cuts off each branch that has no consumers, if that takes fewer operations than feeding it.
+fn cut_off_idle_branches(edit draft: Draft) {
+  var has_consumers =
+    SideTable<NodeId, Bool>.filled_by(draft.network.nodes, node => node.role is :consumer(_, _))
+  for source: NodeId, node in draft.network.nodes {
+    if not node.is_working_source() { continue }
+    for top in reverse draft.branch(source) {
+      link = draft.feeds[top].link else continue
+      if has_consumers[top] {
+        has_consumers[link.parent] = true
+      } else if draft.is_behind_switch(top) {
+        steps = draft.steps
+        _ = draft.try_out((edit trial) => {
+          trial.disconnect(top)
+          trial.steps < steps
+        })
+      }
+    }
+  }
+}
+
+// Closes a switch that the draft has opened, if there's room to reopen one that it has closed.
+fn put_back(edit draft: Draft, switch: EdgeId) {
+  edge = draft.network.edges[switch]
+  for parent in [edge.from, edge.to] {
+    options = transfers.through(draft, Link { edge: switch, parent })
+    if options.first_where(option => option.spill == 0 and option.added_steps < 0) is some(option) {
+      draft.transfer(option.top, option.tie)
+      return
+    }
+  }
+}
