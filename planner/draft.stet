@@ -62,6 +62,15 @@ pub fn Draft.is_spare_tie(self, id: EdgeId) -> Bool {
   @sections.is_usable[id] and @is_live(edge.from) and @is_live(edge.to) and @position(id) is :open
 }
 
+// Whether the edge is a switch from a live node to a dead section that has no load.
+pub fn Draft.leads_to_unloaded(self, edge: EdgeId, from: NodeId) -> Bool {
+  to = @network.edges[edge].other_end(from)
+  @sections.is_usable[edge]
+    and @is_live(from)
+    and not @is_live(to)
+    and @sections.around(to).load == 0
+}
+
 // Feeds the dead section at the far end of the link, and any others that `should_cross` leads to.
 pub fn Draft.connect(edit self, link: Link, should_cross: fn(EdgeId, NodeId) -> Bool) {
   edge = @network.edges[link.edge]

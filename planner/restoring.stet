@@ -7,27 +7,9 @@ import ./sections { Exit, SectionId }
 import ./transfers
 
 pub fn restore(edit draft: Draft) {
-  feed_unloaded(edit draft)
   for section in wanted(draft) {
     if not draft.serves(section) { _ = serve(edit draft, section) }
     draft.settle()
-  }
-}
-
-// A section with no load costs no room, and branches can only be moved through it once it's live.
-// So each is fed as soon as it can be, and tidying cuts off those that turn out to be of no use.
-fn feed_unloaded(edit draft: Draft) {
-  sections = draft.sections
-  for id: SectionId, section in sections.all {
-    if section.load > 0 or draft.serves(id) { continue }
-    exit = section.exits
-        .filter(each => draft.is_live(each.outside))
-        .min_by(each => not draft.network.edges[each.edge].conducts())
-      else continue
-    draft.connect(
-      Link { edge: exit.edge, parent: exit.outside },
-      (_, node) => sections.around(node).load == 0,
-    )
   }
 }
 
@@ -102,9 +84,5 @@ fn feed_along(edit draft: Draft, last: Exit, entered_by: Map<SectionId, Exit?>) 
     node = exit.inside
   }
 
-  sections = draft.sections
-  draft.connect(
-    Link { edge: last.edge, parent: last.outside },
-    (edge, next) => switches.has(edge) or sections.around(next).load == 0,
-  )
+  draft.connect(Link { edge: last.edge, parent: last.outside }, (edge, _) => switches.has(edge))
 }

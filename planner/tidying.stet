@@ -8,13 +8,29 @@ import ./transfers
 pub fn tidy(edit draft: Draft) {
   loop {
     steps = draft.steps
-    cut_off_idle_branches(edit draft)
     for id: EdgeId, edge in draft.network.edges {
-      if edge.conducts() and draft.is_spare_tie(id) { put_back(edit draft, id) }
+      if edge.position is :closed { feed_unloaded(edit draft, id) }
+      if edge.position is :closed and draft.is_spare_tie(id) { put_back(edit draft, id) }
     }
 
+    cut_off_idle_branches(edit draft)
     draft.settle()
     if draft.steps == steps { return }
+  }
+}
+
+// Leaves a switch closed to a section that has no load, unless that takes more operations.
+fn feed_unloaded(edit draft: Draft, switch: EdgeId) {
+  (network, sections, steps) = (draft.network, draft.sections, draft.steps)
+  for parent in [network.edges[switch].from, network.edges[switch].to] {
+    if not draft.leads_to_unloaded(switch, parent) { continue }
+    _ = draft.try_out((edit trial) => {
+      trial.connect(
+        Link { edge: switch, parent },
+        (edge, next) => network.edges[edge].conducts() and sections.around(next).load == 0,
+      )
+      trial.steps <= steps
+    })
   }
 }
 

@@ -19,6 +19,7 @@ pub fn make_room(edit draft: Draft) -> Bool {
 
   // Load that leaves the lowest overload may leave those above it too.
   while draft.overloaded.keys().min_by(node => draft.feeds[node].load) is some(crowded) {
+    feed_unloaded_neighbors(edit draft, crowded)
     transfer = best_relief(draft, crowded, opened) else return false
     if transfer.spill > 0 { spills += 1 }
     if spills > max_spills { return false }
@@ -27,6 +28,19 @@ pub fn make_room(edit draft: Draft) -> Bool {
   }
 
   true
+}
+
+// A branch can only be moved through a section that's live. One with no load costs no room, so it's
+// fed in case it leads to a tie. Tidying cuts off those that turn out to be of no use.
+fn feed_unloaded_neighbors(edit draft: Draft, top: NodeId) {
+  sections = draft.sections
+  for parent in draft.branch(top) {
+    for edge in draft.wiring[parent] {
+      if draft.leads_to_unloaded(edge, parent) {
+        draft.connect(Link { edge, parent }, (_, next) => sections.around(next).load == 0)
+      }
+    }
+  }
 }
 
 // The transfer that leaves the least overload, then takes the fewest steps, then moves the least.

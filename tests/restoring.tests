@@ -95,3 +95,8 @@ test "one switch that sheds a whole branch is better than several" {
   result = plan(drawn(["north=5 -- a:5!1 -- hub -- b:1", "hub -- c:1"]))
   expect steps(result) == "open a-hub"
 }
+
+test "a thin tie to a junction doesn't hide the good way through it" {
+  result = plan(drawn(["north=9 ..1 pole -- a:5!1", "north .. b:1 -- pole", "north .. c:4"]))
+  expect steps(result) == "close north-b"
+}
