@@ -3,7 +3,7 @@
 
 import ../network { Amount, EdgeId, Network, NodeId, Position, Wiring }
 import ../trees { Link }
-import ./sections { SectionId, Sections }
+import ./sections { SectionId, Sections, Worth, worth_of }
 
 // `load` is what's fed at or through the node, and `limit` is the most that its link, or the
 // source itself, may carry.
@@ -41,6 +41,11 @@ pub fn Draft.new(network: Network, wiring: Wiring, sections: Sections) -> Draft 
 pub fn Draft.is_live(self, node: NodeId) -> Bool { @feeds[node].is_live }
 
 pub fn Draft.serves(self, section: SectionId) -> Bool { @is_live(@sections.all[section].nodes[0]) }
+
+pub fn Draft.worth(self) -> Worth {
+  all = List.filled_by(@network.nodes.size, at => NodeId(at))
+  worth_of(@network, all.filter(node => @is_live(node)))
+}
 
 pub fn Draft.hangs_by(self, node: NodeId, edge: EdgeId) -> Bool {
   @feeds[node].link is some(link) and link.edge == edge

@@ -5,7 +5,7 @@ import ../network { EdgeId, Network, NodeId, Operation }
 import ../problem { Problem }
 import ../trees { Trees }
 import ./draft { Draft }
-import ./restoring
+import ./restoring { Preference }
 import ./sections { Sections }
 import ./tidying
 
@@ -19,9 +19,22 @@ pub fn propose(network: Network) -> List<Operation> fails Problem {
 
   var draft = Draft.new(network, wiring, sections)
   draft.shed_overloads()
-  restoring.restore(edit draft)
+  draft.settle()
+  operations_for(best_layout(draft))
+}
+
+// Neither preference is always the better one, so both are tried unless the first serves everyone.
+fn best_layout(start: Draft) -> Draft {
+  first = layout(start, :fewest_closes)
+  if restoring.wanted(first).is_empty() { return first }
+  second = layout(start, :lightest)
+  if (second.worth(), -second.steps) > (first.worth(), -first.steps) { second } else { first }
+}
+
+fn layout(take draft: Draft, preference: Preference) -> Draft {
+  restoring.restore(edit draft, preference)
   tidying.tidy(edit draft)
-  operations_for(draft)
+  draft
 }
 
 // With the openings first, each state is a part of either the first layout or the last.

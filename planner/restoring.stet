@@ -6,15 +6,26 @@ import ./draft { Draft }
 import ./sections { Exit, SectionId }
 import ./transfers
 
-pub fn restore(edit draft: Draft) {
-  for section in wanted(draft) {
-    if not draft.serves(section) { _ = serve(edit draft, section) }
-    draft.settle()
+// Which route to try first. The one that's closest to the present layout takes fewer operations,
+// and the one that picks up the least load on its way leaves more room for the next section.
+pub type Preference = fewest_closes | lightest
+
+// Serving one section can open a way to another that was passed over, so it goes round again until
+// a round gains nothing.
+pub fn restore(edit draft: Draft, preference: Preference) {
+  loop {
+    var has_gained = false
+    for section in wanted(draft) {
+      if not draft.serves(section) and serve(edit draft, section, preference) { has_gained = true }
+      draft.settle()
+    }
+
+    if not has_gained { return }
   }
 }
 
 // The dead sections that have consumers and no fault, the worthiest first.
-fn wanted(draft: Draft) -> List<SectionId> {
+pub fn wanted(draft: Draft) -> List<SectionId> {
   var found = List<SectionId>()
   for id: SectionId, section in draft.sections.all {
     if not (section.is_faulted or section.worth.is_empty() or draft.serves(id)) { found.push(id) }
@@ -24,39 +35,23 @@ fn wanted(draft: Draft) -> List<SectionId> {
   found
 }
 
-// A way from the section that needs supply, through other dead ones, as far as `exit`. The switch
-// there would carry `load`, and `closes` of the way's switches are open at the start.
-data Route { exit: Exit, load: Amount, closes: Size }
+// Feeds a dead section by the best route that has room. Failing that, it takes the best for which
+// room can be made.
+fn serve(edit draft: Draft, goal: SectionId, preference: Preference) -> Bool {
+  var search = Search.new(draft, goal, preference), crowded = List<Route>()
+  while search.next(draft) is some(route) {
+    fits = draft.try_out((edit trial) => {
+      search.feed(edit trial, route)
+      trial.overloaded.is_empty()
+    })
 
-fn is_better(a: Route, b: Route) -> Bool {
-  (a.closes, a.load, a.exit.edge) < (b.closes, b.load, b.exit.edge)
-}
-
-// Searches outward from a dead section, and feeds it by the best route that has room. Failing that,
-// it takes the best for which room can be made.
-fn serve(edit draft: Draft, goal: SectionId) -> Bool {
-  var routes = Heap<Route>(), entered_by = Map<SectionId, Exit?>(), crowded = List<Exit>()
-  entered_by[goal] = none
-  extend(edit routes, draft, goal, load: 0, closes: 0)
-  while routes.pop(is_better) is some(route) {
-    next = draft.sections.of_node[route.exit.outside]
-    if draft.serves(next) {
-      fits = draft.try_out((edit trial) => {
-        feed_along(edit trial, route.exit, entered_by)
-        trial.overloaded.is_empty()
-      })
-
-      if fits { return true }
-      crowded.push(route.exit)
-    } else if not entered_by.has(next) {
-      entered_by[next] = route.exit
-      extend(edit routes, draft, next, route.load, route.closes)
-    }
+    if fits { return true }
+    crowded.push(route)
   }
 
-  for exit in crowded {
+  for route in crowded {
     fits = draft.try_out((edit trial) => {
-      feed_along(edit trial, exit, entered_by)
+      search.feed(edit trial, route)
       transfers.make_room(edit trial)
     })
 
@@ -66,23 +61,63 @@ fn serve(edit draft: Draft, goal: SectionId) -> Bool {
   false
 }
 
-// Adds the routes that go on through one more section.
-fn extend(edit routes: Heap<Route>, draft: Draft, through: SectionId, load: Amount, closes: Size) {
-  section = draft.sections.all[through]
-  for exit in section.exits {
-    edge = draft.network.edges[exit.edge]
-    route = Route { exit, load: load + section.load, closes: closes + Int(not edge.conducts()) }
-    if route.load <= edge.capacity { routes.push(route, is_better) }
+// A way from the section that needs supply, through other dead ones, as far as `exit`. The switch
+// there would carry `load`, and `closes` of the way's switches are open at the start.
+data Route { exit: Exit, load: Amount, closes: Size }
+
+// A search outward from one dead section, which yields the best route to each live switch in turn.
+type Search {
+  preference: Preference,
+  routes: Heap<Route> = Heap(),
+  entered_by: Map<SectionId, Exit?> = Map(),
+}
+
+fn Search.new(draft: Draft, goal: SectionId, preference: Preference) -> Search {
+  var search = Search { preference }
+  search.enter(draft, goal, none)
+  search
+}
+
+fn Search.next(edit self, draft: Draft) -> Route? {
+  preference = @preference
+  loop {
+    route = try @routes.pop((a, b) => is_better(preference, a, b))
+    section = draft.sections.of_node[route.exit.outside]
+    if draft.serves(section) { return route }
+    if not @entered_by.has(section) { @enter(draft, section, route) }
   }
 }
 
-// Feeds the route that ends at `last`.
-fn feed_along(edit draft: Draft, last: Exit, entered_by: Map<SectionId, Exit?>) {
-  var switches = Set<EdgeId>(), node = last.inside
-  while entered_by[draft.sections.of_node[node]] is some(exit) {
+// Adds the routes that go on through one more section.
+fn Search.enter(edit self, draft: Draft, id: SectionId, so_far: Route?) {
+  (preference, section) = (@preference, draft.sections.all[id])
+  @entered_by[id] = so_far?.exit
+  load = (so_far?.load else 0) + section.load
+  for exit in section.exits {
+    edge = draft.network.edges[exit.edge]
+    if load > edge.capacity or @entered_by.has(draft.sections.of_node[exit.outside]) { continue }
+    closes = (so_far?.closes else 0) + Int(not edge.conducts())
+    @routes.push(Route { exit, load, closes }, (a, b) => is_better(preference, a, b))
+  }
+}
+
+fn is_better(preference: Preference, a: Route, b: Route) -> Bool {
+  match preference {
+    :fewest_closes => (a.closes, a.load, a.exit.edge) < (b.closes, b.load, b.exit.edge)
+    :lightest => (a.load, a.closes, a.exit.edge) < (b.load, b.closes, b.exit.edge)
+  }
+}
+
+// Feeds all the sections on a route that this search has found.
+fn Search.feed(self, edit draft: Draft, route: Route) {
+  var switches = Set<EdgeId>(), node = route.exit.inside
+  while @entered_by[draft.sections.of_node[node]] is some(exit) {
     switches.add(exit.edge)
     node = exit.inside
   }
 
-  draft.connect(Link { edge: last.edge, parent: last.outside }, (edge, _) => switches.has(edge))
+  draft.connect(
+    Link { edge: route.exit.edge, parent: route.exit.outside },
+    (edge, _) => switches.has(edge),
+  )
 }

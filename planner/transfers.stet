@@ -6,7 +6,7 @@ import ./draft { Draft }
 
 // How many of an attempt's transfers may overload a neighbor, which then has to pass load on in its
 // turn. It bounds the search, and has no bearing on safety.
-const max_spills = 4
+const max_spills = 64
 
 // Feeding the branch under `top` through `tie`. `spill` is the most by which that overloads any
 // part of the branch's new path, and `added_steps` is what it does to the number of operations.

@@ -100,3 +100,13 @@ test "a thin tie to a junction doesn't hide the good way through it" {
   result = plan(drawn(["north=9 ..1 pole -- a:5!1", "north .. b:1 -- pole", "north .. c:4"]))
   expect steps(result) == "close north-b"
 }
+
+test "a section that was passed over is served once a way to it opens" {
+  network = drawn(["north=10 -- pole:0!1 -- mill:11 -- clinic:1!1 .. pole"])
+  expect unserved_names(plan(network)) == ["mill"]
+}
+
+test "a low priority isn't picked up on the way if that costs a high one its place" {
+  network = drawn(["north=9 .. shed:4 -- clinic:5!1 .. pole .. north .. school:4!1"])
+  expect unserved_names(plan(network)) == ["shed"]
+}

@@ -1,0 +1,59 @@
+// The planner doesn't promise the best layout. These tests keep it from getting worse, by trying
+// every setting of the switches in small networks.
+
+import switching { Network, plan }
+import ./model
+import ./samples
+
+// The load and the number of consumers that are served at each priority, from the highest.
+fn served(network: Network) -> List<Int> {
+  var totals = List.filled(6, 0)
+  for at, is_live in model.live_nodes(network) {
+    if is_live and network.nodes[at].role is :consumer(load, priority) {
+      totals[2 * (1 - priority)] += load
+      totals[2 * (1 - priority) + 1] += 1
+    }
+  }
+
+  totals
+}
+
+// The most that any layout within the rules serves, and the fewest operations that reach that.
+fn best_possible(start: Network) -> (List<Int>, Int) {
+  switches =
+    List.filled_by(start.edges.size, at => at).filter(at => start.edges[at].position != :fixed)
+  sound = model.soundly_supplied(start)
+  unavoidable = model.excesses(model.with_switches_open(start))
+  var best = (List<Int>(), 0), network = copy start
+  for setting in 0..1 << switches.size {
+    for bit, at in switches {
+      network.edges[at].position = if ((setting >> bit) & 1) == 1 { :closed } else { :open }
+    }
+
+    score = (served(network), -switches.count(at => network.edges[at] != start.edges[at]))
+    if score <= best or model.has_loop(network) or model.joins_sources(network) { continue }
+    if model.fed_faults(network).has(true) or model.excesses(network) != unavoidable { continue }
+    if not model.unserved(network).any(at => sound.has(at)) { best = score }
+  }
+
+  (best.0, -best.1)
+}
+
+test "nearly all small networks get the best layout, in the fewest operations" {
+  set_time_limit(120s)
+  var needing_work = 0, misses = List<Int>()
+  for seed in 0..500 {
+    network = samples.radial_network(seed, max_nodes: 9)
+    if model.has_inseparable_fault(network) { continue }
+    result = plan(network)
+    if not result.operations.is_empty() { needing_work += 1 }
+    if (served(result.network), result.operations.size) != best_possible(network) {
+      misses.push(seed)
+    }
+  }
+
+  expect needing_work >= 250
+
+  // That one has room for 6. Loads of 2 and 4 would fill it, but the load of 5 is served first.
+  expect misses == [91]
+}
