@@ -40,6 +40,15 @@ pub fn Draft.new(network: Network, wiring: Wiring, sections: Sections) -> Draft 
 
 pub fn Draft.is_live(self, node: NodeId) -> Bool { @feeds[node].is_live }
 
+pub fn Draft.touches_supply(self, id: EdgeId) -> Bool {
+  @is_live(@network.edges[id].from) or @is_live(@network.edges[id].to)
+}
+
+// How much more a live node's link, or a source, can take.
+pub fn Draft.room_at(self, node: NodeId) -> Amount {
+  max(@feeds[node].limit - @feeds[node].load, 0)
+}
+
 pub fn Draft.serves(self, section: SectionId) -> Bool { @is_live(@sections.all[section].nodes[0]) }
 
 pub fn Draft.worth(self) -> Worth {
@@ -54,9 +63,7 @@ pub fn Draft.hangs_by(self, node: NodeId, edge: EdgeId) -> Bool {
 // Where the switch has to be for this layout. One with no supply at either end is left alone.
 pub fn Draft.position(self, id: EdgeId) -> Position {
   edge = @network.edges[id]
-  if edge.position is :fixed or not (@is_live(edge.from) or @is_live(edge.to)) {
-    return edge.position
-  }
+  if edge.position is :fixed or not @touches_supply(id) { return edge.position }
 
   if @hangs_by(edge.from, id) or @hangs_by(edge.to, id) { :closed } else { :open }
 }

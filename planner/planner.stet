@@ -1,10 +1,11 @@
 // Proposes the operations for a plan. It first looks for a good layout, and then for an order in
 // which to reach it. Nothing in this folder is trusted, since replay.stet checks what it proposes.
 
-import ../network { EdgeId, Network, NodeId, Operation }
+import ../network { Network, NodeId, Operation }
 import ../problem { Problem }
 import ../trees { Trees }
 import ./draft { Draft }
+import ./ordering
 import ./restoring { Preference }
 import ./sections { Sections }
 import ./tidying
@@ -20,7 +21,7 @@ pub fn propose(network: Network) -> List<Operation> fails Problem {
   var draft = Draft.new(network, wiring, sections)
   draft.shed_overloads()
   draft.settle()
-  operations_for(best_layout(draft))
+  ordering.operations_for(best_layout(draft))
 }
 
 // Neither preference is always the better one, so both are tried unless the first serves everyone.
@@ -35,15 +36,4 @@ fn layout(take draft: Draft, preference: Preference) -> Draft {
   restoring.restore(edit draft, preference)
   tidying.tidy(edit draft)
   draft
-}
-
-// With the openings first, each state is a part of either the first layout or the last.
-fn operations_for(draft: Draft) -> List<Operation> {
-  var opens = List<Operation>(), closes = List<Operation>()
-  for id: EdgeId, edge in draft.network.edges {
-    if draft.position(id) == edge.position { continue }
-    if edge.conducts() { opens.push(:open(id)) } else { closes.push(:close(id)) }
-  }
-
-  opens + closes
 }

@@ -77,9 +77,7 @@ pub fn through(draft: Draft, tie: Link) -> List<Transfer> {
 
   // The largest branch that the new path has room for.
   var room = i128(edge.capacity), found = List<Transfer>()
-  for node in taking {
-    room = min(room, max(draft.feeds[node].limit - draft.feeds[node].load, 0))
-  }
+  for node in taking { room = min(room, draft.room_at(node)) }
 
   for top in giving {
     feed = draft.feeds[top]

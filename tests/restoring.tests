@@ -59,7 +59,7 @@ test "a consumer beside an overloaded edge keeps its supply" {
 
 test "a full neighbor makes room by passing a branch on" {
   result = plan(drawn(["a:4 .. b:3 -- north=8", "b -- c:5 .. south=5"]))
-  expect steps(result) == "open b-c, close a-b, close c-south" and result.unserved.is_empty()
+  expect steps(result) == "open b-c, close c-south, close a-b" and result.unserved.is_empty()
 }
 
 test "room can be passed along a chain of full feeders" {

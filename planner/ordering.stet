@@ -1,0 +1,145 @@
+// Puts the operations that lead to a layout in a safe order, which keeps interruptions short.
+//
+// The faults are isolated and load is shed first. What's left to do is a number of moves, each of
+// which lifts a piece of the network off its old feed, and closes the switch to its new one.
+
+import ../network { EdgeId, NodeId, Operation }
+import ../trees { Link }
+import ./draft { Draft }
+import ./sections { Worth, worth_of }
+
+// `nodes` are joined by edges that stay closed throughout, and end up being fed by `link`. `opens`
+// are the switches around them that have to open.
+data Move { link: Link, nodes: List<NodeId>, opens: List<EdgeId>, worth: Worth }
+
+type Sequence {
+  // The network after the operations so far.
+  now: Draft,
+  // The switches that have yet to open.
+  to_open: Set<EdgeId> = Set(),
+  // Whether the node has yet to get its final feed.
+  is_waiting: SideTable<NodeId, Bool>,
+  operations: List<Operation> = [],
+}
+
+pub fn operations_for(goal: Draft) -> List<Operation> {
+  (network, sections) = (goal.network, goal.sections)
+  now = Draft.new(network, goal.wiring, sections)
+  var sequence = Sequence { now, is_waiting: SideTable.filled(network.nodes, false) }
+  var cuts = List<EdgeId>(), moves = List<Move>()
+  for id: EdgeId, edge in network.edges {
+    if is_opened(goal, id) {
+      sequence.to_open.add(id)
+      if edge.is_faulted or not goal.is_live(edge.from) or not goal.is_live(edge.to) {
+        cuts.push(id)
+      }
+    } else if goal.position(id) != edge.position {
+      moves.push(move_by(goal, id))
+    }
+  }
+
+  // A switch that's feeding a fault comes before one that sheds load, or guards a dead fault.
+  cuts.sort_by(id => sections.is_usable[id] or not sequence.now.touches_supply(id))
+  for id in cuts { sequence.open(id) }
+
+  moves.sort_with((a, b) => a.worth > b.worth)
+  for move in moves {
+    for node in move.nodes { sequence.is_waiting[node] = true }
+  }
+
+  while not moves.is_empty() { sequence.make(moves.remove(sequence.choose(moves))) }
+  sequence.operations
+}
+
+fn is_opened(goal: Draft, id: EdgeId) -> Bool {
+  goal.network.edges[id].conducts() and goal.position(id) is :open
+}
+
+fn move_by(goal: Draft, tie: EdgeId) -> Move {
+  edge = goal.network.edges[tie]
+  top = if goal.hangs_by(edge.from, tie) { edge.from } else { edge.to }
+  var nodes: List<NodeId> = [top], opens = List<EdgeId>(), next = 0
+  while next < nodes.size {
+    node = nodes[next]
+    for id in goal.wiring[node] {
+      child = goal.network.edges[id].other_end(node)
+      if is_opened(goal, id) { opens.push(id) }
+      if goal.network.edges[id].conducts() and goal.hangs_by(child, id) { nodes.push(child) }
+    }
+
+    next += 1
+  }
+
+  Move {
+    link: Link { edge: tie, parent: edge.other_end(top) },
+    opens,
+    worth: worth_of(goal.network, nodes),
+    nodes,
+  }
+}
+
+// The first move that cuts off nobody else, or failing that the first that can be made at all.
+fn Sequence.choose(self, moves: [Move]) -> Size {
+  moves.find_where(move => @is_ready(move) and @spares_others(move))
+    else moves.find_where(move => @is_ready(move))
+    else panic("the waiting piece that's nearest its source is always ready")
+}
+
+fn Sequence.is_ready(self, move: Move) -> Bool { not @is_waiting[move.link.parent] }
+
+fn Sequence.spares_others(self, move: Move) -> Bool {
+  var lifted: NodeId? = none
+  for id in move.opens {
+    top = @fed_by(id) else continue
+    if not move.nodes.has(top) { return false }
+    lifted = top
+  }
+
+  // Where the new path joins the old one, the piece's load is already counted.
+  old_path = Set.of(if lifted is some(top) { @now.path(top) } else { [] })
+  load = move.nodes.sum(node => @now.network.nodes[node].load())
+  load == 0
+    or @now.path(move.link.parent).all(node => old_path.has(node) or load <= @now.room_at(node))
+}
+
+fn Sequence.make(edit self, move: Move) {
+  for id in move.opens { @open(id) }
+
+  // Only pieces that have yet to move can be in the way, since the final layout has room.
+  load = move.nodes.sum(node => @now.network.nodes[node].load())
+  for node in @now.path(move.link.parent) {
+    while load > @now.room_at(node) { @open(@heaviest_waiting(node)) }
+  }
+
+  (network, nodes) = (@now.network, Set.of(move.nodes))
+  @now.connect(move.link, (id, next) => network.edges[id].conducts() and nodes.has(next))
+  @now.settle()
+  for node in move.nodes { @is_waiting[node] = false }
+  @operations.push(:close(move.link.edge))
+}
+
+// Of the switches beyond this node that have yet to open, the one that carries the most.
+fn Sequence.heaviest_waiting(self, above: NodeId) -> EdgeId {
+  var best: (Int, EdgeId)? = none
+  for node in @now.branch(above) {
+    feed = @now.feeds[node]
+    if feed.link is some(link) and @to_open.has(link.edge) and feed.load > (best?.0 else 0) {
+      best = (feed.load, link.edge)
+    }
+  }
+
+  best?.1 else panic("a load that the final layout doesn't have hangs by a switch that opens")
+}
+
+// Opens a switch, unless it has been opened already.
+fn Sequence.open(edit self, id: EdgeId) {
+  if not @to_open.swap_remove(id) { return }
+  if @fed_by(id) is some(top) { @now.disconnect(top) }
+  @operations.push(:open(id))
+}
+
+// The end of the edge that's now getting supply through it, if either is.
+fn Sequence.fed_by(self, id: EdgeId) -> NodeId? {
+  edge = @now.network.edges[id]
+  try [edge.from, edge.to].first_where(end => @now.hangs_by(end, id))
+}

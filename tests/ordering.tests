@@ -1,0 +1,23 @@
+import switching { plan }
+import ./samples { drawn, steps }
+
+test "a fault that's being fed is cut off before anything else" {
+  network = drawn(["east=9 .. c:1 -- b:1 -- north=9", "south=1 -- d:2"], faults: ["b"])
+  expect steps(plan(network)) == "open b-north, open c-b, open south-d, close east-c"
+}
+
+test "each branch of a chain is fed again by the very next step" {
+  network = drawn(["a:4 .. one=4 -- b:4 .. two=4 -- c:4 .. three=4"])
+  expect steps(plan(network)) == "open two-c, close c-three, open one-b, close b-two, close a-one"
+}
+
+test "the highest priority gets its supply back first" {
+  network = drawn(["shed:1 .. north=9 .. clinic:1!2", "north .. school:1!1"])
+  expect steps(plan(network)) == "close north-clinic, close north-school, close shed-north"
+}
+
+test "two full feeders can swap branches, though both have to be off at once" {
+  network = drawn(["new:1 .. north=5 -- a:5 .. south=5 -- b:4 .. north"])
+  expect steps(plan(network))
+    == "open north-a, open south-b, close a-south, close b-north, close new-north"
+}
