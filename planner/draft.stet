@@ -49,6 +49,10 @@ pub fn Draft.room_at(self, node: NodeId) -> Amount {
   max(@feeds[node].limit - @feeds[node].load, 0)
 }
 
+pub fn Draft.excess_at(self, node: NodeId) -> Amount {
+  max(@feeds[node].load - @feeds[node].limit, 0)
+}
+
 pub fn Draft.serves(self, section: SectionId) -> Bool { @is_live(@sections.all[section].nodes[0]) }
 
 pub fn Draft.worth(self) -> Worth {

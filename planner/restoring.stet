@@ -4,7 +4,7 @@ import ../network { Amount, EdgeId }
 import ../trees { Link }
 import ./draft { Draft }
 import ./sections { Exit, SectionId }
-import ./transfers
+import ./transfers { Bottlenecks }
 
 // Which route to try first. The one that's closest to the present layout takes fewer operations,
 // and the one that picks up the least load on its way leaves more room for the next section.
@@ -14,9 +14,12 @@ pub type Preference = fewest_closes | lightest
 // a round gains nothing.
 pub fn restore(edit draft: Draft, preference: Preference) {
   loop {
-    var has_gained = false
+    var has_gained = false, bottlenecks = Bottlenecks.new()
     for section in wanted(draft) {
-      if not draft.serves(section) and serve(edit draft, section, preference) { has_gained = true }
+      if not draft.serves(section) and serve(edit draft, section, preference, edit bottlenecks) {
+        has_gained = true
+      }
+
       draft.settle()
     }
 
@@ -37,7 +40,12 @@ pub fn wanted(draft: Draft) -> List<SectionId> {
 
 // Feeds a dead section by the best route that has room. Failing that, it takes the best for which
 // room can be made.
-fn serve(edit draft: Draft, goal: SectionId, preference: Preference) -> Bool {
+fn serve(
+  edit draft: Draft,
+  goal: SectionId,
+  preference: Preference,
+  edit bottlenecks: Bottlenecks,
+) -> Bool {
   var search = Search.new(draft, goal, preference), crowded = List<Route>()
   while search.next(draft) is some(route) {
     fits = draft.try_out((edit trial) => {
@@ -52,7 +60,7 @@ fn serve(edit draft: Draft, goal: SectionId, preference: Preference) -> Bool {
   for route in crowded {
     fits = draft.try_out((edit trial) => {
       search.feed(edit trial, route)
-      transfers.make_room(edit trial)
+      transfers.make_room(edit trial, edit bottlenecks)
     })
 
     if fits { return true }

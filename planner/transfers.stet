@@ -1,6 +1,6 @@
 // Clears a draft's overloads by moving whole branches to their neighbors.
 
-import ../network { EdgeId, NodeId, Position }
+import ../network { Amount, EdgeId, NodeId, Position }
 import ../trees { Link }
 import ./draft { Draft }
 
@@ -12,22 +12,39 @@ const max_spills = 64
 // part of the branch's new path, and `added_steps` is what it does to the number of operations.
 pub data Transfer { top: NodeId, tie: Link, spill: Int, added_steps: Int }
 
+// The overloads that couldn't be cleared, and how large each one was. Failing to make room is the
+// slowest part of the search, and a large outage would repeat it for each of its sections.
+pub type Bottlenecks { excesses: Map<NodeId, Amount> }
+
+pub fn Bottlenecks.new() -> Bottlenecks { Bottlenecks { excesses: Map() } }
+
+// An overload is only worth another try once it's at least an eighth smaller.
+fn Bottlenecks.rules_out(self, node: NodeId, excess: Amount) -> Bool {
+  @excesses.get(node) is some(earlier) and excess > earlier - earlier.ceil_div(8)
+}
+
 // Returns whether it cleared every overload. If not, the caller has to undo what it did.
-pub fn make_room(edit draft: Draft) -> Bool {
+pub fn make_room(edit draft: Draft, edit bottlenecks: Bottlenecks) -> Bool {
+  excesses = Map.of(draft.overloaded.keys(), node => (node, draft.excess_at(node)))
+  if excesses.any((node, excess) => bottlenecks.rules_out(node, excess)) { return false }
+
   // A switch that this attempt has opened isn't closed again, so it can't go round in circles.
-  var opened = Set<EdgeId>(), spills = 0
+  var opened = Set<EdgeId>(), spills = 0, cause: NodeId? = none
 
   // Load that leaves the lowest overload may leave those above it too.
   while draft.overloaded.keys().min_by(node => draft.feeds[node].load) is some(crowded) {
+    if excesses.has(crowded) { cause = crowded }
     feed_unloaded_neighbors(edit draft, crowded)
-    transfer = best_relief(draft, crowded, opened) else return false
+    transfer = best_relief(draft, crowded, opened) else break
     if transfer.spill > 0 { spills += 1 }
-    if spills > max_spills { return false }
+    if spills > max_spills { break }
     opened.add(draft.feeds[transfer.top].link?.edge else panic("a branch hangs by a switch"))
     draft.transfer(transfer.top, transfer.tie)
   }
 
-  true
+  if draft.overloaded.is_empty() { return true }
+  if cause is some(node) { bottlenecks.excesses[node] = excesses[node] }
+  false
 }
 
 // A branch can only be moved through a section that's live. One with no load costs no room, so it's
@@ -45,7 +62,7 @@ fn feed_unloaded_neighbors(edit draft: Draft, top: NodeId) {
 
 // The transfer that leaves the least overload, then takes the fewest steps, then moves the least.
 fn best_relief(draft: Draft, crowded: NodeId, opened: Set<EdgeId>) -> Transfer? {
-  excess = draft.feeds[crowded].load - draft.feeds[crowded].limit
+  excess = draft.excess_at(crowded)
   branch = Set.of(draft.branch(crowded))
   var options = List<Transfer>()
   for node in branch {
