@@ -32,8 +32,9 @@ fn best_layout(start: Draft) -> Draft {
   if (second.worth(), -second.steps) > (first.worth(), -first.steps) { second } else { first }
 }
 
+// Tidying moves branches about, which can leave room for a section that was passed over.
 fn layout(take draft: Draft, preference: Preference) -> Draft {
-  restoring.restore(edit draft, preference)
-  tidying.tidy(edit draft)
+  _ = restoring.restore(edit draft, preference)
+  while tidying.tidy(edit draft) and restoring.restore(edit draft, preference) {}
   draft
 }

@@ -11,20 +11,24 @@ import ./transfers { Bottlenecks }
 pub type Preference = fewest_closes | lightest
 
 // Serving one section can open a way to another that was passed over, so it goes round again until
-// a round gains nothing.
-pub fn restore(edit draft: Draft, preference: Preference) {
-  loop {
-    var has_gained = false, bottlenecks = Bottlenecks.new()
-    for section in wanted(draft) {
-      if not draft.serves(section) and serve(edit draft, section, preference, edit bottlenecks) {
-        has_gained = true
-      }
+// a round gains nothing. Returns whether it served any.
+pub fn restore(edit draft: Draft, preference: Preference) -> Bool {
+  var has_gained = false
+  while serve_each(edit draft, preference) { has_gained = true }
+  has_gained
+}
 
-      draft.settle()
+fn serve_each(edit draft: Draft, preference: Preference) -> Bool {
+  var has_gained = false, bottlenecks = Bottlenecks.new()
+  for section in wanted(draft) {
+    if not draft.serves(section) and serve(edit draft, section, preference, edit bottlenecks) {
+      has_gained = true
     }
 
-    if not has_gained { return }
+    draft.settle()
   }
+
+  has_gained
 }
 
 // The dead sections that have consumers and no fault, the worthiest first.

@@ -5,7 +5,9 @@ import ../trees { Link }
 import ./draft { Draft }
 import ./transfers
 
-pub fn tidy(edit draft: Draft) {
+// Returns whether it saved any.
+pub fn tidy(edit draft: Draft) -> Bool {
+  at_first = draft.steps
   loop {
     steps = draft.steps
     for id: EdgeId, edge in draft.network.edges {
@@ -15,7 +17,7 @@ pub fn tidy(edit draft: Draft) {
 
     cut_off_idle_branches(edit draft)
     draft.settle()
-    if draft.steps == steps { return }
+    if draft.steps == steps { return steps < at_first }
   }
 }
 

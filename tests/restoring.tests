@@ -110,3 +110,18 @@ test "a low priority isn't picked up on the way if that costs a high one its pla
   network = drawn(["north=9 .. shed:4 -- clinic:5!1 .. pole .. north .. school:4!1"])
   expect unserved_names(plan(network)) == ["shed"]
 }
+
+// A random search found this. Tidying moves a branch off s0, which leaves room there for c8.
+test "room that tidying frees is used" {
+  network = drawn(
+    [
+      "c11:5", "s0=17", "s1=39", "c3:6!-1", "c7:0", "j2", "c8:6", "j4", "c6:1", "c5:6", "c10:6!1",
+      "c7 --19 j4", "j2 --1 c11", "c10 ..19 c5", "j2 --13 s1", "c10 --24 c8", "j9 ..20 c11",
+      "c3 --13 s0", "j4 --5 s1", "j9 --6 s0", "c3 ==5 c6", "s0 --10 c8", "c3 --20 c5", "c5 ..18 s0",
+      "c8 ..18 c10", "c8 ..2 c7", "c3 ..19 s1", "c6 ..12 j9", "c5 ..8 c11",
+    ],
+    faults: ["j4"],
+  )
+
+  expect not unserved_names(plan(network)).has("c8")
+}
