@@ -14,6 +14,8 @@ pub data Flow {
 }
 
 pub fn Flow.of(network: Network, wiring: Wiring) -> Flow fails Problem {
+  proved require network.is_wired_by(wiring)
+
   trees = Trees.of(network, wiring)
   is_live = SideTable<NodeId, Bool>.filled_by(
     trees.places.items,

@@ -95,6 +95,8 @@ pub type Wiring = SideTable<NodeId, List<EdgeId>>
 
 // Returns the wiring, after checking what stays the same however the switches are set.
 pub fn Network.wiring(self) -> Wiring fails Problem {
+  claim if succeeds { @is_wired_by(result) }
+
   // With the total in range, no sum of some of the loads can overflow.
   var total = 0
   for node in @nodes {
@@ -103,10 +105,28 @@ pub fn Network.wiring(self) -> Wiring fails Problem {
 
   var wiring = Wiring.filled(@nodes, [])
   for id: EdgeId, edge in @edges {
+    invariant @lists_only_its_edges(wiring)
+    invariant every earlier in @edges[..Int(id)] {
+      Int(earlier.from) < @nodes.size and Int(earlier.to) < @nodes.size
+    }
+
     if Int(edge.from) >= @nodes.size or Int(edge.to) >= @nodes.size { fail :unknown_node(id) }
     wiring[edge.from].push(id)
     wiring[edge.to].push(id)
   }
 
   wiring
+}
+
+pub spec fn Network.is_wired_by(self, wiring: Wiring) -> Bool {
+  @lists_only_its_edges(wiring)
+    and every edge in @edges { Int(edge.from) < @nodes.size and Int(edge.to) < @nodes.size }
+}
+
+spec fn Network.lists_only_its_edges(self, wiring: Wiring) -> Bool {
+  wiring.items.size == @nodes.size and every at, edges in wiring.items {
+    every id in edges {
+      Int(id) < @edges.size and (Int(@edges[id].from) == at or Int(@edges[id].to) == at)
+    }
+  }
 }

@@ -27,6 +27,8 @@ pub fn Plan.of(start: Network, operations: [Operation]) -> Plan fails Refusal {
   wiring = network.wiring() catch problem { fail Refusal.of(network, problem) }
   var flow = Flow.of(network, wiring) catch problem { fail Refusal.of(network, problem) }
   for step, operation in operations {
+    invariant network.is_wired_by(wiring)
+
     flow = take_step(edit network, wiring, flow, operation) catch problem {
       fail Refusal.of(network, problem, step)
     }
@@ -49,6 +51,9 @@ pub fn Plan.of(start: Network, operations: [Operation]) -> Plan fails Refusal {
 // Operates one switch, and returns the new flow.
 fn take_step(edit network: Network, wiring: Wiring, before: Flow, operation: Operation) -> Flow
     fails Problem {
+  proved require network.is_wired_by(wiring)
+  claim network.is_wired_by(wiring)
+
   operate(edit network, operation)
   after = Flow.of(network, wiring)
 

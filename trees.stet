@@ -1,7 +1,10 @@
 // Finds the trees that a network's conducting edges form, or else a loop or two joined sources.
 
+part proofs/paths
+
 import ./network { EdgeId, Network, NodeId, Wiring }
 import ./problem { Problem }
+import ./rules { Path }
 
 // The edge from a node toward the root of its tree, and the node at that edge's other end.
 pub data Link { edge: EdgeId, parent: NodeId }
@@ -16,25 +19,50 @@ pub data Trees { places: SideTable<NodeId, Place>, order: List<NodeId> }
 const unplaced = 1 << 56
 
 pub fn Trees.of(network: Network, wiring: Wiring) -> Trees fails Problem {
+  proved require network.is_wired_by(wiring)
+  claim if succeeds { result.span(network) }
+  claim if succeeds {
+    rules.has_no_loop(network) and rules.keeps_sources_apart(network)
+  }
+
   nowhere = Place { root: NodeId(0), link: none, rank: unplaced }
   var trees = Trees { places: SideTable.filled(network.nodes, nowhere), order: [] }
   for id: NodeId, node in network.nodes {
+    invariant trees.are_sound(network)
+    invariant every at in 0..Int(id) {
+      if network.nodes[at].role is :source(_) {
+        trees.places.items[at].rank != unplaced and trees.places.items[at].link is none
+      }
+    }
+
     if node.role is not :source(_) { continue }
     if trees.has(id) { fail :joined_sources(trees.places[id].root, id) }
     trees.grow(network, wiring, id)
   }
 
   for id: NodeId, _ in network.nodes {
+    invariant trees.are_sound(network)
+    invariant every at, node in network.nodes {
+      if node.role is :source(_) {
+        trees.places.items[at].rank != unplaced and trees.places.items[at].link is none
+      }
+    }
+
+    invariant every at in 0..Int(id) { trees.places.items[at].rank != unplaced }
+
     if not trees.has(id) { trees.grow(network, wiring, id) }
   }
 
   // An edge that conducts, and that no tree needed, is a second way between its ends.
   for id: EdgeId, edge in network.edges {
+    invariant every at in 0..Int(id) { trees.use_edge(network, at) }
+
     if edge.conducts() and not trees.hangs_by(edge.from, id) and not trees.hangs_by(edge.to, id) {
       fail :loop_through(id)
     }
   }
 
+  proof spanning_trees_are_separate(trees, network)
   trees
 }
 
@@ -46,11 +74,26 @@ pub fn Trees.hangs_by(self, node: NodeId, edge: EdgeId) -> Bool {
 
 // Adds the tree of all the nodes that can be reached from the root, breadth first.
 fn Trees.grow(edit self, network: Network, wiring: Wiring, root: NodeId) {
+  proved require network.is_wired_by(wiring), @are_sound(network)
+  proved require rules.has_node(network, root), @places[root].rank == unplaced
+  claim @are_sound(network) and @extend(old self)
+  claim @places[root].rank != unplaced and @places[root].link is none
+
+  spec first = @order.size
   var next = @order.size
   @add(root, root, none)
   while next < @order.size {
+    invariant first <= next and @are_sound(network) and @extend(old self)
+    invariant @places[root].rank != unplaced and @places[root].link is none
+    invariant every rank in first..@order.size { @places[@order[rank]].root == root }
+
     parent = @order[next]
     for edge in wiring[parent] {
+      invariant @are_sound(network) and @extend(old self)
+      invariant @places[root].rank != unplaced and @places[root].link is none
+      invariant every rank in first..@order.size { @places[@order[rank]].root == root }
+      invariant next < @order.size and @order[next] == parent
+
       child = network.edges[edge].other_end(parent)
       if network.edges[edge].conducts() and not @has(child) {
         @add(child, root, Link { edge, parent })
@@ -64,4 +107,52 @@ fn Trees.grow(edit self, network: Network, wiring: Wiring, root: NodeId) {
 fn Trees.add(edit self, node: NodeId, root: NodeId, link: Link?) {
   @places[node] = Place { root, link, rank: @order.size }
   @order.push(node)
+}
+
+// What holds of the nodes that have been placed so far.
+spec fn Trees.are_sound(self, network: Network) -> Bool {
+  @places.items.size == network.nodes.size
+    and (every rank, node in @order {
+      rules.has_node(network, node) and @places[node].rank == rank
+    })
+    and every at, place in @places.items {
+      place.rank == unplaced
+        or (place.rank < @order.size
+          and Int(@order[place.rank]) == at
+          and @is_well_placed(network, @order[place.rank]))
+    }
+}
+
+spec fn Trees.is_well_placed(self, network: Network, node: NodeId) -> Bool {
+  place = @places.get(node) else return false
+  link = place.link else return place.root == node
+  above = @places.get(link.parent) else return false
+  rules.connects(network, link.edge, link.parent, node)
+    and above.rank < place.rank
+    and above.root == place.root
+}
+
+spec fn Trees.extend(self, earlier: Trees) -> Bool {
+  @places.items.size == earlier.places.items.size and every at, place in earlier.places.items {
+    place.rank == unplaced or @places.items[at] == place
+  }
+}
+
+spec fn Trees.use_edge(self, network: Network, at: Int) -> Bool {
+  edge = network.edges.get(at) else return true
+  edge.position is :open or @is_linked_by(edge.from, at) or @is_linked_by(edge.to, at)
+}
+
+pub spec fn Trees.is_linked_by(self, node: NodeId, edge: Int) -> Bool {
+  @places.get(node) is some(place) and place.link is some(link) and Int(link.edge) == edge
+}
+
+// Whether these trees have every node and every conducting edge, and each source is a root.
+pub spec fn Trees.span(self, network: Network) -> Bool {
+  @are_sound(network)
+    and (every place in @places.items { place.rank != unplaced })
+    and (every at, node in network.nodes {
+      if node.role is :source(_) { @places.items[at].link is none }
+    })
+    and every at in 0..network.edges.size { @use_edge(network, at) }
 }

@@ -1,0 +1,50 @@
+// SPEC.md's rules, in terms of paths through the network. The claims elsewhere are written with
+// these definitions, which are never compiled and call none of the package's code.
+
+import ./network { EdgeId, Network, NodeId }
+
+// `edges[i]` runs between `nodes[i]` and `nodes[i + 1]`.
+pub spec data Path { nodes: List<NodeId>, edges: List<EdgeId> }
+
+pub spec fn has_node(network: Network, node: NodeId) -> Bool { Int(node) < network.nodes.size }
+
+pub spec fn is_source(network: Network, node: NodeId) -> Bool {
+  has_node(network, node) and network.nodes[node].role is :source(_)
+}
+
+// Whether the edge runs between the two nodes, and isn't open.
+pub spec fn connects(network: Network, id: EdgeId, a: NodeId, b: NodeId) -> Bool {
+  edge = network.edges.get(Int(id)) else return false
+  edge.position is not :open
+    and ((edge.from == a and edge.to == b) or (edge.from == b and edge.to == a))
+}
+
+// Whether the path leads from one node to the other over edges that conduct, and uses none twice.
+pub spec fn leads(network: Network, path: Path, from: NodeId, to: NodeId) -> Bool {
+  path.nodes.size == path.edges.size + 1
+    and path.nodes[0] == from
+    and path.nodes[path.edges.size] == to
+    and (every node in path.nodes { has_node(network, node) })
+    and (every i, edge in path.edges { connects(network, edge, path.nodes[i], path.nodes[i + 1]) })
+    and every j in 0..path.edges.size {
+      every i in 0..j { path.edges[i] != path.edges[j] }
+    }
+}
+
+pub spec fn has_no_loop(network: Network) -> Bool {
+  every path: Path {
+    every node: NodeId {
+      if leads(network, path, node, node) { path.edges.size == 0 }
+    }
+  }
+}
+
+pub spec fn keeps_sources_apart(network: Network) -> Bool {
+  every path: Path {
+    every a: NodeId {
+      every b: NodeId {
+        if is_source(network, a) and is_source(network, b) and leads(network, path, a, b) { a == b }
+      }
+    }
+  }
+}
