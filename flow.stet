@@ -1,8 +1,11 @@
 // Works out what has supply, and what each edge and source carries.
 
-import ./network { Amount, EdgeId, Network, NodeId, Wiring }
+part proofs/sums
+
+import ./network { Amount, EdgeId, Network, NodeId, Part, Wiring }
 import ./problem { Problem }
-import ./trees { Trees }
+import ./rules
+import ./trees { Trees, nothing_is_under_no_node, supply_follows_the_trees }
 
 pub data Flow {
   trees: Trees,
@@ -15,18 +18,47 @@ pub data Flow {
 
 pub fn Flow.of(network: Network, wiring: Wiring) -> Flow fails Problem {
   proved require network.is_wired_by(wiring)
+  claim if succeeds {
+    rules.has_no_loop(network) and rules.keeps_sources_apart(network)
+  }
+
+  claim if succeeds { result.describes(network) }
 
   trees = Trees.of(network, wiring)
   is_live = SideTable<NodeId, Bool>.filled_by(
     trees.places.items,
     place => network.nodes[place.root].is_working_source(),
   )
-  node_loads = add_up(trees, own_loads(network, is_live))
+  own = own_loads(network, is_live)
+  node_loads = add_up(network, trees, own)
   edge_loads = loads_on_links(network, trees, node_loads)
-  Flow { trees, is_live, node_loads, edge_loads }
+  flow = Flow { trees, is_live, node_loads, edge_loads }
+  proof loads_are_exact(network, flow, own)
+  flow
+}
+
+// Whether each figure is the one that the rules define.
+pub spec fn Flow.describes(self, network: Network) -> Bool {
+  @is_live.items.size == network.nodes.size
+    and @node_loads.items.size == network.nodes.size
+    and @edge_loads.items.size == network.edges.size
+    and (every node, is_live in @is_live.items { is_live == rules.has_supply(network, node) })
+    and (every node: NodeId {
+      if rules.has_node(network, node) { @node_loads[node] == rules.load_on(network, :node(node)) }
+    })
+    and every edge: EdgeId {
+      if Int(edge) < network.edges.size { @edge_loads[edge] == rules.load_on(network, :edge(edge)) }
+    }
 }
 
 fn own_loads(network: Network, is_live: SideTable<NodeId, Bool>) -> SideTable<NodeId, Amount> {
+  claim result.items.size == network.nodes.size
+  claim if is_live.items.size == network.nodes.size {
+    every node, load in result.items {
+      load == if is_live.items[node] { rules.demand(network, node) } else { 0 }
+    }
+  }
+
   var loads = SideTable<NodeId, Amount>.filled(network.nodes, 0)
   for id: NodeId, node in network.nodes {
     if is_live[id] { loads[id] = node.load() }
@@ -36,10 +68,43 @@ fn own_loads(network: Network, is_live: SideTable<NodeId, Bool>) -> SideTable<No
 }
 
 // Adds each node's load to all the nodes above it.
-fn add_up(trees: Trees, own: SideTable<NodeId, Amount>) -> SideTable<NodeId, Amount> {
+fn add_up(
+  network: Network,
+  trees: Trees,
+  own: SideTable<NodeId, Amount>,
+) -> SideTable<NodeId, Amount> {
+  proved require trees.span(network), own.items.size == network.nodes.size
+  claim result.items.size == own.items.size
+  claim every top, load in result.items {
+    load == total_under(trees, own.items, top, 0, own.items.size)
+  }
+
   var loads = copy own
+  prove every top, load in loads.items {
+    load == total_under(trees, own.items, top, trees.order.size, own.items.size)
+  } by {
+    totals_start_alone(network, trees, own.items, top, own.items.size)
+  }
+
   for rank in reverse 0..trees.order.size {
+    invariant loads.items.size == own.items.size
+    invariant every top, load in loads.items {
+      load == total_under(trees, own.items, top, rank, own.items.size)
+    }
+
     node = trees.order[rank]
+    prove every top in 0..own.items.size {
+      total_under(trees, own.items, top, rank, own.items.size)
+        == total_under(trees, own.items, top, rank + 1, own.items.size)
+          + if is_parent(trees, top, node) {
+            total_under(trees, own.items, Int(node), rank + 1, own.items.size)
+          } else {
+            0
+          }
+    } by {
+      one_more_link_adds(network, trees, own.items, top, rank, own.items.size)
+    }
+
     if trees.places[node].link is some(link) { loads[link.parent] += loads[node] }
   }
 
@@ -51,8 +116,16 @@ fn loads_on_links(
   trees: Trees,
   node_loads: SideTable<NodeId, Amount>,
 ) -> SideTable<EdgeId, Amount> {
+  claim result.items.size == network.edges.size
+  claim every at, load in result.items { load == load_below(network, trees, node_loads.items, at) }
+
   var loads = SideTable<EdgeId, Amount>.filled(network.edges, 0)
   for id: EdgeId, edge in network.edges {
+    invariant loads.items.size == network.edges.size
+    invariant every at, load in loads.items {
+      load == if at < Int(id) { load_below(network, trees, node_loads.items, at) } else { 0 }
+    }
+
     if trees.hangs_by(edge.from, id) {
       loads[id] = node_loads[edge.from]
     } else if trees.hangs_by(edge.to, id) {

@@ -1,7 +1,7 @@
 // SPEC.md's rules, in terms of paths through the network. The claims elsewhere are written with
 // these definitions, which are never compiled and call none of the package's code.
 
-import ./network { EdgeId, Network, NodeId }
+import ./network { EdgeId, Network, NodeId, Part }
 
 // `edges[i]` runs between `nodes[i]` and `nodes[i + 1]`.
 pub spec data Path { nodes: List<NodeId>, edges: List<EdgeId> }
@@ -47,4 +47,42 @@ pub spec fn keeps_sources_apart(network: Network) -> Bool {
       }
     }
   }
+}
+
+// From here on a node is given by its position, so that loads can be added up over a range.
+
+// Whether the path leads from a working source to the node.
+pub spec fn supplies(network: Network, path: Path, node: Int) -> Bool {
+  source = path.nodes.first() else return false
+  end = path.nodes.last() else return false
+  is_source(network, source)
+    and not network.nodes[source].is_faulted
+    and Int(end) == node
+    and leads(network, path, source, end)
+}
+
+pub spec fn has_supply(network: Network, node: Int) -> Bool {
+  any path: Path { supplies(network, path, node) }
+}
+
+// Whether the node's supply comes by way of this part.
+pub spec fn feeds(network: Network, part: Part, node: Int) -> Bool {
+  any path: Path { supplies(network, path, node) and passes(path, part) }
+}
+
+pub spec fn passes(path: Path, part: Part) -> Bool {
+  match part {
+    :node(node) => path.nodes.has(node)
+    :edge(edge) => path.edges.has(edge)
+  }
+}
+
+pub spec fn demand(network: Network, node: Int) -> Int {
+  if network.nodes.get(node) is some(found) and found.role is :consumer(load, _) { load } else { 0 }
+}
+
+// The sum of the loads that the part feeds.
+pub spec fn load_on(network: Network, part: Part) -> Int {
+  range_list(0, network.nodes.size)
+    .sum(node => if feeds(network, part, node) { demand(network, node) } else { 0 })
 }

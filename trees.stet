@@ -1,8 +1,8 @@
 // Finds the trees that a network's conducting edges form, or else a loop or two joined sources.
 
-part proofs/paths
+part proofs/paths, proofs/supply
 
-import ./network { EdgeId, Network, NodeId, Wiring }
+import ./network { EdgeId, Network, NodeId, Part, Wiring }
 import ./problem { Problem }
 import ./rules { Path }
 
@@ -123,7 +123,7 @@ spec fn Trees.are_sound(self, network: Network) -> Bool {
     }
 }
 
-spec fn Trees.is_well_placed(self, network: Network, node: NodeId) -> Bool {
+pub spec fn Trees.is_well_placed(self, network: Network, node: NodeId) -> Bool {
   place = @places.get(node) else return false
   link = place.link else return place.root == node
   above = @places.get(link.parent) else return false
@@ -155,4 +155,24 @@ pub spec fn Trees.span(self, network: Network) -> Bool {
       if node.role is :source(_) { @places.items[at].link is none }
     })
     and every at in 0..network.edges.size { @use_edge(network, at) }
+}
+
+pub spec fn Trees.rank_of(self, node: Int) -> Int {
+  claim result >= 0
+
+  if @places.items.get(node) is some(place) { place.rank } else { 0 }
+}
+
+// Whether `top` is the node or is above it, by way of the links of nodes that rank at least
+// `lowest`.
+pub spec fn Trees.is_under(self, node: Int, top: Int, lowest: Int) -> Bool {
+  claim if result { node == top or @rank_of(top) < @rank_of(node) }
+  decreases @rank_of(node)
+
+  if node == top { return true }
+  place = @places.items.get(node) else return false
+  link = place.link else return false
+  lowest <= place.rank
+    and @rank_of(Int(link.parent)) < place.rank
+    and @is_under(Int(link.parent), top, lowest)
 }
