@@ -37,18 +37,18 @@ pub fn Flow.of(network: Network, wiring: Wiring) -> Flow fails Problem {
   flow
 }
 
+pub fn Flow.load_on(self, part: Part) -> Amount {
+  match part {
+    :node(node) => @node_loads[node]
+    :edge(edge) => @edge_loads[edge]
+  }
+}
+
 // Whether each figure is the one that the rules define.
 pub spec fn Flow.describes(self, network: Network) -> Bool {
   @is_live.items.size == network.nodes.size
-    and @node_loads.items.size == network.nodes.size
-    and @edge_loads.items.size == network.edges.size
     and (every node, is_live in @is_live.items { is_live == rules.has_supply(network, node) })
-    and (every node: NodeId {
-      if rules.has_node(network, node) { @node_loads[node] == rules.load_on(network, :node(node)) }
-    })
-    and every edge: EdgeId {
-      if Int(edge) < network.edges.size { @edge_loads[edge] == rules.load_on(network, :edge(edge)) }
-    }
+    and rules.are_exact(network, @node_loads.items, @edge_loads.items)
 }
 
 fn own_loads(network: Network, is_live: SideTable<NodeId, Bool>) -> SideTable<NodeId, Amount> {

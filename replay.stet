@@ -5,6 +5,7 @@
 import ./flow { Flow }
 import ./network { Amount, EdgeId, Network, NodeId, Operation, Part, Wiring }
 import ./problem { Problem, Refusal }
+import ./rules
 
 // A safe list of operations, and the state that it leads to.
 pub type Plan {
@@ -19,15 +20,26 @@ pub type Plan {
   // The sources and edges that were beyond their capacity at the start, and still are.
   pub readonly overloaded: List<Part>,
 }
+  claim rules.has_no_loop(@network) and rules.keeps_sources_apart(@network)
+  claim every part: Part { not rules.is_fed_fault(@network, part) }
+  claim rules.are_exact(@network, @node_loads.items, @edge_loads.items)
+  claim every node: NodeId { @unserved.has(node) == rules.is_unserved(@network, node) }
+  claim every part: Part { @overloaded.has(part) == rules.is_overloaded(@network, part) }
 
 Plan is Equal
 
 pub fn Plan.of(start: Network, operations: [Operation]) -> Plan fails Refusal {
+  claim if succeeds {
+    result.operations == operations and rules.is_safe_run(start, operations, result.network)
+  }
+
   var network = copy start
   wiring = network.wiring() catch problem { fail Refusal.of(network, problem) }
   var flow = Flow.of(network, wiring) catch problem { fail Refusal.of(network, problem) }
   for step, operation in operations {
-    invariant network.is_wired_by(wiring)
+    invariant network.is_wired_by(wiring) and flow.describes(network)
+    invariant rules.has_no_loop(network) and rules.keeps_sources_apart(network)
+    invariant rules.is_safe_run(start, operations[..step], network)
 
     flow = take_step(edit network, wiring, flow, operation) catch problem {
       fail Refusal.of(network, problem, step)
@@ -51,26 +63,55 @@ pub fn Plan.of(start: Network, operations: [Operation]) -> Plan fails Refusal {
 // Operates one switch, and returns the new flow.
 fn take_step(edit network: Network, wiring: Wiring, before: Flow, operation: Operation) -> Flow
     fails Problem {
-  proved require network.is_wired_by(wiring)
-  claim network.is_wired_by(wiring)
+  proved require network.is_wired_by(wiring), before.describes(network)
+  claim if succeeds { network.is_wired_by(wiring) and result.describes(network) }
+  claim if succeeds { rules.is_safe_step(old network, operation, network) }
 
+  faults_before = Set.of(fed_faults(network, before))
   operate(edit network, operation)
   after = Flow.of(network, wiring)
-
-  // Opening may take several steps to clear the faults. Nothing may close until it has, since that
-  // could send more load through a fault that's already fed.
-  for fault in fed_faults(network, after) {
-    if operation is :close(_) or not is_fed(network, before, fault) { fail :fed_fault(fault) }
-  }
-
-  for part in overloads(network, after) {
-    if load_on(after, part) > load_on(before, part) { fail :overload(part) }
-  }
-
+  refuse_fed_faults(network, operation, faults_before, after)
+  refuse_added_overloads(network, before, after)
   after
 }
 
+// Opening may take several steps to clear the faults. Nothing may close until it has, since that
+// could send more load through a fault that's already fed.
+fn refuse_fed_faults(network: Network, operation: Operation, faults_before: Set<Part>, after: Flow)
+    fails Problem {
+  proved require after.describes(network)
+  claim if succeeds {
+    every part: Part {
+      if rules.is_fed_fault(network, part) { operation is :open(_) and faults_before.has(part) }
+    }
+  }
+
+  faults = fed_faults(network, after)
+  for at, fault in faults {
+    invariant every earlier in faults[..at] { operation is :open(_) and faults_before.has(earlier) }
+
+    if operation is :close(_) or not faults_before.has(fault) { fail :fed_fault(fault) }
+  }
+}
+
+fn refuse_added_overloads(network: Network, before: Flow, after: Flow) fails Problem {
+  proved require after.describes(network)
+  proved require before.node_loads.items.size == network.nodes.size,
+    before.edge_loads.items.size == network.edges.size
+  claim if succeeds {
+    every part: Part {
+      if rules.is_overloaded(network, part) { rules.load_on(network, part) <= before.load_on(part) }
+    }
+  }
+
+  for part in overloads(network, after) {
+    if after.load_on(part) > before.load_on(part) { fail :overload(part) }
+  }
+}
+
 fn operate(edit network: Network, operation: Operation) fails Problem {
+  claim if succeeds { rules.is_step(old network, operation, network) }
+
   id = operation.edge()
   edit edge = network.edges.get(Int(id)) else fail :unknown_edge(id)
   edge.position = match (operation, edge.position) {
@@ -80,34 +121,26 @@ fn operate(edit network: Network, operation: Operation) fails Problem {
   }
 }
 
-fn is_fed(network: Network, flow: Flow, part: Part) -> Bool {
-  match part {
-    :node(node) => flow.is_live[node]
-    :edge(edge) => network.edges[edge].conducts() and flow.is_live[network.edges[edge].from]
-  }
-}
-
-fn load_on(flow: Flow, part: Part) -> Amount {
-  match part {
-    :node(node) => flow.node_loads[node]
-    :edge(edge) => flow.edge_loads[edge]
-  }
-}
-
 fn fed_faults(network: Network, flow: Flow) -> List<Part> {
+  proved require flow.describes(network)
+  claim every part: Part { result.has(part) == rules.is_fed_fault(network, part) }
+
   var faults = List<Part>()
   for id: NodeId, node in network.nodes {
-    if node.is_faulted and is_fed(network, flow, :node(id)) { faults.push(:node(id)) }
+    if node.is_faulted and flow.is_live[id] { faults.push(:node(id)) }
   }
 
   for id: EdgeId, edge in network.edges {
-    if edge.is_faulted and is_fed(network, flow, :edge(id)) { faults.push(:edge(id)) }
+    if edge.is_faulted and edge.conducts() and flow.is_live[edge.from] { faults.push(:edge(id)) }
   }
 
   faults
 }
 
 fn overloads(network: Network, flow: Flow) -> List<Part> {
+  proved require flow.describes(network)
+  claim every part: Part { result.has(part) == rules.is_overloaded(network, part) }
+
   var parts = List<Part>()
   for id: NodeId, node in network.nodes {
     if node.role is :source(capacity) and flow.node_loads[id] > capacity { parts.push(:node(id)) }
@@ -121,6 +154,9 @@ fn overloads(network: Network, flow: Flow) -> List<Part> {
 }
 
 fn unserved(network: Network, flow: Flow) -> List<NodeId> {
+  proved require flow.describes(network)
+  claim every node: NodeId { result.has(node) == rules.is_unserved(network, node) }
+
   var consumers = List<NodeId>()
   for id: NodeId, node in network.nodes {
     if node.role is :consumer(_, _) and not flow.is_live[id] { consumers.push(id) }

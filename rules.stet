@@ -1,7 +1,7 @@
 // SPEC.md's rules, in terms of paths through the network. The claims elsewhere are written with
 // these definitions, which are never compiled and call none of the package's code.
 
-import ./network { EdgeId, Network, NodeId, Part }
+import ./network { Amount, Edge, EdgeId, Network, NodeId, Operation, Part, Position }
 
 // `edges[i]` runs between `nodes[i]` and `nodes[i + 1]`.
 pub spec data Path { nodes: List<NodeId>, edges: List<EdgeId> }
@@ -85,4 +85,87 @@ pub spec fn demand(network: Network, node: Int) -> Int {
 pub spec fn load_on(network: Network, part: Part) -> Int {
   range_list(0, network.nodes.size)
     .sum(node => if feeds(network, part, node) { demand(network, node) } else { 0 })
+}
+
+pub spec fn are_exact(network: Network, node_loads: [Amount], edge_loads: [Amount]) -> Bool {
+  node_loads.size == network.nodes.size
+    and edge_loads.size == network.edges.size
+    and (every id: NodeId {
+      if has_node(network, id) { node_loads[Int(id)] == load_on(network, :node(id)) }
+    })
+    and every id: EdgeId {
+      if Int(id) < network.edges.size { edge_loads[Int(id)] == load_on(network, :edge(id)) }
+    }
+}
+
+pub spec fn is_fed_fault(network: Network, part: Part) -> Bool {
+  match part {
+    :node(id) =>
+      network.nodes.get(Int(id)) is some(node) and node.is_faulted and has_supply(network, Int(id))
+    :edge(id) => network.edges.get(Int(id)) is some(edge)
+      and edge.is_faulted
+      and edge.position is not :open
+      and has_supply(network, Int(edge.from))
+  }
+}
+
+pub spec fn is_overloaded(network: Network, part: Part) -> Bool {
+  match part {
+    :node(id) => network.nodes.get(Int(id)) is some(node)
+      and node.role is :source(capacity)
+      and load_on(network, part) > capacity
+    :edge(id) => network.edges.get(Int(id)) is some(edge) and load_on(network, part) > edge.capacity
+  }
+}
+
+pub spec fn is_unserved(network: Network, id: NodeId) -> Bool {
+  network.nodes.get(Int(id)) is some(node)
+    and node.role is :consumer(_, _)
+    and not has_supply(network, Int(id))
+}
+
+// Whether the operation moves one switch, and changes nothing else.
+pub spec fn is_step(before: Network, operation: Operation, after: Network) -> Bool {
+  match operation {
+    :open(id) => moves_switch(before, id, :closed, :open, after)
+    :close(id) => moves_switch(before, id, :open, :closed, after)
+  }
+}
+
+spec fn moves_switch(
+  before: Network,
+  id: EdgeId,
+  from: Position,
+  to: Position,
+  after: Network,
+) -> Bool {
+  edge = before.edges.get(Int(id)) else return false
+  edge.position == from
+    and after.nodes == before.nodes
+    and after.edges == before.edges.with_item_at(Int(id), Edge { ..edge, position: to })
+}
+
+// A fault or an overload that was there before may outlast a step. But no step starts one, none
+// adds to an overload, and no switch closes while any fault is fed.
+pub spec fn is_safe_step(before: Network, operation: Operation, after: Network) -> Bool {
+  is_step(before, operation, after)
+    and has_no_loop(after)
+    and keeps_sources_apart(after)
+    and (every part: Part {
+      if is_fed_fault(after, part) { operation is :open(_) and is_fed_fault(before, part) }
+    })
+    and every part: Part {
+      if is_overloaded(after, part) { load_on(after, part) <= load_on(before, part) }
+    }
+}
+
+// Whether the operations lead from one network to the other, and each of them is safe.
+pub spec fn is_safe_run(start: Network, operations: [Operation], end: Network) -> Bool {
+  decreases operations.size
+
+  last = operations.last() else return start == end
+  any before: Network {
+    is_safe_run(start, operations[..operations.size - 1], before)
+      and is_safe_step(before, last, end)
+  }
 }

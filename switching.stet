@@ -6,6 +6,7 @@ import ./network as parts
 import ./planner/planner
 import ./problem
 import ./replay
+import ./rules
 
 pub type Network = parts.Network
 pub type Node = parts.Node
@@ -24,6 +25,10 @@ pub type Plan = replay.Plan
 // Finds a safe list of operations that isolates the faults, relieves the overloads and restores
 // as much supply as it can, highest priority first.
 pub fn plan(network: Network) -> Plan fails Refusal {
+  claim if succeeds {
+    rules.is_safe_run(network, result.operations, result.network)
+  }
+
   operations = planner.propose(network) catch reason { fail Refusal.of(network, reason) }
   check(network, operations) catch refusal { panic("the planner has a bug: {refusal}") }
 }
@@ -31,5 +36,9 @@ pub fn plan(network: Network) -> Plan fails Refusal {
 // Tries your own list of operations, and returns what it leads to. It fails at the first step that
 // isn't safe, or if a fault is still fed at the end.
 pub fn check(network: Network, operations: [Operation]) -> Plan fails Refusal {
+  claim if succeeds {
+    result.operations == operations and rules.is_safe_run(network, operations, result.network)
+  }
+
   Plan.of(network, operations)
 }
