@@ -87,7 +87,6 @@ fn add_up(
   }
 
   for rank in reverse 0..trees.order.size {
-    invariant loads.items.size == own.items.size
     invariant every top, load in loads.items {
       load == total_under(trees, own.items, top, rank, own.items.size)
     }
@@ -121,11 +120,6 @@ fn loads_on_links(
 
   var loads = SideTable<EdgeId, Amount>.filled(network.edges, 0)
   for id: EdgeId, edge in network.edges {
-    invariant loads.items.size == network.edges.size
-    invariant every at, load in loads.items {
-      load == if at < Int(id) { load_below(network, trees, node_loads.items, at) } else { 0 }
-    }
-
     if trees.hangs_by(edge.from, id) {
       loads[id] = node_loads[edge.from]
     } else if trees.hangs_by(edge.to, id) {

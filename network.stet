@@ -105,11 +105,6 @@ pub fn Network.wiring(self) -> Wiring fails Problem {
 
   var wiring = Wiring.filled(@nodes, [])
   for id: EdgeId, edge in @edges {
-    invariant @lists_only_its_edges(wiring)
-    invariant every earlier in @edges[..Int(id)] {
-      Int(earlier.from) < @nodes.size and Int(earlier.to) < @nodes.size
-    }
-
     if Int(edge.from) >= @nodes.size or Int(edge.to) >= @nodes.size { fail :unknown_node(id) }
     wiring[edge.from].push(id)
     wiring[edge.to].push(id)

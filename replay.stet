@@ -37,9 +37,8 @@ pub fn Plan.of(start: Network, operations: [Operation]) -> Plan fails Refusal {
   wiring = network.wiring() catch problem { fail Refusal.of(network, problem) }
   var flow = Flow.of(network, wiring) catch problem { fail Refusal.of(network, problem) }
   for step, operation in operations {
-    invariant network.is_wired_by(wiring) and flow.describes(network)
-    invariant rules.has_no_loop(network) and rules.keeps_sources_apart(network)
-    invariant rules.is_safe_run(start, operations[..step], network)
+    // The steps so far were safe, and the flow is that of the network they led to.
+    invariant rules.is_safe_run(start, operations[..step], network) and flow.describes(network)
 
     flow = take_step(edit network, wiring, flow, operation) catch problem {
       fail Refusal.of(network, problem, step)

@@ -29,11 +29,6 @@ pub fn Trees.of(network: Network, wiring: Wiring) -> Trees fails Problem {
   var trees = Trees { places: SideTable.filled(network.nodes, nowhere), order: [] }
   for id: NodeId, node in network.nodes {
     invariant trees.are_sound(network)
-    invariant every at in 0..Int(id) {
-      if network.nodes[at].role is :source(_) {
-        trees.places.items[at].rank != unplaced and trees.places.items[at].link is none
-      }
-    }
 
     if node.role is not :source(_) { continue }
     if trees.has(id) { fail :joined_sources(trees.places[id].root, id) }
@@ -41,7 +36,6 @@ pub fn Trees.of(network: Network, wiring: Wiring) -> Trees fails Problem {
   }
 
   for id: NodeId, _ in network.nodes {
-    invariant trees.are_sound(network)
     invariant every at, node in network.nodes {
       if node.role is :source(_) {
         trees.places.items[at].rank != unplaced and trees.places.items[at].link is none
@@ -55,8 +49,6 @@ pub fn Trees.of(network: Network, wiring: Wiring) -> Trees fails Problem {
 
   // An edge that conducts, and that no tree needed, is a second way between its ends.
   for id: EdgeId, edge in network.edges {
-    invariant every at in 0..Int(id) { trees.use_edge(network, at) }
-
     if edge.conducts() and not trees.hangs_by(edge.from, id) and not trees.hangs_by(edge.to, id) {
       fail :loop_through(id)
     }
@@ -83,16 +75,11 @@ fn Trees.grow(edit self, network: Network, wiring: Wiring, root: NodeId) {
   var next = @order.size
   @add(root, root, none)
   while next < @order.size {
-    invariant first <= next and @are_sound(network) and @extend(old self)
-    invariant @places[root].rank != unplaced and @places[root].link is none
-    invariant every rank in first..@order.size { @places[@order[rank]].root == root }
-
     parent = @order[next]
     for edge in wiring[parent] {
       invariant @are_sound(network) and @extend(old self)
       invariant @places[root].rank != unplaced and @places[root].link is none
       invariant every rank in first..@order.size { @places[@order[rank]].root == root }
-      invariant next < @order.size and @order[next] == parent
 
       child = network.edges[edge].other_end(parent)
       if network.edges[edge].conducts() and not @has(child) {

@@ -13,8 +13,6 @@ proof fn edge_is_a_link(trees: Trees, network: Network, edge: EdgeId, a: NodeId,
   } else {
     trees.places[a].link == some(Link { edge, parent: b })
   }
-
-  prove trees.use_edge(network, Int(edge))
 }
 
 proof fn path_stays_in_its_tree(
@@ -31,7 +29,6 @@ proof fn path_stays_in_its_tree(
 
   if steps > 0 {
     path_stays_in_its_tree(trees, network, path, from, to, steps - 1)
-    edge_is_a_link(trees, network, path.edges[steps - 1], path.nodes[steps - 1], path.nodes[steps])
   }
 }
 
@@ -56,13 +53,6 @@ proof fn path_keeps_descending(
 
   edge_is_a_link(trees, network, path.edges[start], path.nodes[start], path.nodes[start + 1])
   if start + 1 < path.edges.size {
-    edge_is_a_link(
-      trees,
-      network,
-      path.edges[start + 1],
-      path.nodes[start + 1],
-      path.nodes[start + 2],
-    )
     path_keeps_descending(trees, network, path, from, to, start + 1)
   }
 }
@@ -101,8 +91,6 @@ proof fn path_is_no_loop(trees: Trees, network: Network, path: Path, node: NodeI
 
   size = path.edges.size
   if size > 0 {
-    edge_is_a_link(trees, network, path.edges[0], node, path.nodes[1])
-    edge_is_a_link(trees, network, path.edges[size - 1], path.nodes[size - 1], node)
     if trees.places[node].rank < trees.places[path.nodes[1]].rank {
       path_keeps_descending(trees, network, path, node, node, 0)
     } else if trees.places[node].rank < trees.places[path.nodes[size - 1]].rank {

@@ -39,7 +39,6 @@ proof fn one_more_link(network: Network, trees: Trees, node: Int, top: Int, rank
 
   decreases trees.rank_of(node)
 
-  prove trees.is_well_placed(network, trees.order[rank])
   if trees.places.items.get(node) is some(place)
       and place.link is some(link)
       and trees.rank_of(Int(link.parent)) < place.rank {
@@ -146,6 +145,7 @@ proof fn loads_are_exact(network: Network, flow: Flow, own: SideTable<NodeId, Am
       flow.edge_loads[edge] == rules.load_on(network, :edge(edge))
     }
   } by {
+    // An edge feeds just what its lower end does.
     total_is_what_it_feeds(network, trees, own.items, :edge(edge), size)
   }
 }

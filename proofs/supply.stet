@@ -26,15 +26,7 @@ proof fn path_down_leads(trees: Trees, network: Network, node: NodeId) {
   claim trees.places[trees.places[node].root].link is none
   decreases trees.rank_of(Int(node))
 
-  prove trees.is_well_placed(network, node)
-
-  if trees.places[node].link is some(link) {
-    path_down_leads(trees, network, link.parent)
-    above = path_down(trees, link.parent)
-    prove every i, edge in above.edges { edge != link.edge } by {
-      prove rules.connects(network, edge, above.nodes[i], above.nodes[i + 1])
-    }
-  }
+  if trees.places[node].link is some(link) { path_down_leads(trees, network, link.parent) }
 }
 
 // The first steps of a path from a root pass the nodes above the one that they reach, and no
@@ -67,10 +59,7 @@ proof fn path_descends(trees: Trees, network: Network, path: Path, from: NodeId,
     trees.places[path.nodes[i + 1]].link == some(Link { edge, parent: path.nodes[i] })
   }
 
-  if path.edges.size > 0 {
-    edge_is_a_link(trees, network, path.edges[0], from, path.nodes[1])
-    path_keeps_descending(trees, network, path, from, to, 0)
-  }
+  if path.edges.size > 0 { path_keeps_descending(trees, network, path, from, to, 0) }
 }
 
 // Whether the node's tree is rooted at a working source.
@@ -100,15 +89,6 @@ pub spec fn Trees.top_of(self, network: Network, part: Part) -> Int {
   }
 }
 
-proof fn lower_end_is_linked(trees: Trees, network: Network, edge: EdgeId, node: NodeId) {
-  require trees.span(network), trees.is_linked_by(node, Int(edge))
-  claim trees.lower_end(network, Int(edge)) == Int(node)
-
-  prove trees.is_well_placed(network, node)
-
-  if trees.places[node].link is some(link) { prove trees.is_well_placed(network, link.parent) }
-}
-
 pub proof fn nothing_is_under_no_node(trees: Trees, node: Int) {
   require node >= 0
   claim not trees.is_under(node, -1, 0)
@@ -123,20 +103,17 @@ proof fn supply_path_passes(trees: Trees, network: Network, path: Path, node: In
   from = path.nodes[0]
   to = path.nodes[size]
   path_stays_in_its_tree(trees, network, path, from, to, size)
-  prove trees.is_well_placed(network, from)
   match part {
     :node(top) => path_passes_those_above(trees, network, path, from, to, top, size)
     :edge(id) => {
       path_descends(trees, network, path, from, to)
       nothing_is_under_no_node(trees, node)
       if path.edges.find(id) is some(i) {
-        lower_end_is_linked(trees, network, id, path.nodes[i + 1])
         path_passes_those_above(trees, network, path, from, to, path.nodes[i + 1], size)
       } else if network.edges.get(Int(id)) is some(edge)
           and trees.lower_end(network, Int(id)) >= 0 {
         lower = if trees.is_linked_by(edge.from, Int(id)) { edge.from } else { edge.to }
         path_passes_those_above(trees, network, path, from, to, lower, size)
-        prove every i in 1..size + 1 { path.nodes[i] != lower } by { prove path.edges[i - 1] != id }
       }
     }
   }
@@ -160,7 +137,5 @@ pub proof fn supply_follows_the_trees(trees: Trees, network: Network, node: Int,
   if trees.is_powered(network, node) {
     id = trees.order[trees.rank_of(node)]
     path_down_leads(trees, network, id)
-    prove rules.supplies(network, path_down(trees, id), node)
-    supply_path_passes(trees, network, path_down(trees, id), node, part)
   }
 }
