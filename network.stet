@@ -1,4 +1,4 @@
-// A network as its user describes it. Nothing here is checked until the network is surveyed.
+// A network as its user describes it. Its shape is checked when it's given to `plan` or `check`.
 
 import ./problem { Problem }
 
@@ -90,11 +90,19 @@ pub fn Network.name_of(self, part: Part) -> Str {
   }
 }
 
+// The operation in words, as in "open north breaker".
+pub fn Network.describe(self, operation: Operation) -> Text {
+  match operation {
+    :open(edge) => "open {@edges[edge].name}"
+    :close(edge) => "close {@edges[edge].name}"
+  }
+}
+
 // The edges that meet at each node, whatever their positions.
-pub type Wiring = SideTable<NodeId, List<EdgeId>>
+internal type Wiring = SideTable<NodeId, List<EdgeId>>
 
 // Returns the wiring, after checking what stays the same however the switches are set.
-pub fn Network.wiring(self) -> Wiring fails Problem {
+internal fn Network.wiring(self) -> Wiring fails Problem {
   claim if succeeds { @is_wired_by(result) }
 
   // With the total in range, no sum of some of the loads can overflow.
@@ -113,7 +121,7 @@ pub fn Network.wiring(self) -> Wiring fails Problem {
   wiring
 }
 
-pub spec fn Network.is_wired_by(self, wiring: Wiring) -> Bool {
+internal spec fn Network.is_wired_by(self, wiring: Wiring) -> Bool {
   @lists_only_its_edges(wiring)
     and every edge in @edges { Int(edge.from) < @nodes.size and Int(edge.to) < @nodes.size }
 }

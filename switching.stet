@@ -1,4 +1,8 @@
 // Plans switch changes in a network that must run as separate trees.
+//
+// Describe the network with `Network`'s `add_` methods, mark its faults, and call `plan`. No step
+// of the plan closes a loop, joins two sources, feeds a fault or pushes anything beyond its
+// capacity.
 
 pub module
 
@@ -23,7 +27,8 @@ pub type Operation = parts.Operation
 pub type Plan = replay.Plan
 
 // Finds a safe list of operations that isolates the faults, relieves the overloads and restores
-// as much supply as it can, highest priority first.
+// supply, highest priority first. It fails if the network is malformed, already has a loop or
+// joined sources, or has a fault that no switch can cut off from a working source.
 pub fn plan(network: Network) -> Plan fails Refusal {
   claim if succeeds {
     rules.is_safe_run(network, result.operations, result.network)

@@ -66,12 +66,7 @@ pub fn edge(network: Network, name: Str) -> EdgeId {
 
 // The operations in words, as in "open a-b, close b-c".
 pub fn steps(plan: Plan) -> Text {
-  plan.operations
-    .map(operation => match operation {
-      :open(id) => "open {plan.network.edges[id].name}"
-      :close(id) => "close {plan.network.edges[id].name}"
-    })
-    .join(", ")
+  plan.operations.map(operation => plan.network.describe(operation)).join(", ")
 }
 
 pub fn unserved_names(plan: Plan) -> List<Text> {
