@@ -12,3 +12,14 @@
 4. Each edge's reported load is exactly the sum of the loads that it feeds, and the consumers reported as unserved are exactly those with no path to a working source.
 5. A consumer whose supply is neither faulted nor overloaded still has supply when the plan ends.
 6. The plan leaves no overload that opening a switch could reduce.
+
+## Other rules
+- A branch is moved by opening first and closing afterward, so its consumers are interrupted, even if their supply was sound. They're off for just one step where the order allows it.
+- Switches that feed a fault open first, then the others that isolate a fault or shed load. The moves follow, highest priority first, except that one which cuts off nobody else goes before one that does.
+- Within one priority, serving more load is better than serving more consumers, and the largest loads are placed first. Fewer operations only count after that.
+- A consumer with no load is restored like any other. A junction is only fed if that serves someone or saves an operation.
+- Nodes that fixed edges join get supply together or not at all. So a consumer who is fixed to a fault, or to an edge that would be overloaded even with every switch beyond it open, goes unserved, and so may those fed through them. Rule 5 doesn't count their supply as sound.
+- A switch with no supply at either end is left as it is, even next to a fault. A plan keeps faults dead, but doesn't fence them off for a repair crew.
+- A faulted source still counts as a source, so a network that joins it to another one is refused. So is a loop in a part with no supply.
+- A network is refused if its loads add up to more than an Int holds.
+- The same network always gets the same plan.

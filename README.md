@@ -1,3 +1,95 @@
 # switching
 
-A Stet package that plans switch changes in a network that must run as separate trees. SPEC.md says what it's for.
+A Stet package for distribution networks that must run as separate trees, so that each consumer is fed along exactly one path. Give it the sources, loads, capacities, switch positions and faults. It returns a safe, ordered list of switch operations that isolates the faults, relieves overloads and restores supply, along with the load on each edge and the consumers who are still unserved.
+
+## Using it
+
+Add it to your project with `stet add PATH/TO/THIS/FOLDER grid/switching`.
+
+```stet
+import grid/switching { Network }
+
+fn main() {
+  var network = Network {}
+  north = network.add_source("north", capacity: 100)
+  south = network.add_source("south", capacity: 60)
+  clinic = network.add_consumer("clinic", load: 40, priority: 1)
+  mill = network.add_consumer("mill", load: 30)
+
+  trunk = network.add_edge("trunk", north, clinic, capacity: 100, position: :closed)
+  network.add_edge("mill lane", clinic, mill, capacity: 50, position: :closed)
+  tie = network.add_edge("tie", clinic, south, capacity: 80, position: :open)
+  network.edges[trunk].is_faulted = true
+
+  plan = switching.plan(network)
+  for operation in plan.operations { Console.print(network.describe(operation)) }
+  Console.print("the tie carries {plan.edge_loads[tie]}")
+  for consumer in plan.unserved { Console.print("unserved: {network.nodes[consumer].name}") }
+  for part in plan.overloaded { Console.print("still overloaded: {network.name_of(part)}") }
+}
+```
+
+```text
+open trunk
+open mill lane
+close tie
+the tie carries 40
+unserved: mill
+```
+
+demo/main.stet is a larger example, in which a full neighbor passes a branch on to make room.
+
+**A network** is plain data, so you can change its `nodes` and `edges` directly, but don't remove or reorder them, since an id is a position.
+- Loads and capacities are whole numbers from 0 up, in any one unit. Loads simply add: voltage, losses and generation aren't modeled.
+- A larger priority is more important, and no amount of a lower one outweighs it.
+- An edge is `:closed`, `:open`, or `:fixed` if it has no switch. An open switch disconnects its edge at both ends, so give a line with a switch at one end as two edges, with a junction (`add_junction`) between them.
+- Any node or edge may have `is_faulted` set. A faulted source is out of service.
+
+**`plan(network)`** returns a `Plan`.
+
+| Field | What it holds |
+|-|-|
+| `operations` | `:open(edge)` and `:close(edge)`, to be carried out in order |
+| `edge_loads[edge]` | The load on each edge at the end |
+| `node_loads[node]` | The load that's fed at or through each node. For a source, all that it supplies |
+| `unserved` | The consumers with no supply at the end |
+| `overloaded` | Any overload that no switch can clear |
+| `network` | The network with its switches in their final positions, to plan from next time |
+
+**`check(network, operations)`** returns the same for a list of your own, or fails at its first unsafe step. With an empty list, it gives the present loads, unless a fault is being fed.
+
+Both fail with a `Refusal`, which prints as a sentence, and has the `problem` and the `step` as data. They refuse a network that already has a loop or two joined sources. `plan` also refuses one with no switch between a fault and a working source: shut that source down, mark it as faulted, and plan again.
+
+## What's proved
+
+These hold for every `Plan`, from either call. rules.stet states them in terms of paths through the network.
+- Each step moves one switch, and the steps lead from your network to `plan.network`.
+- No step closes a loop or joins two sources.
+- No step feeds a faulted part that wasn't fed already, no switch closes while any fault is fed, and none is fed at the end.
+- No step pushes an edge or a source beyond its capacity, or adds to an overload that's already there.
+- Each reported load is exactly the sum of the loads that the edge or node feeds. `unserved` has just the consumers with no path to a working source, and `overloaded` has just the parts that are beyond their capacity.
+
+The search itself isn't proved. Its steps are **checked on every call**, and it's that check which is proved. If the search ever proposed an unsafe step, `plan` would panic rather than return it.
+
+## What's only tested
+
+Against a slow, plain model, on random networks:
+- `plan` returns a plan for any network but those above, and `check` refuses no safe list.
+- A consumer whose supply is neither faulted nor overloaded still has supply at the end.
+- No overload is left that opening a switch could reduce, and no consumer is left whom closing one more switch could serve.
+- No switch is operated twice, and none at all if there's nothing to mend.
+
+**The plan isn't always the best possible one,** since finding that is NP-hard. A test tries every setting of the switches on several hundred networks of up to 9 nodes. On all but one, the plan serves as much as these rules allow, in the fewest operations. Expect a wider gap on large networks with little room to spare.
+
+## Speed
+
+test/large.stet plans for these, and took about this long on one core:
+
+| Network | Nodes | Operations | Time |
+|-|-:|-:|-:|
+| One of 9 substations lost | 8,100 | 70 | 0.05 s |
+| The same, with too little room for its load | 8,100 | 340 | 2 s |
+| All 9 overloaded | 8,100 | 520 | 6 s |
+| One of 121 substations lost | 108,900 | 70 | 2 s |
+
+Checking a step takes time in proportion to the whole network. The search is slow when many consumers can't be served: with ten of 100 substations lost and little room, a network of 90,000 nodes took two minutes.
