@@ -1,4 +1,4 @@
-import switching { EdgeId, Network, Operation, Refusal, check }
+import switching { EdgeId, Network, NodeId, Operation, Refusal, check }
 import ./model
 import ./samples { drawn, edge, node, unserved_names }
 
@@ -69,6 +69,17 @@ test "only a switch that's there, and in the other position, can be operated" {
   expect refusal(network, [:open(EdgeId(1)), :open(EdgeId(1))])
     == "step 2 is refused: a-b is already open"
   expect refusal(network, [:open(EdgeId(3))]) == "step 1 is refused: the network has no edge 3"
+}
+
+test "a network that's malformed at the start is refused before any step" {
+  expect refusal(drawn(["north=5 -- south=5"]), [:open(EdgeId(0))])
+    == "the sources north and south are joined"
+  expect refusal(drawn(["a:{Int.max_value()}", "b:1"]), [])
+    == "the loads add up to more than 9223372036854775807"
+
+  var network = drawn(["north=5 -- a:1"])
+  network.edges[0].to = NodeId(2)
+  expect refusal(network, []) == "north-a ends at a node that isn't in the network"
 }
 
 // It keeps the steps that are accepted, so that later ones start from many different states.

@@ -61,3 +61,26 @@ test "a plan keeps every rule" (seed: u32) {
   expect_rules(samples.radial_network(seed))
   expect_rules(samples.radial_network(seed, max_nodes: 30))
 }
+
+test "a plan keeps every rule when there are many ties" {
+  set_time_limit(120s)
+  for seed in 0..2000 {
+    expect_rules(samples.with_more_ties(samples.radial_network(seed), seed))
+  }
+}
+
+test "a plan keeps every rule with the largest amounts and priorities" (seed: u32) {
+  var network = samples.with_more_ties(samples.radial_network(seed), seed)
+  most = Int.max_value()
+  scale = most / max(network.nodes.sum(node => node.load()), 1)
+  for edit edge in network.edges { edge.capacity = edge.capacity.checked_mul(scale) else most }
+  for edit node in network.nodes {
+    node.role = match node.role {
+      :source(capacity) => :source(capacity.checked_mul(scale) else most)
+      :consumer(load, priority) => :consumer(load * scale, priority * most)
+      :junction => :junction
+    }
+  }
+
+  expect_rules(network)
+}

@@ -119,6 +119,18 @@ pub fn any_network(seed: Int) -> Network {
   network
 }
 
+// Adds one open tie for each node, so that there are many ways to move a branch.
+pub fn with_more_ties(take network: Network, seed: Int) -> Network {
+  var rng = random.stream(seed, 2)
+  size = network.nodes.size
+  for _ in 0..size {
+    (from, to) = (NodeId(rng.below(size)), NodeId(rng.below(size)))
+    add_edge(edit network, edit rng, from, to)
+  }
+
+  network
+}
+
 fn add_edge(edit network: Network, edit rng: random.Rng, from: NodeId, to: NodeId) {
   capacity = rng.between(0, 24)
   network.add_edge("e{network.edges.size}", from, to, capacity, position: :open)
