@@ -17,6 +17,26 @@ test "scarce room goes to the highest priority, however small its load" {
   expect unserved_names(plan(network)) == ["mall"]
 }
 
+test "within a priority, more load is better than more consumers" {
+  lines = each(
+    ["mill:5 .. north=5 .. a:2 == b:2"],
+    ["a:2 == b:2 .. north=5 .. mill:5"],
+    ["mill:5 -- north=5 -- a:2 == b:2"],
+  )
+
+  expect unserved_names(plan(drawn(lines))) == ["a", "b"]
+}
+
+test "for the same load, more consumers are better than fewer operations" {
+  network = drawn(["mill:4 -- north=4 .. a:2 == b:2", "north -- big:9"])
+  expect steps(plan(network)) == "open mill-north, open north-big, close north-a"
+}
+
+test "a section's next priority settles a tie in its highest" {
+  network = drawn(["north=6 .. a:2!1 == shed:4!-1", "north .. b:2!1 == farm:1"])
+  expect unserved_names(plan(network)) == ["a", "shed"]
+}
+
 test "a consumer on the way to a more important one is served too" {
   network = drawn(["north=6 .. shed:5 -- clinic:1!2", "north .. school:5!1"])
   expect unserved_names(plan(network)) == ["school"]
