@@ -1,4 +1,4 @@
-import switching { plan }
+import switching { Network, plan }
 import ./samples { drawn, edge, node, steps, unserved_names }
 
 test "the branch beyond a fault moves whole to a neighbor with just enough room" {
@@ -86,6 +86,34 @@ test "room can be passed along a chain of full feeders" {
   result = plan(drawn(["a:4 .. one=4 -- b:4 .. two=4 -- c:4 .. three=4 -- d:4 .. four=4"]))
 
   expect result.unserved.is_empty() and result.operations.size == 7
+}
+
+// A dead consumer, then feeders that are full and can each pass their one branch to the next, and
+// then an empty one.
+fn chain_of_full_feeders(count: Int) -> Network {
+  links = List.filled_by(count, at => "feeder{at}=4 -- branch{at}:4")
+  drawn(["new:4 .. {links.join(" .. ")} .. spare=4"])
+}
+
+test "room can be passed along as many as 65 full feeders, each branch being off for one step" {
+  count = each(5, 20, 65)
+  result = plan(chain_of_full_feeders(count))
+  expect result.unserved.is_empty() and result.operations.size == 2 * count + 1
+  for at in 0..count {
+    step = 2 * (count - 1 - at)
+    expect result.operations[step] == :open(edge(result.network, "feeder{at}-branch{at}"))
+  }
+}
+
+test "a chain that's too long for the search is left as it was" {
+  result = plan(chain_of_full_feeders(66))
+  expect steps(result) == "" and unserved_names(result) == ["new"]
+}
+
+test "transfers that overload no neighbor don't count toward that limit" {
+  ties = List.filled_by(100, at => "north -- c{at}:1 .. s{at}=1").join("\n")
+  result = plan(drawn("new:100 .. north=100\n{ties}".lines()))
+  expect result.unserved.is_empty() and result.operations.size == 201
 }
 
 test "a transfer can get round a thin edge within one feeder" {
