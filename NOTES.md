@@ -15,7 +15,7 @@
 
 ## Other rules
 - A branch is moved by opening first and closing afterward, so its consumers are interrupted, even if their supply was sound. They're off for just one step where the order allows it.
-- Switches that feed a fault open first, then the others that isolate a fault or shed load. The moves follow, highest priority first, except that one which cuts off nobody else goes before one that does.
+- Switches that feed a fault open first, then the others that isolate a fault or shed load. The moves follow, highest priority first, except that one which cuts off nobody else goes before one that does. A move that another is fed through comes before it, and is at least as urgent.
 - Within one priority, serving more load is better than serving more consumers, and the largest loads are placed first. Fewer operations only count after that.
 - To make room for one consumer, at most 64 branches are moved to neighbors that then have to pass load on in their turn. So room is found along a chain of 65 full feeders, but no further.
 - A consumer with no load is restored like any other. A junction is only fed if that serves someone or saves an operation.

@@ -42,7 +42,8 @@ pub fn operations_for(goal: Draft) -> List<Operation> {
   cuts.sort_by(id => sections.is_usable[id] or not sequence.now.touches_supply(id))
   for id in cuts { sequence.open(id) }
 
-  moves.sort_with((a, b) => a.worth > b.worth)
+  urgencies = urgencies_of(goal, moves)
+  moves.sort_with((a, b) => urgencies[a.link.edge] > urgencies[b.link.edge])
   for move in moves {
     for node in move.nodes { sequence.is_waiting[node] = true }
   }
@@ -76,6 +77,20 @@ fn move_by(goal: Draft, tie: EdgeId) -> Move {
     worth: worth_of(goal.network, nodes),
     nodes,
   }
+}
+
+// For each move's switch, the worth of the best piece that can't be fed until it has closed.
+fn urgencies_of(goal: Draft, moves: [Move]) -> Map<EdgeId, Worth> {
+  var urgencies = Map.of(moves, move => (move.link.edge, move.worth))
+  for move in moves {
+    for node in goal.path(move.link.parent) {
+      link = goal.feeds[node].link else continue
+      edit urgency = urgencies.get(link.edge) else continue
+      if move.worth > urgency { urgency = move.worth }
+    }
+  }
+
+  urgencies
 }
 
 // The first move that cuts off nobody else, or failing that the first that can be made at all.

@@ -21,3 +21,8 @@ test "two full feeders can swap branches, though both have to be off at once" {
   expect steps(plan(network))
     == "open north-a, open south-b, close a-south, close b-north, close new-north"
 }
+
+test "a move that a more important one has to wait for is just as urgent" {
+  network = drawn(["shed:1 .. north=9 .. pole .. clinic:1!2"])
+  expect steps(plan(network)) == "close north-pole, close pole-clinic, close shed-north"
+}
