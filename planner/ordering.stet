@@ -113,8 +113,9 @@ fn Sequence.spares_others(self, move: Move) -> Bool {
   // Where the new path joins the old one, the piece's load is already counted.
   old_path = Set.of(if lifted is some(top) { @now.path(top) } else { [] })
   load = move.nodes.sum(node => @now.network.nodes[node].load())
-  load == 0
-    or @now.path(move.link.parent).all(node => old_path.has(node) or load <= @now.room_at(node))
+  load == 0 or @now.path(move.link.parent).all(node => {
+    if old_path.has(node) { @now.excess_at(node) == 0 } else { load <= @now.room_at(node) }
+  })
 }
 
 fn Sequence.make(edit self, move: Move) {

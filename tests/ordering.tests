@@ -26,3 +26,8 @@ test "a move that a more important one has to wait for is just as urgent" {
   network = drawn(["shed:1 .. north=9 .. pole .. clinic:1!2"])
   expect steps(plan(network)) == "close north-pole, close pole-clinic, close shed-north"
 }
+
+test "a move within an overloaded feeder waits until that has room, and so cuts off nobody" {
+  network = drawn(["north=9 --3 a:4!1 .. pole -- north", "north -- b:6 .. south=6"])
+  expect steps(plan(network)) == "open north-b, close b-south, open north-a, close a-pole"
+}
