@@ -39,7 +39,10 @@ pub fn operations_for(goal: Draft) -> List<Operation> {
   }
 
   // A switch that's feeding a fault comes before one that sheds load, or guards a dead fault.
-  cuts.sort_by(id => sections.is_usable[id] or not sequence.now.touches_supply(id))
+  for id: EdgeId, edge in network.edges {
+    if edge.position is :closed and not sections.is_usable[id] { sequence.stop_feeding(id) }
+  }
+
   for id in cuts { sequence.open(id) }
 
   urgencies = urgencies_of(goal, moves)
@@ -91,6 +94,17 @@ fn urgencies_of(goal: Draft, moves: [Move]) -> Map<EdgeId, Worth> {
   }
 
   urgencies
+}
+
+// Cuts the supply to a closed switch that leads to a fault. If the branch that it's on is shed, it
+// stays closed, and a switch further up opens instead.
+fn Sequence.stop_feeding(edit self, id: EdgeId) {
+  edge = @now.network.edges[id]
+  near = [edge.from, edge.to].first_where(end => @now.is_live(end)) else return
+  way_up = [id] + @now.path(near).filter_map(node => @now.feeds[node].link?.edge)
+  @open(
+    way_up.first_where(each => @to_open.has(each)) else panic("the final layout feeds no fault")
+  )
 }
 
 // The first move that cuts off nobody else, or failing that the first that can be made at all.

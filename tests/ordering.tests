@@ -31,3 +31,8 @@ test "a move within an overloaded feeder waits until that has room, and so cuts 
   network = drawn(["north=9 --3 a:4!1 .. pole -- north", "north -- b:6 .. south=6"])
   expect steps(plan(network)) == "open north-b, close b-south, open north-a, close a-pole"
 }
+
+test "of two switches that shed load, the one that also feeds a fault opens first" {
+  network = drawn(["south=1 -- d:2", "north=1 -- a:2 -- b:1"], faults: ["b"])
+  expect steps(plan(network)) == "open north-a, open south-d"
+}
