@@ -133,15 +133,18 @@ fn Sequence.spares_others(self, move: Move) -> Bool {
 }
 
 fn Sequence.make(edit self, move: Move) {
-  for id in move.opens { @open(id) }
+  (network, nodes) = (@now.network, Set.of(move.nodes))
+
+  // The piece's own feed opens last, so that it's off for as few steps as it can be.
+  opens = move.opens.sorted_by(id => @fed_by(id) is some(top) and nodes.has(top))
+  for id in opens { @open(id) }
 
   // Only pieces that have yet to move can be in the way, since the final layout has room.
-  load = move.nodes.sum(node => @now.network.nodes[node].load())
+  load = move.nodes.sum(node => network.nodes[node].load())
   for node in @now.path(move.link.parent) {
     while load > @now.room_at(node) { @open(@heaviest_waiting(node)) }
   }
 
-  (network, nodes) = (@now.network, Set.of(move.nodes))
   @now.connect(move.link, (id, next) => network.edges[id].conducts() and nodes.has(next))
   @now.settle()
   for node in move.nodes { @is_waiting[node] = false }

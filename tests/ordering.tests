@@ -36,3 +36,9 @@ test "of two switches that shed load, the one that also feeds a fault opens firs
   network = drawn(["south=1 -- d:2", "north=1 -- a:2 -- b:1"], faults: ["b"])
   expect steps(plan(network)) == "open north-a, open south-d"
 }
+
+test "a branch is off for one step even if another has to be parted from it" {
+  network = drawn(["north=4 --1 a:2!1 -- b:2 .. east=2 -- c:2 .. north", "a .. west=2"])
+  expect steps(plan(network))
+    == "open a-b, open north-a, close a-west, open east-c, close c-north, close b-east"
+}
