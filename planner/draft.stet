@@ -139,6 +139,10 @@ pub fn Draft.branch(self, top: NodeId) -> List<NodeId> {
   nodes
 }
 
+pub fn Draft.feeds_a_consumer(self, top: NodeId) -> Bool {
+  @feeds[top].load > 0 or @branch(top).any(node => @network.nodes[node].role is :consumer(_, _))
+}
+
 // A live node and those above it, up to its source.
 pub fn Draft.path(self, from: NodeId) -> List<NodeId> {
   var nodes: List<NodeId> = [from], node = from

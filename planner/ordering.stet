@@ -120,8 +120,7 @@ fn Sequence.spares_others(self, move: Move) -> Bool {
   var lifted: NodeId? = none
   for id in move.opens {
     top = @fed_by(id) else continue
-    if not move.nodes.has(top) { return false }
-    lifted = top
+    if move.nodes.has(top) { lifted = top } else if @now.feeds_a_consumer(top) { return false }
   }
 
   // Where the new path joins the old one, the piece's load is already counted.

@@ -42,3 +42,15 @@ test "a branch is off for one step even if another has to be parted from it" {
   expect steps(plan(network))
     == "open a-b, open north-a, close a-west, open east-c, close c-north, close b-east"
 }
+
+test "a move that only cuts off an empty junction isn't put off for that" {
+  network = drawn(["north=9 --1 a:2!1 -- pole .. c:3", "a .. west=2", "pole .. east=3"])
+  expect steps(plan(network))
+    == "open a-pole, open north-a, close a-west, close pole-east, close pole-c"
+}
+
+test "a consumer with no load counts as somebody who would be cut off" {
+  network = drawn(["north=9 --1 a:2!1 -- sensor:0 .. c:3", "a .. west=2", "sensor .. east=3"])
+  expect steps(plan(network))
+    == "open a-sensor, close sensor-east, open north-a, close a-west, close sensor-c"
+}
