@@ -78,6 +78,7 @@ Against a slow, plain model, on random networks:
 - A consumer whose supply is neither faulted nor overloaded still has supply at the end.
 - No overload is left that opening a switch could reduce, and no consumer is left whom closing one more switch could serve.
 - No switch is operated twice, and none at all if there's nothing to mend.
+- The operations come in the order that NOTES.md gives.
 
 **The plan isn't always the best possible one,** since finding that is NP-hard. A test tries every setting of the switches on several hundred networks of up to 9 nodes. On all but one, the plan serves as much as these rules allow, in the fewest operations. Expect a wider gap on large networks with little room to spare.
 

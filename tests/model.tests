@@ -4,7 +4,7 @@
 import switching { Network, Operation }
 
 // Marks the nodes that conducting edges connect to `start`, leaving out the edge `without`.
-fn reach(network: Network, start: Int, without: Int? = none) -> List<Bool> {
+pub fn reach(network: Network, start: Int, without: Int? = none) -> List<Bool> {
   var is_reached = List.filled(network.nodes.size, false), is_growing = true
   is_reached[start] = true
   while is_growing {
@@ -60,6 +60,19 @@ fn total_load(network: Network, is_counted: [Bool]) -> Int {
   }
 
   total
+}
+
+// The load and the number of the marked consumers at each priority, from 1 down to -1.
+pub fn worth(network: Network, is_counted: [Bool]) -> List<Int> {
+  var totals = List.filled(6, 0)
+  for at, node in network.nodes {
+    if is_counted[at] and node.role is :consumer(load, priority) {
+      totals[2 * (1 - priority)] += load
+      totals[2 * (1 - priority) + 1] += 1
+    }
+  }
+
+  totals
 }
 
 // An edge feeds the consumers who would lose their supply without it.

@@ -5,18 +5,7 @@ import switching { Network, plan }
 import ./model
 import ./samples
 
-// The load and the number of consumers that are served at each priority, from the highest.
-fn served(network: Network) -> List<Int> {
-  var totals = List.filled(6, 0)
-  for at, is_live in model.live_nodes(network) {
-    if is_live and network.nodes[at].role is :consumer(load, priority) {
-      totals[2 * (1 - priority)] += load
-      totals[2 * (1 - priority) + 1] += 1
-    }
-  }
-
-  totals
-}
+fn served(network: Network) -> List<Int> { model.worth(network, model.live_nodes(network)) }
 
 // The most that any layout within the rules serves, and the fewest operations that reach that.
 fn best_possible(start: Network) -> (List<Int>, Int) {
