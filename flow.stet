@@ -4,6 +4,7 @@ part proofs/sums
 
 import ./network { Amount, EdgeId, Network, NodeId, Part, Wiring }
 import ./problem { Problem }
+import ./reasons
 import ./rules
 import ./trees { Trees, nothing_is_under_no_node, supply_follows_the_trees }
 
@@ -23,6 +24,7 @@ pub fn Flow.of(network: Network, wiring: Wiring) -> Flow fails Problem {
   }
 
   claim if succeeds { result.describes(network) }
+  claim if fails problem { reasons.is_malformed(network, problem) }
 
   trees = Trees.of(network, wiring)
   is_live = SideTable<NodeId, Bool>.filled_by(

@@ -1,6 +1,7 @@
 // A network as its user describes it. Its shape is checked when it's given to `plan` or `check`.
 
 import ./problem { Problem }
+import ./reasons
 
 pub type NodeId = index of Network.nodes
 pub type EdgeId = index of Network.edges
@@ -103,7 +104,11 @@ internal type Wiring = SideTable<NodeId, List<EdgeId>>
 
 // Returns the wiring, after checking what stays the same however the switches are set.
 internal fn Network.wiring(self) -> Wiring fails Problem {
-  claim if succeeds { @is_wired_by(result) }
+  claim if succeeds {
+    @is_wired_by(result) and reasons.total_demand(self) <= Int.max_value()
+  }
+
+  claim if fails problem { reasons.is_malformed(self, problem) }
 
   // With the total in range, no sum of some of the loads can overflow.
   var total = 0
@@ -113,6 +118,11 @@ internal fn Network.wiring(self) -> Wiring fails Problem {
 
   var wiring = Wiring.filled(@nodes, [])
   for id: EdgeId, edge in @edges {
+    invariant @lists_only_its_edges(wiring)
+    invariant every at in 0..Int(id) {
+      lists(wiring, @edges[at].from, at) and lists(wiring, @edges[at].to, at)
+    }
+
     if Int(edge.from) >= @nodes.size or Int(edge.to) >= @nodes.size { fail :unknown_node(id) }
     wiring[edge.from].push(id)
     wiring[edge.to].push(id)
@@ -123,7 +133,12 @@ internal fn Network.wiring(self) -> Wiring fails Problem {
 
 internal spec fn Network.is_wired_by(self, wiring: Wiring) -> Bool {
   @lists_only_its_edges(wiring)
-    and every edge in @edges { Int(edge.from) < @nodes.size and Int(edge.to) < @nodes.size }
+    and (every edge in @edges { Int(edge.from) < @nodes.size and Int(edge.to) < @nodes.size })
+    and every at, edge in @edges { lists(wiring, edge.from, at) and lists(wiring, edge.to, at) }
+}
+
+spec fn lists(wiring: Wiring, node: NodeId, edge: Int) -> Bool {
+  wiring.get(node) is some(edges) and any id in edges { Int(id) == edge }
 }
 
 spec fn Network.lists_only_its_edges(self, wiring: Wiring) -> Bool {

@@ -31,6 +31,10 @@ pub spec fn leads(network: Network, path: Path, from: NodeId, to: NodeId) -> Boo
     }
 }
 
+pub spec fn reaches(network: Network, from: NodeId, to: NodeId) -> Bool {
+  any path: Path { leads(network, path, from, to) }
+}
+
 pub spec fn has_no_loop(network: Network) -> Bool {
   every path: Path {
     every node: NodeId {

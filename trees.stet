@@ -1,9 +1,10 @@
 // Finds the trees that a network's conducting edges form, or else a loop or two joined sources.
 
-part proofs/paths, proofs/supply
+part proofs/paths, proofs/reach, proofs/supply
 
-import ./network { EdgeId, Network, NodeId, Part, Wiring }
+import ./network { Edge, EdgeId, Network, NodeId, Part, Wiring }
 import ./problem { Problem }
+import ./reasons
 import ./rules { Path }
 
 // The edge from a node toward the root of its tree, and the node at that edge's other end.
@@ -25,13 +26,22 @@ pub fn Trees.of(network: Network, wiring: Wiring) -> Trees fails Problem {
     rules.has_no_loop(network) and rules.keeps_sources_apart(network)
   }
 
+  claim if fails problem { reasons.is_malformed(network, problem) }
+
   nowhere = Place { root: NodeId(0), link: none, rank: unplaced }
   var trees = Trees { places: SideTable.filled(network.nodes, nowhere), order: [] }
   for id: NodeId, node in network.nodes {
-    invariant trees.are_sound(network)
+    invariant trees.are_sound(network) and trees.are_grown(network, trees.order.size)
+    invariant every place in trees.places.items {
+      place.rank == unplaced or (rules.is_source(network, place.root) and Int(place.root) < Int(id))
+    }
 
     if node.role is not :source(_) { continue }
-    if trees.has(id) { fail :joined_sources(trees.places[id].root, id) }
+    if trees.has(id) {
+      proof root_reaches(trees, network, id)
+      fail :joined_sources(trees.places[id].root, id)
+    }
+
     trees.grow(network, wiring, id)
   }
 
@@ -42,6 +52,7 @@ pub fn Trees.of(network: Network, wiring: Wiring) -> Trees fails Problem {
       }
     }
 
+    invariant trees.are_sound(network) and trees.are_grown(network, trees.order.size)
     invariant every at in 0..Int(id) { trees.places.items[at].rank != unplaced }
 
     if not trees.has(id) { trees.grow(network, wiring, id) }
@@ -50,6 +61,7 @@ pub fn Trees.of(network: Network, wiring: Wiring) -> Trees fails Problem {
   // An edge that conducts, and that no tree needed, is a second way between its ends.
   for id: EdgeId, edge in network.edges {
     if edge.conducts() and not trees.hangs_by(edge.from, id) and not trees.hangs_by(edge.to, id) {
+      proof spare_edge_is_on_a_loop(trees, network, id)
       fail :loop_through(id)
     }
   }
@@ -68,15 +80,33 @@ pub fn Trees.hangs_by(self, node: NodeId, edge: EdgeId) -> Bool {
 fn Trees.grow(edit self, network: Network, wiring: Wiring, root: NodeId) {
   proved require network.is_wired_by(wiring), @are_sound(network)
   proved require rules.has_node(network, root), @places[root].rank == unplaced
-  claim @are_sound(network) and @extend(old self)
+  proved require @are_grown(network, @order.size)
+  claim @are_sound(network) and @extend(old self) and @are_grown(network, @order.size)
+  claim every at, place in @places.items {
+    place == (old self).places.items[at] or place.root == root
+  }
+
   claim @places[root].rank != unplaced and @places[root].link is none
 
   spec first = @order.size
   var next = @order.size
   @add(root, root, none)
   while next < @order.size {
+    invariant first <= next <= @order.size and @are_grown(network, next)
+    invariant @are_sound(network) and @extend(old self)
+    invariant every rank in first..@order.size { @places[@order[rank]].root == root }
+    invariant every at, place in @places.items {
+      place == (old self).places.items[at] or place.root == root
+    }
+
     parent = @order[next]
-    for edge in wiring[parent] {
+    for done, edge in wiring[parent] {
+      invariant next < @order.size and @order[next] == parent and @are_grown(network, next)
+      invariant every at, place in @places.items {
+        place == (old self).places.items[at] or place.root == root
+      }
+
+      invariant every id in wiring[parent][..done] { @have_followed(network.edges[id], next + 1) }
       invariant @are_sound(network) and @extend(old self)
       invariant @places[root].rank != unplaced and @places[root].link is none
       invariant every rank in first..@order.size { @places[@order[rank]].root == root }
@@ -108,6 +138,19 @@ spec fn Trees.are_sound(self, network: Network) -> Bool {
           and Int(@order[place.rank]) == at
           and @is_well_placed(network, @order[place.rank]))
     }
+}
+
+// Whether the first `count` nodes in the order have all their neighbors in their own trees.
+spec fn Trees.are_grown(self, network: Network, count: Int) -> Bool {
+  every edge in network.edges { @have_followed(edge, count) }
+}
+
+spec fn Trees.have_followed(self, edge: Edge, count: Int) -> Bool {
+  from = @places.get(edge.from) else return true
+  to = @places.get(edge.to) else return true
+  edge.position is :open
+    or (from.rank >= count and to.rank >= count)
+    or (from.rank != unplaced and to.rank != unplaced and from.root == to.root)
 }
 
 pub spec fn Trees.is_well_placed(self, network: Network, node: NodeId) -> Bool {
