@@ -24,7 +24,9 @@ pub fn Flow.of(network: Network, wiring: Wiring) -> Flow fails Problem {
   }
 
   claim if succeeds { result.describes(network) }
-  claim if fails problem { reasons.is_malformed(network, problem) }
+  claim if fails problem {
+    problem is :loop_through(_) | :joined_sources(_, _) and reasons.is_malformed(network, problem)
+  }
 
   trees = Trees.of(network, wiring)
   is_live = SideTable<NodeId, Bool>.filled_by(

@@ -5,6 +5,7 @@
 import ./flow { Flow }
 import ./network { Amount, EdgeId, Network, NodeId, Operation, Part, Wiring }
 import ./problem { Problem, Refusal }
+import ./reasons
 import ./rules
 
 // A safe list of operations, and the state that it leads to.
@@ -31,6 +32,11 @@ Plan is Equal
 pub fn Plan.of(start: Network, operations: [Operation]) -> Plan fails Refusal {
   claim if succeeds {
     result.operations == operations and rules.is_safe_run(start, operations, result.network)
+  }
+
+  claim if succeeds { reasons.is_well_formed(start) }
+  claim if fails refusal {
+    reasons.stops_run(start, operations, refusal.problem, refusal.step)
   }
 
   var network = copy start
@@ -65,6 +71,7 @@ fn take_step(edit network: Network, wiring: Wiring, before: Flow, operation: Ope
   proved require network.is_wired_by(wiring), before.describes(network)
   claim if succeeds { network.is_wired_by(wiring) and result.describes(network) }
   claim if succeeds { rules.is_safe_step(old network, operation, network) }
+  claim if fails problem { reasons.stops_step(old network, operation, problem) }
 
   faults_before = Set.of(fed_faults(network, before))
   operate(edit network, operation)
@@ -85,6 +92,12 @@ fn refuse_fed_faults(network: Network, operation: Operation, faults_before: Set<
     }
   }
 
+  claim if fails problem {
+    problem is :fed_fault(part)
+      and rules.is_fed_fault(network, part)
+      and (operation is :close(_) or not faults_before.has(part))
+  }
+
   faults = fed_faults(network, after)
   for at, fault in faults {
     invariant every earlier in faults[..at] { operation is :open(_) and faults_before.has(earlier) }
@@ -103,6 +116,12 @@ fn refuse_added_overloads(network: Network, before: Flow, after: Flow) fails Pro
     }
   }
 
+  claim if fails problem {
+    problem is :overload(part)
+      and rules.is_overloaded(network, part)
+      and rules.load_on(network, part) > before.load_on(part)
+  }
+
   for part in overloads(network, after) {
     if after.load_on(part) > before.load_on(part) { fail :overload(part) }
   }
@@ -110,6 +129,7 @@ fn refuse_added_overloads(network: Network, before: Flow, after: Flow) fails Pro
 
 fn operate(edit network: Network, operation: Operation) fails Problem {
   claim if succeeds { rules.is_step(old network, operation, network) }
+  claim if fails problem { reasons.stops_step(old network, operation, problem) }
 
   id = operation.edge()
   edit edge = network.edges.get(Int(id)) else fail :unknown_edge(id)

@@ -9,6 +9,7 @@ pub module
 import ./network as parts
 import ./planner/planner
 import ./problem
+import ./reasons
 import ./replay
 import ./rules
 
@@ -45,5 +46,22 @@ pub fn check(network: Network, operations: [Operation]) -> Plan fails Refusal {
     result.operations == operations and rules.is_safe_run(network, operations, result.network)
   }
 
-  Plan.of(network, operations)
+  claim if succeeds { reasons.is_well_formed(network) }
+  claim if fails refusal {
+    reasons.stops_run(network, operations, refusal.problem, refusal.step)
+  }
+
+  // No safe list is refused.
+  claim if fails and reasons.is_well_formed(network) {
+    every end: Network {
+      if rules.is_safe_run(network, operations, end) {
+        any part: Part { rules.is_fed_fault(end, part) }
+      }
+    }
+  }
+
+  Plan.of(network, operations) catch refusal {
+    proof reasons.true_refusal_is_needed(network, operations, refusal.problem, refusal.step)
+    fail refusal
+  }
 }

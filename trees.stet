@@ -26,7 +26,9 @@ pub fn Trees.of(network: Network, wiring: Wiring) -> Trees fails Problem {
     rules.has_no_loop(network) and rules.keeps_sources_apart(network)
   }
 
-  claim if fails problem { reasons.is_malformed(network, problem) }
+  claim if fails problem {
+    problem is :loop_through(_) | :joined_sources(_, _) and reasons.is_malformed(network, problem)
+  }
 
   nowhere = Place { root: NodeId(0), link: none, rank: unplaced }
   var trees = Trees { places: SideTable.filled(network.nodes, nowhere), order: [] }
