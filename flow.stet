@@ -23,7 +23,7 @@ pub fn Flow.of(network: Network, wiring: Wiring) -> Flow fails Problem {
     rules.has_no_loop(network) and rules.keeps_sources_apart(network)
   }
 
-  claim if succeeds { result.describes(network) }
+  claim if succeeds { result.describes(network) and result.trees.span(network) }
   claim if fails problem {
     problem is :loop_through(_) | :joined_sources(_, _) and reasons.is_malformed(network, problem)
   }

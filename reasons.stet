@@ -34,6 +34,17 @@ pub spec fn is_on_loop(network: Network, id: EdgeId) -> Bool {
   }
 }
 
+// Whether the network has this problem, and so no plan can be made for it.
+pub spec fn stops_plan(network: Network, problem: Problem) -> Bool {
+  if problem is :cannot_isolate(source) {
+    rules.is_source(network, source)
+      and not network.nodes[source].is_faulted
+      and rules.is_fixed_to_fault(network, source)
+  } else {
+    is_malformed(network, problem)
+  }
+}
+
 // Whether the step can't be taken or isn't safe, because of this problem.
 pub spec fn stops_step(before: Network, operation: Operation, problem: Problem) -> Bool {
   match problem {

@@ -173,3 +173,35 @@ pub spec fn is_safe_run(start: Network, operations: [Operation], end: Network) -
       and is_safe_step(before, last, end)
   }
 }
+
+// The network once each closed switch that `should_open` picks has been opened.
+pub spec fn with_opened(network: Network, should_open: fn(Edge) -> Bool) -> Network {
+  edges = network.edges.map(edge => {
+    if edge.position is :closed and should_open(edge) {
+      Edge { ..edge, position: :open }
+    } else {
+      edge
+    }
+  })
+
+  Network { nodes: network.nodes, edges }
+}
+
+pub spec fn with_switches_open(network: Network) -> Network { with_opened(network, _ => true) }
+
+pub spec fn are_fixed_together(network: Network, a: NodeId, b: NodeId) -> Bool {
+  reaches(with_switches_open(network), a, b)
+}
+
+// Whether the node is faulted, or has a faulted edge that no switch can part it from.
+pub spec fn is_fault_site(network: Network, id: NodeId) -> Bool {
+  (network.nodes.get(Int(id)) is some(node) and node.is_faulted) or any edge in network.edges {
+    edge.is_faulted and edge.position is :fixed and edge.from == id
+  }
+}
+
+pub spec fn is_fixed_to_fault(network: Network, id: NodeId) -> Bool {
+  any site: NodeId {
+    is_fault_site(network, site) and are_fixed_together(network, site, id)
+  }
+}

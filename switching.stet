@@ -6,6 +6,7 @@
 
 pub module
 
+import ./admission
 import ./network as parts
 import ./planner/planner
 import ./problem
@@ -35,7 +36,16 @@ pub fn plan(network: Network) -> Plan fails Refusal {
     rules.is_safe_run(network, result.operations, result.network)
   }
 
-  operations = planner.propose(network) catch reason { fail Refusal.of(network, reason) }
+  claim if succeeds {
+    every reason: Problem { not reasons.stops_plan(network, reason) }
+  }
+
+  claim if fails refusal {
+    refusal.step is none and reasons.stops_plan(network, refusal.problem)
+  }
+
+  wiring = admission.admit(network) catch reason { fail Refusal.of(network, reason) }
+  operations = planner.propose(network, wiring)
   check(network, operations) catch refusal { panic("the planner has a bug: {refusal}") }
 }
 

@@ -1,23 +1,16 @@
 // Proposes the operations for a plan. It first looks for a good layout, and then for an order in
 // which to reach it. Nothing in this folder is trusted, since replay.stet checks what it proposes.
 
-import ../network { Network, NodeId, Operation }
-import ../problem { Problem }
-import ../trees { Trees }
+import ../network { Network, Operation, Wiring }
 import ./draft { Draft }
 import ./ordering
 import ./restoring { Preference }
 import ./sections { Sections }
 import ./tidying
 
-pub fn propose(network: Network) -> List<Operation> fails Problem {
-  wiring = network.wiring()
-  _ = Trees.of(network, wiring)
+// The network has to be well formed, with a switch between each working source and any fault.
+pub fn propose(network: Network, wiring: Wiring) -> List<Operation> {
   sections = Sections.of(network)
-  for id: NodeId, node in network.nodes {
-    if node.is_working_source() and sections.around(id).is_faulted { fail :cannot_isolate(id) }
-  }
-
   var draft = Draft.new(network, wiring, sections)
   draft.shed_overloads()
   draft.settle()

@@ -109,3 +109,28 @@ proof fn spare_edge_is_on_a_loop(trees: Trees, network: Network, id: EdgeId) {
     prove ring.edges.has(id)
   }
 }
+
+pub proof fn trees_are_what_is_joined(trees: Trees, network: Network) {
+  require trees.span(network)
+  claim every a: NodeId {
+    every b: NodeId {
+      if rules.has_node(network, a) and rules.has_node(network, b) {
+        rules.reaches(network, a, b) == (trees.places[a].root == trees.places[b].root)
+      }
+    }
+  } by {
+    joined_in_one_tree(trees, network, a, b)
+  }
+}
+
+proof fn joined_in_one_tree(trees: Trees, network: Network, a: NodeId, b: NodeId) {
+  require trees.span(network), rules.has_node(network, a), rules.has_node(network, b)
+  claim rules.reaches(network, a, b) == (trees.places[a].root == trees.places[b].root)
+
+  if trees.places[a].root == trees.places[b].root { one_tree_is_joined(trees, network, a, b) }
+  prove every path: Path {
+    if rules.leads(network, path, a, b) { trees.places[a].root == trees.places[b].root }
+  } by {
+    path_stays_in_its_tree(trees, network, path, a, b, path.edges.size)
+  }
+}

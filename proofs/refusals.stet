@@ -2,7 +2,7 @@
 
 part of reasons
 
-proof fn well_formed_has_no_problem(network: Network, problem: Problem) {
+pub proof fn well_formed_has_no_problem(network: Network, problem: Problem) {
   claim not (is_well_formed(network) and is_malformed(network, problem))
 }
 

@@ -27,6 +27,13 @@ test "a fault with no switch before it is refused until its source is shut down"
   expect unserved_names(plan(network)) == ["a", "b"]
 }
 
+test "the refusal names the source that has to be shut down" {
+  network =
+    drawn(["a:1 -- north=50", "b:1 == pole == south=50"], faults: ["a", each("b", "b-pole")])
+  expect (steps(plan(network)) catch refusal { "{refusal}" })
+    == "no switch lies between south and a fault, so it has to be shut down and marked as faulted"
+}
+
 test "a network that already has a loop is refused" {
   expect plan(drawn(["north=50 -- a:1 -- b:2 == north"])) fails Refusal {
     problem: :loop_through(_),

@@ -156,6 +156,15 @@ pub fn has_inseparable_fault(network: Network) -> Bool {
   fed_faults(with_switches_open(network)).has(true)
 }
 
+pub fn with_only_source(network: Network, source: Int) -> Network {
+  var result = copy network
+  for at, edit node in result.nodes {
+    if at != source and node.role is :source(_) { node.is_faulted = true }
+  }
+
+  result
+}
+
 // The consumers who still have supply once every fault is cut off, and then every overload.
 pub fn soundly_supplied(network: Network) -> List<Int> {
   is_faulted =

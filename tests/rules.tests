@@ -45,7 +45,8 @@ fn expect_no_needless_steps(start: Network, result: Plan) {
 
 fn expect_rules(network: Network) {
   if model.has_inseparable_fault(network) {
-    expect plan(network) fails Refusal { problem: :cannot_isolate(_), .. }
+    expect plan(network) fails Refusal { problem: :cannot_isolate(source), .. }
+      and model.has_inseparable_fault(model.with_only_source(network, Int(source)))
     return
   }
 
