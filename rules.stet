@@ -205,3 +205,24 @@ pub spec fn is_fixed_to_fault(network: Network, id: NodeId) -> Bool {
     is_fault_site(network, site) and are_fixed_together(network, site, id)
   }
 }
+
+// Whether the two are the same, except that some closed switches may have been opened.
+pub spec fn only_opens(before: Network, after: Network) -> Bool {
+  after.nodes == before.nodes
+    and after.edges.size == before.edges.size
+    and every at, edge in before.edges {
+      after.edges[at] == edge
+        or (edge.position is :closed and after.edges[at] == Edge { ..edge, position: :open })
+    }
+}
+
+// Whether there's no overload that opening some switches could reduce.
+pub spec fn is_relieved(network: Network) -> Bool {
+  every other: Network {
+    every part: Part {
+      if only_opens(network, other) and is_overloaded(network, part) {
+        load_on(other, part) >= load_on(network, part)
+      }
+    }
+  }
+}

@@ -8,6 +8,7 @@ pub module
 
 import ./admission
 import ./network as parts
+import ./outcome
 import ./planner/planner
 import ./problem
 import ./reasons
@@ -36,6 +37,7 @@ pub fn plan(network: Network) -> Plan fails Refusal {
     rules.is_safe_run(network, result.operations, result.network)
   }
 
+  claim if succeeds { rules.is_relieved(result.network) }
   claim if succeeds {
     every reason: Problem { not reasons.stops_plan(network, reason) }
   }
@@ -46,7 +48,12 @@ pub fn plan(network: Network) -> Plan fails Refusal {
 
   wiring = admission.admit(network) catch reason { fail Refusal.of(network, reason) }
   operations = planner.propose(network, wiring)
-  check(network, operations) catch refusal { panic("the planner has a bug: {refusal}") }
+  checked = check(network, operations) catch refusal { panic("the planner has a bug: {refusal}") }
+  if outcome.reducible_overload(checked) is some(part) {
+    panic("the planner has a bug: it could have relieved {network.name_of(part)}")
+  }
+
+  checked
 }
 
 // Tries your own list of operations, and returns what it leads to. It fails at the first step that

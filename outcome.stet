@@ -1,0 +1,34 @@
+// Checks what `plan` promises of its final layout, beyond the safety of the steps that lead there.
+// `check` doesn't ask these of a caller's own list.
+
+part proofs/opening
+
+import ./fixed { Fixed }
+import ./network { Edge, Network, NodeId, Part, Wiring }
+import ./replay { Plan }
+import ./rules { Path }
+
+// An overload that would be smaller with more switches open, if the plan leaves one.
+pub fn reducible_overload(plan: Plan) -> Part? {
+  claim (result is none) == rules.is_relieved(plan.network)
+
+  if plan.overloaded.is_empty() { return none }
+  wiring = plan.network.wiring() catch _ { panic("a plan's network is well formed") }
+  least = Fixed.of(plan.network, wiring).flow
+  proof all_open_carries_the_least(plan.network)
+  for at, part in plan.overloaded {
+    invariant every earlier in plan.overloaded[..at] {
+      rules.load_on(plan.network, earlier)
+        <= rules.load_on(rules.with_switches_open(plan.network), earlier)
+    }
+
+    load = match part {
+      :node(node) => plan.node_loads[node]
+      :edge(edge) => plan.edge_loads[edge]
+    }
+
+    if least.load_on(part) < load { return part }
+  }
+
+  none
+}
