@@ -7,6 +7,17 @@ import ./fixed { Fixed }
 import ./network { Edge, Network, NodeId, Part, Wiring }
 import ./replay { Plan }
 import ./rules { Path }
+import ./sound
+
+// A consumer whose supply was sound at the start, if the plan leaves one without it.
+pub fn lost_consumer(start: Network, wiring: Wiring, plan: Plan) -> NodeId? {
+  proved require start.is_wired_by(wiring)
+  claim (result is none) == rules.keeps_sound_supply(start, plan.network)
+
+  if plan.unserved.is_empty() { return none }
+  is_sound = sound.supply(start, wiring)
+  try plan.unserved.first_where(consumer => is_sound[consumer])
+}
 
 // An overload that would be smaller with more switches open, if the plan leaves one.
 pub fn reducible_overload(plan: Plan) -> Part? {

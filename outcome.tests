@@ -1,4 +1,4 @@
-import ./switching { check }
+import ./switching { Operation, check }
 import ./tests/samples { drawn, edge, node }
 
 test "an overload is noticed if opening a switch would reduce it, even without clearing it" {
@@ -7,4 +7,14 @@ test "an overload is noticed if opening a switch would reduce it, even without c
   expect reducible_overload(check(network, [:open(breaker)])) == :node(node(network, "north"))
   expect reducible_overload(check(network, [:open(lane)])) == :edge(breaker)
   expect reducible_overload(check(network, [:open(lane), :open(breaker)])) is none
+}
+
+test "cutting off a sound supply is noticed, and cutting off a faulted or overloaded one isn't" {
+  network = drawn(["north=9 -- a:1 -- b:1 -- c:1", "south=1 -- d:2"], faults: ["b"])
+  shed = Operation.open(edge(network, "south-d"))
+  nearest = check(network, [:open(edge(network, "a-b")), shed])
+  expect lost_consumer(network, network.wiring(), nearest) is none
+
+  too_far = check(network, [:open(edge(network, "north-a")), shed])
+  expect lost_consumer(network, network.wiring(), too_far) == node(network, "a")
 }

@@ -156,7 +156,7 @@ fn fed_faults(network: Network, flow: Flow) -> List<Part> {
   faults
 }
 
-fn overloads(network: Network, flow: Flow) -> List<Part> {
+pub fn overloads(network: Network, flow: Flow) -> List<Part> {
   proved require flow.describes(network)
   claim every part: Part { result.has(part) == rules.is_overloaded(network, part) }
 

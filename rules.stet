@@ -226,3 +226,55 @@ pub spec fn is_relieved(network: Network) -> Bool {
     }
   }
 }
+
+// A supply is sound if it outlasts these three rounds of opening switches. The first cuts off each
+// fault, with all that's fixed to it.
+pub spec fn with_faults_isolated(network: Network) -> Network {
+  with_opened(network, edge => {
+    edge.is_faulted or is_fixed_to_fault(network, edge.from) or is_fixed_to_fault(network, edge.to)
+  })
+}
+
+// The second opens each switch that's overloaded, or is fed through a part that is.
+pub spec fn with_overloads_shed(network: Network) -> Network {
+  with_opened(network, edge => {
+    is_beyond_overload(network, Int(edge.from)) or is_beyond_overload(network, Int(edge.to))
+  })
+}
+
+pub spec fn is_beyond_overload(network: Network, node: Int) -> Bool {
+  any part: Part { is_overloaded(network, part) and feeds(network, part, node) }
+}
+
+// The third cuts off each edge that's still overloaded, with all that's fixed to it, unless that
+// includes its source.
+pub spec fn with_overloads_cut_off(network: Network) -> Network {
+  with_opened(
+    network,
+    edge => goes_with_overload(network, edge.from) or goes_with_overload(network, edge.to),
+  )
+}
+
+pub spec fn goes_with_overload(network: Network, id: NodeId) -> Bool {
+  not has_supply(with_switches_open(network), Int(id)) and any site: NodeId {
+    is_overload_site(network, site) and are_fixed_together(network, site, id)
+  }
+}
+
+pub spec fn is_overload_site(network: Network, node: NodeId) -> Bool {
+  any id: EdgeId {
+    network.edges.get(Int(id)) is some(edge)
+      and edge.from == node
+      and is_overloaded(network, :edge(id))
+  }
+}
+
+pub spec fn has_sound_supply(network: Network, node: Int) -> Bool {
+  has_supply(with_overloads_cut_off(with_overloads_shed(with_faults_isolated(network))), node)
+}
+
+pub spec fn keeps_sound_supply(start: Network, end: Network) -> Bool {
+  every id: NodeId {
+    not (is_unserved(end, id) and has_sound_supply(start, Int(id)))
+  }
+}

@@ -37,6 +37,7 @@ pub fn plan(network: Network) -> Plan fails Refusal {
     rules.is_safe_run(network, result.operations, result.network)
   }
 
+  claim if succeeds { rules.keeps_sound_supply(network, result.network) }
   claim if succeeds { rules.is_relieved(result.network) }
   claim if succeeds {
     every reason: Problem { not reasons.stops_plan(network, reason) }
@@ -49,6 +50,12 @@ pub fn plan(network: Network) -> Plan fails Refusal {
   wiring = admission.admit(network) catch reason { fail Refusal.of(network, reason) }
   operations = planner.propose(network, wiring)
   checked = check(network, operations) catch refusal { panic("the planner has a bug: {refusal}") }
+  if outcome.lost_consumer(network, wiring, checked) is some(consumer) {
+    panic(
+      "the planner has a bug: it cut off {network.nodes[consumer].name}, whose supply was sound"
+    )
+  }
+
   if outcome.reducible_overload(checked) is some(part) {
     panic("the planner has a bug: it could have relieved {network.name_of(part)}")
   }

@@ -139,3 +139,28 @@ pub proof fn supply_follows_the_trees(trees: Trees, network: Network, node: Int,
     path_down_leads(trees, network, id)
   }
 }
+
+// What feeds a node is the node itself, its link, and whatever feeds its parent.
+pub proof fn fed_as_its_parent_is(trees: Trees, network: Network, node: NodeId) {
+  require trees.span(network), rules.has_node(network, node)
+  claim if trees.places[node].link is some(link) {
+    rules.has_node(network, link.parent)
+      and trees.places[link.parent].rank < trees.places[node].rank
+  }
+
+  claim every part: Part {
+    rules.feeds(network, part, Int(node))
+      == (rules.has_supply(network, Int(node))
+        and (part == :node(node)
+          or (trees.places[node].link is some(link)
+            and (part == :edge(link.edge) or rules.feeds(network, part, Int(link.parent))))))
+  } by {
+    prove trees.is_well_placed(network, node)
+    supply_follows_the_trees(trees, network, Int(node), part)
+    nothing_is_under_no_node(trees, Int(node))
+    if trees.places[node].link is some(link) {
+      prove trees.is_well_placed(network, link.parent)
+      supply_follows_the_trees(trees, network, Int(link.parent), part)
+    }
+  }
+}
