@@ -1,19 +1,19 @@
 // Checks what `plan` promises of its final layout, beyond the safety of the steps that lead there.
 // `check` doesn't ask these of a caller's own list.
 
-part proofs/opening
-
 import ./fixed { Fixed }
-import ./network { Edge, Network, NodeId, Part, Wiring }
+import ./network { Network, NodeId, Part, Wiring }
 import ./replay { Plan }
-import ./rules { Path }
+import ./rules
 import ./sound
 
 // A consumer whose supply was sound at the start, if the plan leaves one without it.
 pub fn lost_consumer(start: Network, wiring: Wiring, plan: Plan) -> NodeId? {
   proved require start.is_wired_by(wiring)
   claim (result is none) == rules.keeps_sound_supply(start, plan.network)
+  claim if result is none { rules.spares_healthy_feeders(start, plan.network) }
 
+  proof sound.healthy_feeders_are_sound(start)
   if plan.unserved.is_empty() { return none }
   is_sound = sound.supply(start, wiring)
   try plan.unserved.first_where(consumer => is_sound[consumer])
@@ -26,7 +26,7 @@ pub fn reducible_overload(plan: Plan) -> Part? {
   if plan.overloaded.is_empty() { return none }
   wiring = plan.network.wiring() catch _ { panic("a plan's network is well formed") }
   least = Fixed.of(plan.network, wiring).flow
-  proof all_open_carries_the_least(plan.network)
+  proof rules.all_open_carries_the_least(plan.network)
   for at, part in plan.overloaded {
     invariant every earlier in plan.overloaded[..at] {
       rules.load_on(plan.network, earlier)

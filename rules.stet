@@ -1,6 +1,8 @@
 // SPEC.md's rules, in terms of paths through the network. The claims elsewhere are written with
 // these definitions, which are never compiled and call none of the package's code.
 
+part proofs/opening
+
 import ./network { Amount, Edge, EdgeId, Network, NodeId, Operation, Part, Position }
 
 // `edges[i]` runs between `nodes[i]` and `nodes[i + 1]`.
@@ -276,5 +278,40 @@ pub spec fn has_sound_supply(network: Network, node: Int) -> Bool {
 pub spec fn keeps_sound_supply(start: Network, end: Network) -> Bool {
   every id: NodeId {
     not (is_unserved(end, id) and has_sound_supply(start, Int(id)))
+  }
+}
+
+// Whether the part is joined to the source, by edges that conduct.
+pub spec fn is_on_feeder(network: Network, source: NodeId, part: Part) -> Bool {
+  match part {
+    :node(id) => reaches(network, source, id)
+    :edge(id) => network.edges.get(Int(id)) is some(edge)
+      and edge.position is not :open
+      and reaches(network, source, edge.from)
+  }
+}
+
+pub spec fn is_healthy_feeder(network: Network, source: NodeId) -> Bool {
+  is_source(network, source)
+    and (every part: Part {
+      not (is_on_feeder(network, source, part) and is_overloaded(network, part))
+    })
+    and (every id: NodeId {
+      not (has_node(network, id) and network.nodes[id].is_faulted and reaches(network, source, id))
+    })
+    and every edge in network.edges {
+      not (edge.is_faulted and edge.position is not :open and reaches(network, source, edge.from))
+    }
+}
+
+// The plainest case of a sound supply, stated without the three rounds: trouble on one feeder never
+// costs a consumer on another its supply.
+pub spec fn spares_healthy_feeders(start: Network, end: Network) -> Bool {
+  every source: NodeId {
+    every id: NodeId {
+      if is_healthy_feeder(start, source) and reaches(start, source, id) {
+        not is_unserved(end, id)
+      }
+    }
   }
 }

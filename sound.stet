@@ -1,11 +1,13 @@
 // Works out whose supply is sound, and so has to be kept, without the planner's help.
 
+part proofs/feeders
+
 import ./fixed { Fixed, flow_after_opening, open_switches }
 import ./flow { Flow }
 import ./network { EdgeId, Network, NodeId, Part, Wiring }
 import ./replay { overloads }
-import ./rules
-import ./trees { fed_as_its_parent_is }
+import ./rules { Path }
+import ./trees { fed_as_its_parent_is, reach_goes_on, reached_all_along }
 
 // Whether each node has supply that's neither faulted nor overloaded.
 pub fn supply(network: Network, wiring: Wiring) -> SideTable<NodeId, Bool> {

@@ -38,6 +38,7 @@ pub fn plan(network: Network) -> Plan fails Refusal {
   }
 
   claim if succeeds { rules.keeps_sound_supply(network, result.network) }
+  claim if succeeds { rules.spares_healthy_feeders(network, result.network) }
   claim if succeeds { rules.is_relieved(result.network) }
   claim if succeeds {
     every reason: Problem { not reasons.stops_plan(network, reason) }

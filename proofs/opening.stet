@@ -1,41 +1,44 @@
-// Why no setting of the switches puts less load on a part than having them all open.
+// Why opening switches never adds to a load, so that having them all open gives the least.
 
-part of outcome
+part of rules
 
-proof fn feeds_with_all_open(network: Network, other: Network, part: Part, node: Int) {
-  require rules.only_opens(network, other)
-
-  spec opened = rules.with_switches_open(network)
-  claim if rules.feeds(opened, part, node) { rules.feeds(other, part, node) }
+proof fn opening_feeds_nothing_new(before: Network, after: Network, part: Part, node: Int) {
+  require only_opens(before, after)
+  claim if feeds(after, part, node) { feeds(before, part, node) }
 
   prove every path: Path {
-    if rules.supplies(opened, path, node) { rules.supplies(other, path, node) }
+    if supplies(after, path, node) { supplies(before, path, node) }
   }
 }
 
-proof fn load_with_all_open(network: Network, other: Network, part: Part) {
-  require rules.only_opens(network, other)
+pub proof fn opening_adds_no_load(before: Network, after: Network, part: Part) {
+  require only_opens(before, after)
+  claim load_on(after, part) <= load_on(before, part)
 
-  spec opened = rules.with_switches_open(network)
-  claim rules.load_on(opened, part) <= rules.load_on(other, part)
-
-  prove every node in 0..network.nodes.size {
-    if rules.feeds(opened, part, node) { rules.feeds(other, part, node) }
+  prove every node in 0..before.nodes.size {
+    if feeds(after, part, node) { feeds(before, part, node) }
   } by {
-    feeds_with_all_open(network, other, part, node)
+    opening_feeds_nothing_new(before, after, part, node)
   }
 }
 
-proof fn all_open_carries_the_least(network: Network) {
-  spec opened = rules.with_switches_open(network)
-  claim rules.only_opens(network, opened)
+pub proof fn all_open_carries_the_least(network: Network) {
+  spec opened = with_switches_open(network)
+  claim only_opens(network, opened)
   claim every other: Network {
     every part: Part {
-      if rules.only_opens(network, other) {
-        rules.load_on(opened, part) <= rules.load_on(other, part)
-      }
+      if only_opens(network, other) { load_on(opened, part) <= load_on(other, part) }
     }
   } by {
-    load_with_all_open(network, other, part)
+    prove only_opens(other, opened)
+    opening_adds_no_load(other, opened, part)
+  }
+}
+
+pub proof fn open_edge_carries_nothing(network: Network, id: EdgeId) {
+  claim if network.edges.get(Int(id)) is some(edge) and edge.position is :open {
+    load_on(network, :edge(id)) == 0
+  } by {
+    prove every node in 0..network.nodes.size { not feeds(network, :edge(id), node) }
   }
 }

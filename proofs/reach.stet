@@ -25,7 +25,13 @@ proof fn path_goes_on(
   }
 }
 
-proof fn reach_goes_on(network: Network, from: NodeId, near: NodeId, edge: EdgeId, far: NodeId) {
+pub proof fn reach_goes_on(
+  network: Network,
+  from: NodeId,
+  near: NodeId,
+  edge: EdgeId,
+  far: NodeId,
+) {
   require rules.connects(network, edge, near, far), rules.has_node(network, far)
   claim if rules.reaches(network, from, near) { rules.reaches(network, from, far) }
 
@@ -33,6 +39,25 @@ proof fn reach_goes_on(network: Network, from: NodeId, near: NodeId, edge: EdgeI
     if rules.leads(network, path, from, near) { rules.reaches(network, from, far) }
   } by {
     path_goes_on(network, path, from, near, edge, far)
+  }
+}
+
+pub proof fn reached_all_along(
+  network: Network,
+  start: NodeId,
+  path: Path,
+  from: NodeId,
+  to: NodeId,
+  steps: Int,
+) {
+  require rules.leads(network, path, from, to), 0 <= steps <= path.edges.size
+  claim rules.reaches(network, start, path.nodes[steps]) == rules.reaches(network, start, from)
+  decreases steps
+
+  if steps > 0 {
+    reached_all_along(network, start, path, from, to, steps - 1)
+    reach_goes_on(network, start, path.nodes[steps - 1], path.edges[steps - 1], path.nodes[steps])
+    reach_goes_on(network, start, path.nodes[steps], path.edges[steps - 1], path.nodes[steps - 1])
   }
 }
 
