@@ -1,8 +1,9 @@
 // Plans for networks of a real size, and prints how long each took. The package checks each plan's
-// safety itself, so this is about whether it finishes and how much it restores.
+// safety itself, so this is about whether it finishes, whom it keeps supplied and how much it
+// restores.
 
 import random
-import switching { Network, NodeId, Plan, check, plan }
+import switching { EdgeId, Network, NodeId, Plan, check, plan }
 
 // Each substation feeds about `span` by `span` of a square grid's nodes.
 const span = 30
@@ -80,6 +81,18 @@ fn without_middle_source(take network: Network) -> Network {
   network
 }
 
+// Faults one closed switch in 200, and takes a fifth of the first source's capacity.
+fn after_storm(take network: Network) -> Network {
+  var rng = random.new(2)
+  for edit edge in network.edges {
+    edge.is_faulted = edge.position is :closed and rng.chance(0.005)
+  }
+
+  edit first = network.nodes.first_where(node => node.role is :source(_)) else panic("no source")
+  if first.role is :source(capacity) { first.role = :source(capacity * 4 / 5) }
+  network
+}
+
 // One line of consumers between two sources, with a fault at the end that feeds it.
 fn long_line(size: Int) -> Network {
   var network = Network {}, last = network.add_source("west", capacity: size)
@@ -100,12 +113,45 @@ fn long_line(size: Int) -> Network {
   network
 }
 
+// Whether each node has a path from a source with no faulted or overloaded part on it. Only
+// switches and sources are faulted in these networks, so no fault takes a neighbor with it.
+fn sound_nodes(start: Network) -> List<Bool> {
+  var isolated = copy start
+  for edit edge in isolated.edges {
+    if edge.is_faulted { edge.position = :open }
+  }
+
+  overloaded = Set.of((check(isolated, []) catch refusal { panic("{refusal}") }).overloaded)
+  var neighbors = List.filled(start.nodes.size, List<NodeId>()), waiting = List<NodeId>()
+  for id: EdgeId, edge in isolated.edges {
+    if edge.position is :open or overloaded.has(:edge(id)) { continue }
+    neighbors[Int(edge.from)].push(edge.to)
+    neighbors[Int(edge.to)].push(edge.from)
+  }
+
+  for id: NodeId, node in start.nodes {
+    if node.role is :source(_) and not node.is_faulted and not overloaded.has(:node(id)) {
+      waiting.push(id)
+    }
+  }
+
+  var is_sound = List.filled(start.nodes.size, false)
+  while waiting.pop() is some(node) {
+    is_sound[Int(node)] = true
+    waiting.extend(neighbors[Int(node)].filter(next => not is_sound[Int(next)]))
+  }
+
+  is_sound
+}
+
 fn timed_plan(title: Str, network: Network) -> Plan {
   start = Clock.monotonic()
   result = plan(network) catch refusal { panic("{title}: {refusal}") }
   counts = "{network.nodes.size} nodes, {result.operations.size} operations, {result.unserved.size} unserved"
   Console.print("{title}: {counts}, in {Clock.monotonic() - start}")
   if not result.overloaded.is_empty() { panic("{title}: an overload is left") }
+  is_sound = sound_nodes(network)
+  if result.unserved.any(id => is_sound[Int(id)]) { panic("{title}: a sound supply was cut off") }
   result
 }
 
@@ -128,6 +174,8 @@ fn main() -> u8 {
     timed_plan("one in a city", without_middle_source(town(11, 30))).unserved.is_empty(),
     utilization(timed_plan("too little room for it", without_middle_source(town(3, 8)))) >= 99,
     utilization(timed_plan("every source overloaded", town(3, -5))) >= 99,
+    // The planner leaves 19 today, which may not be the fewest possible.
+    timed_plan("a storm", after_storm(town(3, 4))).unserved.size <= 19,
     timed_plan("a long line", long_line(5_000)).operations.size == 2,
   ]
 
