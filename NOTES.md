@@ -18,7 +18,7 @@
 - Switches that feed a fault open first, then the others that isolate a fault or shed load. The moves follow, highest priority first, except that one which cuts off nobody else goes before one that does. A move that another is fed through comes before it, and is at least as urgent.
 - Within one priority, serving more load is better than serving more consumers, and the largest loads are placed first. Fewer operations only count after that.
 - To make room for one consumer, at most 64 branches are moved to neighbors that then have to pass load on in their turn. So room is found along a chain of 65 full feeders, but no further.
-- A consumer with no load is restored like any other. A junction is only fed if that serves someone or saves an operation.
+- A consumer with no load is restored like any other. A junction that serves nobody is only fed if leaving it without supply would take as many operations, or more.
 - Nodes that fixed edges join get supply together or not at all. So a consumer who is fixed to a fault, or to an edge that would be overloaded even with every switch beyond it open, goes unserved, and so may those fed through them. Rule 5 doesn't count their supply as sound.
 - A switch with no supply at either end is left as it is, even next to a fault. A plan keeps faults dead, but doesn't fence them off for a repair crew.
 - A faulted source still counts as a source, so a network that joins it to another one is refused. So is a loop in a part with no supply.

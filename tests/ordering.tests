@@ -54,3 +54,22 @@ test "a consumer with no load counts as somebody who would be cut off" {
   expect steps(plan(network))
     == "open a-sensor, close sensor-east, open north-a, close a-west, close sensor-c"
 }
+
+test "when others have to be cut off to make room, one heavy branch goes and not several" {
+  network = drawn([
+    "south=6 --1 a:6!1 .. north=10",
+    "north --0 b:1 .. south",
+    "north --0 c:4 .. south",
+    "north --0 d:1 .. south",
+  ])
+  expect steps(plan(network)).starts_with("open south-a, open north-c, close a-north")
+}
+
+test "room is made nearest the tie first, since that makes room further up too" {
+  network = drawn([
+    "south=7 --1 a:6!1 .. hub --6 north=11",
+    "hub --0 b:2 .. south",
+    "north --0 c:5 .. south",
+  ])
+  expect steps(plan(network)).starts_with("open south-a, open hub-b, close a-hub")
+}

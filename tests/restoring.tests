@@ -131,6 +131,32 @@ test "a branch can be passed on through a tie that's open at both ends" {
   expect result.unserved.is_empty() and result.operations.size == 4
 }
 
+test "a branch can be passed on through several empty junctions" {
+  result = plan(drawn(["a:4 .. b:3 -- north=8", "b -- c:5 .. one .. two .. three .. south=5"]))
+  expect result.unserved.is_empty() and result.operations.size == 6
+}
+
+test "a junction that was only fed in the search for a tie is left without supply" {
+  network = drawn(["a:4 .. b:3 -- north=8", "spur .. b -- c:5 .. south=5"])
+  expect steps(plan(network)) == "open b-c, close c-south, close a-b"
+}
+
+test "a junction keeps its supply if cutting it off would save no operation" {
+  expect steps(plan(drawn(["north=9 -- pole -- b:1"], faults: ["b"]))) == "open pole-b"
+  expect steps(plan(drawn(["north=1 -- pole -- b:2"]))) == "open pole-b"
+}
+
+test "if one full neighbor can't make room, the next is tried" {
+  network = drawn(["b:4 -- west=4 .. a:4 .. east=4 -- c:4 .. south=4"])
+  expect steps(plan(network)) == "open east-c, close c-south, close a-east"
+}
+
+test "a consumer's priority is 0 unless it's given" {
+  var network = Network {}
+  farm = network.add_consumer("farm", load: 1)
+  expect network.nodes[farm].role == :consumer(1, 0)
+}
+
 test "an island isn't split if one tie can take it all" {
   expect steps(plan(drawn(["west=5 .. a:5!1 -- b:3 .. east=8"]))) == "close b-east"
 }

@@ -43,6 +43,28 @@ fn expect_no_needless_steps(start: Network, result: Plan) {
   }
 }
 
+fn expect_dead_switches_left_alone(result: Plan) {
+  is_live = model.live_nodes(result.network)
+  for operation in result.operations {
+    edge = result.network.edges[operation.edge()]
+    expect is_live[Int(edge.from)] or is_live[Int(edge.to)]
+  }
+}
+
+// Leaving a branch that has no consumers without supply mustn't take fewer operations.
+fn expect_no_idle_branch(start: Network, result: Plan) {
+  for id: EdgeId, switch in result.network.edges {
+    if switch.position != :closed { continue }
+    var without = copy result.network
+    without.edges[id].position = :open
+    if model.unserved(without).size > result.unserved.size { continue }
+
+    is_live = model.live_nodes(without)
+    needed = without.edges.filter(edge => is_live[Int(edge.from)] or is_live[Int(edge.to)])
+    expect needed.count(edge => not start.edges.has(edge)) >= result.operations.size
+  }
+}
+
 fn expect_rules(network: Network) {
   if model.has_inseparable_fault(network) {
     expect plan(network) fails Refusal { problem: :cannot_isolate(source), .. }
@@ -56,6 +78,8 @@ fn expect_rules(network: Network) {
   expect_overloads_relieved(result)
   expect_no_easy_gain(result)
   expect_no_needless_steps(network, result)
+  expect_dead_switches_left_alone(result)
+  expect_no_idle_branch(network, result)
 }
 
 test "a plan keeps every rule" (seed: u32) {
