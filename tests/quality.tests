@@ -46,3 +46,20 @@ test "nearly all small networks get the best layout, in the fewest operations" {
   // That one has room for 6. Loads of 2 and 4 would fill it, but the load of 5 is served first.
   expect misses == [91]
 }
+
+// These networks are too large to try every setting, so the mark is what the planner does today.
+// Raise it when the search improves.
+test "larger networks are served no worse than before, in no more operations" {
+  set_time_limit(120s)
+  var totals = List.filled(6, 0), operations = 0
+  for seed in 0..5000 {
+    network = samples.with_more_ties(samples.radial_network(seed, max_nodes: 40), seed)
+    if model.has_inseparable_fault(network) { continue }
+    result = plan(network)
+    for at, amount in served(result.network) { totals[at] += amount }
+    operations += result.operations.size
+  }
+
+  expect totals >= [42060, 14645, 36352, 13365, 34132, 12792]
+  expect operations <= 41661
+}
