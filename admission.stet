@@ -16,10 +16,6 @@ pub fn admit(network: Network) -> Wiring fails Problem {
 
   wiring = network.wiring()
   _ = Trees.of(network, wiring)
-  prove every problem: Problem { not reasons.is_malformed(network, problem) } by {
-    reasons.well_formed_has_no_problem(network, problem)
-  }
-
   is_faulted = Fixed.of(network, wiring).joined_to_faults(network)
   for id: NodeId, node in network.nodes {
     if node.is_working_source() and is_faulted[id] { fail :cannot_isolate(id) }

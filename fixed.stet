@@ -16,7 +16,6 @@ pub fn Fixed.of(network: Network, wiring: Wiring) -> Fixed {
 
   var opened = copy network
   open_switches(edit opened, _ => true)
-  prove opened == rules.with_switches_open(network)
   Fixed { flow: flow_after_opening(opened, wiring) }
 }
 

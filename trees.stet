@@ -33,13 +33,13 @@ pub fn Trees.of(network: Network, wiring: Wiring) -> Trees fails Problem {
   nowhere = Place { root: NodeId(0), link: none, rank: unplaced }
   var trees = Trees { places: SideTable.filled(network.nodes, nowhere), order: [] }
   for id: NodeId, node in network.nodes {
-    invariant trees.are_sound(network) and trees.are_grown(network, trees.order.size)
     invariant every place in trees.places.items {
       place.rank == unplaced or (rules.is_source(network, place.root) and Int(place.root) < Int(id))
     }
 
     if node.role is not :source(_) { continue }
     if trees.has(id) {
+      // The links lead here from an earlier source.
       proof root_reaches(trees, network, id)
       fail :joined_sources(trees.places[id].root, id)
     }
@@ -54,7 +54,6 @@ pub fn Trees.of(network: Network, wiring: Wiring) -> Trees fails Problem {
       }
     }
 
-    invariant trees.are_sound(network) and trees.are_grown(network, trees.order.size)
     invariant every at in 0..Int(id) { trees.places.items[at].rank != unplaced }
 
     if not trees.has(id) { trees.grow(network, wiring, id) }
@@ -94,20 +93,9 @@ fn Trees.grow(edit self, network: Network, wiring: Wiring, root: NodeId) {
   var next = @order.size
   @add(root, root, none)
   while next < @order.size {
-    invariant first <= next <= @order.size and @are_grown(network, next)
-    invariant @are_sound(network) and @extend(old self)
-    invariant every rank in first..@order.size { @places[@order[rank]].root == root }
-    invariant every at, place in @places.items {
-      place == (old self).places.items[at] or place.root == root
-    }
-
     parent = @order[next]
     for done, edge in wiring[parent] {
       invariant next < @order.size and @order[next] == parent and @are_grown(network, next)
-      invariant every at, place in @places.items {
-        place == (old self).places.items[at] or place.root == root
-      }
-
       invariant every id in wiring[parent][..done] { @have_followed(network.edges[id], next + 1) }
       invariant @are_sound(network) and @extend(old self)
       invariant @places[root].rank != unplaced and @places[root].link is none

@@ -30,7 +30,6 @@ proof fn path_keeps_to_feeder(
     rules.reaches(start, source, node) == rules.reaches(start, source, to)
   }
 
-  prove rules.leads(start, path, from, to)
   prove every i in 0..path.nodes.size {
     rules.reaches(start, source, path.nodes[i]) == rules.reaches(start, source, from)
   } by {
@@ -45,7 +44,6 @@ proof fn fixed_to_the_feeder(start: Network, now: Network, source: NodeId, node:
   }
 
   opened = rules.with_switches_open(now)
-  prove rules.only_opens(start, opened)
   prove every site: NodeId {
     every path: Path {
       if rules.leads(opened, path, site, node) { rules.reaches(start, source, site) }
@@ -85,6 +83,7 @@ proof fn nothing_to_open_at(start: Network, now: Network, source: NodeId, node: 
   prove every part: Part {
     if rules.is_overloaded(now, part) { not rules.feeds(now, part, Int(node)) }
   } by {
+    // What's overloaded is off the feeder, and what feeds the node is on it.
     feeder_stays_within_capacity(start, now, source, part)
     fed_by_the_feeder(start, now, source, node, part)
   }
@@ -94,10 +93,6 @@ proof fn nothing_to_open_at(start: Network, now: Network, source: NodeId, node: 
   } by {
     feeder_stays_within_capacity(start, now, source, :edge(id))
     rules.open_edge_carries_nothing(now, id)
-  }
-
-  prove every site: NodeId {
-    if rules.reaches(start, source, site) { not rules.is_fault_site(now, site) }
   }
 }
 
@@ -115,9 +110,10 @@ proof fn each_round_spares(start: Network, now: Network, source: NodeId) {
       not edge.is_faulted and is_untouched(now, edge.from) and is_untouched(now, edge.to)
     }
   } by {
-    prove rules.is_on_feeder(start, source, :edge(id))
     reach_goes_on(start, source, start.edges[id].from, id, start.edges[id].to)
     nothing_to_open_at(start, now, source, start.edges[id].from)
+
+    // The far end is on the feeder too.
     nothing_to_open_at(start, now, source, start.edges[id].to)
   }
 }
@@ -125,8 +121,6 @@ proof fn each_round_spares(start: Network, now: Network, source: NodeId) {
 proof fn path_is_spared(start: Network, now: Network, path: Path, source: NodeId, node: NodeId) {
   require spares(start, now, source), rules.leads(start, path, source, node)
   claim rules.leads(now, path, source, node)
-
-  prove rules.reaches(start, source, node)
 
   path_keeps_to_feeder(start, start, source, path, source, node)
 }
@@ -143,7 +137,6 @@ pub proof fn healthy_feeders_are_sound(start: Network) {
     isolated = rules.with_faults_isolated(start)
     shed = rules.with_overloads_shed(isolated)
     prove rules.leads(start, Path { nodes: [source], edges: [] }, source, source)
-    prove not start.nodes[source].is_faulted
     rest = rules.with_overloads_cut_off(shed)
     each_round_spares(start, start, source)
     each_round_spares(start, isolated, source)

@@ -2,23 +2,12 @@
 
 part of rules
 
-proof fn opening_feeds_nothing_new(before: Network, after: Network, part: Part, node: Int) {
-  require only_opens(before, after)
-  claim if feeds(after, part, node) { feeds(before, part, node) }
-
-  prove every path: Path {
-    if supplies(after, path, node) { supplies(before, path, node) }
-  }
-}
-
 pub proof fn opening_adds_no_load(before: Network, after: Network, part: Part) {
   require only_opens(before, after)
   claim load_on(after, part) <= load_on(before, part)
 
   prove every node in 0..before.nodes.size {
     if feeds(after, part, node) { feeds(before, part, node) }
-  } by {
-    opening_feeds_nothing_new(before, after, part, node)
   }
 }
 
@@ -30,7 +19,6 @@ pub proof fn all_open_carries_the_least(network: Network) {
       if only_opens(network, other) { load_on(opened, part) <= load_on(other, part) }
     }
   } by {
-    prove only_opens(other, opened)
     opening_adds_no_load(other, opened, part)
   }
 }

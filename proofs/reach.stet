@@ -56,6 +56,8 @@ pub proof fn reached_all_along(
 
   if steps > 0 {
     reached_all_along(network, start, path, from, to, steps - 1)
+
+    // Supply can cross an edge either way.
     reach_goes_on(network, start, path.nodes[steps - 1], path.edges[steps - 1], path.nodes[steps])
     reach_goes_on(network, start, path.nodes[steps], path.edges[steps - 1], path.nodes[steps - 1])
   }
@@ -72,6 +74,8 @@ proof fn reached_with_its_root(trees: Trees, network: Network, from: NodeId, nod
 
   if trees.places[node].link is some(link) {
     reached_with_its_root(trees, network, from, link.parent)
+
+    // The link can be crossed downward as well as upward.
     reach_goes_on(network, from, link.parent, link.edge, node)
     reach_goes_on(network, from, node, link.edge, link.parent)
   }
@@ -86,6 +90,8 @@ proof fn one_tree_is_joined(trees: Trees, network: Network, a: NodeId, b: NodeId
   prove rules.leads(network, Path { nodes: [a], edges: [] }, a, a)
 
   reached_with_its_root(trees, network, a, a)
+
+  // So `a` reaches the root, and from there every node of the tree.
   reached_with_its_root(trees, network, a, b)
 }
 

@@ -2,10 +2,6 @@
 
 part of reasons
 
-pub proof fn well_formed_has_no_problem(network: Network, problem: Problem) {
-  claim not (is_well_formed(network) and is_malformed(network, problem))
-}
-
 proof fn run_has_one_result(start: Network, operations: [Operation], one: Network, other: Network) {
   require rules.is_safe_run(start, operations, one), rules.is_safe_run(start, operations, other)
   claim one == other
@@ -23,16 +19,6 @@ proof fn run_has_one_result(start: Network, operations: [Operation], one: Networ
   }
 }
 
-proof fn stopped_step_is_unsafe(
-  before: Network,
-  operation: Operation,
-  after: Network,
-  problem: Problem,
-) {
-  require stops_step(before, operation, problem)
-  claim not rules.is_safe_step(before, operation, after)
-}
-
 proof fn stopped_run_is_unsafe(
   start: Network,
   operations: [Operation],
@@ -46,7 +32,6 @@ proof fn stopped_run_is_unsafe(
 
   earlier = operations[..operations.size - 1]
   if step < earlier.size {
-    prove earlier[..step] == operations[..step]
     prove every before: Network { not rules.is_safe_run(start, earlier, before) } by {
       stopped_run_is_unsafe(start, earlier, problem, step, before)
     }
@@ -61,7 +46,6 @@ proof fn stopped_run_is_unsafe(
       }
     } by {
       run_has_one_result(start, earlier, a, b)
-      stopped_step_is_unsafe(b, operations[step], end, problem)
     }
   }
 }
@@ -86,7 +70,6 @@ pub proof fn true_refusal_is_needed(
       stopped_run_is_unsafe(start, operations, problem, index, end)
     }
   } else {
-    well_formed_has_no_problem(start, problem)
     prove every a: Network {
       every b: Network {
         if rules.is_safe_run(start, operations, a) and rules.is_safe_run(start, operations, b) {

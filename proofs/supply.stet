@@ -59,6 +59,7 @@ proof fn path_descends(trees: Trees, network: Network, path: Path, from: NodeId,
     trees.places[path.nodes[i + 1]].link == some(Link { edge, parent: path.nodes[i] })
   }
 
+  // A root has no link, so the first step has to be away from it.
   if path.edges.size > 0 { path_keeps_descending(trees, network, path, from, to, 0) }
 }
 
@@ -155,11 +156,8 @@ pub proof fn fed_as_its_parent_is(trees: Trees, network: Network, node: NodeId) 
           or (trees.places[node].link is some(link)
             and (part == :edge(link.edge) or rules.feeds(network, part, Int(link.parent))))))
   } by {
-    prove trees.is_well_placed(network, node)
     supply_follows_the_trees(trees, network, Int(node), part)
-    nothing_is_under_no_node(trees, Int(node))
     if trees.places[node].link is some(link) {
-      prove trees.is_well_placed(network, link.parent)
       supply_follows_the_trees(trees, network, Int(link.parent), part)
     }
   }
