@@ -12,6 +12,7 @@
 4. Each edge's reported load is exactly the sum of the loads that it feeds, and the consumers reported as unserved are exactly those with no path to a working source.
 5. A consumer whose supply is neither faulted nor overloaded still has supply when the plan ends.
 6. The plan leaves no overload that opening a switch could reduce.
+7. A refusal's reason is true, and names the part and the step that have the problem.
 
 ## Other rules
 - A branch is moved by opening first and closing afterward, so its consumers are interrupted, even if their supply was sound. They're off for just one step where the order allows it.
@@ -20,6 +21,7 @@
 - To make room for one consumer, at most 64 branches are moved to neighbors that then have to pass load on in their turn. So room is found along a chain of 65 full feeders, but no further.
 - A consumer with no load is restored like any other. A junction that serves nobody is only fed if leaving it without supply would take as many operations, or more.
 - Nodes that fixed edges join get supply together or not at all. So a consumer who is fixed to a fault, or to an edge that would be overloaded even with every switch beyond it open, goes unserved, and so may those fed through them. Rule 5 doesn't count their supply as sound.
+- For rule 5, overloads are judged once the faults are cut off, so one that goes away with a fault costs nobody their supply. Those who are fixed to a working source always keep theirs.
 - A switch with no supply at either end is left as it is, even next to a fault. A plan keeps faults dead, but doesn't fence them off for a repair crew.
 - A faulted source still counts as a source, so a network that joins it to another one is refused. So is a loop in a part with no supply.
 - A network is refused if its loads add up to more than an Int holds.

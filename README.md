@@ -69,18 +69,31 @@ These hold for every `Plan`, from either call. rules.stet states them in terms o
 - No step pushes an edge or a source beyond its capacity, or adds to an overload that's already there.
 - Each reported load is exactly the sum of the loads that the edge or node feeds. `unserved` has just the consumers with no path to a working source, and `overloaded` has just the parts that are beyond their capacity.
 
-The search itself isn't proved. Its steps are **checked on every call**, and it's that check which is proved. If the search ever proposed an unsafe step, `plan` would panic rather than return it.
+These hold too for a `Plan` from `plan`.
+- A consumer with a sound supply still has supply at the end. A supply is sound if it's neither faulted nor overloaded, as NOTES.md spells out. In particular, a feeder with no fault and no overload loses no consumer.
+- No overload is left that opening more switches could reduce.
+
+The search itself isn't proved. Its answer is **checked on every call** against all of the rules above, and it's those checks which are proved. If the search ever broke a rule, `plan` would panic rather than return its answer.
+
+These hold for every `Refusal`, and reasons.stet states them.
+- Its `problem` is true of the very edge, source or fault that it names. If it has a `step`, that step has the problem, and the steps before it are safe.
+- Neither call accepts a malformed network: one with a loop, joined sources, an edge to an unknown node, or loads that add up to more than an Int holds.
+- `plan` refuses just those networks, and the ones with a fault fixed to a working source.
+- On a network that isn't malformed, `check` refuses no list that's safe and leaves no fault fed.
+
+The proofs are about calls that return or refuse. They don't say that a call ends, or that it doesn't panic. Indexes and sums are guarded at run time.
 
 ## What's only tested
 
 Against a slow, plain model, on random networks:
-- `plan` returns a plan for any network but those above, and `check` refuses no safe list.
-- A consumer whose supply is neither faulted nor overloaded still has supply at the end.
-- No overload is left that opening a switch could reduce, and no consumer is left whom closing one more switch could serve.
-- No switch is operated twice, and none at all if there's nothing to mend.
+- `plan` finds a plan, without a panic, for any network that it doesn't refuse.
+- It restores supply: no consumer is left whom closing one more switch could serve. The proofs would accept a plan that restored nobody.
+- No switch is operated twice, none with no supply at either end, and none at all if there's nothing to mend.
 - The operations come in the order that NOTES.md gives.
 
-**The plan isn't always the best possible one,** since finding that is NP-hard. A test tries every setting of the switches on several hundred networks of up to 9 nodes. On all but one, the plan serves as much as these rules allow, in the fewest operations. Expect a wider gap on large networks with little room to spare.
+By examples: who gets scarce room, how far room is passed along, and the wording of a refusal, including the names in it.
+
+**The plan isn't always the best possible one,** since finding that is NP-hard. A test tries every setting of the switches on several hundred networks of up to 9 nodes. On all but one, the plan serves as much as these rules allow, in the fewest operations. Expect a wider gap on large networks with little room to spare. Another test keeps the totals for 5,000 networks of up to 40 nodes from getting worse.
 
 ## Speed
 
@@ -91,6 +104,7 @@ test/large.stet plans for these, and took about this long on one core:
 | One of 9 substations lost | 8,100 | 70 | 0.05 s |
 | The same, with too little room for its load | 8,100 | 340 | 2 s |
 | All 9 overloaded | 8,100 | 520 | 6 s |
+| One switch in 200 faulted, and a substation weakened | 8,100 | 95 | 0.1 s |
 | One of 121 substations lost | 108,900 | 70 | 2 s |
 
 Checking a step takes time in proportion to the whole network. The search is slow when many consumers can't be served: with ten of 100 substations lost and little room, a network of 90,000 nodes took two minutes.
