@@ -1,7 +1,7 @@
 // Networks for the tests. The random ones have tight capacities, so that the limits matter.
 
 import random
-import switching { Edge, EdgeId, Network, NodeId, Plan, Position }
+import switching { Edge, EdgeId, Network, NodeId, Plan, Position, check }
 
 // Draws a network from a list of lines such as "north=50 -- mill:10 .. farm:3!2 == barn".
 // - `north=50` is a source, `mill:10` a consumer, `farm:3!2` one with a priority, and `barn` a
@@ -109,7 +109,41 @@ pub fn radial_network(seed: Int, max_nodes: Int = 12) -> Network {
   shuffled(network, edit rng)
 }
 
-// The same, with some ties closed, so that it may have loops and joined sources.
+// Long feeders that serve everyone, with open ties between them. The sources and half of the edges
+// have little room to spare.
+pub fn well_run_network(seed: Int, size: Int) -> Network {
+  var rng = random.new(seed), network = Network {}
+  (sources, most_spare, plenty) = (rng.between(2, 4), rng.between(0, 12), 10 * size)
+  for at in 0..sources { network.add_source("s{at}", capacity: plenty) }
+  for at in sources..size {
+    added = if rng.chance(0.25) {
+      network.add_junction("j{at}")
+    } else {
+      network.add_consumer("c{at}", load: rng.between(1, 9), priority: rng.between(-1, 1))
+    }
+
+    parent = NodeId(at - rng.between(1, min(at, 8)))
+    network.add_edge("e{at}", parent, added, plenty, if rng.chance(0.25) { :fixed } else { :closed })
+  }
+
+  usual = check(network, []) catch refusal { panic("{refusal}") }
+  for id: EdgeId, edit edge in network.edges {
+    if rng.chance(0.5) { edge.capacity = usual.edge_loads[id] + rng.between(0, most_spare) }
+  }
+
+  for at in 0..sources {
+    network.nodes[at].role = :source(usual.node_loads.items[at] + rng.between(0, most_spare))
+  }
+
+  for at in 0..rng.between(1, size / 3) {
+    (from, to) = (NodeId(rng.below(size)), NodeId(rng.below(size)))
+    network.add_edge("t{at}", from, to, rng.between(0, 2 * size), :open)
+  }
+
+  shuffled(network, edit rng)
+}
+
+// A radial network with some ties closed, so that it may have loops and joined sources.
 pub fn any_network(seed: Int) -> Network {
   var rng = random.stream(seed, 1), network = radial_network(seed)
   for edit edge in network.edges {
