@@ -3,7 +3,7 @@
 
 import ../network { Amount, EdgeId, Network, NodeId, Position, Wiring }
 import ../trees { Link }
-import ./sections { SectionId, Sections, Worth, worth_of }
+import ./sections { Exit, SectionId, Sections, Worth, worth_of }
 
 // `load` is what's fed at or through the node, and `limit` is the most that its link, or the
 // source itself, may carry.
@@ -76,6 +76,16 @@ pub fn Draft.position(self, id: EdgeId) -> Position {
 pub fn Draft.is_spare_tie(self, id: EdgeId) -> Bool {
   edge = @network.edges[id]
   @sections.is_usable[id] and @is_live(edge.from) and @is_live(edge.to) and @position(id) is :open
+}
+
+// Whether the exit leads to a live node, by a switch that can carry this load.
+pub fn Draft.could_feed(self, exit: Exit, load: Amount) -> Bool {
+  @is_live(exit.outside) and load <= @network.edges[exit.edge].capacity
+}
+
+// The first node on the way up from a live one that hasn't room for this much more.
+pub fn Draft.first_without_room(self, from: NodeId, load: Amount) -> NodeId? {
+  try @path(from).first_where(node => load > @room_at(node))
 }
 
 // Whether the edge is a switch from a live node to a dead section that has no load.

@@ -2,6 +2,7 @@
 // which to reach it. Nothing in this folder is trusted, since replay.stet checks what it proposes.
 
 import ../network { Network, Operation, Wiring }
+import ./branches
 import ./draft { Draft }
 import ./ordering
 import ./restoring { Preference }
@@ -10,18 +11,30 @@ import ./tidying
 
 // The network has to be well formed, with a switch between each working source and any fault.
 pub fn propose(network: Network, wiring: Wiring) -> List<Operation> {
-  sections = Sections.of(network)
-  var draft = Draft.new(network, wiring, sections)
-  draft.shed_overloads()
-  draft.settle()
-  ordering.operations_for(best_layout(draft))
+  proved require network.is_wired_by(wiring)
+
+  sections = Sections.of(network, wiring)
+  standing = Draft.new(network, wiring, sections)
+  var best = by_sections(standing)
+  if branches.moved_whole(standing) is some(start) {
+    best = better(best, layout(start, :fewest_closes))
+  }
+
+  ordering.operations_for(best)
 }
 
-// Neither preference is always the better one, so both are tried unless the first serves everyone.
-fn best_layout(start: Draft) -> Draft {
+// Sheds the overloads, and then restores a section at a time. Neither preference is always the
+// better one, so both are tried unless the first serves everyone.
+fn by_sections(take start: Draft) -> Draft {
+  start.shed_overloads()
+  start.settle()
   first = layout(start, :fewest_closes)
   if restoring.wanted(first).is_empty() { return first }
-  second = layout(start, :lightest)
+  better(first, layout(start, :lightest))
+}
+
+// The one that serves more, or else takes fewer operations. The first wins a tie.
+fn better(take first: Draft, take second: Draft) -> Draft {
   if (second.worth(), -second.steps) > (first.worth(), -first.steps) { second } else { first }
 }
 

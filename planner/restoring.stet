@@ -1,7 +1,6 @@
 // Brings supply to the dead sections, one at a time and the worthiest first.
 
 import ../network { Amount, EdgeId }
-import ../trees { Link }
 import ./draft { Draft }
 import ./sections { Exit, SectionId }
 import ./transfers { Bottlenecks }
@@ -128,8 +127,5 @@ fn Search.feed(self, edit draft: Draft, route: Route) {
     node = exit.inside
   }
 
-  draft.connect(
-    Link { edge: route.exit.edge, parent: route.exit.outside },
-    (edge, _) => switches.has(edge),
-  )
+  draft.connect(route.exit.link(), (edge, _) => switches.has(edge))
 }

@@ -2,12 +2,17 @@
 // whole or not at all.
 
 import graph { UnionFind }
-import ../network { Amount, EdgeId, Network, NodeId }
+import ../network { Amount, EdgeId, Network, NodeId, Wiring }
+import ../sound
+import ../trees { Link }
 
 pub type SectionId = index of Sections.all
 
 // A healthy switch on the edge of a section, with its end in that section and its other end.
 pub data Exit { edge: EdgeId, inside: NodeId, outside: NodeId }
+
+// The link that feeds the section by this exit.
+pub fn Exit.link(self) -> Link { Link { edge: @edge, parent: @outside } }
 
 // The consumers of one priority: how much they draw, and how many they are.
 pub data Share { priority: Int, load: Amount, consumers: Size }
@@ -37,6 +42,8 @@ pub data Section {
   load: Amount = 0,
   worth: Worth = [],
   is_faulted: Bool = false,
+  // Whether its supply at the start is neither faulted nor overloaded, and so has to be kept.
+  is_sound: Bool = false,
 }
 
 pub data Sections {
@@ -47,12 +54,16 @@ pub data Sections {
 }
 
 // The network has to be free of loops.
-pub fn Sections.of(network: Network) -> Sections {
+pub fn Sections.of(network: Network, wiring: Wiring) -> Sections {
+  proved require network.is_wired_by(wiring)
+
+  is_sound = sound.supply(network, wiring)
   var sections = grouped(network)
   for id: NodeId, node in network.nodes {
     edit section = sections.all[sections.of_node[id]]
     section.nodes.push(id)
     section.load += node.load()
+    section.is_sound = is_sound[id]
     if node.is_faulted { section.is_faulted = true }
   }
 

@@ -10,7 +10,8 @@ const max_spills = 64
 
 // Feeding the branch under `top` through `tie`. `spill` is the most by which that overloads any
 // part of the branch's new path, and `added_steps` is what it does to the number of operations.
-pub data Transfer { top: NodeId, tie: Link, spill: Int, added_steps: Int }
+// `clears` is how many overloads are on the path that it relieves, if it leaves none there.
+pub data Transfer { top: NodeId, tie: Link, spill: Int, added_steps: Int, clears: Size }
 
 // The overloads that couldn't be cleared, and how large each one was. Failing to make room is the
 // slowest part of the search, and a large outage would repeat it for each of its sections.
@@ -47,6 +48,17 @@ pub fn make_room(edit draft: Draft, edit bottlenecks: Bottlenecks) -> Bool {
   false
 }
 
+// Moves one branch by one of these ties to a neighbor that has room, if that leaves no overload on
+// the path that it relieves. It takes the move that clears the most overloads.
+pub fn clear_in_one_move(edit draft: Draft, ties: [Link]) -> Bool {
+  var options = ties.flat_map(tie => through(draft, tie))
+  options.retain(option => option.spill == 0 and option.clears > 0)
+  best = options.min_by(each => (-each.clears, each.added_steps, draft.feeds[each.top].load))
+  transfer = best else return false
+  draft.transfer(transfer.top, transfer.tie)
+  true
+}
+
 // A branch can only be moved through a section that's live. One with no load costs no room, so it's
 // fed in case it leads to a tie. Tidying cuts off those that turn out to be of no use.
 fn feed_unloaded_neighbors(edit draft: Draft, top: NodeId) {
@@ -63,22 +75,27 @@ fn feed_unloaded_neighbors(edit draft: Draft, top: NodeId) {
 // The transfer that leaves the least overload, then takes the fewest steps, then moves the least.
 fn best_relief(draft: Draft, crowded: NodeId, opened: Set<EdgeId>) -> Transfer? {
   excess = draft.excess_at(crowded)
-  branch = Set.of(draft.branch(crowded))
-  var options = List<Transfer>()
-  for node in branch {
-    for edge in draft.wiring[node] {
-      parent = draft.network.edges[edge].other_end(node)
-      if draft.is_spare_tie(edge) and not branch.has(parent) and not opened.has(edge) {
-        options.append(through(draft, Link { edge, parent }))
-      }
-    }
-  }
-
+  ties = ties_out_of(draft, crowded).filter(tie => not opened.has(tie.edge))
+  var options = ties.flat_map(tie => through(draft, tie))
   options.retain(option => draft.feeds[option.top].load > 0)
   try options.min_by(option => {
     moved = draft.feeds[option.top].load
     (i128(max(excess - moved, 0)) + option.spill, option.added_steps, moved)
   })
+}
+
+// The spare ties that could feed a part of this node's branch from outside it.
+pub fn ties_out_of(draft: Draft, top: NodeId) -> List<Link> {
+  branch = Set.of(draft.branch(top))
+  var ties = List<Link>()
+  for node in branch {
+    for edge in draft.wiring[node] {
+      parent = draft.network.edges[edge].other_end(node)
+      if draft.is_spare_tie(edge) and not branch.has(parent) { ties.push(Link { edge, parent }) }
+    }
+  }
+
+  ties
 }
 
 // Each transfer that closes this tie, whose ends are both live.
@@ -96,11 +113,14 @@ pub fn through(draft: Draft, tie: Link) -> List<Transfer> {
   var room = i128(edge.capacity), found = List<Transfer>()
   for node in taking { room = min(room, draft.room_at(node)) }
 
+  excesses = giving.map(node => draft.excess_at(node)).filter(excess => excess > 0)
+  needed = excesses.max() else 0
   for top in giving {
     feed = draft.feeds[top]
     if feed.link is some(link) and draft.is_behind_switch(top) {
       added_steps = steps_to(draft, tie.edge, :closed) + steps_to(draft, link.edge, :open)
-      found.push(Transfer { top, tie, spill: Int(max(feed.load - room, 0)), added_steps })
+      clears = if feed.load >= needed { excesses.size } else { 0 }
+      found.push(Transfer { top, tie, spill: Int(max(feed.load - room, 0)), added_steps, clears })
     }
 
     // In a larger branch, this node's link is turned round, and carries all but this node's load.

@@ -123,12 +123,20 @@ pub fn well_run_network(seed: Int, size: Int) -> Network {
     }
 
     parent = NodeId(at - rng.between(1, min(at, 8)))
-    network.add_edge("e{at}", parent, added, plenty, if rng.chance(0.25) { :fixed } else { :closed })
+    network.add_edge(
+      "e{at}",
+      parent,
+      added,
+      plenty,
+      if rng.chance(0.25) { :fixed } else { :closed },
+    )
   }
 
   usual = check(network, []) catch refusal { panic("{refusal}") }
   for id: EdgeId, edit edge in network.edges {
-    if rng.chance(0.5) { edge.capacity = usual.edge_loads[id] + rng.between(0, most_spare) }
+    if rng.chance(0.5) {
+      edge.capacity = usual.edge_loads[id] + rng.between(0, most_spare)
+    }
   }
 
   for at in 0..sources {

@@ -3,7 +3,7 @@
 import random
 import switching { Network, plan }
 import ./model
-import ./samples { drawn, steps }
+import ./samples { drawn, steps, unserved_names }
 
 test "an overload that one move would clear costs nobody their supply" {
   result = plan(drawn(["north=99 .. a:2 ==5 b:2 --11 north", "a -- mill:7 .. b -- clinic:2!1"]))
@@ -17,6 +17,12 @@ test "an island that one tie has room for isn't broken up and partly left out" {
     "clinic ..14 north",
   ]))
   expect steps(result) == "close north-a" and result.unserved.is_empty()
+}
+
+test "a sound supply isn't moved into a section that has to be cut off, and so lost" {
+  result =
+    plan(drawn(["x:6!1 .. north=6 -- a:2 ==3 b:1 -- c:3", "south=99 -- pole ==1 d:2", "pole .. b"]))
+  expect unserved_names(result) == ["x", "c", "d"]
 }
 
 fn expect_everyone_served(network: Network, most_operations: Int) {

@@ -1,0 +1,95 @@
+// Mends what it can with whole branches, one move each. Restoring a section at a time can split a
+// branch that a single tie would have taken, and then find no room for the rest of it.
+
+import ../trees { Link }
+import ./draft { Draft }
+import ./restoring
+import ./sections { SectionId }
+import ./transfers
+
+// Returns a layout with no overload to go on from, or none if it couldn't move any branch.
+pub fn moved_whole(take draft: Draft) -> Draft? {
+  has_relieved = relieve_overloads(edit draft)
+  draft.shed_overloads()
+
+  // A branch may have moved into a section that then had to be cut off for its own overload.
+  if restoring.wanted(draft).any(id => draft.sections.all[id].is_sound) { return none }
+  has_fed = feed_islands(edit draft)
+  draft.settle()
+  if has_relieved or has_fed { draft } else { none }
+}
+
+// Clears each overload that one move can, the lowest first. Returns whether there was any.
+fn relieve_overloads(edit draft: Draft) -> Bool {
+  var has_moved = false
+  for crowded in draft.overloaded.keys().sorted_by(node => draft.feeds[node].load) {
+    if draft.excess_at(crowded) == 0 { continue }
+    ties = transfers.ties_out_of(draft, crowded)
+    if transfers.clear_in_one_move(edit draft, ties) { has_moved = true }
+  }
+
+  has_moved
+}
+
+// Feeds each dead island that one switch has room for, the one with the worthiest section first.
+// Returns whether there was any.
+fn feed_islands(edit draft: Draft) -> Bool {
+  var has_fed = false, seen = Set<SectionId>()
+  for start in restoring.wanted(draft) {
+    if seen.has(start) { continue }
+    island = island_around(draft, start)
+    seen.add_all(island)
+    if feed_island(edit draft, island) { has_fed = true }
+  }
+
+  has_fed
+}
+
+fn feed_island(edit draft: Draft, island: Set<SectionId>) -> Bool {
+  network = draft.network
+  for link in links_with_room(draft, island) {
+    fits = draft.try_out((edit trial) => {
+      trial.connect(link, (edge, _) => network.edges[edge].conducts())
+      trial.overloaded.is_empty()
+    })
+
+    if fits { return true }
+  }
+
+  false
+}
+
+// The dead sections that closed switches join to this one.
+fn island_around(draft: Draft, start: SectionId) -> Set<SectionId> {
+  var island = Set.of([start]), waiting: List<SectionId> = [start]
+  while waiting.pop() is some(id) {
+    for exit in draft.sections.all[id].exits {
+      next = draft.sections.of_node[exit.outside]
+      if draft.network.edges[exit.edge].conducts()
+          and not draft.serves(next)
+          and not island.has(next) {
+        island.add(next)
+        waiting.push(next)
+      }
+    }
+  }
+
+  island
+}
+
+// The ties that have room for the island. There's none for one that was shed, and so hangs by a
+// closed switch, since priorities have to decide how much of that is fed again.
+fn links_with_room(draft: Draft, island: Set<SectionId>) -> List<Link> {
+  load = island.keys().sum(id => draft.sections.all[id].load)
+  var links = List<Link>()
+  for id in island {
+    for exit in draft.sections.all[id].exits {
+      if draft.is_live(exit.outside) and draft.network.edges[exit.edge].conducts() { return [] }
+      if draft.could_feed(exit, load) and draft.first_without_room(exit.outside, load) is none {
+        links.push(exit.link())
+      }
+    }
+  }
+
+  links
+}
