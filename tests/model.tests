@@ -212,7 +212,7 @@ fn cut_off(network: Network, is_marked: [Bool]) -> Network {
   result
 }
 
-fn open_around(edit network: Network, is_inside: [Bool]) {
+pub fn open_around(edit network: Network, is_inside: [Bool]) {
   for edit edge in network.edges {
     if edge.position == :closed and (is_inside[Int(edge.from)] or is_inside[Int(edge.to)]) {
       edge.position = :open

@@ -1,6 +1,7 @@
 // The rules for a consumer who is just one switch away from a supply.
 
-import switching { plan }
+import switching { EdgeId, Network, NodeId, Operation, Plan, check, plan }
+import ./model
 import ./samples { drawn, steps, unserved_names }
 
 test "a tie that's of no use doesn't hide one for which room can be made" {
@@ -22,4 +23,59 @@ test "a junction that tidying feeds is used to make room" {
   ])
 
   expect unserved_names(plan(network)) == ["b", "c"]
+}
+
+// The drawn tests try steps with `check`, which is proved, and is much faster than the plain model.
+fn after_steps(network: Network, operations: [Operation]) -> Plan? {
+  check(network, operations) catch _ { return none }
+}
+
+fn edge_ids(network: Network) -> List<EdgeId> {
+  List.filled_by(network.edges.size, at => EdgeId(at))
+}
+
+// Whether closing one switch would serve this dead consumer, and just those who are fixed to them.
+fn is_one_switch_away(network: Network, consumer: NodeId) -> Bool {
+  section = model.reach(model.with_switches_open(network), Int(consumer))
+  var parted = copy network
+  model.open_around(edit parted, section)
+  edge_ids(network).any(id => {
+    section[Int(network.edges[id].from)] != section[Int(network.edges[id].to)]
+      and after_steps(parted, [:close(id)]) is some(after)
+      and not after.unserved.has(consumer)
+  })
+}
+
+// The plan's layout, and each that's reached from it by moving one branch to a live neighbor.
+fn within_one_move(result: Plan) -> List<Network> {
+  var layouts: List<Network> = [result.network]
+  for switch in edge_ids(result.network).filter(id => result.edge_loads[id] > 0) {
+    for tie in edge_ids(result.network).filter(id => result.network.edges[id].position == :open) {
+      after = after_steps(result.network, [:open(switch), :close(tie)]) else continue
+      if after.unserved == result.unserved { layouts.push(after.network) }
+    }
+  }
+
+  layouts
+}
+
+fn crowded_network(seed: Int) -> Network {
+  samples.with_more_ties(samples.radial_network(seed, max_nodes: 24), seed)
+}
+
+test "nobody is left whom one switch would serve, once one branch had moved to make room" {
+  set_time_limit(120s)
+  var unserved = 0
+  for seed in 0..4000 {
+    network = crowded_network(seed)
+    if model.has_inseparable_fault(network) { continue }
+    result = plan(network)
+    if result.unserved.is_empty() { continue }
+    unserved += result.unserved.size
+    for layout in within_one_move(result) {
+      expect result.unserved.filter(consumer => is_one_switch_away(layout, consumer)) == []
+    }
+  }
+
+  expect unserved >= 4000
 }
