@@ -38,9 +38,12 @@ fn better(take first: Draft, take second: Draft) -> Draft {
   if (second.worth(), -second.steps) > (first.worth(), -first.steps) { second } else { first }
 }
 
-// Tidying moves branches about, which can leave room for a section that was passed over.
+// Tidying moves branches and feeds junctions, which can open a way to a section that was passed
+// over.
 fn layout(take draft: Draft, preference: Preference) -> Draft {
   _ = restoring.restore(edit draft, preference)
-  while tidying.tidy(edit draft) and restoring.restore(edit draft, preference) {}
-  draft
+  loop {
+    tidying.tidy(edit draft)
+    if not restoring.restore(edit draft, preference) { return draft }
+  }
 }

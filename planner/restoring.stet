@@ -3,6 +3,7 @@
 import ../network { Amount, EdgeId }
 import ./draft { Draft }
 import ./sections { Exit, SectionId }
+import ./squeezing { Squeezer }
 import ./transfers { Bottlenecks }
 
 // Which route to try first. The one that's closest to the present layout takes fewer operations,
@@ -18,13 +19,17 @@ pub fn restore(edit draft: Draft, preference: Preference) -> Bool {
 }
 
 fn serve_each(edit draft: Draft, preference: Preference) -> Bool {
-  var has_gained = false, bottlenecks = Bottlenecks.new()
+  var has_gained = false, bottlenecks = Bottlenecks.new(), squeezer = Squeezer.new()
   for section in wanted(draft) {
-    if not draft.serves(section) and serve(edit draft, section, preference, edit bottlenecks) {
-      has_gained = true
-    }
+    if draft.serves(section) { continue }
+    is_served = serve(edit draft, section, preference, edit bottlenecks)
+      or squeezer.serve(edit draft, section)
 
     draft.settle()
+    if is_served {
+      has_gained = true
+      squeezer = Squeezer.new()
+    }
   }
 
   has_gained

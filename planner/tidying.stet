@@ -5,9 +5,7 @@ import ../trees { Link }
 import ./draft { Draft }
 import ./transfers
 
-// Returns whether it saved any.
-pub fn tidy(edit draft: Draft) -> Bool {
-  at_first = draft.steps
+pub fn tidy(edit draft: Draft) {
   loop {
     steps = draft.steps
     for id: EdgeId, edge in draft.network.edges {
@@ -17,7 +15,7 @@ pub fn tidy(edit draft: Draft) -> Bool {
 
     cut_off_idle_branches(edit draft)
     draft.settle()
-    if draft.steps == steps { return steps < at_first }
+    if draft.steps == steps { return }
   }
 }
 

@@ -19,7 +19,8 @@ pub type Bottlenecks { excesses: Map<NodeId, Amount> }
 
 pub fn Bottlenecks.new() -> Bottlenecks { Bottlenecks { excesses: Map() } }
 
-// An overload is only worth another try once it's at least an eighth smaller.
+// An overload is only worth another try once it's at least an eighth smaller. That's a guess, since
+// the next load may hang on a branch that can move, so squeezing.stet goes on without it.
 fn Bottlenecks.rules_out(self, node: NodeId, excess: Amount) -> Bool {
   @excesses.get(node) is some(earlier) and excess > earlier - earlier.ceil_div(8)
 }

@@ -60,6 +60,6 @@ test "larger networks are served no worse than before, in no more operations" {
     operations += result.operations.size
   }
 
-  expect totals >= [42179, 14678, 36404, 13381, 34173, 12804]
-  expect operations <= 41332
+  expect totals >= [42179, 14678, 36418, 13385, 34184, 12807]
+  expect operations <= 41357
 }
