@@ -25,6 +25,20 @@ test "a junction that tidying feeds is used to make room" {
   expect unserved_names(plan(network)) == ["b", "c"]
 }
 
+test "a low priority gives up its room if a way to a high one opens later" {
+  network = drawn(["north=11 .. pole .. shop:4 -- shed:4", "pole .. mast ==1 clinic:4!1 .. shop"])
+  expect unserved_names(plan(network)) == ["shed"]
+}
+
+test "an overload doesn't end with a high priority off, and a low one on in its room" {
+  network = drawn([
+    "clinic:3!1 .. shop:4 -- mill:6 -- school:3!1",
+    "kiosk:1 -- north=16 --9 shop",
+    "north .. mill .. clinic",
+  ])
+  expect unserved_names(plan(network)) == ["shop"]
+}
+
 // The drawn tests try steps with `check`, which is proved, and is much faster than the plain model.
 fn after_steps(network: Network, operations: [Operation]) -> Plan? {
   check(network, operations) catch _ { return none }
