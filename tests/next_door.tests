@@ -93,3 +93,50 @@ test "nobody is left whom one switch would serve, once one branch had moved to m
 
   expect unserved >= 4000
 }
+
+// The plan's layout, less each branch that has only unsound consumers below this priority, unless
+// it feeds the node `kept`.
+fn without_lesser(end: Network, sound: [Int], priority: Int, kept: NodeId) -> Network {
+  was_live = model.live_nodes(end)
+  var network = copy end
+  for at, edge in end.edges {
+    if edge.position != :closed { continue }
+    is_live = model.live_nodes(end, without: at)
+    lost = List
+      .filled_by(is_live.size, node => node)
+      .filter(node => was_live[node] and not is_live[node])
+    is_needed = lost.any(node => {
+      node == Int(kept)
+        or (end.nodes[node].role is :consumer(_, own) and (own >= priority or sound.has(node)))
+    })
+
+    if not is_needed { network.edges[at].position = :open }
+  }
+
+  network
+}
+
+test "nobody is left whom one switch would serve, if less important consumers gave up their room" {
+  set_time_limit(120s)
+  var tried = 0
+  for seed in 0..10_000 {
+    network = crowded_network(seed)
+    if model.has_inseparable_fault(network) { continue }
+    result = plan(network)
+    (end, sound) = (result.network, model.soundly_supplied(network))
+    is_live = model.live_nodes(end)
+    for consumer in result.unserved {
+      :consumer(_, priority) = end.nodes[consumer].role else panic("only consumers are unserved")
+      section = model.reach(model.with_switches_open(end), Int(consumer))
+      for edge in end.edges {
+        for (inside, outside) in [(edge.from, edge.to), (edge.to, edge.from)] {
+          if not (section[Int(inside)] and is_live[Int(outside)]) { continue }
+          tried += 1
+          expect not is_one_switch_away(without_lesser(end, sound, priority, outside), consumer)
+        }
+      }
+    }
+  }
+
+  expect tried >= 10_000
+}
