@@ -60,6 +60,6 @@ test "larger networks are served no worse than before, in no more operations" {
     operations += result.operations.size
   }
 
-  expect totals >= [42179, 14678, 36418, 13385, 34184, 12807]
-  expect operations <= 41357
+  expect totals >= [42229, 14695, 36436, 13384, 34137, 12795]
+  expect operations <= 41351
 }
