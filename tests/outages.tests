@@ -24,3 +24,19 @@ test "a blackout with no supply left is reported at once" {
   result = plan(lost_feeder(seed: 1, size: 60_000, spread: 20))
   expect result.operations.is_empty() and result.unserved.size == 60_000
 }
+
+test "so is an outage of any shape whose one neighbor has little room or none, by many ties" {
+  set_time_limit(60s)
+  (size, room) = (5_000, each(0, 200))
+  var network = lost_feeder(seed: 2, size: size, spread: each(1, 20, size)), rng = random.new(3)
+
+  // What's short of room is either the neighbor's source or its breaker.
+  (supply, breaker) = each((room, plenty), (plenty, room))
+  hub = network.add_junction("hub")
+  network.add_edge("breaker", network.add_source("neighbor", supply), hub, breaker, :closed)
+  for at in 0..size / 20 {
+    network.add_edge("tie {at}", hub, NodeId(rng.between(1, size)), plenty, :open)
+  }
+
+  expect plan(network).node_loads[hub] == room
+}
