@@ -2,6 +2,7 @@
 
 import ../network { Amount, EdgeId }
 import ./draft { Draft }
+import ./reach { Reach }
 import ./sections { Exit, SectionId }
 import ./squeezing { Squeezer }
 import ./transfers { Bottlenecks }
@@ -19,15 +20,17 @@ pub fn restore(edit draft: Draft, preference: Preference) -> Bool {
 }
 
 fn serve_each(edit draft: Draft, preference: Preference) -> Bool {
-  var has_gained = false, bottlenecks = Bottlenecks.new(), squeezer = Squeezer.new()
+  var has_gained = false, bottlenecks = Bottlenecks.new()
+  var reach = Reach.new(), squeezer = Squeezer.new()
   for section in wanted(draft) {
     if draft.serves(section) { continue }
-    is_served = serve(edit draft, section, preference, edit bottlenecks)
+    is_served = serve(edit draft, section, preference, edit bottlenecks, edit reach)
       or squeezer.serve(edit draft, section)
 
     draft.settle()
     if is_served {
       has_gained = true
+      reach = Reach.new()
       squeezer = Squeezer.new()
     }
   }
@@ -53,9 +56,13 @@ fn serve(
   goal: SectionId,
   preference: Preference,
   edit bottlenecks: Bottlenecks,
+  edit reach: Reach,
 ) -> Bool {
+  if reach.rules_out(goal) { return false }
   var search = Search.new(draft, goal, preference), crowded = List<Route>()
   while search.next(draft) is some(route) {
+    way_in = draft.path(route.exit.outside)
+    if way_in.any(node => route.load > bottlenecks.allowance(draft, node)) { continue }
     fits = draft.try_out((edit trial) => {
       search.feed(edit trial, route)
       trial.overloaded.is_empty()
@@ -74,6 +81,7 @@ fn serve(
     if fits { return true }
   }
 
+  reach.note_failure(draft, bottlenecks, crossed: search.entered_by.size)
   false
 }
 

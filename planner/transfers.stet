@@ -21,8 +21,18 @@ pub fn Bottlenecks.new() -> Bottlenecks { Bottlenecks { excesses: Map() } }
 
 // An overload is only worth another try once it's at least an eighth smaller. That's a guess, since
 // the next load may hang on a branch that can move, so squeezing.stet goes on without it.
+fn Bottlenecks.most_worth_trying(self, node: NodeId) -> Amount? {
+  @excesses.get(node).map(earlier => earlier - earlier.ceil_div(8))
+}
+
 fn Bottlenecks.rules_out(self, node: NodeId, excess: Amount) -> Bool {
-  @excesses.get(node) is some(earlier) and excess > earlier - earlier.ceil_div(8)
+  @most_worth_trying(node) is some(most) and excess > most
+}
+
+// The most load that's worth trying to add to a live node's link, or to a source.
+pub fn Bottlenecks.allowance(self, draft: Draft, node: NodeId) -> Amount {
+  excess = @most_worth_trying(node) else return Int.max_value()
+  draft.room_at(node).saturating_add(excess)
 }
 
 // Returns whether it cleared every overload. If not, the caller has to undo what it did.

@@ -81,6 +81,11 @@ fn without_middle_source(take network: Network) -> Network {
   network
 }
 
+fn without_any_source(take network: Network) -> Network {
+  for edit node in network.nodes { node.is_faulted = node.role is :source(_) }
+  network
+}
+
 // Faults one closed switch in 200, and takes a fifth of the first source's capacity.
 fn after_storm(take network: Network) -> Network {
   var rng = random.new(2)
@@ -172,6 +177,7 @@ fn main() -> u8 {
   outcomes = [
     timed_plan("a lost substation", without_middle_source(town(3, 30))).unserved.is_empty(),
     timed_plan("one in a city", without_middle_source(town(11, 30))).unserved.is_empty(),
+    timed_plan("a blackout", without_any_source(town(11, 30))).operations.is_empty(),
     utilization(timed_plan("too little room for it", without_middle_source(town(3, 8)))) >= 99,
     utilization(timed_plan("every source overloaded", town(3, -5))) >= 99,
     // The planner leaves 19 today, which may not be the fewest possible.
