@@ -1,5 +1,5 @@
 // Large outages. These tests are about time: each takes minutes if the planner crosses the whole
-// outage again for every consumer that it can't serve.
+// outage again for every consumer that it can't serve, or every overload that it can't clear.
 
 import random
 import switching { Network, NodeId, plan }
@@ -39,4 +39,19 @@ test "so is an outage of any shape whose one neighbor has little room or none, b
   }
 
   expect plan(network).node_loads[hub] == room
+}
+
+test "so is a long line whose every edge is overloaded, with many ties to a full neighbor" {
+  set_time_limit(30s)
+  size = 2_000
+  var network = Network {}, last = network.add_source("north", plenty)
+  full = network.add_source("full", capacity: 0)
+  for at in 0..size {
+    next = network.add_consumer("c{at}", load: 2)
+    network.add_edge("e{at}", last, next, capacity: 2 * (size - at) - 1, position: :closed)
+    network.add_edge("tie {at}", full, next, plenty, :open)
+    last = next
+  }
+
+  expect plan(network).unserved.size == 1
 }
