@@ -21,11 +21,16 @@ pub fn moved_whole(take draft: Draft) -> Draft? {
 
 // Clears each overload that one move can, the lowest first. Returns whether there was any.
 fn relieve_overloads(edit draft: Draft) -> Bool {
-  var has_moved = false
+  // A long path may be overloaded all along, so a tie that was of no use isn't tried again.
+  var has_moved = false, useless = Set<Link>()
   for crowded in draft.overloaded.keys().sorted_by(node => draft.feeds[node].load) {
     if draft.excess_at(crowded) == 0 { continue }
-    ties = transfers.ties_out_of(draft, crowded)
-    if transfers.clear_in_one_move(edit draft, ties) { has_moved = true }
+    ties = transfers.ties_out_of(draft, crowded).filter(tie => not useless.has(tie))
+    if transfers.clear_in_one_move(edit draft, ties) {
+      has_moved = true
+    } else {
+      useless.extend(ties)
+    }
   }
 
   has_moved
