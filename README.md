@@ -41,7 +41,7 @@ demo/main.stet is a larger example, in which a full neighbor passes a branch on 
 
 **A network** is plain data, so you can change its `nodes` and `edges` directly, but don't remove or reorder them, since an id is a position.
 - Loads and capacities are whole numbers from 0 up, in any one unit. Loads simply add: voltage, losses and generation aren't modeled.
-- A larger priority is more important, and no amount of a lower one outweighs it.
+- A larger priority is more important. When two plans are compared, no amount of a lower one outweighs it.
 - An edge is `:closed`, `:open`, or `:fixed` if it has no switch. An open switch disconnects its edge at both ends, so give a line with a switch at one end as two edges, with a junction (`add_junction`) between them.
 - Any node or edge may have `is_faulted` set. A faulted source is out of service.
 
@@ -70,7 +70,7 @@ These hold for every `Plan`, from either call. rules.stet states them in terms o
 - Each reported load is exactly the sum of the loads that the edge or node feeds. `unserved` has just the consumers with no path to a working source, and `overloaded` has just the parts that are beyond their capacity.
 
 These hold too for a `Plan` from `plan`.
-- A consumer with a sound supply still has supply at the end. A supply is sound if it's neither faulted nor overloaded, as NOTES.md spells out. In particular, a feeder with no fault and no overload loses no consumer.
+- A consumer with a sound supply still has supply at the end, though a move may interrupt it. A supply is sound if it's neither faulted nor overloaded, as NOTES.md spells out. In particular, a feeder with no fault and no overload loses no consumer.
 - No overload is left that opening more switches could reduce.
 
 The search itself isn't proved. Its answer is **checked on every call** against all of the rules above, and it's those checks which are proved. If the search ever broke a rule, `plan` would panic rather than return its answer.
@@ -85,15 +85,17 @@ The proofs are about calls that return or refuse. They don't say that a call end
 
 ## What's only tested
 
-Against a slow, plain model, on random networks:
+On random networks, against a slow, plain model or a known answer:
 - `plan` finds a plan, without a panic, for any network that it doesn't refuse.
-- It restores supply: no consumer is left whom closing one more switch could serve. The proofs would accept a plan that restored nobody.
+- It restores supply. The proofs would accept a plan that restored nobody.
+  - If closing one tie or moving one branch would serve everyone, the plan does, in no more operations.
+  - No consumer is left whom closing one more switch could serve. That holds even if one branch had to move first, or else if lower priorities with no sound supply had to give up their room.
 - No switch is operated twice, none with no supply at either end, and none at all if there's nothing to mend.
 - The operations come in the order that NOTES.md gives.
 
 By examples: who gets scarce room, how far room is passed along, and the wording of a refusal, including the names in it.
 
-**The plan isn't always the best possible one,** since finding that is NP-hard. A test tries every setting of the switches on several hundred networks of up to 9 nodes. On all but one, the plan serves as much as these rules allow, in the fewest operations. Expect a wider gap on large networks with little room to spare. Another test keeps the totals for 5,000 networks of up to 40 nodes from getting worse.
+**The plan isn't always the best possible one,** since finding that is NP-hard. A test tries every setting of the switches on several hundred networks of up to 9 nodes. On all but one, the plan serves as much as these rules allow, in the fewest operations. Expect a wider gap on large networks with little room to spare. In particular, a consumer who is several switches from a supply can occasionally be left out while a lower priority is served. Another test keeps the totals for 5,000 networks of up to 40 nodes from getting worse.
 
 ## Speed
 
@@ -102,9 +104,10 @@ test/large.stet plans for these, and took about this long on one core:
 | Network | Nodes | Operations | Time |
 |-|-:|-:|-:|
 | One of 9 substations lost | 8,100 | 70 | 0.05 s |
-| The same, with too little room for its load | 8,100 | 340 | 2 s |
-| All 9 overloaded | 8,100 | 520 | 6 s |
+| The same, with too little room for its load | 8,100 | 340 | 1.5 s |
+| All 9 overloaded | 8,100 | 520 | 5 s |
 | One switch in 200 faulted, and a substation weakened | 8,100 | 95 | 0.1 s |
-| One of 121 substations lost | 108,900 | 70 | 2 s |
+| One of 121 substations lost | 108,900 | 70 | 1.5 s |
+| All 121 lost | 108,900 | 0 | 0.7 s |
 
-Checking a step takes time in proportion to the whole network. The search is slow when many consumers can't be served: with ten of 100 substations lost and little room, a network of 90,000 nodes took two minutes.
+Checking a step takes time in proportion to the whole network, so a plan of 20,000 operations on 20,000 nodes took 18 s. The search is slow when room is scarce: with ten of 100 substations lost and little room, a network of 90,000 nodes took 30 s.
