@@ -1,7 +1,8 @@
 // Nobody is left without supply for the sake of less important consumers whose supply wasn't sound,
 // however many switches lie on the way to them.
 
-import switching { Plan, plan }
+import switching { EdgeId, Network, NodeId, Plan, check, plan }
+import ./model
 import ./samples { drawn, edge, node, steps, unserved_names }
 
 fn supplied_by(result: Plan, source: Str) -> Int { result.node_loads[node(result.network, source)] }
@@ -90,4 +91,90 @@ test "those on the way to a top priority keep their room from one who outranks t
 
   expect steps(result) == "close homes-shop" and unserved_names(result) == ["farm"]
   expect supplied_by(result, "north") == 12
+}
+
+// The layout with every switch open that isn't on the path to a sound consumer, or to one of at
+// least this priority. Like the other drawn tests, it relies on `check`, which is proved.
+fn without_lesser(end: Network, sound: [Int], priority: Int) -> Network {
+  // With a load of 1 on each of those, and none on the rest, a switch on such a path has a load.
+  var marked = copy end, network = copy end
+  for at, edit node in marked.nodes {
+    :consumer(_, own) = node.role else continue
+    node.role = :consumer(Int(own >= priority or sound.has(at)), own)
+  }
+
+  flow = check(marked, []) catch refusal { panic("{refusal}") }
+  for id: EdgeId, edit edge in network.edges {
+    if edge.position == :closed and flow.edge_loads[id] == 0 { edge.position = :open }
+  }
+
+  network
+}
+
+// The consumers whom some route would serve. It tries every route, a switch at a time, going on
+// from the nodes that have supply and didn't have it before the last switch closed.
+fn within_reach(network: Network, was_live: [Bool]) -> Set<NodeId> {
+  is_live = model.live_nodes(network)
+  var found = Set<NodeId>()
+  for id: NodeId, _ in network.nodes {
+    if is_live[Int(id)] { found.add(id) }
+  }
+
+  for id: EdgeId, edge in network.edges {
+    (from, to) = (Int(edge.from), Int(edge.to))
+    if is_live[from] == is_live[to] or was_live[from] or was_live[to] { continue }
+    after = check(network, [:close(id)]) catch _ { continue }
+    found.add_all(within_reach(after.network, is_live))
+  }
+
+  found
+}
+
+// Returns how many consumers were unserved.
+fn expect_priorities_kept(network: Network) -> Int {
+  if model.has_inseparable_fault(network) { return 0 }
+  result = plan(network)
+  if result.unserved.is_empty() { return 0 }
+  sound = model.soundly_supplied(network)
+  for priority in -1..=1 {
+    left_out =
+      result.unserved.filter(id => network.nodes[id].role is :consumer(_, own) and own == priority)
+    if left_out.is_empty() { continue }
+    rest = without_lesser(result.network, sound, priority)
+    reached = within_reach(rest, was_live: List.filled(network.nodes.size, false))
+    expect left_out.filter(id => reached.has(id)) == []
+  }
+
+  result.unserved.size
+}
+
+test "nobody is left whom any route would serve, if less important consumers gave up their room" {
+  set_time_limit(120s)
+  var unserved = 0
+  for seed in 0..6000 {
+    network = samples.with_more_ties(samples.radial_network(seed, max_nodes: 20), seed)
+    unserved += expect_priorities_kept(network)
+  }
+
+  expect unserved >= 6000
+}
+
+test "nor where the routes have to get round thin fixed edges" {
+  set_time_limit(120s)
+  var unserved = 0
+  for seed in 0..10_000 {
+    unserved += expect_priorities_kept(samples.tangled_outage(seed))
+  }
+
+  expect unserved >= 10_000
+}
+
+test "nor in a town that loses a feeder or a substation" {
+  set_time_limit(120s)
+  var unserved = 0
+  for seed in 0..400 {
+    unserved += expect_priorities_kept(samples.town_with_a_loss(seed))
+  }
+
+  expect unserved >= 400
 }

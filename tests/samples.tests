@@ -151,6 +151,85 @@ pub fn well_run_network(seed: Int, size: Int) -> Network {
   shuffled(network, edit rng)
 }
 
+// Substations with feeders of 8 to 10 switched sections, two ties for each feeder, and 15 to 40% of
+// room to spare. One feeder or substation is lost.
+pub fn town_with_a_loss(seed: Int) -> Network {
+  var rng = random.new(seed), network = Network {}, feeders = List<List<NodeId>>()
+  percent = rng.between(115, 140)
+  for at in 0..rng.between(3, 6) {
+    source = network.add_source("s{at}", capacity: 0)
+    for _ in 0..rng.between(3, 4) { feeders.push(add_feeder(edit network, edit rng, source)) }
+  }
+
+  loads = feeders.map(feeder => feeder.sum(id => network.nodes[id].load()))
+  rating = (loads.max() else panic("no feeders")) * percent / 100
+  for edit edge in network.edges { edge.capacity = rating }
+  usual = check(network, []) catch refusal { panic("{refusal}") }
+  for id: NodeId, edit node in network.nodes {
+    if node.role is :source(_) { node.role = :source(usual.node_loads[id] * percent / 100) }
+  }
+
+  for at, feeder in feeders {
+    for _ in 0..2 {
+      other = feeders[(at + rng.between(1, feeders.size - 1)) % feeders.size]
+      (from, to) = (feeder[rng.below(feeder.size)], other[rng.below(other.size)])
+      network.add_edge("t{network.edges.size}", from, to, rating, :open)
+    }
+  }
+
+  breakers = network.edges.filter(edge => network.nodes[edge.from].role is :source(_))
+  lost = breakers[rng.below(breakers.size)]
+  if rng.chance(0.5) {
+    network.nodes[lost.from].is_faulted = true
+  } else {
+    network.edges[edge(network, lost.name)].is_faulted = true
+  }
+
+  shuffled(network, edit rng)
+}
+
+fn add_feeder(edit network: Network, edit rng: random.Rng, source: NodeId) -> List<NodeId> {
+  var nodes = List<NodeId>()
+  for at in 0..rng.between(8, 10) {
+    name = "c{network.nodes.size}"
+    added = network.add_consumer(name, load: rng.between(1, 9), priority: rng.between(-1, 1))
+    parent = if at == 0 { source } else { nodes[at - rng.between(1, min(at, 2))] }
+    network.add_edge("to {name}", parent, added, capacity: 0, position: :closed)
+    nodes.push(added)
+  }
+
+  nodes
+}
+
+// An outage beside one source. Half of its edges are fixed and thin, so a route's room depends on
+// where it enters and leaves each group of fixed nodes, and there are many ways round.
+pub fn tangled_outage(seed: Int) -> Network {
+  var rng = random.new(seed), network = Network {}
+  size = rng.between(6, 16)
+  network.add_source("s", capacity: rng.between(4, 24))
+  for at in 1..size {
+    added = if rng.chance(0.5) {
+      network.add_junction("j{at}")
+    } else {
+      network.add_consumer("c{at}", load: rng.between(0, 6), priority: rng.between(-1, 1))
+    }
+
+    parent = NodeId(at - rng.between(1, min(at, 2)))
+    if Int(parent) > 0 and rng.chance(0.5) {
+      network.add_edge("e{at}", parent, added, rng.between(0, 8), :fixed)
+    } else {
+      network.add_edge("e{at}", parent, added, rng.between(4, 24), :open)
+    }
+  }
+
+  for _ in 0..size / 2 {
+    (from, to) = (NodeId(rng.between(1, size - 1)), NodeId(rng.between(1, size - 1)))
+    add_edge(edit network, edit rng, from, to)
+  }
+
+  shuffled(network, edit rng)
+}
+
 // A radial network with some ties closed, so that it may have loops and joined sources.
 pub fn any_network(seed: Int) -> Network {
   var rng = random.stream(seed, 1), network = radial_network(seed)
