@@ -81,7 +81,7 @@ fn serve(
     if fits { return true }
   }
 
-  reach.note_failure(draft, bottlenecks, crossed: search.entered_by.size)
+  reach.note_failure(draft, search.entered_by.size, node => bottlenecks.allowance(draft, node))
   false
 }
 

@@ -51,6 +51,10 @@ pub data Sections {
   of_node: SideTable<NodeId, SectionId>,
   // Whether the edge is a healthy switch between two healthy sections.
   is_usable: SideTable<EdgeId, Bool>,
+  // For a fixed edge, the load of the part of its section that's on the side of its `to` end.
+  load_beyond_to: SideTable<EdgeId, Amount>,
+  // How many fixed edges the section's own load would overload, if its supply came in at this node.
+  overloads_from: SideTable<NodeId, Int>,
 }
 
 // The network has to be free of loops.
@@ -89,7 +93,44 @@ pub fn Sections.of(network: Network, wiring: Wiring) -> Sections {
     sections.all[to].exits.push(Exit { edge: id, inside: edge.to, outside: edge.from })
   }
 
+  sections.weigh_fixed_edges(network, wiring)
   sections
+}
+
+fn Sections.weigh_fixed_edges(edit self, network: Network, wiring: Wiring) {
+  var loads = SideTable<NodeId, Amount>.filled_by(network.nodes, node => node.load())
+  for section in @all {
+    root = section.nodes[0]
+    tree = fixed_tree(network, wiring, root)
+    for (node, link) in reverse tree {
+      (edge, below) = (network.edges[link.edge], loads[node])
+      loads[link.parent] += below
+      @load_beyond_to[link.edge] = if node == edge.to { below } else { section.load - below }
+      @overloads_from[root] += Int(below > edge.capacity)
+    }
+
+    // Moving the way in by one edge turns just that edge round.
+    for (node, link) in tree {
+      (capacity, below) = (network.edges[link.edge].capacity, loads[node])
+      change = Int(section.load - below > capacity) - Int(below > capacity)
+      @overloads_from[node] = @overloads_from[link.parent] + change
+    }
+  }
+}
+
+// The other nodes that are fixed to the root, each with its link, and each after its parent.
+fn fixed_tree(network: Network, wiring: Wiring, root: NodeId) -> List<(NodeId, Link)> {
+  var tree = List<(NodeId, Link)>(), waiting: List<(NodeId, EdgeId?)> = [(root, none)]
+  while waiting.pop() is some((parent, way_in)) {
+    for edge in wiring[parent] {
+      if network.edges[edge].position is not :fixed or edge == way_in { continue }
+      node = network.edges[edge].other_end(parent)
+      tree.push((node, Link { edge, parent }))
+      waiting.push((node, edge))
+    }
+  }
+
+  tree
 }
 
 fn grouped(network: Network) -> Sections {
@@ -103,8 +144,32 @@ fn grouped(network: Network) -> Sections {
     of_node.push(ids.get_or_insert(group, SectionId(ids.size)))
   }
 
-  is_usable = SideTable<EdgeId, Bool>.filled(network.edges, false)
-  Sections { all: List.filled(ids.size, Section {}), of_node, is_usable }
+  Sections {
+    all: List.filled(ids.size, Section {}),
+    of_node,
+    is_usable: SideTable.filled(network.edges, false),
+    load_beyond_to: SideTable.filled(network.edges, 0),
+    overloads_from: SideTable.filled(network.nodes, 0),
+  }
 }
 
 pub fn Sections.around(self, node: NodeId) -> read Section { @all[@of_node[node]] }
+
+// One edge of a route through dead sections. A switch picks up the section that it leads to, and a
+// fixed edge picks up nothing more. `room` is the most that the sections after that one may draw.
+pub data Crossing { picks_up: Amount, room: Amount }
+
+// Returns none if no route can take this link.
+pub fn Sections.crossing(self, network: Network, link: Link) -> Crossing? {
+  edge = network.edges[link.edge]
+  node = edge.other_end(link.parent)
+  load = @around(node).load
+  if edge.position is :fixed {
+    beyond_to = @load_beyond_to[link.edge]
+    beyond = if node == edge.to { beyond_to } else { load - beyond_to }
+    return Crossing { picks_up: 0, room: try Amount.of(edge.capacity - beyond) }
+  }
+
+  if not @is_usable[link.edge] or @overloads_from[node] > 0 { return none }
+  Crossing { picks_up: load, room: try Amount.of(edge.capacity - load) }
+}

@@ -41,6 +41,23 @@ test "so is an outage of any shape whose one neighbor has little room or none, b
   expect plan(network).node_loads[hub] == room
 }
 
+test "so is one whose neighbor is beyond a thin fixed edge that has no supply yet" {
+  set_time_limit(30s)
+  (size, room) = (10_000, each(0, 20))
+  var network = lost_feeder(seed: 4, size: size, spread: 20)
+
+  // With loads of 1, the room can always be filled exactly.
+  for edit node in network.nodes {
+    if node.role is :consumer(_, priority) { node.role = :consumer(1, priority) }
+  }
+
+  (pole, mast) = (network.add_junction("pole"), network.add_junction("mast"))
+  network.add_edge("breaker", network.add_source("neighbor", plenty), pole, plenty, :open)
+  network.add_edge("span", pole, mast, room, :fixed)
+  network.add_edge("tie", mast, NodeId(size), plenty, :open)
+  expect plan(network).node_loads[mast] == room
+}
+
 test "so is a long line whose every edge is overloaded, with many ties to a full neighbor" {
   set_time_limit(30s)
   size = 2_000
