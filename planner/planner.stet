@@ -5,6 +5,7 @@ import ../network { Network, Operation, Wiring }
 import ./branches
 import ./draft { Draft }
 import ./ordering
+import ./reclaiming
 import ./restoring { Preference }
 import ./sections { Sections }
 import ./tidying
@@ -39,11 +40,12 @@ fn better(take first: Draft, take second: Draft) -> Draft {
 }
 
 // Tidying moves branches and feeds junctions, which can open a way to a section that was passed
-// over.
+// over. Room is reclaimed last, so that it's the final layout which is found to have none to give.
 fn layout(take draft: Draft, preference: Preference) -> Draft {
   _ = restoring.restore(edit draft, preference)
   loop {
     tidying.tidy(edit draft)
-    if not restoring.restore(edit draft, preference) { return draft }
+    has_gained = restoring.restore(edit draft, preference) or reclaiming.reclaim(edit draft)
+    if not has_gained { return draft }
   }
 }

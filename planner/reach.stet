@@ -16,17 +16,19 @@ pub type Reach {
 
 pub fn Reach.new() -> Reach { Reach {} }
 
+// `allowance` is the most load that's worth trying to add to a live node's link, or to a source.
+pub fn Reach.of(draft: Draft, allowance: fn(NodeId) -> Amount) -> Reach {
+  Reach { hopeful: hopeful_sections(draft, allowance) }
+}
+
 pub fn Reach.rules_out(self, section: SectionId) -> Bool {
   @hopeful is some(sections) and not sections.has(section)
 }
 
 // Working it out takes a pass over the network, so that waits until the searches have cost as much.
-// `allowance` is the most load that's worth trying to add to a live node's link, or to a source.
 pub fn Reach.note_failure(edit self, draft: Draft, crossed: Size, allowance: fn(NodeId) -> Amount) {
   @wasted += crossed
-  if @wasted >= draft.network.nodes.size {
-    self = Reach { hopeful: hopeful_sections(draft, allowance) }
-  }
+  if @wasted >= draft.network.nodes.size { self = Reach.of(draft, allowance) }
 }
 
 // The most load that some route could take on from a dead node, on top of that node's section.

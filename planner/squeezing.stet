@@ -1,6 +1,7 @@
 // The last try for a section that's one switch away from a supply. The search in restoring.stet
 // gives up early to save time, and may have given the room to a less important section. This tries
 // each way of making room by one move, and then takes room back from the less important.
+// reclaiming.stet would take that room back too, but only once the rest had been given out.
 
 import ../network { Amount, NodeId }
 import ../trees { Link }

@@ -93,6 +93,36 @@ test "those on the way to a top priority keep their room from one who outranks t
   expect supplied_by(result, "north") == 12
 }
 
+// A line of thin spans to a clinic, where a mill would take all the room. Each span has a bypass
+// that would close a loop, and a way round by a kiosk. That starts at the pole, or else before it.
+fn line_of_thin_spans(count: Int, room: Int, is_round_from_pole: Bool) -> Network {
+  spans = List.filled_by(count, at => {
+    start = if is_round_from_pole { "pole{at}" } else { "hub{at}" }
+    [
+      "hub{at} .. pole{at} ==0 mast{at} .. hub{at + 1}",
+      "pole{at} .. bypass{at} .. mast{at}",
+      "{start} .. lane{at} .. kiosk{at}:1!-1 .. hub{at + 1}",
+    ]
+  })
+
+  ends: List<Text> = ["mill:{room} .. north={room} .. hub0", "hub{count} .. clinic:3!1"]
+  drawn((ends + spans.flat_map(lines => lines)).map(line => line[..]))
+}
+
+// It takes one search, and two more for each span.
+test "a route is found that takes up to 1,000 searches, and no further" {
+  set_time_limit(120s)
+  count = each(1, 20, 499, 500)
+  result = plan(line_of_thin_spans(count, room: count + 3, is_round_from_pole: true))
+  expect unserved_names(result).has("clinic") == (count == 500)
+}
+
+test "a plan is found in time where very many routes interlock, and none has room" {
+  set_time_limit(30s)
+  result = plan(line_of_thin_spans(40, room: 42, is_round_from_pole: false))
+  expect unserved_names(result).has("clinic") and supplied_by(result, "north") == 42
+}
+
 // The layout with every switch open that isn't on the path to a sound consumer, or to one of at
 // least this priority. Like the other drawn tests, it relies on `check`, which is proved.
 fn without_lesser(end: Network, sound: [Int], priority: Int) -> Network {
@@ -111,9 +141,9 @@ fn without_lesser(end: Network, sound: [Int], priority: Int) -> Network {
   network
 }
 
-// The consumers whom some route would serve. It tries every route, a switch at a time, going on
+// The nodes that some route would serve. It tries every route, a switch at a time, going on
 // from the nodes that have supply and didn't have it before the last switch closed.
-fn within_reach(network: Network, was_live: [Bool]) -> Set<NodeId> {
+pub fn within_reach(network: Network, was_live: [Bool]) -> Set<NodeId> {
   is_live = model.live_nodes(network)
   var found = Set<NodeId>()
   for id: NodeId, _ in network.nodes {

@@ -60,6 +60,6 @@ test "larger networks are served no worse than before, in no more operations" {
     operations += result.operations.size
   }
 
-  expect totals >= [42229, 14695, 36436, 13384, 34137, 12795]
-  expect operations <= 41351
+  expect totals >= [42248, 14701, 36426, 13384, 34125, 12792]
+  expect operations <= 41334
 }

@@ -94,6 +94,11 @@ test "a plan keeps every rule when there are many ties" {
   }
 }
 
+test "a plan keeps every rule when routes have to get round thin fixed edges" {
+  set_time_limit(120s)
+  for seed in 0..2000 { expect_rules(samples.tangled_outage(seed)) }
+}
+
 test "a plan keeps every rule with the largest amounts and priorities" (seed: u32) {
   var network = samples.with_more_ties(samples.radial_network(seed), seed)
   most = Int.max_value()
