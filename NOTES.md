@@ -1,21 +1,21 @@
 # Notes
 
-## Open questions
-- **May a consumer who has a sound supply be cut off for a more important one?** SPEC.md only speaks of "room to spare", so the answer here is no. Priorities decide who gets spare room, and who is shed from an overloaded branch.
-- **May the plan shed load?** SPEC.md asks for overloads to be relieved, and doesn't say what happens when no neighbor has room. The answer here is yes, since an overloaded branch that's left alone fails for everyone on it.
-- **Where on its edge is a switch?** An open switch is taken to disconnect its edge at both ends. A line with a switch at just one end has to be given as two edges.
-- **How close to the best plan must it come?** SPEC.md doesn't say, and the answer here is a quick search that can miss. An overloaded source of 10 with loads of 6, 5 and 5 keeps the 6 and sheds both 5s. A consumer who is several switches from a supply can lose their room to a lower priority. An exact search would mend both, but only for small networks.
-
 ## Rules that must always hold
 1. No step closes a loop or joins two sources.
 2. No step feeds a faulted part, and no fault is still fed when the plan ends.
 3. No step pushes an edge or a source beyond its capacity. One that's already overloaded never gets more.
 4. Each edge's reported load is exactly the sum of the loads that it feeds, and the consumers reported as unserved are exactly those with no path to a working source.
-5. A consumer whose supply is neither faulted nor overloaded still has supply when the plan ends.
+5. A consumer whose supply is neither faulted nor overloaded still has supply when the plan ends. Such a sound supply is never taken away for a more important consumer.
 6. The plan leaves no overload that opening a switch could reduce.
 7. A refusal's reason is true, and names the part and the step that have the problem.
+8. Nobody is left without supply for the sake of less important consumers whose supply wasn't sound, however many switches lie on the way to them, within the limit that README.md gives.
 
 ## Other rules
+- Rule 8 is judged from the final layout, for each unserved consumer. Everyone of the same or a higher priority who is served, and everyone whose supply was sound, stays fed along the same path, and all else is cut off as far as the switches allow. There must then be no route to that consumer, through parts without supply, that feeds no fault and has room for all that it picks up. It makes no difference whether they were shed or cut off by a fault.
+- Those on the route to a more important consumer are served with them, even if someone who outranks them then goes without.
+- Load is shed when no neighbor has room.
+- An open switch disconnects its edge at both ends.
+- The plan needn't be the best possible one, and there's to be no exact search for that. It may miss the best packing within one priority, and a gain that needs those who stay served to be moved.
 - A branch is moved by opening first and closing afterward, so its consumers are interrupted, even if their supply was sound. They're off for just one step where the order allows it.
 - Switches that feed a fault open first, then the others that isolate a fault or shed load. The moves follow, highest priority first, except that one which cuts off nobody else goes before one that does. A move that another is fed through comes before it, and is at least as urgent.
 - Within one priority, serving more load is better than serving more consumers, and the largest loads are placed first, unless moving whole branches does better. Fewer operations only count after that.

@@ -90,12 +90,19 @@ On random networks, against a slow, plain model or a known answer:
 - It restores supply. The proofs would accept a plan that restored nobody.
   - If closing one tie or moving one branch would serve everyone, the plan does, in no more operations.
   - No consumer is left whom closing one more switch could serve. That holds even if one branch had to move first, or else if lower priorities with no sound supply had to give up their room.
+  - Nobody is left without supply for the sake of less important consumers whose supply wasn't sound. If cutting those off would leave a route with room, across any number of switches, the consumer is served, within the limit below. NOTES.md spells this out.
 - No switch is operated twice, none with no supply at either end, and none at all if there's nothing to mend.
 - The operations come in the order that NOTES.md gives.
 
 By examples: who gets scarce room, how far room is passed along, and the wording of a refusal, including the names in it.
 
-**The plan isn't always the best possible one,** since finding that is NP-hard. A test tries every setting of the switches on several hundred networks of up to 9 nodes. On all but one, the plan serves as much as these rules allow, in the fewest operations. Expect a wider gap on large networks with little room to spare. In particular, a consumer who is several switches from a supply can occasionally be left out while a lower priority is served. Another test keeps the totals for 5,000 networks of up to 40 nodes from getting worse.
+A test tries every setting of the switches on several hundred networks of up to 9 nodes. On all but one, the plan serves as much as these rules allow, in the fewest operations. Another keeps the totals for 5,000 networks of up to 40 nodes from getting worse.
+
+## What it can miss
+
+**The plan isn't always the best possible one.** It may miss the best packing within one priority, as with loads of 6, 5 and 5 on a source of 10. It may also miss a gain that needs those who stay served to be moved.
+
+**The limit on routes is 1,000 searches for one consumer.** After that, the planner gives up on them, and on routes through them. One search covers any number of switches and routes. More are only needed when the lightest way gets round a fixed edge that's too thin, by leaving that group of fixed nodes and coming back to it, which would close a loop. It takes 500 such edges in a line to reach the limit, and far fewer if each one multiplies the ways to try. A network with no fixed edge that's too thin for a route never needs a second search.
 
 ## Speed
 
@@ -104,7 +111,7 @@ test/large.stet plans for these, and took about this long on one core:
 | Network | Nodes | Operations | Time |
 |-|-:|-:|-:|
 | One of 9 substations lost | 8,100 | 70 | 0.05 s |
-| The same, with too little room for its load | 8,100 | 340 | 1.5 s |
+| The same, with too little room for its load | 8,100 | 330 | 1.5 s |
 | All 9 overloaded | 8,100 | 520 | 5 s |
 | One switch in 200 faulted, and a substation weakened | 8,100 | 95 | 0.1 s |
 | One of 121 substations lost | 108,900 | 70 | 1.5 s |
