@@ -1,16 +1,27 @@
 # Notes
 
+## Open question
+- Should `check` look for a pause partway through a list of one's own? It doesn't, since it can't tell where a move is half made. Such a list has its pause at the end if it moves no manual switch, and otherwise has none.
+
 ## Rules that must always hold
 1. No step closes a loop or joins two sources.
-2. No step feeds a faulted part, and no fault is still fed when the plan ends.
+2. No step feeds a faulted part, and no fault is still fed at the pause or when the plan ends.
 3. No step pushes an edge or a source beyond its capacity. One that's already overloaded never gets more.
-4. Each edge's reported load is exactly the sum of the loads that it feeds, and the consumers reported as unserved are exactly those with no path to a working source.
+4. Each edge's reported load is exactly the sum of the loads that it feeds, and the consumers reported as unserved are exactly those with no path to a working source. That goes for the pause and for the end.
 5. A consumer whose supply is neither faulted nor overloaded still has supply when the plan ends. Such a sound supply is never taken away for a more important consumer.
 6. The plan leaves no overload that opening a switch could reduce.
 7. A refusal's reason is true, and names the part and the step that have the problem.
 8. Nobody is left without supply for the sake of less important consumers whose supply wasn't sound, however many switches lie on the way to them, within the limit that README.md gives.
+9. The control room can reach the pause without a crew, and can wait there for hours. The remote stage moves only remote switches, leaves no overload that opening one could reduce, and leaves nobody off for a move that's half made.
 
 ## Other rules
+- The remote stage is a plan in its own right, and keeps every rule here, with each closed manual switch taken as a fixed edge and each open one as absent. So it may cut off or shed more than a crew would have to.
+- At the end, rules 5 and 8 judge sound supply from the network as it was given. So a sound consumer whom the remote stage cut off gets supply back, and one whom it restored may have to give up the room again.
+- The end serves no less, by priority and load, than the plan for the same network with every switch remote.
+- After a pause, there's no crew stage unless it serves someone whom the pause doesn't, or lessens an overload.
+- A plan has no pause just when no remote switch lies between some fault and a working source that feeds it. All of its operations are then in the crew stage.
+- Wherever these rules count operations, a crew stage counts the manual ones first, and then all of them.
+- The rules for the order of operations hold within each stage, and a switch may be operated once in each.
 - Rule 8 is judged from the final layout, for each unserved consumer. Everyone of the same or a higher priority who is served, and everyone whose supply was sound, stays fed along the same path, and all else is cut off as far as the switches allow. There must then be no route to that consumer, through parts without supply, that feeds no fault and has room for all that it picks up. It makes no difference whether they were shed or cut off by a fault.
 - Those on the route to a more important consumer are served with them, even if someone who outranks them then goes without.
 - Load is shed when no neighbor has room.
