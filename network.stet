@@ -26,6 +26,8 @@ pub data Edge {
   capacity: Amount,
   position: Position,
   is_faulted: Bool = false,
+  // A manual switch needs a crew, and any other is remote. It means nothing on a fixed edge.
+  is_manual: Bool = false,
 }
 
 pub data Network { nodes: List<Node> = [], edges: List<Edge> = [] }
@@ -57,8 +59,9 @@ pub fn Network.add_edge(
   to: NodeId,
   capacity: Amount,
   position: Position,
+  is_manual: Bool = false,
 ) -> ignorable EdgeId {
-  @edges.push(Edge { name, from, to, capacity, position })
+  @edges.push(Edge { name, from, to, capacity, position, is_manual })
   EdgeId(@edges.size - 1)
 }
 
@@ -69,6 +72,8 @@ pub fn Node.load(self) -> Amount {
 pub fn Node.is_working_source(self) -> Bool { @role is :source(_) and not @is_faulted }
 
 pub fn Edge.conducts(self) -> Bool { @position is not :open }
+
+pub fn Edge.needs_crew(self) -> Bool { @is_manual and @position is not :fixed }
 
 pub fn Edge.other_end(self, node: NodeId) -> NodeId {
   if node == @from { @to } else { @from }

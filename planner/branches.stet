@@ -82,8 +82,8 @@ fn island_around(draft: Draft, start: SectionId) -> Set<SectionId> {
   island
 }
 
-// The ties that have room for the island. There's none for one that was shed, and so hangs by a
-// closed switch, since priorities have to decide how much of that is fed again.
+// The ties that have room for the island, the remote ones first. There's none for one that was
+// shed, and so hangs by a closed switch, since priorities have to decide how much of that is fed.
 fn links_with_room(draft: Draft, island: Set<SectionId>) -> List<Link> {
   load = island.keys().sum(id => draft.sections.all[id].load)
   var links = List<Link>()
@@ -96,5 +96,5 @@ fn links_with_room(draft: Draft, island: Set<SectionId>) -> List<Link> {
     }
   }
 
-  links
+  links.sorted_by(link => draft.cost_of(link.edge))
 }

@@ -16,8 +16,8 @@ pub type Draft {
   pub readonly feeds: SideTable<NodeId, Feed>,
   // The nodes whose load is beyond their limit.
   pub readonly overloaded: Set<NodeId> = Set(),
-  // How many switches aren't where they were at the start.
-  pub readonly steps: Size = 0,
+  // What it costs to operate the switches that aren't where they were at the start.
+  pub readonly cost: Size = 0,
   // What each change replaced, oldest first, so that an attempt can be undone.
   journal: List<(NodeId, Feed)> = [],
 }
@@ -70,6 +70,16 @@ pub fn Draft.position(self, id: EdgeId) -> Position {
   if edge.position is :fixed or not @touches_supply(id) { return edge.position }
 
   if @hangs_by(edge.from, id) or @hangs_by(edge.to, id) { :closed } else { :open }
+}
+
+// A manual operation costs more than all the remote ones together, so those count first.
+pub fn Draft.cost_of(self, switch: EdgeId) -> Size {
+  if @network.edges[switch].is_manual { @network.edges.size } else { 1 }
+}
+
+// What a route pays to cross this edge.
+pub fn Draft.cost_to_close(self, id: EdgeId) -> Size {
+  if @network.edges[id].conducts() { 0 } else { @cost_of(id) }
 }
 
 // Whether the edge is an open switch that could feed either of its ends from the other.
@@ -225,9 +235,9 @@ fn Draft.set(edit self, node: NodeId, feed: Feed) {
 fn Draft.write(edit self, node: NodeId, feed: Feed) {
   before = @feeds[node]
   is_rewired = before.is_live != feed.is_live or before.link != feed.link
-  if is_rewired { @steps -= @steps_at(node) }
+  if is_rewired { @cost -= @cost_at(node) }
   @feeds[node] = feed
-  if is_rewired { @steps += @steps_at(node) }
+  if is_rewired { @cost += @cost_at(node) }
 
   if feed.load > feed.limit {
     @overloaded.add(node)
@@ -236,8 +246,10 @@ fn Draft.write(edit self, node: NodeId, feed: Feed) {
   }
 }
 
-fn Draft.steps_at(self, node: NodeId) -> Size {
-  @wiring[node].count(edge => @position(edge) != @network.edges[edge].position)
+fn Draft.cost_at(self, node: NodeId) -> Size {
+  @wiring[node].sum(edge => {
+    if @position(edge) == @network.edges[edge].position { 0 } else { @cost_of(edge) }
+  })
 }
 
 // Changes the load on a node, and on all those between it and its source.

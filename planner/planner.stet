@@ -34,9 +34,9 @@ fn by_sections(take start: Draft) -> Draft {
   better(first, layout(start, :lightest))
 }
 
-// The one that serves more, or else takes fewer operations. The first wins a tie.
+// The one that serves more, or else costs less. The first wins a tie.
 fn better(take first: Draft, take second: Draft) -> Draft {
-  if (second.worth(), -second.steps) > (first.worth(), -first.steps) { second } else { first }
+  if (second.worth(), -second.cost) > (first.worth(), -first.cost) { second } else { first }
 }
 
 // Tidying moves branches and feeds junctions, which can open a way to a section that was passed

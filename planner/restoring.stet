@@ -86,8 +86,8 @@ fn serve(
 }
 
 // A way from the section that needs supply, through other dead ones, as far as `exit`. The switch
-// there would carry `load`, and `closes` of the way's switches are open at the start.
-data Route { exit: Exit, load: Amount, closes: Size }
+// there would carry `load`, and `cost` is that of closing the way's switches.
+data Route { exit: Exit, load: Amount, cost: Size }
 
 // A search outward from one dead section, which yields the best route to each live switch in turn.
 type Search {
@@ -120,15 +120,15 @@ fn Search.enter(edit self, draft: Draft, id: SectionId, so_far: Route?) {
   for exit in section.exits {
     edge = draft.network.edges[exit.edge]
     if load > edge.capacity or @entered_by.has(draft.sections.of_node[exit.outside]) { continue }
-    closes = (so_far?.closes else 0) + Int(not edge.conducts())
-    @routes.push(Route { exit, load, closes }, (a, b) => is_better(preference, a, b))
+    cost = (so_far?.cost else 0) + draft.cost_to_close(exit.edge)
+    @routes.push(Route { exit, load, cost }, (a, b) => is_better(preference, a, b))
   }
 }
 
 fn is_better(preference: Preference, a: Route, b: Route) -> Bool {
   match preference {
-    :fewest_closes => (a.closes, a.load, a.exit.edge) < (b.closes, b.load, b.exit.edge)
-    :lightest => (a.load, a.closes, a.exit.edge) < (b.load, b.closes, b.exit.edge)
+    :fewest_closes => (a.cost, a.load, a.exit.edge) < (b.cost, b.load, b.exit.edge)
+    :lightest => (a.load, a.cost, a.exit.edge) < (b.load, b.cost, b.exit.edge)
   }
 }
 

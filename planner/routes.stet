@@ -78,10 +78,10 @@ fn second_departure(draft: Draft, route: Route) -> NodeId? {
 }
 
 // A way from `node` to the goal, which starts with `edge` unless it's there already. The sections
-// after this node's draw `load`, and `closes` of the way's switches are open at the start.
-data Way { node: NodeId, edge: EdgeId? = none, load: Amount = 0, closes: Size = 0 }
+// after this node's draw `load`, and `cost` is that of closing the way's switches.
+data Way { node: NodeId, edge: EdgeId? = none, load: Amount = 0, cost: Size = 0 }
 
-fn is_lighter(a: Way, b: Way) -> Bool { (a.load, a.closes, a.node) < (b.load, b.closes, b.node) }
+fn is_lighter(a: Way, b: Way) -> Bool { (a.load, a.cost, a.node) < (b.load, b.cost, b.node) }
 
 // The lightest way from each node that a search came to, and the live one that had room for it.
 type Search { lightest: Map<NodeId, Way> = Map(), supply: NodeId? = none }
@@ -120,8 +120,8 @@ fn extended(draft: Draft, way: Way, id: EdgeId, barred: Set<NodeId>) -> Way? {
     return none
   }
 
-  closes = way.closes + Int(not edge.conducts())
-  Way { node: parent, edge: id, load: way.load + crossing.picks_up, closes }
+  cost = way.cost + draft.cost_to_close(id)
+  Way { node: parent, edge: id, load: way.load + crossing.picks_up, cost }
 }
 
 fn Search.route(self, draft: Draft) -> Route? {

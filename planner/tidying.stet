@@ -7,7 +7,7 @@ import ./transfers
 
 pub fn tidy(edit draft: Draft) {
   loop {
-    steps = draft.steps
+    cost = draft.cost
     for id: EdgeId, edge in draft.network.edges {
       if edge.position is :closed { feed_unloaded(edit draft, id) }
       if edge.position is :closed and draft.is_spare_tie(id) { put_back(edit draft, id) }
@@ -15,13 +15,13 @@ pub fn tidy(edit draft: Draft) {
 
     cut_off_idle_branches(edit draft)
     draft.settle()
-    if draft.steps == steps { return }
+    if draft.cost == cost { return }
   }
 }
 
-// Leaves a switch closed to a section that has no load, unless that takes more operations.
+// Leaves a switch closed to a section that has no load, unless that costs more.
 fn feed_unloaded(edit draft: Draft, switch: EdgeId) {
-  (network, sections, steps) = (draft.network, draft.sections, draft.steps)
+  (network, sections, cost) = (draft.network, draft.sections, draft.cost)
   for parent in [network.edges[switch].from, network.edges[switch].to] {
     if not draft.leads_to_unloaded(switch, parent) { continue }
     _ = draft.try_out((edit trial) => {
@@ -29,12 +29,12 @@ fn feed_unloaded(edit draft: Draft, switch: EdgeId) {
         Link { edge: switch, parent },
         (edge, next) => network.edges[edge].conducts() and sections.around(next).load == 0,
       )
-      trial.steps <= steps
+      trial.cost <= cost
     })
   }
 }
 
-// Cuts off each branch that has no consumers, if that takes fewer operations than feeding it.
+// Cuts off each branch that has no consumers, if that costs less than feeding it.
 fn cut_off_idle_branches(edit draft: Draft) {
   var has_consumers =
     SideTable<NodeId, Bool>.filled_by(draft.network.nodes, node => node.role is :consumer(_, _))
@@ -45,10 +45,10 @@ fn cut_off_idle_branches(edit draft: Draft) {
       if has_consumers[top] {
         has_consumers[link.parent] = true
       } else if draft.is_behind_switch(top) {
-        steps = draft.steps
+        cost = draft.cost
         _ = draft.try_out((edit trial) => {
           trial.disconnect(top)
-          trial.steps < steps
+          trial.cost < cost
         })
       }
     }
@@ -60,7 +60,7 @@ fn put_back(edit draft: Draft, switch: EdgeId) {
   edge = draft.network.edges[switch]
   for parent in [edge.from, edge.to] {
     options = transfers.through(draft, Link { edge: switch, parent })
-    if options.first_where(option => option.spill == 0 and option.added_steps < 0) is some(option) {
+    if options.first_where(option => option.spill == 0 and option.added_cost < 0) is some(option) {
       draft.transfer(option.top, option.tie)
       return
     }

@@ -9,9 +9,9 @@ import ./draft { Draft }
 const max_spills = 64
 
 // Feeding the branch under `top` through `tie`. `spill` is the most by which that overloads any
-// part of the branch's new path, and `added_steps` is what it does to the number of operations.
+// part of the branch's new path, and `added_cost` is what it does to the draft's cost.
 // `clears` is how many overloads are on the path that it relieves, if it leaves none there.
-pub data Transfer { top: NodeId, tie: Link, spill: Int, added_steps: Int, clears: Size }
+pub data Transfer { top: NodeId, tie: Link, spill: Int, added_cost: Int, clears: Size }
 
 // The overloads that couldn't be cleared, and how large each one was. Failing to make room is the
 // slowest part of the search, and a large outage would repeat it for each of its sections.
@@ -64,7 +64,7 @@ pub fn make_room(edit draft: Draft, edit bottlenecks: Bottlenecks) -> Bool {
 pub fn clear_in_one_move(edit draft: Draft, ties: [Link]) -> Bool {
   var options = ties.flat_map(tie => through(draft, tie))
   options.retain(option => option.spill == 0 and option.clears > 0)
-  best = options.min_by(each => (-each.clears, each.added_steps, draft.feeds[each.top].load))
+  best = options.min_by(each => (-each.clears, each.added_cost, draft.feeds[each.top].load))
   transfer = best else return false
   draft.transfer(transfer.top, transfer.tie)
   true
@@ -83,7 +83,7 @@ fn feed_unloaded_neighbors(edit draft: Draft, top: NodeId) {
   }
 }
 
-// The transfer that leaves the least overload, then takes the fewest steps, then moves the least.
+// The transfer that leaves the least overload, then costs the least, then moves the least.
 fn best_relief(draft: Draft, crowded: NodeId, opened: Set<EdgeId>) -> Transfer? {
   excess = draft.excess_at(crowded)
   ties = ties_out_of(draft, crowded).filter(tie => not opened.has(tie.edge))
@@ -91,7 +91,7 @@ fn best_relief(draft: Draft, crowded: NodeId, opened: Set<EdgeId>) -> Transfer? 
   options.retain(option => draft.feeds[option.top].load > 0)
   try options.min_by(option => {
     moved = draft.feeds[option.top].load
-    (i128(max(excess - moved, 0)) + option.spill, option.added_steps, moved)
+    (i128(max(excess - moved, 0)) + option.spill, option.added_cost, moved)
   })
 }
 
@@ -129,9 +129,9 @@ pub fn through(draft: Draft, tie: Link) -> List<Transfer> {
   for top in giving {
     feed = draft.feeds[top]
     if feed.link is some(link) and draft.is_behind_switch(top) {
-      added_steps = steps_to(draft, tie.edge, :closed) + steps_to(draft, link.edge, :open)
+      added_cost = cost_to(draft, tie.edge, :closed) + cost_to(draft, link.edge, :open)
       clears = if feed.load >= needed { excesses.size } else { 0 }
-      found.push(Transfer { top, tie, spill: Int(max(feed.load - room, 0)), added_steps, clears })
+      found.push(Transfer { top, tie, spill: Int(max(feed.load - room, 0)), added_cost, clears })
     }
 
     // In a larger branch, this node's link is turned round, and carries all but this node's load.
@@ -142,6 +142,7 @@ pub fn through(draft: Draft, tie: Link) -> List<Transfer> {
 }
 
 // Moving a switch adds an operation, unless that puts it back where it was at the start.
-fn steps_to(draft: Draft, switch: EdgeId, position: Position) -> Int {
-  if draft.network.edges[switch].position == position { -1 } else { 1 }
+fn cost_to(draft: Draft, switch: EdgeId, position: Position) -> Int {
+  cost = draft.cost_of(switch)
+  if draft.network.edges[switch].position == position { -cost } else { cost }
 }

@@ -8,6 +8,7 @@ import switching { Edge, EdgeId, Network, NodeId, Plan, Position, check }
 //   junction. A node that's already there needs only its name.
 // - `--` is a closed switch, `..` an open one and `==` a fixed edge. A capacity may follow, as in
 //   `--20`, and is otherwise 1000. The edge's name is that of its ends, as in "north-mill".
+// - An `m` marks an edge as manual, as in `--m` or `..m20`.
 pub fn drawn(lines: [Str], faults: [Str] = []) -> Network {
   var network = Network {}
   for line in lines {
@@ -22,9 +23,10 @@ pub fn drawn(lines: [Str], faults: [Str] = []) -> Network {
         else => panic("{words[at]} isn't an edge")
       }
 
-      capacity = if words[at].size > 2 { number(words[at][2..]) } else { 1000 }
+      digits = words[at][2..].trim_prefix("m")
+      capacity = if digits.is_empty() { 1000 } else { number(digits) }
       name = "{network.nodes[from].name}-{network.nodes[to].name}"
-      network.add_edge(name, from, to, capacity, position)
+      network.add_edge(name, from, to, capacity, position, is_manual: words[at].has('m'))
       from = to
     }
   }
