@@ -49,7 +49,12 @@ pub fn plan(network: Network) -> Plan fails Refusal {
   }
 
   wiring = admission.admit(network) catch reason { fail Refusal.of(network, reason) }
-  operations = planner.propose(network, wiring)
+  operations = if network.edges.any(edge => edge.needs_crew()) {
+    planner.propose_for_crew(network, wiring)
+  } else {
+    planner.propose(network, wiring)
+  }
+
   checked = check(network, operations) catch refusal { panic("the planner has a bug: {refusal}") }
   if outcome.lost_consumer(network, wiring, checked) is some(consumer) {
     panic(

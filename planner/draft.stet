@@ -38,6 +38,12 @@ pub fn Draft.new(network: Network, wiring: Wiring, sections: Sections) -> Draft 
   draft
 }
 
+// The other's layout, with its cost counted from this one's network.
+pub fn Draft.changed_to(take self, other: Draft) -> Draft {
+  for node: NodeId, _ in other.network.nodes { @write(node, other.feeds[node]) }
+  self
+}
+
 pub fn Draft.is_live(self, node: NodeId) -> Bool { @feeds[node].is_live }
 
 pub fn Draft.touches_supply(self, id: EdgeId) -> Bool {

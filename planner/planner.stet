@@ -15,13 +15,28 @@ pub fn propose(network: Network, wiring: Wiring) -> List<Operation> {
   proved require network.is_wired_by(wiring)
 
   sections = Sections.of(network, wiring)
-  standing = Draft.new(network, wiring, sections)
-  var best = by_sections(standing)
-  if branches.moved_whole(standing) is some(start) {
-    best = better(best, layout(start, :fewest_closes))
-  }
+  ordering.operations_for(best_layout(Draft.new(network, wiring, sections)))
+}
 
+// The same, for a network with manual switches. Avoiding those can lead the search astray, so it
+// also goes on from the layout that it finds with every switch remote.
+pub fn propose_for_crew(network: Network, wiring: Wiring) -> List<Operation> {
+  proved require network.is_wired_by(wiring)
+
+  sections = Sections.of(network, wiring)
+  var unmarked = copy network
+  for edit edge in unmarked.edges { edge.is_manual = false }
+
+  all_remote = best_layout(Draft.new(unmarked, wiring, sections))
+  standing = Draft.new(network, wiring, sections)
+  best = better(best_layout(standing), layout(standing.changed_to(all_remote), :fewest_closes))
   ordering.operations_for(best)
+}
+
+fn best_layout(standing: Draft) -> Draft {
+  best = by_sections(standing)
+  start = branches.moved_whole(standing) else return best
+  better(best, layout(start, :fewest_closes))
 }
 
 // Sheds the overloads, and then restores a section at a time. Neither preference is always the

@@ -2,6 +2,7 @@
 // Each network has a fault behind a manual breaker, so a crew is needed from the first step.
 
 import switching { Plan, check, plan }
+import ./model
 import ./samples { drawn, edge, steps, unserved_names }
 
 fn with_faulted_pole(lines: [Str]) -> Plan { plan(drawn(lines, faults: ["pole"])) }
@@ -40,4 +41,17 @@ test "a list of one's own may move manual switches" {
   network = drawn(["north=9 --m homes:4 ..m south=9"])
   (breaker, tie) = (edge(network, "north-homes"), edge(network, "homes-south"))
   expect check(network, [:open(breaker), :close(tie)]).unserved.is_empty()
+}
+
+fn served(result: Plan) -> List<Int> {
+  model.worth(result.network, model.live_nodes(result.network))
+}
+
+test "the end serves no less than it would with every switch remote" {
+  set_time_limit(120s)
+  for seed in 0..5000 {
+    network = samples.with_more_ties(samples.radial_network(seed, max_nodes: 30), seed)
+    if model.has_inseparable_fault(network) { continue }
+    expect served(plan(samples.with_marks(network, seed))) >= served(plan(network))
+  }
 }

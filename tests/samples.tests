@@ -254,6 +254,14 @@ pub fn with_more_ties(take network: Network, seed: Int) -> Network {
   network
 }
 
+// Marks some of the edges as manual, from a few of them to nearly all.
+pub fn with_marks(take network: Network, seed: Int) -> Network {
+  var rng = random.stream(seed, 3)
+  share = F64(rng.between(1, 9)) / 10.0
+  for edit edge in network.edges { edge.is_manual = rng.chance(share) }
+  network
+}
+
 fn add_edge(edit network: Network, edit rng: random.Rng, from: NodeId, to: NodeId) {
   capacity = rng.between(0, 24)
   network.add_edge("e{network.edges.size}", from, to, capacity, position: :open)
