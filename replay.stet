@@ -20,6 +20,7 @@ pub type Plan {
   pub readonly unserved: List<NodeId>,
   // The sources and edges that were beyond their capacity at the start, and still are.
   pub readonly overloaded: List<Part>,
+  stages: Stages,
 }
   claim rules.has_no_loop(@network) and rules.keeps_sources_apart(@network)
   claim every part: Part { not rules.is_fed_fault(@network, part) }
@@ -28,6 +29,17 @@ pub type Plan {
   claim every part: Part { @overloaded.has(part) == rules.is_overloaded(@network, part) }
 
 Plan is Equal
+
+type Stages = remote_only | crew_only
+
+// The remote stage, as a plan of its own. Its operations are the first of this one's, and the rest
+// of it describes the state in which to wait for a crew. It's none if the plan has no pause.
+pub fn Plan.pause(self) -> read Plan? {
+  match @stages {
+    :remote_only => self
+    :crew_only => none
+  }
+}
 
 pub fn Plan.of(start: Network, operations: [Operation]) -> Plan fails Refusal {
   claim if succeeds {
@@ -55,6 +67,7 @@ pub fn Plan.of(start: Network, operations: [Operation]) -> Plan fails Refusal {
     fail Refusal.of(network, :fed_fault(fault))
   }
 
+  needs_crew = operations.any(operation => start.edges[operation.edge()].needs_crew())
   Plan {
     operations: copy operations,
     edge_loads: flow.edge_loads,
@@ -62,6 +75,7 @@ pub fn Plan.of(start: Network, operations: [Operation]) -> Plan fails Refusal {
     unserved: unserved(network, flow),
     overloaded: overloads(network, flow),
     network,
+    stages: if needs_crew { :crew_only } else { :remote_only },
   }
 }
 

@@ -70,7 +70,8 @@ pub fn plan(network: Network) -> Plan fails Refusal {
 }
 
 // Tries your own list of operations, and returns what it leads to. It fails at the first step that
-// isn't safe, or if a fault is still fed at the end.
+// isn't safe, or if a fault is still fed at the end. The list isn't split into stages, so its pause
+// is at the end if it moves no manual switch, and otherwise it has none.
 pub fn check(network: Network, operations: [Operation]) -> Plan fails Refusal {
   claim if succeeds {
     result.operations == operations and rules.is_safe_run(network, operations, result.network)

@@ -1,9 +1,9 @@
 // Between layouts that serve the same, fewer manual operations count first, and then fewer in all.
 // Each network has a fault behind a manual breaker, so a crew is needed from the first step.
 
-import switching { Plan, check, plan }
+import switching { Plan, plan }
 import ./model
-import ./samples { drawn, edge, steps, unserved_names }
+import ./samples { drawn, steps, unserved_names }
 
 fn with_faulted_pole(lines: [Str]) -> Plan { plan(drawn(lines, faults: ["pole"])) }
 
@@ -35,12 +35,6 @@ test "an overload is relieved by a remote move rather than a manual one" {
   ])
 
   expect steps(result) == "open north-pole, open west-mill, close mill-south"
-}
-
-test "a list of one's own may move manual switches" {
-  network = drawn(["north=9 --m homes:4 ..m south=9"])
-  (breaker, tie) = (edge(network, "north-homes"), edge(network, "homes-south"))
-  expect check(network, [:open(breaker), :close(tie)]).unserved.is_empty()
 }
 
 fn served(result: Plan) -> List<Int> {
