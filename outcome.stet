@@ -33,13 +33,15 @@ pub fn reducible_overload(plan: Plan) -> Part? {
         <= rules.load_on(rules.with_switches_open(plan.network), earlier)
     }
 
-    load = match part {
-      :node(node) => plan.node_loads[node]
-      :edge(edge) => plan.edge_loads[edge]
-    }
-
-    if least.load_on(part) < load { return part }
+    if least.load_on(part) < plan.load_on(part) { return part }
   }
 
   none
+}
+
+// Whether the end serves someone whom the pause doesn't, or lessens an overload.
+pub fn gains(pause: Plan, end: Plan) -> Bool {
+  still_unserved = Set.of(end.unserved)
+  pause.unserved.any(consumer => not still_unserved.has(consumer))
+    or pause.overloaded.any(part => end.load_on(part) < pause.load_on(part))
 }

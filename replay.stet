@@ -30,7 +30,7 @@ pub type Plan {
 
 Plan is Equal
 
-type Stages = remote_only | crew_only
+type Stages = remote_only | crew_only | both(remote: Box<Plan>)
 
 // The remote stage, as a plan of its own. Its operations are the first of this one's, and the rest
 // of it describes the state in which to wait for a crew. It's none if the plan has no pause.
@@ -38,6 +38,19 @@ pub fn Plan.pause(self) -> read Plan? {
   match @stages {
     :remote_only => self
     :crew_only => none
+    :both(remote) => remote.value
+  }
+}
+
+// The plan that pauses after this one, and then goes on with the crew's.
+internal fn Plan.followed_by(take self, take crew: Plan) -> Plan {
+  Plan { ..crew, operations: @operations + crew.operations, stages: :both(Box.of(self)) }
+}
+
+internal fn Plan.load_on(self, part: Part) -> Amount {
+  match part {
+    :node(node) => @node_loads[node]
+    :edge(edge) => @edge_loads[edge]
   }
 }
 

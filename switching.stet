@@ -9,11 +9,11 @@ pub module
 import ./admission
 import ./network as parts
 import ./outcome
-import ./planner/planner
 import ./problem
 import ./reasons
 import ./replay
 import ./rules
+import ./stages
 
 pub type Network = parts.Network
 pub type Node = parts.Node
@@ -30,8 +30,9 @@ pub type Operation = parts.Operation
 pub type Plan = replay.Plan
 
 // Finds a safe list of operations that isolates the faults, relieves the overloads and restores
-// supply, highest priority first. It fails if the network is malformed, already has a loop or
-// joined sources, or has a fault that no switch can cut off from a working source.
+// supply, highest priority first. Those before its pause need no crew. It fails if the network is
+// malformed, already has a loop or joined sources, or has a fault that no switch can cut off from a
+// working source.
 pub fn plan(network: Network) -> Plan fails Refusal {
   claim if succeeds {
     rules.is_safe_run(network, result.operations, result.network)
@@ -49,13 +50,7 @@ pub fn plan(network: Network) -> Plan fails Refusal {
   }
 
   wiring = admission.admit(network) catch reason { fail Refusal.of(network, reason) }
-  operations = if network.edges.any(edge => edge.needs_crew()) {
-    planner.propose_for_crew(network, wiring)
-  } else {
-    planner.propose(network, wiring)
-  }
-
-  checked = check(network, operations) catch refusal { panic("the planner has a bug: {refusal}") }
+  checked = stages.plan(network, wiring)
   if outcome.lost_consumer(network, wiring, checked) is some(consumer) {
     panic(
       "the planner has a bug: it cut off {network.nodes[consumer].name}, whose supply was sound"

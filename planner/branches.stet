@@ -9,14 +9,15 @@ import ./transfers
 
 // Returns a layout with no overload to go on from, or none if it couldn't move any branch.
 pub fn moved_whole(take draft: Draft) -> Draft? {
+  were_cut_off = Set.of(restoring.sound_but_dead(draft))
   has_relieved = relieve_overloads(edit draft)
   draft.shed_overloads()
 
   // A branch may have moved into a section that then had to be cut off for its own overload.
-  if restoring.wanted(draft).any(id => draft.sections.all[id].is_sound) { return none }
+  if not restoring.sound_but_dead(draft).all(id => were_cut_off.has(id)) { return none }
   has_fed = feed_islands(edit draft)
   draft.settle()
-  if has_relieved or has_fed { draft } else { none }
+  if (has_relieved or has_fed) and restoring.restore_sound(edit draft) { draft } else { none }
 }
 
 // Clears each overload that one move can, the lowest first. Returns whether there was any.

@@ -18,9 +18,10 @@ pub fn propose(network: Network, wiring: Wiring) -> List<Operation> {
   ordering.operations_for(best_layout(Draft.new(network, wiring, sections)))
 }
 
-// The same, for a network with manual switches. Avoiding those can lead the search astray, so it
-// also goes on from the layout that it finds with every switch remote.
-pub fn propose_for_crew(network: Network, wiring: Wiring) -> List<Operation> {
+// Goes on from `start`, which is the network itself or its pause. Sound supply is judged from the
+// network. Starting from the pause, or avoiding manual switches, can lead the search astray, so it
+// also goes on from the layout that it finds for the network with every switch remote.
+pub fn propose_for_crew(network: Network, wiring: Wiring, start: Network) -> List<Operation> {
   proved require network.is_wired_by(wiring)
 
   sections = Sections.of(network, wiring)
@@ -28,25 +29,35 @@ pub fn propose_for_crew(network: Network, wiring: Wiring) -> List<Operation> {
   for edit edge in unmarked.edges { edge.is_manual = false }
 
   all_remote = best_layout(Draft.new(unmarked, wiring, sections))
-  standing = Draft.new(network, wiring, sections)
-  best = better(best_layout(standing), layout(standing.changed_to(all_remote), :fewest_closes))
-  ordering.operations_for(best)
+  standing = Draft.new(start, wiring, sections)
+  var best = layout(standing.changed_to(all_remote), :fewest_closes)
+  var shed = without_overloads(standing)
+  if restoring.restore_sound(edit shed) { best = better(by_sections(shed), best) }
+  ordering.operations_for(or_by_branches(best, standing))
 }
 
 fn best_layout(standing: Draft) -> Draft {
-  best = by_sections(standing)
-  start = branches.moved_whole(standing) else return best
-  better(best, layout(start, :fewest_closes))
+  or_by_branches(by_sections(without_overloads(standing)), standing)
 }
 
-// Sheds the overloads, and then restores a section at a time. Neither preference is always the
-// better one, so both are tried unless the first serves everyone.
+fn without_overloads(take draft: Draft) -> Draft {
+  draft.shed_overloads()
+  draft.settle()
+  draft
+}
+
+// Restores a section at a time. Neither preference is always the better one, so both are tried
+// unless the first serves everyone.
 fn by_sections(take start: Draft) -> Draft {
-  start.shed_overloads()
-  start.settle()
   first = layout(start, :fewest_closes)
   if restoring.wanted(first).is_empty() { return first }
   better(first, layout(start, :lightest))
+}
+
+// The best so far, unless moving whole branches first does better.
+fn or_by_branches(take best: Draft, standing: Draft) -> Draft {
+  start = branches.moved_whole(standing) else return best
+  better(best, layout(start, :fewest_closes))
 }
 
 // The one that serves more, or else costs less. The first wins a tie.

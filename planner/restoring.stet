@@ -49,6 +49,28 @@ pub fn wanted(draft: Draft) -> List<SectionId> {
   found
 }
 
+// The sections whose consumers had a sound supply, and have none now, as may be so at a pause.
+pub fn sound_but_dead(draft: Draft) -> List<SectionId> {
+  var found = List<SectionId>()
+  for id: SectionId, section in draft.sections.all {
+    if section.is_sound and not (section.worth.is_empty() or draft.serves(id)) { found.push(id) }
+  }
+
+  found
+}
+
+// Serves those before anyone else can take their room. Returns whether it served them all.
+pub fn restore_sound(edit draft: Draft) -> Bool {
+  var bottlenecks = Bottlenecks.new(), reach = Reach.new()
+  for section in sound_but_dead(draft) {
+    if draft.serves(section) { continue }
+    if not serve(edit draft, section, :fewest_closes, edit bottlenecks, edit reach) { return false }
+    draft.settle()
+  }
+
+  true
+}
+
 // Feeds a dead section by the best route that has room. Failing that, it takes the best for which
 // room can be made.
 fn serve(

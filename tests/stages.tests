@@ -1,7 +1,121 @@
 // A plan's two stages, and the pause between them.
 
-import switching { check, plan }
-import ./samples { drawn, edge }
+import switching { Operation, Plan, check, plan }
+import ./samples { drawn, edge, node, steps, unserved_names }
+
+fn pause_of(result: Plan) -> read Plan { result.pause() else panic("it has no pause") }
+
+fn crew_steps(result: Plan) -> Text {
+  crew = result.operations[pause_of(result).operations.size..]
+  crew.map(operation => result.network.describe(operation)).join(", ")
+}
+
+fn supplied_by(result: Plan, source: Str) -> Int { result.node_loads[node(result.network, source)] }
+
+test "the control room cuts off more than the fault, and the crew gives it back" {
+  network = drawn(["north=30 -- homes:4 --m shop:3 --m mill:5 -- farm:6 .. south=20"], ["shop"])
+  result = plan(network)
+  pause = pause_of(result)
+  expect steps(pause) == "open north-homes, open mill-farm, close farm-south"
+  expect unserved_names(pause) == ["homes", "shop", "mill"] and supplied_by(pause, "south") == 6
+  expect crew_steps(result) == "open homes-shop, open shop-mill, close mill-farm, close north-homes"
+  expect unserved_names(result) == ["shop"]
+  expect supplied_by(result, "north") == 4 and supplied_by(result, "south") == 11
+}
+
+test "there's no crew stage if remote switches serve everyone" {
+  result = plan(drawn(["north=30 -- pole -- homes:4 ..m east=20", "homes .. south=20"], ["pole"]))
+  expect steps(result) == "open north-pole, open pole-homes, close homes-south"
+  expect result.unserved.is_empty() and result.pause() == result
+}
+
+test "one whom the remote stage restored gives up the room to a higher priority" {
+  result = plan(
+    drawn(
+      [
+        "north=30 -- pole -- clinic:6!2 ..m flats:2",
+        "pole -- shop:5 .. flats",
+        "south=10 -- flats",
+      ],
+      faults: ["pole"],
+    )
+  )
+
+  pause = pause_of(result)
+  expect steps(pause) == "open north-pole, open pole-shop, close shop-flats"
+  expect unserved_names(pause) == ["clinic"] and supplied_by(pause, "south") == 7
+  expect crew_steps(result) == "open pole-clinic, open shop-flats, close clinic-flats"
+  expect unserved_names(result) == ["shop"] and supplied_by(result, "south") == 8
+}
+
+test "a move that needs a crew isn't begun until the crew is there" {
+  result = plan(
+    drawn(
+      ["north=30 -- pole -- clinic:5!2 .. homes:4", "south=10 -- homes -- flats:4 ..m east=10"],
+      faults: ["pole"],
+    )
+  )
+
+  pause = pause_of(result)
+  expect steps(pause) == "open north-pole" and unserved_names(pause) == ["clinic"]
+  expect crew_steps(result)
+    == "open pole-clinic, open homes-flats, close flats-east, close clinic-homes"
+  expect result.unserved.is_empty()
+  expect supplied_by(result, "south") == 9 and supplied_by(result, "east") == 4
+}
+
+test "the control room sheds more than the overload needs, and the crew gives it back" {
+  result = plan(drawn(["north=10 -- clinic:4!2 --m mill:8"]))
+  pause = pause_of(result)
+  expect steps(pause) == "open north-clinic" and unserved_names(pause) == ["clinic", "mill"]
+  expect pause.overloaded.is_empty()
+  expect crew_steps(result) == "open clinic-mill, close north-clinic"
+  expect unserved_names(result) == ["mill"]
+}
+
+test "there's no pause if only a crew can cut off the fault" {
+  result = plan(drawn(["north=30 --m pole -- homes:4 ..m east=20", "homes .. south=20"], ["pole"]))
+  expect result.pause() is none and result.unserved.is_empty()
+  expect steps(result) == "open north-pole, open pole-homes, close homes-south"
+}
+
+test "a pause may come after no operations" {
+  network = drawn(["north=30 .. pole -- homes:4 ..m east=20"], faults: ["pole"])
+  result = plan(network)
+  expect pause_of(result).operations.is_empty() and pause_of(result).network == network
+  expect crew_steps(result) == "open pole-homes, close homes-east"
+}
+
+test "the crew goes on from the pause, and doesn't start afresh" {
+  result = plan(
+    drawn(
+      ["north=30 -- pole --m homes:4 --m shop:3 -- farm:6", "farm ..m east=20", "farm .. south=20"],
+      faults: ["pole"],
+    )
+  )
+
+  pause = pause_of(result)
+  expect steps(pause) == "open north-pole, open shop-farm, close farm-south"
+  expect unserved_names(pause) == ["homes", "shop"]
+  expect crew_steps(result) == "open pole-homes, close shop-farm"
+  expect result.unserved.is_empty() and supplied_by(result, "south") == 13
+}
+
+test "an overload that only a crew can clear is reduced and reported meanwhile" {
+  network = drawn(["north=10 --m homes:6 --m mill:6 -- shed:2", "mill ..m south=10"])
+  result = plan(network)
+  pause = pause_of(result)
+  expect steps(pause) == "open mill-shed" and unserved_names(pause) == ["shed"]
+  expect supplied_by(pause, "north") == 12 and pause.overloaded == [:node(node(network, "north"))]
+  expect crew_steps(result) == "open homes-mill, close mill-south, close mill-shed"
+  expect result.unserved.is_empty() and result.overloaded.is_empty()
+  expect supplied_by(result, "north") == 6 and supplied_by(result, "south") == 8
+}
+
+test "a sound consumer gets the room back from a higher priority that had it at the pause" {
+  result = plan(drawn(["clinic:5!2 .. north=5 -- homes:4 --m pole"], faults: ["pole"]))
+  expect unserved_names(pause_of(result)) == ["homes"] and unserved_names(result) == ["clinic"]
+}
 
 test "with no manual switch, the pause is at the end" {
   result = plan(drawn([each("north=9 -- pole", "north=9 ==m mast -- pole")], faults: ["pole"]))
