@@ -156,6 +156,24 @@ pub fn has_inseparable_fault(network: Network) -> Bool {
   fed_faults(with_switches_open(network)).has(true)
 }
 
+// The network with each closed manual switch as a fixed edge, and without the open ones.
+pub fn without_crew(network: Network) -> Network {
+  var result = copy network
+  result.edges.retain(edge => not (edge.is_manual and edge.position == :open))
+  for edit edge in result.edges {
+    if edge.is_manual { edge.position = :fixed }
+    edge.is_manual = false
+  }
+
+  result
+}
+
+// How many of the switches that differ between the two are manual, and how many differ in all.
+pub fn effort(start: Network, end: Network) -> (Int, Int) {
+  moved = List.filled_by(end.edges.size, at => at).filter(at => end.edges[at] != start.edges[at])
+  (moved.count(at => end.edges[at].is_manual), moved.size)
+}
+
 pub fn with_only_source(network: Network, source: Int) -> Network {
   var result = copy network
   for at, edit node in result.nodes {

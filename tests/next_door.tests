@@ -77,6 +77,12 @@ fn crowded_network(seed: Int) -> Network {
   samples.with_more_ties(samples.radial_network(seed, max_nodes: 24), seed)
 }
 
+pub fn expect_no_gain_by_one_move(result: Plan) {
+  for layout in within_one_move(result) {
+    expect result.unserved.filter(consumer => is_one_switch_away(layout, consumer)) == []
+  }
+}
+
 test "nobody is left whom one switch would serve, once one branch had moved to make room" {
   set_time_limit(120s)
   var unserved = 0
@@ -86,9 +92,7 @@ test "nobody is left whom one switch would serve, once one branch had moved to m
     result = plan(network)
     if result.unserved.is_empty() { continue }
     unserved += result.unserved.size
-    for layout in within_one_move(result) {
-      expect result.unserved.filter(consumer => is_one_switch_away(layout, consumer)) == []
-    }
+    expect_no_gain_by_one_move(result)
   }
 
   expect unserved >= 4000

@@ -1,7 +1,7 @@
 // NOTES.md's rules for the order of the operations, judged by the plain model on random networks.
 // It takes the plan's final layout as given, and works out afresh which step may come next.
 
-import switching { EdgeId, Network, Operation, plan }
+import switching { EdgeId, Network, Operation, Plan, plan }
 import ./model
 import ./samples
 
@@ -102,7 +102,10 @@ fn expect_cuts_first(start: Network, end: Network, operations: [Operation]) -> I
 // Returns how many moves there were.
 fn expect_right_order(start: Network) -> Int {
   if model.has_inseparable_fault(start) { return 0 }
-  result = plan(start)
+  expect_stage_in_order(start, plan(start))
+}
+
+pub fn expect_stage_in_order(start: Network, result: Plan) -> Int {
   (operations, end) = (result.operations, result.network)
   moves = operations.filter(each => each is :close(_)).map(each => move_by(start, end, each.edge()))
 

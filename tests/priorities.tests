@@ -163,7 +163,10 @@ pub fn within_reach(network: Network, was_live: [Bool]) -> Set<NodeId> {
 // Returns how many consumers were unserved.
 fn expect_priorities_kept(network: Network) -> Int {
   if model.has_inseparable_fault(network) { return 0 }
-  result = plan(network)
+  expect_priorities_kept_by(plan(network), network)
+}
+
+pub fn expect_priorities_kept_by(result: Plan, network: Network) -> Int {
   if result.unserved.is_empty() { return 0 }
   sound = model.soundly_supplied(network)
   for priority in -1..=1 {

@@ -4,7 +4,8 @@ import switching { EdgeId, Network, Plan, Refusal, plan }
 import ./model
 import ./samples
 
-fn expect_safe_and_exact(start: Network, result: Plan) {
+// `result` is one stage.
+pub fn expect_safe_and_exact(start: Network, result: Plan) {
   var network = copy start
   for operation in result.operations {
     network = model.after_step(network, operation) else panic("{operation} isn't safe")
@@ -18,17 +19,17 @@ fn expect_safe_and_exact(start: Network, result: Plan) {
   expect Set.of(result.operations.map(operation => operation.edge())).size == result.operations.size
 }
 
-fn expect_sound_supply_kept(start: Network, result: Plan) {
+pub fn expect_sound_supply_kept(start: Network, result: Plan) {
   is_live = model.live_nodes(result.network)
   for at in model.soundly_supplied(start) { expect is_live[at] }
 }
 
-fn expect_overloads_relieved(result: Plan) {
+pub fn expect_overloads_relieved(result: Plan) {
   expect model.excesses(result.network) == model.excesses(model.with_switches_open(result.network))
 }
 
 // The plan is allowed to miss a clever layout, but not one that's a single step away.
-fn expect_no_easy_gain(result: Plan) {
+pub fn expect_no_easy_gain(result: Plan) {
   for id: EdgeId, _ in result.network.edges {
     after = model.after_step(result.network, :close(id)) else continue
     expect model.unserved(after).size == result.unserved.size
@@ -43,7 +44,7 @@ fn expect_no_needless_steps(start: Network, result: Plan) {
   }
 }
 
-fn expect_dead_switches_left_alone(result: Plan) {
+pub fn expect_dead_switches_left_alone(result: Plan) {
   is_live = model.live_nodes(result.network)
   for operation in result.operations {
     edge = result.network.edges[operation.edge()]
@@ -51,8 +52,8 @@ fn expect_dead_switches_left_alone(result: Plan) {
   }
 }
 
-// Leaving a branch that has no consumers without supply mustn't take fewer operations.
-fn expect_no_idle_branch(start: Network, result: Plan) {
+// Leaving a branch that has no consumers without supply mustn't take less effort.
+pub fn expect_no_idle_branch(start: Network, result: Plan) {
   for id: EdgeId, switch in result.network.edges {
     if switch.position != :closed { continue }
     var without = copy result.network
@@ -60,8 +61,11 @@ fn expect_no_idle_branch(start: Network, result: Plan) {
     if model.unserved(without).size > result.unserved.size { continue }
 
     is_live = model.live_nodes(without)
-    needed = without.edges.filter(edge => is_live[Int(edge.from)] or is_live[Int(edge.to)])
-    expect needed.count(edge => not start.edges.has(edge)) >= result.operations.size
+    for at, edit edge in without.edges {
+      if not is_live[Int(edge.from)] and not is_live[Int(edge.to)] { edge = start.edges[at] }
+    }
+
+    expect model.effort(start, without) >= model.effort(start, result.network)
   }
 }
 
@@ -99,8 +103,7 @@ test "a plan keeps every rule when routes have to get round thin fixed edges" {
   for seed in 0..2000 { expect_rules(samples.tangled_outage(seed)) }
 }
 
-test "a plan keeps every rule with the largest amounts and priorities" (seed: u32) {
-  var network = samples.with_more_ties(samples.radial_network(seed), seed)
+pub fn with_largest_amounts(take network: Network) -> Network {
   most = Int.max_value()
   scale = most / max(network.nodes.sum(node => node.load()), 1)
   for edit edge in network.edges { edge.capacity = edge.capacity.checked_mul(scale) else most }
@@ -112,5 +115,9 @@ test "a plan keeps every rule with the largest amounts and priorities" (seed: u3
     }
   }
 
-  expect_rules(network)
+  network
+}
+
+test "a plan keeps every rule with the largest amounts and priorities" (seed: u32) {
+  expect_rules(with_largest_amounts(samples.with_more_ties(samples.radial_network(seed), seed)))
 }

@@ -1,0 +1,105 @@
+// The rules for the two stages, judged by the plain model on random networks with manual switches.
+
+import switching { Network, Plan, Refusal, check, plan }
+import ./model
+import ./next_door
+import ./order_rules
+import ./priorities
+import ./rules
+import ./samples
+
+// The remote stage is the plan for a network with no manual switch, which the other tests judge.
+fn expect_remote_rules(network: Network, pause: Plan) {
+  alone = plan(model.without_crew(network))
+  expect samples.steps(pause) == samples.steps(alone)
+    and pause.overloaded.size == alone.overloaded.size
+  expect pause.operations.all(operation => not network.edges[operation.edge()].is_manual)
+  expect pause == check(network, pause.operations)
+  rules.expect_safe_and_exact(network, pause)
+}
+
+fn expect_crew_rules(start: Network, crew: Plan) {
+  rules.expect_safe_and_exact(start, crew)
+  rules.expect_dead_switches_left_alone(crew)
+  rules.expect_no_idle_branch(start, crew)
+  _ = order_rules.expect_stage_in_order(start, crew)
+}
+
+fn expect_rules_at_the_end(network: Network, result: Plan) {
+  rules.expect_sound_supply_kept(network, result)
+  rules.expect_overloads_relieved(result)
+  rules.expect_no_easy_gain(result)
+  _ = priorities.expect_priorities_kept_by(result, network)
+  if not result.unserved.is_empty() { next_door.expect_no_gain_by_one_move(result) }
+}
+
+fn is_worth_a_crew(pause: Network, end: Network) -> Bool {
+  (unserved, before, after) = (model.unserved(end), model.excesses(pause), model.excesses(end))
+  model.unserved(pause).any(at => not unserved.has(at))
+    or List.filled_by(before.size, at => after[at] < before[at]).has(true)
+}
+
+type Shape = refused | no_pause | no_crew | two_stages
+
+fn expect_rules(network: Network) -> Shape {
+  if model.has_inseparable_fault(network) {
+    expect plan(network) fails Refusal { problem: :cannot_isolate(_), .. }
+    return :refused
+  }
+
+  result = plan(network)
+  expect_rules_at_the_end(network, result)
+  expect (result.pause() is none) == model.has_inseparable_fault(model.without_crew(network))
+  pause = result.pause() else {
+    expect_crew_rules(network, result)
+    return :no_pause
+  }
+
+  expect_remote_rules(network, pause)
+  if pause == result { return :no_crew }
+
+  crew = check(pause.network, result.operations[pause.operations.size..])
+  expect result.operations == pause.operations + crew.operations and result.network == crew.network
+  expect result.edge_loads == crew.edge_loads and result.unserved == crew.unserved
+  expect_crew_rules(pause.network, crew)
+  expect is_worth_a_crew(pause.network, result.network)
+  :two_stages
+}
+
+fn with_many_ties(seed: Int, max_nodes: Int) -> Network {
+  samples.with_marks(samples.with_more_ties(samples.radial_network(seed, max_nodes), seed), seed)
+}
+
+test "both stages keep every rule" (seed: u32) {
+  _ = expect_rules(samples.with_marks(samples.radial_network(seed, max_nodes: 30), seed))
+  _ = expect_rules(with_many_ties(seed, max_nodes: 20))
+}
+
+test "so they do in thousands of plans of each shape" {
+  set_time_limit(120s)
+  shapes = List.filled_by(8000, seed => expect_rules(with_many_ties(seed, max_nodes: 16)))
+  expect Shape.all.all(shape => shapes.count(each => each == shape) >= 500)
+}
+
+test "so they do when routes have to get round thin fixed edges" {
+  set_time_limit(120s)
+  for seed in 0..3000 {
+    _ = expect_rules(samples.with_marks(samples.tangled_outage(seed), seed))
+  }
+}
+
+test "so they do in a town that loses a feeder or a substation" {
+  set_time_limit(120s)
+  for seed in 0..20 {
+    _ = expect_rules(samples.with_marks(samples.town_with_a_loss(seed), seed))
+  }
+}
+
+test "so they do with the largest amounts and priorities" (seed: u32) {
+  network = rules.with_largest_amounts(with_many_ties(seed, max_nodes: 12))
+  if model.has_inseparable_fault(network) { return }
+  result = plan(network)
+  rules.expect_sound_supply_kept(network, result)
+  rules.expect_overloads_relieved(result)
+  if result.pause() is some(pause) { expect_remote_rules(network, pause) }
+}
