@@ -80,8 +80,10 @@ pub fn Draft.position(self, id: EdgeId) -> Position {
 
 // A manual operation costs more than all the remote ones together, so those count first.
 pub fn Draft.cost_of(self, switch: EdgeId) -> Size {
-  if @network.edges[switch].is_manual { @network.edges.size } else { 1 }
+  if @network.edges[switch].is_manual { @network.edges.size + 1 } else { 1 }
 }
+
+pub fn Draft.needs_crew_for(self, cost: Size) -> Bool { cost > @network.edges.size }
 
 // What a route pays to cross this edge.
 pub fn Draft.cost_to_close(self, id: EdgeId) -> Size {

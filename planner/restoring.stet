@@ -72,7 +72,7 @@ pub fn restore_sound(edit draft: Draft) -> Bool {
 }
 
 // Feeds a dead section by the best route that has room. Failing that, it takes the best for which
-// room can be made.
+// room can be made. It also makes room if that costs less than a route with a manual switch.
 fn serve(
   edit draft: Draft,
   goal: SectionId,
@@ -85,6 +85,11 @@ fn serve(
   while search.next(draft) is some(route) {
     way_in = draft.path(route.exit.outside)
     if way_in.any(node => route.load > bottlenecks.allowance(draft, node)) { continue }
+    if draft.needs_crew_for(route.cost) and search.cost_with(edit draft, route) is some(cost) {
+      cheaper = crowded.filter(other => other.cost < route.cost)
+      if search.feed_crowded(edit draft, cheaper, edit bottlenecks, below: cost) { return true }
+    }
+
     fits = draft.try_out((edit trial) => {
       search.feed(edit trial, route)
       trial.overloaded.is_empty()
@@ -94,15 +99,7 @@ fn serve(
     crowded.push(route)
   }
 
-  for route in crowded {
-    fits = draft.try_out((edit trial) => {
-      search.feed(edit trial, route)
-      transfers.make_room(edit trial, edit bottlenecks)
-    })
-
-    if fits { return true }
-  }
-
+  if search.feed_crowded(edit draft, crowded, edit bottlenecks) { return true }
   reach.note_failure(draft, search.entered_by.size, node => bottlenecks.allowance(draft, node))
   false
 }
@@ -163,4 +160,36 @@ fn Search.feed(self, edit draft: Draft, route: Route) {
   }
 
   draft.connect(route.exit.link(), (edge, _) => switches.has(edge))
+}
+
+// What the draft would cost with this route fed, if there's room for it. It changes nothing.
+fn Search.cost_with(self, edit draft: Draft, route: Route) -> Size? {
+  var cost: Size? = none
+  _ = draft.try_out((edit trial) => {
+    @feed(edit trial, route)
+    if trial.overloaded.is_empty() { cost = trial.cost }
+    false
+  })
+
+  cost
+}
+
+// Feeds the first of these routes for which room can be made, with the draft's cost kept `below`.
+fn Search.feed_crowded(
+  self,
+  edit draft: Draft,
+  routes: [Route],
+  edit bottlenecks: Bottlenecks,
+  below: Int = Int.max_value(),
+) -> Bool {
+  for route in routes {
+    fits = draft.try_out((edit trial) => {
+      @feed(edit trial, route)
+      transfers.make_room(edit trial, edit bottlenecks) and trial.cost < below
+    })
+
+    if fits { return true }
+  }
+
+  false
 }

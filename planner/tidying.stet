@@ -10,7 +10,7 @@ pub fn tidy(edit draft: Draft) {
     cost = draft.cost
     for id: EdgeId, edge in draft.network.edges {
       if edge.position is :closed { feed_unloaded(edit draft, id) }
-      if edge.position is :closed and draft.is_spare_tie(id) { put_back(edit draft, id) }
+      if could_save(draft, id) and draft.is_spare_tie(id) { put_back(edit draft, id) }
     }
 
     cut_off_idle_branches(edit draft)
@@ -55,7 +55,14 @@ fn cut_off_idle_branches(edit draft: Draft) {
   }
 }
 
-// Closes a switch that the draft has opened, if there's room to reopen one that it has closed.
+// Whether closing the switch could cost less than what it stands in for: it was closed at the
+// start, or it's remote and the draft may have closed a manual one.
+fn could_save(draft: Draft, switch: EdgeId) -> Bool {
+  edge = draft.network.edges[switch]
+  edge.position is :closed or (not edge.is_manual and draft.needs_crew_for(draft.cost))
+}
+
+// Closes a spare tie and opens another switch, if there's room and that costs less.
 fn put_back(edit draft: Draft, switch: EdgeId) {
   edge = draft.network.edges[switch]
   for parent in [edge.from, edge.to] {

@@ -17,6 +17,13 @@ test "so are several remote ties" {
   expect steps(result) == "open north-pole, close hub-south, close mast-hub, close homes-mast"
 }
 
+test "so is a remote tie for which a remote move can make room" {
+  result =
+    with_faulted_pole(["north=9 --m pole", "east=9 ..m homes:4 .. south=5 -- shop:3 .. west=3"])
+
+  expect steps(result) == "open north-pole, open south-shop, close shop-west, close homes-south"
+}
+
 test "a manual switch is operated if that serves more" {
   result = with_faulted_pole(["north=9 --m pole", "east=5 ..m homes:4 --m shop:1 .. south=1"])
   expect unserved_names(result) == [] and steps(result) == "open north-pole, close east-homes"

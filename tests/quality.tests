@@ -7,25 +7,27 @@ import ./samples
 
 fn served(network: Network) -> List<Int> { model.worth(network, model.live_nodes(network)) }
 
-// The most that any layout within the rules serves, and the fewest operations that reach that.
-fn best_possible(start: Network) -> (List<Int>, Int) {
+// The most that any layout within the rules serves, and the least effort that reaches that from
+// `start`, which is the network as it was given or its pause.
+fn best_possible(given: Network, start: Network) -> (List<Int>, (Int, Int)) {
   switches =
     List.filled_by(start.edges.size, at => at).filter(at => start.edges[at].position != :fixed)
-  sound = model.soundly_supplied(start)
+  sound = model.soundly_supplied(given)
   unavoidable = model.excesses(model.with_switches_open(start))
-  var best = (List<Int>(), 0), network = copy start
+  var best = (List<Int>(), 0, 0), network = copy start
   for setting in 0..1 << switches.size {
     for bit, at in switches {
       network.edges[at].position = if ((setting >> bit) & 1) == 1 { :closed } else { :open }
     }
 
-    score = (served(network), -switches.count(at => network.edges[at] != start.edges[at]))
+    (manual, all) = model.effort(start, network)
+    score = (served(network), -manual, -all)
     if score <= best or model.has_loop(network) or model.joins_sources(network) { continue }
     if model.fed_faults(network).has(true) or model.excesses(network) != unavoidable { continue }
     if not model.unserved(network).any(at => sound.has(at)) { best = score }
   }
 
-  (best.0, -best.1)
+  (best.0, (-best.1, -best.2))
 }
 
 test "nearly all small networks get the best layout, in the fewest operations" {
@@ -36,7 +38,7 @@ test "nearly all small networks get the best layout, in the fewest operations" {
     if model.has_inseparable_fault(network) { continue }
     result = plan(network)
     if not result.operations.is_empty() { needing_work += 1 }
-    if (served(result.network), result.operations.size) != best_possible(network) {
+    if (served(result.network), (0, result.operations.size)) != best_possible(network, network) {
       misses.push(seed)
     }
   }
@@ -45,6 +47,25 @@ test "nearly all small networks get the best layout, in the fewest operations" {
 
   // That one has room for 6. Loads of 2 and 4 would fill it, but the load of 5 is served first.
   expect misses == [91]
+}
+
+test "nearly all small networks get the best crew stage, with the least effort" {
+  set_time_limit(120s)
+  var with_crews = 0, misses = List<Int>()
+  for seed in 0..700 {
+    network = samples.with_marks(samples.radial_network(seed, max_nodes: 9), seed)
+    if model.has_inseparable_fault(network) { continue }
+    result = plan(network)
+    start = result.pause()?.network else network
+    effort = model.effort(start, result.network)
+    if effort.1 > 0 { with_crews += 1 }
+    if (served(result.network), effort) != best_possible(network, start) { misses.push(seed) }
+  }
+
+  expect with_crews >= 200
+
+  // Both miss the best packing. In the second, a load of 4 is served in place of a 3 and a 1.
+  expect misses == [91, 668]
 }
 
 // These networks are too large to try every setting, so the mark is what the planner does today.
@@ -62,4 +83,18 @@ test "larger networks are served no worse than before, in no more operations" {
 
   expect totals >= [42248, 14701, 36426, 13384, 34125, 12792]
   expect operations <= 41334
+}
+
+test "towns with manual switches are served no worse than before, in no more manual operations" {
+  set_time_limit(120s)
+  var totals = List.filled(6, 0), manual = 0
+  for seed in 0..500 {
+    network = samples.with_marks(samples.town_with_a_loss(seed), seed)
+    result = plan(network)
+    for at, amount in served(result.network) { totals[at] += amount }
+    manual += result.operations.count(operation => network.edges[operation.edge()].is_manual)
+  }
+
+  expect totals >= [117392, 23458, 112532, 22593, 112009, 22381]
+  expect manual <= 3002
 }
