@@ -149,6 +149,38 @@ fn sound_nodes(start: Network) -> List<Bool> {
   is_sound
 }
 
+// Marks two switches in three as manual, apart from the breakers at the sources.
+fn with_manual_switches(take network: Network) -> Network {
+  var rng = random.new(3)
+  for edit edge in network.edges {
+    edge.is_manual = rng.chance(0.67) and network.nodes[edge.from].role is not :source(_)
+  }
+
+  network
+}
+
+// The load that's served at each priority, and the number of consumers, from the highest down.
+fn served(result: Plan) -> List<(Int, Int)> {
+  unserved = Set.of(result.unserved)
+  var totals = List.filled(3, (0, 0))
+  for id: NodeId, node in result.network.nodes {
+    if node.role is :consumer(load, priority) and not unserved.has(id) {
+      totals[2 - priority].0 += load
+      totals[2 - priority].1 += 1
+    }
+  }
+
+  totals
+}
+
+// Plans for the network as it is, and then with manual switches. Returns the first plan.
+fn timed_plans(title: Str, network: Network) -> Plan {
+  all_remote = timed_plan(title, network)
+  staged = timed_plan("{title}, with manual switches", with_manual_switches(network))
+  if served(staged) < served(all_remote) { panic("{title}: less is served with manual switches") }
+  all_remote
+}
+
 fn timed_plan(title: Str, network: Network) -> Plan {
   start = Clock.monotonic()
   result = plan(network) catch refusal { panic("{title}: {refusal}") }
@@ -175,14 +207,14 @@ fn utilization(result: Plan) -> Int {
 
 fn main() -> u8 {
   outcomes = [
-    timed_plan("a lost substation", without_middle_source(town(3, 30))).unserved.is_empty(),
-    timed_plan("one in a city", without_middle_source(town(11, 30))).unserved.is_empty(),
-    timed_plan("a blackout", without_any_source(town(11, 30))).operations.is_empty(),
-    utilization(timed_plan("too little room for it", without_middle_source(town(3, 8)))) >= 99,
-    utilization(timed_plan("every source overloaded", town(3, -5))) >= 99,
+    timed_plans("a lost substation", without_middle_source(town(3, 30))).unserved.is_empty(),
+    timed_plans("one in a city", without_middle_source(town(11, 30))).unserved.is_empty(),
+    timed_plans("a blackout", without_any_source(town(11, 30))).operations.is_empty(),
+    utilization(timed_plans("too little room for it", without_middle_source(town(3, 8)))) >= 99,
+    utilization(timed_plans("every source overloaded", town(3, -5))) >= 99,
     // The planner leaves 19 today, which may not be the fewest possible.
-    timed_plan("a storm", after_storm(town(3, 4))).unserved.size <= 19,
-    timed_plan("a long line", long_line(5_000)).operations.size == 2,
+    timed_plans("a storm", after_storm(town(3, 4))).unserved.size <= 19,
+    timed_plans("a long line", long_line(5_000)).operations.size == 2,
   ]
 
   if outcomes.all(is_good => is_good) { return 0 }
