@@ -64,11 +64,31 @@ pub fn restore_sound(edit draft: Draft) -> Bool {
   var bottlenecks = Bottlenecks.new(), reach = Reach.new()
   for section in sound_but_dead(draft) {
     if draft.serves(section) { continue }
-    if not serve(edit draft, section, :fewest_closes, edit bottlenecks, edit reach) { return false }
+    is_served = rejoin(edit draft, section)
+      or serve(edit draft, section, :fewest_closes, edit bottlenecks, edit reach)
+
+    if not is_served { return false }
     draft.settle()
   }
 
   true
+}
+
+// Feeds the section by a switch that's closed already, along with all the sound ones that hang from
+// it, if there's room. Serving those one at a time would go along a long line once for each.
+fn rejoin(edit draft: Draft, section: SectionId) -> Bool {
+  (network, sections) = (draft.network, draft.sections)
+  exit = sections.all[section].exits.first_where(
+    each => network.edges[each.edge].conducts() and draft.is_live(each.outside)
+  ) else return false
+
+  draft.try_out((edit trial) => {
+    trial.connect(
+      exit.link(),
+      (edge, next) => network.edges[edge].conducts() and sections.around(next).is_sound,
+    )
+    trial.overloaded.is_empty()
+  })
 }
 
 // Feeds a dead section by the best route that has room. Failing that, it takes the best for which

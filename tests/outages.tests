@@ -72,3 +72,19 @@ test "so is a long line whose every edge is overloaded, with many ties to a full
 
   expect plan(network).unserved.size == 1
 }
+
+test "a crew gives supply back at once to a long line that only its breaker could cut off" {
+  set_time_limit(30s)
+  size = 100_000
+  var network = Network {}, last = network.add_source("north", plenty)
+  for at in 0..size {
+    next = network.add_consumer("c{at}", load: 1)
+    network.add_edge("e{at}", last, next, plenty, :closed, is_manual: at > 0)
+    last = next
+  }
+
+  network.nodes[last].is_faulted = true
+  result = plan(network)
+  expect result.pause()?.unserved.size == size
+  expect result.operations.size == 3 and result.unserved == [last]
+}
