@@ -1,7 +1,7 @@
 // Checks what `plan` promises of its final layout, beyond the safety of the steps that lead there.
 // `check` doesn't ask these of a caller's own list.
 
-import ./fixed { Fixed }
+import ./fixed { Fixed, flow_after_opening, open_switches }
 import ./network { Network, NodeId, Part, Wiring }
 import ./replay { Plan }
 import ./rules
@@ -39,8 +39,24 @@ pub fn reducible_overload(plan: Plan) -> Part? {
   none
 }
 
+// The same, with only remote switches to open.
+pub fn remotely_reducible_overload(pause: Plan) -> Part? {
+  claim if result is none { rules.is_relieved_remotely(pause.network) }
+
+  if pause.overloaded.is_empty() { return none }
+  wiring = pause.network.wiring() catch _ { panic("a plan's network is well formed") }
+  var opened = copy pause.network
+  open_switches(edit opened, edge => not edge.is_manual)
+  prove opened == rules.with_opened(pause.network, edge => not edge.is_manual)
+  least = flow_after_opening(opened, wiring)
+  proof rules.remote_open_carries_the_least(pause.network)
+  try pause.overloaded.first_where(part => least.load_on(part) < pause.load_on(part))
+}
+
 // Whether the end serves someone whom the pause doesn't, or lessens an overload.
 pub fn gains(pause: Plan, end: Plan) -> Bool {
+  claim if result { rules.is_worth_a_crew(pause.network, end.network) }
+
   still_unserved = Set.of(end.unserved)
   pause.unserved.any(consumer => not still_unserved.has(consumer))
     or pause.overloaded.any(part => end.load_on(part) < pause.load_on(part))

@@ -18,3 +18,9 @@ test "cutting off a sound supply is noticed, and cutting off a faulted or overlo
   too_far = check(network, [:open(edge(network, "north-a")), shed])
   expect lost_consumer(network, network.wiring(), too_far) == node(network, "a")
 }
+
+test "at a pause, an overload is noticed only if opening a remote switch would reduce it" {
+  network = drawn(["north=4 --m a:5 -- b:1"])
+  expect remotely_reducible_overload(check(network, [])) == :node(node(network, "north"))
+  expect remotely_reducible_overload(check(network, [:open(edge(network, "a-b"))])) is none
+}

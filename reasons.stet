@@ -45,6 +45,13 @@ pub spec fn stops_plan(network: Network, problem: Problem) -> Bool {
   }
 }
 
+// Whether no remote switch lies between some fault and a working source.
+pub spec fn has_no_safe_pause(network: Network) -> Bool {
+  any source: NodeId {
+    stops_plan(rules.without_crew(network), :cannot_isolate(source))
+  }
+}
+
 // Whether the step can't be taken or isn't safe, because of this problem.
 pub spec fn stops_step(before: Network, operation: Operation, problem: Problem) -> Bool {
   match problem {

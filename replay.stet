@@ -59,6 +59,14 @@ pub fn Plan.of(start: Network, operations: [Operation]) -> Plan fails Refusal {
     result.operations == operations and rules.is_safe_run(start, operations, result.network)
   }
 
+  claim if succeeds {
+    if rules.moves_only_remote_switches(start, operations) {
+      result.pause() == some(result)
+    } else {
+      result.pause() is none
+    }
+  }
+
   claim if succeeds { reasons.is_well_formed(start) }
   claim if fails refusal {
     reasons.stops_run(start, operations, refusal.problem, refusal.step)

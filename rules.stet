@@ -1,7 +1,7 @@
 // SPEC.md's rules, in terms of paths through the network. The claims elsewhere are written with
 // these definitions, which are never compiled and call none of the package's code.
 
-part proofs/opening
+part proofs/opening, proofs/runs
 
 import ./network { Amount, Edge, EdgeId, Network, NodeId, Operation, Part, Position }
 
@@ -313,5 +313,56 @@ pub spec fn spares_healthy_feeders(start: Network, end: Network) -> Bool {
         not is_unserved(end, id)
       }
     }
+  }
+}
+
+pub spec fn is_manual_switch(edge: Edge) -> Bool { edge.is_manual and edge.position is not :fixed }
+
+pub spec fn moves_only_remote_switches(network: Network, operations: [Operation]) -> Bool {
+  every operation in operations {
+    match operation {
+      :open(id) | :close(id) =>
+        not (network.edges.get(Int(id)) is some(edge) and is_manual_switch(edge))
+    }
+  }
+}
+
+// The network for the remote stage. A closed manual switch is a fixed edge, and an open one is out
+// of use.
+pub spec fn without_crew(network: Network) -> Network {
+  edges = network.edges.map(edge => {
+    if not is_manual_switch(edge) {
+      edge
+    } else if edge.position is :closed {
+      Edge { ..edge, position: :fixed }
+    } else {
+      Edge { ..edge, is_faulted: true }
+    }
+  })
+
+  Network { nodes: network.nodes, edges }
+}
+
+pub spec fn only_opens_remotely(before: Network, after: Network) -> Bool {
+  only_opens(before, after) and every at, edge in before.edges {
+    if edge.is_manual { after.edges[at] == edge }
+  }
+}
+
+// Whether there's no overload that opening some remote switches could reduce.
+pub spec fn is_relieved_remotely(network: Network) -> Bool {
+  every other: Network {
+    every part: Part {
+      if only_opens_remotely(network, other) and is_overloaded(network, part) {
+        load_on(other, part) >= load_on(network, part)
+      }
+    }
+  }
+}
+
+// Whether the end serves someone whom the pause doesn't, or lessens an overload.
+pub spec fn is_worth_a_crew(pause: Network, end: Network) -> Bool {
+  (any id: NodeId { is_unserved(pause, id) and not is_unserved(end, id) }) or any part: Part {
+    is_overloaded(pause, part) and load_on(end, part) < load_on(pause, part)
   }
 }

@@ -4,33 +4,94 @@ import ./admission
 import ./network { Network, Operation, Wiring }
 import ./outcome
 import ./planner/planner
+import ./problem { Problem }
+import ./reasons
 import ./replay { Plan }
+import ./rules
 
-// The network has to have been admitted.
+// Whether the control room can reach this state without a crew, and can wait in it. Like any Plan,
+// it also feeds no fault, and its figures are exact.
+pub spec fn is_safe_pause(start: Network, pause: Plan) -> Bool {
+  rules.is_safe_run(start, pause.operations, pause.network)
+    and rules.moves_only_remote_switches(start, pause.operations)
+    and rules.is_relieved_remotely(pause.network)
+    and rules.keeps_sound_supply(rules.without_crew(start), pause.network)
+}
+
+// Whether the plan ends at the pause, or else goes on from it with a crew stage that's of some use.
+pub spec fn goes_on_from(pause: Plan, whole: Plan) -> Bool {
+  count = pause.operations.size
+  whole == pause
+    or (count <= whole.operations.size
+      and whole.operations[..count] == pause.operations
+      and rules.is_safe_run(pause.network, whole.operations[count..], whole.network)
+      and rules.is_worth_a_crew(pause.network, whole.network))
+}
+
+// Its caller checks what's promised of the end. With no manual switch, that covers the pause too.
 pub fn plan(network: Network, wiring: Wiring) -> Plan {
   proved require network.is_wired_by(wiring)
+  proved require every problem: Problem { not reasons.stops_plan(network, problem) }
+  claim rules.is_safe_run(network, result.operations, result.network)
+  claim (result.pause() is none) == reasons.has_no_safe_pause(network)
+  claim if result.pause() is some(pause) { goes_on_from(pause, result) }
+  claim if result.pause() is some(pause)
+      and rules.keeps_sound_supply(network, result.network)
+      and rules.is_relieved(result.network) {
+    is_safe_pause(network, pause)
+  }
 
   if not network.edges.any(edge => edge.needs_crew()) {
+    prove rules.without_crew(network) == network
     return checked(network, planner.propose(network, wiring))
   }
 
-  pause = remote_stage(network)
-    else return checked(network, planner.propose_for_crew(network, wiring, start: network))
+  pause = remote_stage(network) else {
+    alone = checked(network, planner.propose_for_crew(network, wiring, start: network))
+    if alone.pause() is not none { panic("only a manual switch can cut off one of the faults") }
+    return alone
+  }
 
   crew = checked(pause.network, planner.propose_for_crew(network, wiring, start: pause.network))
+  proof rules.safe_runs_join(
+    network, pause.operations, pause.network, crew.operations, crew.network,
+  )
   if outcome.gains(pause, crew) { pause.followed_by(crew) } else { pause }
 }
 
-// Returns none if no remote switch lies between some fault and a working source.
 fn remote_stage(network: Network) -> Plan? {
+  claim (result is none) == reasons.has_no_safe_pause(network)
+  claim if result is some(pause) {
+    is_safe_pause(network, pause) and pause.pause() == some(pause)
+  }
+
   view = remote_view(network)
-  wiring = admission.admit(view) catch _ { return none }
-  checked(network, planner.propose(view, wiring))
+  wiring = admission.admit(view) catch problem {
+    if problem is :cannot_isolate(_) { return none }
+    panic("marks can't make a network malformed")
+  }
+
+  pause = checked(network, planner.propose(view, wiring))
+  if pause.pause() is none {
+    panic("the planner has a bug: its remote stage needs a crew")
+  }
+
+  if outcome.lost_consumer(view, wiring, pause) is some(consumer) {
+    panic("the planner has a bug: {network.nodes[consumer].name} needn't be off at the pause")
+  }
+
+  if outcome.remotely_reducible_overload(pause) is some(part) {
+    panic("the planner has a bug: it could have relieved {network.name_of(part)} at the pause")
+  }
+
+  pause
 }
 
 // A closed manual switch becomes a fixed edge. An open one is marked as faulted, so that it's never
 // closed. Removing it would change the other edges' ids.
 fn remote_view(network: Network) -> Network {
+  claim result == rules.without_crew(network)
+
   var view = copy network
   for edit edge in view.edges {
     if not edge.needs_crew() { continue }

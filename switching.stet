@@ -42,6 +42,14 @@ pub fn plan(network: Network) -> Plan fails Refusal {
   claim if succeeds { rules.spares_healthy_feeders(network, result.network) }
   claim if succeeds { rules.is_relieved(result.network) }
   claim if succeeds {
+    (result.pause() is none) == reasons.has_no_safe_pause(network)
+  }
+
+  claim if succeeds and result.pause() is some(pause) {
+    stages.is_safe_pause(network, pause) and stages.goes_on_from(pause, result)
+  }
+
+  claim if succeeds {
     every reason: Problem { not reasons.stops_plan(network, reason) }
   }
 

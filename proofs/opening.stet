@@ -23,6 +23,17 @@ pub proof fn all_open_carries_the_least(network: Network) {
   }
 }
 
+pub proof fn remote_open_carries_the_least(network: Network) {
+  spec opened = with_opened(network, edge => not edge.is_manual)
+  claim every other: Network {
+    every part: Part {
+      if only_opens_remotely(network, other) { load_on(opened, part) <= load_on(other, part) }
+    }
+  } by {
+    opening_adds_no_load(other, opened, part)
+  }
+}
+
 pub proof fn open_edge_carries_nothing(network: Network, id: EdgeId) {
   claim if network.edges.get(Int(id)) is some(edge) and edge.position is :open {
     load_on(network, :edge(id)) == 0
