@@ -15,7 +15,6 @@ pub proof fn safe_runs_join(
 
   if second.size > 0 {
     earlier = second[..second.size - 1]
-    prove (first + second)[..first.size + second.size - 1] == first + earlier
     prove every before: Network {
       if is_safe_run(middle, earlier, before) { is_safe_run(start, first + earlier, before) }
     } by {
