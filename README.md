@@ -1,6 +1,6 @@
 # switching
 
-A Stet package for distribution networks that must run as separate trees, so that each consumer is fed along exactly one path. Give it the sources, loads, capacities, switch positions and faults. It returns a safe, ordered list of switch operations that isolates the faults, relieves overloads and restores supply, along with the load on each edge and the consumers who are still unserved.
+A Stet package for distribution networks that must run as separate trees, so that each consumer is fed along exactly one path. Give it the sources, loads, capacities, switch positions and faults. It returns a safe, ordered list of switch operations that isolates the faults, relieves overloads and restores supply, along with the load on each edge and the consumers who are still unserved. What the control room can do by itself comes first, and what needs a crew comes after a pause.
 
 ## Using it
 
@@ -43,6 +43,7 @@ demo/main.stet is a larger example, in which a full neighbor passes a branch on 
 - Loads and capacities are whole numbers from 0 up, in any one unit. Loads simply add: voltage, losses and generation aren't modeled.
 - A larger priority is more important. When two plans are compared, no amount of a lower one outweighs it.
 - An edge is `:closed`, `:open`, or `:fixed` if it has no switch. An open switch disconnects its edge at both ends, so give a line with a switch at one end as two edges, with a junction (`add_junction`) between them.
+- A switch is remote unless it has `is_manual` set. That mark means nothing on a fixed edge.
 - Any node or edge may have `is_faulted` set. A faulted source is out of service.
 
 **`plan(network)`** returns a `Plan`.
@@ -55,14 +56,66 @@ demo/main.stet is a larger example, in which a full neighbor passes a branch on 
 | `unserved` | The consumers with no supply at the end |
 | `overloaded` | Any overload that no switch can clear |
 | `network` | The network with its switches in their final positions, to plan from next time |
+| `pause()` | The remote stage, as a `Plan` of its own, or none if there's no pause. See below |
 
-**`check(network, operations)`** returns the same for a list of your own, or fails at its first unsafe step. With an empty list, it gives the present loads, unless a fault is being fed.
+**`check(network, operations)`** returns the same for a list of your own, or fails at its first unsafe step. With an empty list, it gives the present loads, unless a fault is being fed. It accepts the same lists however the switches are marked, and doesn't split one into stages: its pause is at the end if it moves no manual switch, and otherwise it has none.
 
 Both fail with a `Refusal`, which prints as a sentence, and has the `problem` and the `step` as data. They refuse a network that already has a loop or two joined sources. `plan` also refuses one with no switch between a fault and a working source: shut that source down, mark it as faulted, and plan again.
 
+## A plan in two stages
+
+```stet
+import grid/switching { Network }
+
+fn main() {
+  var network = Network {}
+  north = network.add_source("north", capacity: 30)
+  south = network.add_source("south", capacity: 20)
+  homes = network.add_consumer("homes", load: 4)
+  shop = network.add_consumer("shop", load: 3)
+  farm = network.add_consumer("farm", load: 6)
+
+  network.add_edge("breaker", north, homes, capacity: 30, position: :closed)
+  network.add_edge("shop lane", homes, shop, capacity: 30, position: :closed, is_manual: true)
+  network.add_edge("farm lane", shop, farm, capacity: 30, position: :closed)
+  network.add_edge("tie", farm, south, capacity: 20, position: :open)
+  network.nodes[shop].is_faulted = true
+
+  plan = switching.plan(network)
+  var done = 0
+  if plan.pause() is some(pause) {
+    for operation in pause.operations { Console.print("remote: {network.describe(operation)}") }
+    for consumer in pause.unserved { Console.print("waiting: {network.nodes[consumer].name}") }
+    done = pause.operations.size
+  }
+
+  for operation in plan.operations[done..] { Console.print("crew: {network.describe(operation)}") }
+  for consumer in plan.unserved { Console.print("unserved: {network.nodes[consumer].name}") }
+}
+```
+
+```text
+remote: open breaker
+remote: open farm lane
+remote: close tie
+waiting: homes
+waiting: shop
+crew: open shop lane
+crew: close breaker
+unserved: shop
+```
+
+**The remote stage** moves only remote switches. It's planned as if each closed manual switch were a fixed edge, and each open one weren't there, so it may cut off more than a crew would have to.
+
+**The pause** is the state that it leaves, which is safe to wait in. `pause.operations.size` says how many of the plan's operations come before it, which may be 0. Its other fields give the loads, the unserved consumers, the overloads and the network at that point. With no manual switch, or nothing for a crew to gain, the pause is at the end.
+
+**The crew stage** is the rest of the operations, and may move any switch, even one that the remote stage moved. It gives supply back to those whose supply was sound, which may cost someone else the room that they had at the pause. Between crew stages that serve the same, it prefers fewer manual operations, and then fewer in all.
+
+If no remote switch lies between some fault and a working source that feeds it, there's no safe state to wait in. `plan.pause()` is then none, and every operation is in the crew stage.
+
 ## What's proved
 
-These hold for every `Plan`, from either call. rules.stet states them in terms of paths through the network.
+These hold for every `Plan`, from either call, and for its pause. rules.stet states them in terms of paths through the network.
 - Each step moves one switch, and the steps lead from your network to `plan.network`.
 - No step closes a loop or joins two sources.
 - No step feeds a faulted part that wasn't fed already, no switch closes while any fault is fed, and none is fed at the end.
@@ -72,6 +125,10 @@ These hold for every `Plan`, from either call. rules.stet states them in terms o
 These hold too for a `Plan` from `plan`.
 - A consumer with a sound supply still has supply at the end, though a move may interrupt it. A supply is sound if it's neither faulted nor overloaded, as NOTES.md spells out. In particular, a feeder with no fault and no overload loses no consumer.
 - No overload is left that opening more switches could reduce.
+- It has a pause unless some fault has no remote switch between it and a working source, and then it has none.
+- The operations before the pause are the plan's first, and move only remote switches. They leave no overload that opening more remote switches could reduce.
+- A consumer whose supply is sound, with closed manual switches taken as fixed edges, has supply at the pause.
+- If any operations come after the pause, they serve someone whom the pause doesn't, or lessen an overload.
 
 The search itself isn't proved. Its answer is **checked on every call** against all of the rules above, and it's those checks which are proved. If the search ever broke a rule, `plan` would panic rather than return its answer.
 
@@ -88,19 +145,21 @@ The proofs are about calls that return or refuse. They don't say that a call end
 On random networks, against a slow, plain model or a known answer:
 - `plan` finds a plan, without a panic, for any network that it doesn't refuse.
 - It restores supply. The proofs would accept a plan that restored nobody.
-  - If closing one tie or moving one branch would serve everyone, the plan does, in no more operations.
+  - If closing one tie or moving one branch would serve everyone, the plan does. With no manual switch, it takes no more operations.
   - No consumer is left whom closing one more switch could serve. That holds even if one branch had to move first, or else if lower priorities with no sound supply had to give up their room.
   - Nobody is left without supply for the sake of less important consumers whose supply wasn't sound. If cutting those off would leave a route with room, across any number of switches, the consumer is served, within the limit below. NOTES.md spells this out.
-- No switch is operated twice, none with no supply at either end, and none at all if there's nothing to mend.
-- The operations come in the order that NOTES.md gives.
+- The remote stage is just the plan for the network with its closed manual switches fixed and its open ones removed. So it restores supply in the same way, and leaves no move half made.
+- The end serves no less, by priority and load, than the plan for the same network with every switch remote.
+- No switch is operated twice in a stage, none with no supply at either end, and none at all if there's nothing to mend.
+- The operations of each stage come in the order that NOTES.md gives.
 
 By examples: who gets scarce room, how far room is passed along, and the wording of a refusal, including the names in it.
 
-A test tries every setting of the switches on several hundred networks of up to 9 nodes. On all but one, the plan serves as much as these rules allow, in the fewest operations. Another keeps the totals for 5,000 networks of up to 40 nodes from getting worse.
+A test tries every setting of the switches on several hundred networks of up to 9 nodes. On all but one, the plan serves as much as these rules allow, in the fewest operations. With manual switches, the same goes for the crew stage on all but two, counting manual operations first. Other tests keep the totals for 5,000 networks of up to 40 nodes, and for 500 towns with manual switches, from getting worse.
 
 ## What it can miss
 
-**The plan isn't always the best possible one.** It may miss the best packing within one priority, as with loads of 6, 5 and 5 on a source of 10. It may also miss a gain that needs those who stay served to be moved.
+**The plan isn't always the best possible one.** It may miss the best packing within one priority, as with loads of 6, 5 and 5 on a source of 10. It may also miss a gain that needs those who stay served to be moved. A crew stage may have more manual operations than it needs, mostly when a large outage takes many moves.
 
 **The limit on routes is 1,000 searches for one consumer.** After that, the planner gives up on them, and on routes through them. One search covers any number of switches and routes. More are only needed when the lightest way gets round a fixed edge that's too thin, by leaving that group of fixed nodes and coming back to it, which would close a loop. It takes 500 such edges in a line to reach the limit, and far fewer if each one multiplies the ways to try. A network with no fixed edge that's too thin for a route never needs a second search.
 
@@ -116,5 +175,7 @@ test/large.stet plans for these, and took about this long on one core:
 | One switch in 200 faulted, and a substation weakened | 8,100 | 95 | 0.1 s |
 | One of 121 substations lost | 108,900 | 70 | 1.5 s |
 | All 121 lost | 108,900 | 0 | 0.7 s |
+
+With two switches in three marked as manual, each took 2 to 4 times as long.
 
 Checking a step takes time in proportion to the whole network, so a plan of 20,000 operations on 20,000 nodes took 18 s. The search is slow when room is scarce: with ten of 100 substations lost and little room, a network of 90,000 nodes took 30 s.
