@@ -176,6 +176,6 @@ test/large.stet plans for these, and took about this long on one core:
 | One of 121 substations lost | 108,900 | 70 | 1.5 s |
 | All 121 lost | 108,900 | 0 | 0.7 s |
 
-With two switches in three marked as manual, each took 2 to 4 times as long.
+With two switches in three marked as manual, each took 2 to 4 times as long. slow/scarce_room.stet times the two slowest that way, and the gate doesn't run it.
 
 Checking a step takes time in proportion to the whole network, so a plan of 20,000 operations on 20,000 nodes took 18 s. The search is slow when room is scarce: with ten of 100 substations lost and little room, a network of 90,000 nodes took 30 s.

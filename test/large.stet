@@ -12,7 +12,7 @@ const plenty = 1_000_000_000
 
 // A town of `blocks` by `blocks` substations, whose trunks and sources have `headroom` percent
 // spare.
-fn town(blocks: Int, headroom: Int) -> Network {
+pub fn town(blocks: Int, headroom: Int) -> Network {
   side = blocks * span
   var rng = random.new(1), network = Network {}
   for at in 0..side * side {
@@ -74,7 +74,7 @@ fn streets_from(at: Int, side: Int) -> List<(Int, Int)> {
   streets
 }
 
-fn without_middle_source(take network: Network) -> Network {
+pub fn without_middle_source(take network: Network) -> Network {
   sources =
     List.filled_by(network.nodes.size, at => at).filter(at => network.nodes[at].role is :source(_))
   network.nodes[sources[sources.size / 2]].is_faulted = true
@@ -174,7 +174,7 @@ fn served(result: Plan) -> List<(Int, Int)> {
 }
 
 // Plans for the network as it is, and then with manual switches. Returns the first plan.
-fn timed_plans(title: Str, network: Network) -> Plan {
+pub fn timed_plans(title: Str, network: Network) -> Plan {
   all_remote = timed_plan(title, network)
   staged = timed_plan("{title}, with manual switches", with_manual_switches(network))
   if served(staged) < served(all_remote) { panic("{title}: less is served with manual switches") }
@@ -210,8 +210,9 @@ fn main() -> u8 {
     timed_plans("a lost substation", without_middle_source(town(3, 30))).unserved.is_empty(),
     timed_plans("one in a city", without_middle_source(town(11, 30))).unserved.is_empty(),
     timed_plans("a blackout", without_any_source(town(11, 30))).operations.is_empty(),
-    utilization(timed_plans("too little room for it", without_middle_source(town(3, 8)))) >= 99,
-    utilization(timed_plans("every source overloaded", town(3, -5))) >= 99,
+    // slow/scarce_room.stet tries these two with manual switches.
+    utilization(timed_plan("too little room for it", without_middle_source(town(3, 8)))) >= 99,
+    utilization(timed_plan("every source overloaded", town(3, -5))) >= 99,
     // The planner leaves 19 today, which may not be the fewest possible.
     timed_plans("a storm", after_storm(town(3, 4))).unserved.size <= 19,
     timed_plans("a long line", long_line(5_000)).operations.size == 2,
