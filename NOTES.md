@@ -1,7 +1,8 @@
 # Notes
 
-## Open question
-- Should `check` look for a pause partway through a list of one's own? It doesn't, since it can't tell where a move is half made. Such a list has its pause at the end if it moves no manual switch, and otherwise has none.
+## Open questions
+- What is "new load" on a part that's already into its reserve? It's taken to be the load of any consumer whom the part doesn't feed in the network as given, even if the part's total goes down. So a neighbor at 95% that swaps one branch for another has to end with its whole reserve free. Comparing totals alone would sometimes serve more.
+- Do consumers beyond a fault count as a part's own? They do if closed switches join them to it and to a working source in the network as given, so a full substation may take them back by another feeder. Beyond an open breaker or a faulted source nothing is fed, so all load is new there, and a line that's full with its usual consumers can't get them all back.
 
 ## Rules that must always hold
 1. No step closes a loop or joins two sources.
@@ -13,14 +14,21 @@
 7. A refusal's reason is true, and names the part and the step that have the problem.
 8. Nobody is left without supply for the sake of less important consumers whose supply wasn't sound, however many switches lie on the way to them, within the limit that README.md gives.
 9. The control room can reach the pause without a crew, and can wait there for hours. The remote stage moves only remote switches, leaves no overload that opening one could reduce, and leaves nobody off for a move that's half made.
+10. No plan uses the reserve of an edge or a source to take on new load. At the pause and at the end, a part that has any is left with at least the reserve's share of its capacity free, with nothing rounded in the load's favor.
+11. With no reserve, every plan is as it was before there were reserves.
 
 ## Other rules
+- New load is judged from the network as it was given, at the end as well as at the pause. So a sound consumer whom the remote stage cut off gets supply back, as rule 5 asks, even on a feeder that's into its reserve.
+- Being into the reserve isn't an overload. Nobody is moved or shed for it, it makes no supply unsound, and an overload is only shed down to the capacity.
+- Wherever these rules speak of room, they mean what rule 10 allows, except in the order of operations, where only the capacity counts.
+- A consumer with no load is never new load.
 - The remote stage is a plan in its own right, and keeps every rule here, with each closed manual switch taken as a fixed edge and each open one as absent. So it may cut off or shed more than a crew would have to.
 - At the end, rules 5 and 8 judge sound supply from the network as it was given. So a sound consumer whom the remote stage cut off gets supply back, and one whom it restored may have to give up the room again.
 - The end serves no less, by priority and load, than the plan for the same network with every switch remote.
 - After a pause, there's no crew stage unless it serves someone whom the pause doesn't, or lessens an overload.
 - A plan has no pause just when no remote switch lies between some fault and a working source that feeds it. All of its operations are then in the crew stage.
 - Wherever these rules count operations, a crew stage counts the manual ones first, and then all of them.
+- `check` doesn't split a list of one's own into stages, and there's no threshold on a crew's work: any gain outranks any number of manual operations.
 - The rules for the order of operations hold within each stage, and a switch may be operated once in each.
 - Rule 8 is judged from the final layout, for each unserved consumer. Everyone of the same or a higher priority who is served, and everyone whose supply was sound, stays fed along the same path, and all else is cut off as far as the switches allow. There must then be no route to that consumer, through parts without supply, that feeds no fault and has room for all that it picks up. It makes no difference whether they were shed or cut off by a fault.
 - Those on the route to a more important consumer are served with them, even if someone who outranks them then goes without.
