@@ -9,6 +9,8 @@ pub type EdgeId = index of Network.edges
 // A load or a capacity, in whatever unit the user chooses for the whole network.
 pub type Amount = Int where it >= 0
 
+pub type Percent = Int where 0 <= it <= 100
+
 // A larger priority is more important.
 pub type Role = source(capacity: Amount) | consumer(load: Amount, priority: Int) | junction
 
@@ -30,7 +32,12 @@ pub data Edge {
   is_manual: Bool = false,
 }
 
-pub data Network { nodes: List<Node> = [], edges: List<Edge> = [] }
+pub data Network {
+  nodes: List<Node> = [],
+  edges: List<Edge> = [],
+  // The share of its capacity that a plan leaves free on each edge or source that gets new load.
+  reserve: Percent = 0,
+}
 
 pub fn Network.add_source(edit self, name: Str, capacity: Amount) -> ignorable NodeId {
   @add_node(name, :source(capacity))

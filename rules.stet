@@ -148,6 +148,7 @@ spec fn moves_switch(
   edge = before.edges.get(Int(id)) else return false
   edge.position == from
     and after.nodes == before.nodes
+    and after.reserve == before.reserve
     and after.edges == before.edges.with_item_at(Int(id), Edge { ..edge, position: to })
 }
 
@@ -186,7 +187,7 @@ pub spec fn with_opened(network: Network, should_open: fn(Edge) -> Bool) -> Netw
     }
   })
 
-  Network { nodes: network.nodes, edges }
+  Network { ..network, edges }
 }
 
 pub spec fn with_switches_open(network: Network) -> Network { with_opened(network, _ => true) }
@@ -340,7 +341,7 @@ pub spec fn without_crew(network: Network) -> Network {
     }
   })
 
-  Network { nodes: network.nodes, edges }
+  Network { ..network, edges }
 }
 
 pub spec fn only_opens_remotely(before: Network, after: Network) -> Bool {

@@ -23,6 +23,7 @@ pub type Edge = parts.Edge
 pub type EdgeId = parts.EdgeId
 pub type Position = parts.Position
 pub type Amount = parts.Amount
+pub type Percent = parts.Percent
 pub type Part = parts.Part
 pub type Problem = problem.Problem
 pub type Refusal = problem.Refusal

@@ -1,7 +1,7 @@
 // Networks for the tests. The random ones have tight capacities, so that the limits matter.
 
 import random
-import switching { Edge, EdgeId, Network, NodeId, Plan, Position, check }
+import switching { Edge, EdgeId, Network, NodeId, Percent, Plan, Position, check }
 
 // Draws a network from a list of lines such as "north=50 -- mill:10 .. farm:3!2 == barn".
 // - `north=50` is a source, `mill:10` a consumer, `farm:3!2` one with a priority, and `barn` a
@@ -9,8 +9,8 @@ import switching { Edge, EdgeId, Network, NodeId, Plan, Position, check }
 // - `--` is a closed switch, `..` an open one and `==` a fixed edge. A capacity may follow, as in
 //   `--20`, and is otherwise 1000. The edge's name is that of its ends, as in "north-mill".
 // - An `m` marks an edge as manual, as in `--m` or `..m20`.
-pub fn drawn(lines: [Str], faults: [Str] = []) -> Network {
-  var network = Network {}
+pub fn drawn(lines: [Str], faults: [Str] = [], reserve: Percent = 0) -> Network {
+  var network = Network { reserve }
   for line in lines {
     words = line.words().list()
     var from = draw_node(edit network, words[0])
@@ -259,6 +259,18 @@ pub fn with_marks(take network: Network, seed: Int) -> Network {
   var rng = random.stream(seed, 3)
   share = F64(rng.between(1, 9)) / 10.0
   for edit edge in network.edges { edge.is_manual = rng.chance(share) }
+  network
+}
+
+// Sets a reserve, which is mostly below a half, and now and then the whole capacity.
+pub fn with_reserve(take network: Network, seed: Int) -> Network {
+  var rng = random.stream(seed, 4)
+  network.reserve = match rng.below(20) {
+    0 => 100
+    1..=5 => rng.between(1, 99)
+    else => rng.between(1, 40)
+  }
+
   network
 }
 
