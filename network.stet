@@ -72,6 +72,11 @@ pub fn Network.add_edge(
   EdgeId(@edges.size - 1)
 }
 
+// The most load that leaves the reserve of this capacity free.
+internal fn Network.less_reserve(self, capacity: Amount) -> Amount {
+  capacity.mul_div(100 - @reserve, 100, :floor) else never
+}
+
 pub fn Node.load(self) -> Amount {
   if @role is :consumer(load, _) { load } else { 0 }
 }

@@ -3,6 +3,7 @@
 
 import ../network { Amount, EdgeId, Network, NodeId, Position, Wiring }
 import ../trees { Link }
+import ./limits { Limits }
 import ./sections { Exit, SectionId, Sections, Worth, worth_of }
 
 // `load` is what's fed at or through the node, and `limit` is the most that its link, or the
@@ -13,6 +14,7 @@ pub type Draft {
   pub readonly network: read Network,
   pub readonly wiring: read Wiring,
   pub readonly sections: read Sections,
+  pub readonly limits: read Limits,
   pub readonly feeds: SideTable<NodeId, Feed>,
   // The nodes whose load is beyond their limit.
   pub readonly overloaded: Set<NodeId> = Set(),
@@ -23,13 +25,14 @@ pub type Draft {
 }
 
 // The network as it stands, less the faults and all that's fed through them.
-pub fn Draft.new(network: Network, wiring: Wiring, sections: Sections) -> Draft {
-  var draft = Draft { network, wiring, sections, feeds: SideTable.filled(network.nodes, Feed {}) }
+pub fn Draft.new(network: Network, wiring: Wiring, sections: Sections, limits: Limits) -> Draft {
+  feeds = SideTable<NodeId, Feed>.filled(network.nodes, Feed {})
+  var draft = Draft { network, wiring, sections, limits, feeds }
   for id: NodeId, node in network.nodes {
-    if node.role is :source(capacity) and not node.is_faulted {
+    if node.is_working_source() {
       draft.spread(
         id,
-        Feed { is_live: true, limit: capacity },
+        Feed { is_live: true, limit: limits.sources[id] },
         (edge, _) => network.edges[edge].conducts(),
       )
     }
@@ -98,7 +101,7 @@ pub fn Draft.is_spare_tie(self, id: EdgeId) -> Bool {
 
 // Whether the exit leads to a live node, by a switch that can carry this load.
 pub fn Draft.could_feed(self, exit: Exit, load: Amount) -> Bool {
-  @is_live(exit.outside) and load <= @network.edges[exit.edge].capacity
+  @is_live(exit.outside) and load <= @limits.edges[exit.edge]
 }
 
 // The first node on the way up from a live one that hasn't room for this much more.
@@ -117,9 +120,8 @@ pub fn Draft.leads_to_unloaded(self, edge: EdgeId, from: NodeId) -> Bool {
 
 // Feeds the dead section at the far end of the link, and any others that `should_cross` leads to.
 pub fn Draft.connect(edit self, link: Link, should_cross: fn(EdgeId, NodeId) -> Bool) {
-  edge = @network.edges[link.edge]
-  top = edge.other_end(link.parent)
-  @spread(top, Feed { is_live: true, link, limit: edge.capacity }, should_cross)
+  top = @network.edges[link.edge].other_end(link.parent)
+  @spread(top, Feed { is_live: true, link, limit: @limits.edges[link.edge] }, should_cross)
   @add_load(link.parent, @feeds[top].load)
 }
 
@@ -132,10 +134,9 @@ pub fn Draft.transfer(edit self, top: NodeId, tie: Link) {
   // The edges between the tie and the old top now carry supply the other way.
   var link = tie, left_behind = 0
   loop {
-    edge = @network.edges[link.edge]
-    node = edge.other_end(link.parent)
-    before = @feeds[node]
-    @set(node, Feed { is_live: true, link, load: moved - left_behind, limit: edge.capacity })
+    node = @network.edges[link.edge].other_end(link.parent)
+    (before, limit) = (@feeds[node], @limits.edges[link.edge])
+    @set(node, Feed { is_live: true, link, load: moved - left_behind, limit })
     if node == top { break }
     link = Link { edge: before.link?.edge else panic("the tie isn't under the top"), parent: node }
     left_behind = before.load
@@ -283,8 +284,8 @@ fn Draft.spread(edit self, top: NodeId, top_feed: Feed, should_cross: fn(EdgeId,
       edge = @network.edges[id]
       child = edge.other_end(node)
       if @is_live(child) { continue }
-      next =
-        (child, Feed { is_live: true, link: Link { edge: id, parent: node }, limit: edge.capacity })
+      link = Link { edge: id, parent: node }
+      next = (child, Feed { is_live: true, link, limit: @limits.edges[id] })
 
       // A section is finished before any switch is crossed, or it could be entered twice.
       if edge.position is :fixed {

@@ -6,6 +6,7 @@
 import ../network { EdgeId, NodeId, Operation }
 import ../trees { Link }
 import ./draft { Draft }
+import ./limits { Limits }
 import ./sections { Worth, worth_of }
 
 // `nodes` are joined by edges that stay closed throughout, and end up being fed by `link`. `opens`
@@ -24,7 +25,8 @@ type Sequence {
 
 pub fn operations_for(goal: Draft) -> List<Operation> {
   (network, sections) = (goal.network, goal.sections)
-  now = Draft.new(network, goal.wiring, sections)
+  capacities = Limits.of_capacities(network)
+  now = Draft.new(network, goal.wiring, sections, capacities)
   var sequence = Sequence { now, is_waiting: SideTable.filled(network.nodes, false) }
   var cuts = List<EdgeId>(), moves = List<Move>()
   for id: EdgeId, edge in network.edges {

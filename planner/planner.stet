@@ -4,6 +4,7 @@
 import ../network { Network, Operation, Wiring }
 import ./branches
 import ./draft { Draft }
+import ./limits { Limits }
 import ./ordering
 import ./reclaiming
 import ./restoring { Preference }
@@ -14,22 +15,24 @@ import ./tidying
 pub fn propose(network: Network, wiring: Wiring) -> List<Operation> {
   proved require network.is_wired_by(wiring)
 
-  sections = Sections.of(network, wiring)
-  ordering.operations_for(best_layout(Draft.new(network, wiring, sections)))
+  limits = Limits.of(network, wiring)
+  sections = Sections.of(network, wiring, limits)
+  ordering.operations_for(best_layout(Draft.new(network, wiring, sections, limits)))
 }
 
-// Goes on from `start`, which is the network itself or its pause. Sound supply is judged from the
-// network. Starting from the pause, or avoiding manual switches, can lead the search astray, so it
-// also goes on from the layout that it finds for the network with every switch remote.
+// Goes on from `start`, which is the network itself or its pause. Sound supply and new load are
+// judged from the network. Starting from the pause, or avoiding manual switches, can lead the
+// search astray, so it also goes on from the layout that it finds with every switch remote.
 pub fn propose_for_crew(network: Network, wiring: Wiring, start: Network) -> List<Operation> {
   proved require network.is_wired_by(wiring)
 
-  sections = Sections.of(network, wiring)
+  limits = Limits.of(network, wiring)
+  sections = Sections.of(network, wiring, limits)
   var unmarked = copy network
   for edit edge in unmarked.edges { edge.is_manual = false }
 
-  all_remote = best_layout(Draft.new(unmarked, wiring, sections))
-  standing = Draft.new(start, wiring, sections)
+  all_remote = best_layout(Draft.new(unmarked, wiring, sections, limits))
+  standing = Draft.new(start, wiring, sections, limits)
   var best = layout(standing.changed_to(all_remote), :fewest_closes)
   var shed = without_overloads(standing)
   if restoring.restore_sound(edit shed) { best = better(by_sections(shed), best) }

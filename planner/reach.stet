@@ -55,7 +55,8 @@ fn pass_on(edit offers: Heap<Offer>, draft: Draft, parent: NodeId, load: Amount)
   for edge in draft.wiring[parent] {
     node = draft.network.edges[edge].other_end(parent)
     if draft.is_live(node) { continue }
-    crossing = draft.sections.crossing(draft.network, Link { edge, parent }) else continue
+    crossing =
+      draft.sections.crossing(draft.network, draft.limits, Link { edge, parent }) else continue
     if crossing.picks_up <= load {
       offers.push(Offer { node, load: min(load - crossing.picks_up, crossing.room) }, is_larger)
     }

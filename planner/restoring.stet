@@ -157,8 +157,8 @@ fn Search.enter(edit self, draft: Draft, id: SectionId, so_far: Route?) {
   @entered_by[id] = so_far?.exit
   load = (so_far?.load else 0) + section.load
   for exit in section.exits {
-    edge = draft.network.edges[exit.edge]
-    if load > edge.capacity or @entered_by.has(draft.sections.of_node[exit.outside]) { continue }
+    limit = draft.limits.edges[exit.edge]
+    if load > limit or @entered_by.has(draft.sections.of_node[exit.outside]) { continue }
     cost = (so_far?.cost else 0) + draft.cost_to_close(exit.edge)
     @routes.push(Route { exit, load, cost }, (a, b) => is_better(preference, a, b))
   }

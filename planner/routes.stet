@@ -115,7 +115,7 @@ fn Search.run(
 fn extended(draft: Draft, way: Way, id: EdgeId, barred: Set<NodeId>) -> Way? {
   edge = draft.network.edges[id]
   parent = edge.other_end(way.node)
-  crossing = try draft.sections.crossing(draft.network, Link { edge: id, parent })
+  crossing = try draft.sections.crossing(draft.network, draft.limits, Link { edge: id, parent })
   if way.load > crossing.room or (edge.position is not :fixed and barred.has(parent)) {
     return none
   }

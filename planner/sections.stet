@@ -5,6 +5,7 @@ import graph { UnionFind }
 import ../network { Amount, EdgeId, Network, NodeId, Wiring }
 import ../sound
 import ../trees { Link }
+import ./limits { Limits }
 
 pub type SectionId = index of Sections.all
 
@@ -58,7 +59,7 @@ pub data Sections {
 }
 
 // The network has to be free of loops.
-pub fn Sections.of(network: Network, wiring: Wiring) -> Sections {
+pub fn Sections.of(network: Network, wiring: Wiring, limits: Limits) -> Sections {
   proved require network.is_wired_by(wiring)
 
   is_sound = sound.supply(network, wiring)
@@ -93,11 +94,11 @@ pub fn Sections.of(network: Network, wiring: Wiring) -> Sections {
     sections.all[to].exits.push(Exit { edge: id, inside: edge.to, outside: edge.from })
   }
 
-  sections.weigh_fixed_edges(network, wiring)
+  sections.weigh_fixed_edges(network, wiring, limits)
   sections
 }
 
-fn Sections.weigh_fixed_edges(edit self, network: Network, wiring: Wiring) {
+fn Sections.weigh_fixed_edges(edit self, network: Network, wiring: Wiring, limits: Limits) {
   var loads = SideTable<NodeId, Amount>.filled_by(network.nodes, node => node.load())
   for section in @all {
     root = section.nodes[0]
@@ -106,13 +107,13 @@ fn Sections.weigh_fixed_edges(edit self, network: Network, wiring: Wiring) {
       (edge, below) = (network.edges[link.edge], loads[node])
       loads[link.parent] += below
       @load_beyond_to[link.edge] = if node == edge.to { below } else { section.load - below }
-      @overloads_from[root] += Int(below > edge.capacity)
+      @overloads_from[root] += Int(below > limits.edges[link.edge])
     }
 
     // Moving the way in by one edge turns just that edge round.
     for (node, link) in tree {
-      (capacity, below) = (network.edges[link.edge].capacity, loads[node])
-      change = Int(section.load - below > capacity) - Int(below > capacity)
+      (limit, below) = (limits.edges[link.edge], loads[node])
+      change = Int(section.load - below > limit) - Int(below > limit)
       @overloads_from[node] = @overloads_from[link.parent] + change
     }
   }
@@ -160,16 +161,16 @@ pub fn Sections.around(self, node: NodeId) -> read Section { @all[@of_node[node]
 pub data Crossing { picks_up: Amount, room: Amount }
 
 // Returns none if no route can take this link.
-pub fn Sections.crossing(self, network: Network, link: Link) -> Crossing? {
-  edge = network.edges[link.edge]
+pub fn Sections.crossing(self, network: Network, limits: Limits, link: Link) -> Crossing? {
+  (edge, limit) = (network.edges[link.edge], limits.edges[link.edge])
   node = edge.other_end(link.parent)
   load = @around(node).load
   if edge.position is :fixed {
     beyond_to = @load_beyond_to[link.edge]
     beyond = if node == edge.to { beyond_to } else { load - beyond_to }
-    return Crossing { picks_up: 0, room: try Amount.of(edge.capacity - beyond) }
+    return Crossing { picks_up: 0, room: try Amount.of(limit - beyond) }
   }
 
   if not @is_usable[link.edge] or @overloads_from[node] > 0 { return none }
-  Crossing { picks_up: load, room: try Amount.of(edge.capacity - load) }
+  Crossing { picks_up: load, room: try Amount.of(limit - load) }
 }

@@ -121,7 +121,7 @@ pub fn through(draft: Draft, tie: Link) -> List<Transfer> {
   }
 
   // The largest branch that the new path has room for.
-  var room = i128(edge.capacity), found = List<Transfer>()
+  var room = i128(draft.limits.edges[tie.edge]), found = List<Transfer>()
   for node in taking { room = min(room, draft.room_at(node)) }
 
   excesses = giving.map(node => draft.excess_at(node)).filter(excess => excess > 0)

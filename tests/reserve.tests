@@ -2,7 +2,7 @@
 
 import random
 import switching { EdgeId, Network, Operation, Percent, Plan, Refusal, check, plan }
-import ./samples { drawn, edge, node }
+import ./samples { drawn, edge, node, steps, unserved_names }
 
 fn supplied_by(result: Plan, source: Str) -> Int { result.node_loads[node(result.network, source)] }
 
@@ -52,4 +52,92 @@ test "a reserve makes no difference to what's refused, or to what `check` report
     operations.push(:close(EdgeId(rng.below(network.edges.size + 1))))
     expect report(network, operations) == report(plain, operations)
   }
+}
+
+test "a tie that would fit only by using the reserve gives way to another" {
+  result = plan(with_two_ties())
+  expect steps(result) == "open north-pole, open pole-homes, close homes-south"
+  expect result.unserved.is_empty()
+}
+
+test "nothing is rounded in the load's favor" {
+  lines = ["north=30 -- pole -- homes:13 .. south=15"]
+  expect steps(plan(drawn(lines, ["pole"], reserve: 13)))
+    == "open north-pole, open pole-homes, close homes-south"
+
+  result = plan(drawn(lines, ["pole"], reserve: 14))
+  expect steps(result) == "open north-pole" and unserved_names(result) == ["homes"]
+}
+
+test "a load may leave just the reserve free, however large the amounts" {
+  (capacity, most) = each((10, 9), (Int.max_value(), 8_301_034_833_169_298_226))
+  extra = each(0, 1)
+  result = plan(drawn(["homes:{most + extra} ..{capacity} south={capacity}"], reserve: 10))
+  expect result.unserved.size == extra
+}
+
+test "an edge has a reserve too" {
+  lines = ["north=30 -- pole -- clinic:6!2 -- mill:4", "clinic ..10 south=100"]
+  result = plan(drawn(lines, ["pole"], reserve: 10))
+  expect steps(result) == "open north-pole, open pole-clinic, open clinic-mill, close clinic-south"
+  expect unserved_names(result) == ["mill"]
+  expect result.edge_loads[edge(result.network, "clinic-south")] == 6
+}
+
+test "the reserve isn't room for a high priority either" {
+  lines = ["north=30 -- pole -- clinic:10!2 .. south=10", "pole -- shop:5 .. south"]
+  result = plan(drawn(lines, ["pole"], reserve: 10))
+  expect steps(result) == "open north-pole, open pole-shop, close shop-south"
+  expect unserved_names(result) == ["clinic"]
+}
+
+test "room is made if the reserve would be used otherwise" {
+  lines = ["north=30 -- pole -- clinic:5!2 .. homes:4", "south=20 -- homes -- flats:7 .. east=10"]
+  direct = plan(drawn(lines, ["pole"], reserve: 20))
+  expect steps(direct) == "open north-pole, open pole-clinic, close clinic-homes"
+  expect supplied_by(direct, "south") == 16
+
+  moved = plan(drawn(lines, ["pole"], reserve: 25))
+  expect steps(moved)
+    == "open north-pole, open pole-clinic, close clinic-homes, open homes-flats, close flats-east"
+  expect supplied_by(moved, "south") == 9 and supplied_by(moved, "east") == 7
+}
+
+test "a branch isn't moved off an overload into a neighbor's reserve" {
+  lines = ["north=10 -- homes:5 -- mill:9 .. south=10"]
+  moved = plan(drawn(lines, reserve: 10))
+  expect steps(moved) == "open homes-mill, close mill-south" and moved.unserved.is_empty()
+
+  shed = plan(drawn(lines, reserve: 20))
+  expect steps(shed) == "open homes-mill" and unserved_names(shed) == ["mill"]
+}
+
+test "the reserve holds at the pause and at the end, and both networks keep it" {
+  lines = ["north=30 -- pole -- homes:10 .. east=10", "homes ..m south=20"]
+  result = plan(drawn(lines, ["pole"], reserve: 10))
+  pause = result.pause() else panic("it has no pause")
+  expect steps(pause) == "open north-pole" and unserved_names(pause) == ["homes"]
+  expect steps(result) == "open north-pole, open pole-homes, close homes-south"
+  expect result.unserved.is_empty() and pause.network.reserve == 10 and result.network.reserve == 10
+}
+
+test "nobody is moved or shed for being in the reserve already" {
+  result = plan(drawn(["north=10 --10 homes:5 -- mill:5 .. south=99"], reserve: each(10, 100)))
+  expect steps(result) == "" and result.unserved.is_empty() and result.overloaded.is_empty()
+}
+
+test "an overload is only shed down to the capacity" {
+  result = plan(drawn(["north=10 -- homes:5 -- shop:5 -- mill:9"], reserve: each(20, 100)))
+  expect steps(result) == "open shop-mill" and unserved_names(result) == ["mill"]
+}
+
+test "a crew gives a sound supply back to a feeder that was into its reserve" {
+  result = plan(drawn(["north=10 -- homes:10 --m pole"], ["pole"], reserve: each(10, 100)))
+  expect result.pause()?.unserved.size == 1
+  expect steps(result) == "open north-homes, open homes-pole, close north-homes"
+}
+
+test "a reserve of 100 still lets a consumer with no load be restored" {
+  result = plan(drawn(["kiosk:0 .. north=10 .. homes:1"], reserve: 100))
+  expect unserved_names(result) == ["homes"]
 }

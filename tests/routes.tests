@@ -1,6 +1,7 @@
 // A plan seldom depends on a way round a thin fixed edge, so this tests that search by itself.
 
 import ../planner/draft { Draft }
+import ../planner/limits { Limits }
 import ../planner/restoring
 import ../planner/routes { Router }
 import ../planner/sections { Sections }
@@ -13,8 +14,9 @@ test "a route is found to just the sections that have one, and it has room" {
   for seed in 0..10_000 {
     network = samples.tangled_outage(seed)
     wiring = network.wiring()
-    sections = Sections.of(network, wiring)
-    draft = Draft.new(network, wiring, sections)
+    limits = Limits.of(network, wiring)
+    sections = Sections.of(network, wiring, limits)
+    draft = Draft.new(network, wiring, sections, limits)
     reached = within_reach(network, was_live: List.filled(network.nodes.size, false))
     var router = Router.new(draft)
     for id in restoring.wanted(draft) {
