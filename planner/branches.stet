@@ -1,6 +1,7 @@
 // Mends what it can with whole branches, one move each. Restoring a section at a time can split a
 // branch that a single tie would have taken, and then find no room for the rest of it.
 
+import ../areas { nowhere }
 import ../trees { Link }
 import ./draft { Draft }
 import ./restoring
@@ -86,12 +87,17 @@ fn island_around(draft: Draft, start: SectionId) -> Set<SectionId> {
 // The ties that have room for the island, the remote ones first. There's none for one that was
 // shed, and so hangs by a closed switch, since priorities have to decide how much of that is fed.
 fn links_with_room(draft: Draft, island: Set<SectionId>) -> List<Link> {
-  load = island.keys().sum(id => draft.sections.all[id].load)
-  var links = List<Link>()
+  var load = 0, origin = nowhere, links = List<Link>()
+  for id in island {
+    load += draft.sections.all[id].load
+    origin = origin.joined(draft.sections.all[id].origin)
+  }
+
   for id in island {
     for exit in draft.sections.all[id].exits {
       if draft.is_live(exit.outside) and draft.network.edges[exit.edge].conducts() { return [] }
-      if draft.could_feed(exit, load) and draft.first_without_room(exit.outside, load) is none {
+      if draft.could_feed(exit, load, origin)
+          and draft.first_without_room(exit.outside, load, origin) is none {
         links.push(exit.link())
       }
     }

@@ -1,14 +1,30 @@
 // A layout that the planner is trying out: which nodes are live, and by which edge each one is fed.
 // It's always a set of trees that stay clear of the faults, but it may be overloaded.
 
+import ../areas { Span, nowhere }
 import ../network { Amount, EdgeId, Network, NodeId, Position, Wiring }
 import ../trees { Link }
-import ./limits { Limits }
+import ./limits { Limit, Limits }
 import ./sections { Exit, SectionId, Sections, Worth, worth_of }
 
-// `load` is what's fed at or through the node, and `limit` is the most that its link, or the
-// source itself, may carry.
-pub data Feed { is_live: Bool = false, link: Link? = none, load: Amount = 0, limit: Amount = 0 }
+// `load` is what's fed at or through the node, and `origin` is that load's. `limit` is that of its
+// link, or of the source itself.
+pub data Feed {
+  is_live: Bool = false,
+  link: Link? = none,
+  load: Amount = 0,
+  origin: Span = nowhere,
+  limit: Limit = Limit.flat(0),
+}
+
+fn Feed.excess(self) -> Amount { max(@load - @limit.on(@origin), 0) }
+
+fn Feed.plus(self, branch: Feed) -> Feed {
+  Feed { ..self, load: @load + branch.load, origin: @origin.joined(branch.origin) }
+}
+
+// The load that it carries within its limit.
+pub fn Feed.allowed_load(self) -> Amount { @load - @excess() }
 
 pub type Draft {
   pub readonly network: read Network,
@@ -53,13 +69,24 @@ pub fn Draft.touches_supply(self, id: EdgeId) -> Bool {
   @is_live(@network.edges[id].from) or @is_live(@network.edges[id].to)
 }
 
-// How much more a live node's link, or a source, can take.
-pub fn Draft.room_at(self, node: NodeId) -> Amount {
-  max(@feeds[node].limit - @feeds[node].load, 0)
+// How much more load of this origin a live node's link, or a source, can take. It's below 0 if the
+// part would have to come out of its reserve first.
+pub fn Draft.room_at(self, node: NodeId, origin: Span) -> Int {
+  feed = @feeds[node]
+  feed.limit.on(feed.origin.joined(origin)) - feed.allowed_load()
 }
 
-pub fn Draft.excess_at(self, node: NodeId) -> Amount {
-  max(@feeds[node].load - @feeds[node].limit, 0)
+pub fn Draft.excess_at(self, node: NodeId) -> Amount { @feeds[node].excess() }
+
+// The origin of all that's fed at or through a live node, apart from the branch under one child.
+pub fn Draft.origin_at(self, node: NodeId, without: NodeId? = none) -> Span {
+  var origin = @limits.origin_of(node, @network.nodes[node].load())
+  for edge in @wiring[node] {
+    child = @network.edges[edge].other_end(node)
+    if child != without and @hangs_by(child, edge) { origin = origin.joined(@feeds[child].origin) }
+  }
+
+  origin
 }
 
 pub fn Draft.serves(self, section: SectionId) -> Bool { @is_live(@sections.all[section].nodes[0]) }
@@ -100,13 +127,13 @@ pub fn Draft.is_spare_tie(self, id: EdgeId) -> Bool {
 }
 
 // Whether the exit leads to a live node, by a switch that can carry this load.
-pub fn Draft.could_feed(self, exit: Exit, load: Amount) -> Bool {
-  @is_live(exit.outside) and load <= @limits.edges[exit.edge]
+pub fn Draft.could_feed(self, exit: Exit, load: Amount, origin: Span) -> Bool {
+  @is_live(exit.outside) and load <= @limits.edges[exit.edge].on(origin)
 }
 
 // The first node on the way up from a live one that hasn't room for this much more.
-pub fn Draft.first_without_room(self, from: NodeId, load: Amount) -> NodeId? {
-  try @path(from).first_where(node => load > @room_at(node))
+pub fn Draft.first_without_room(self, from: NodeId, load: Amount, origin: Span) -> NodeId? {
+  try @path(from).first_where(node => load > @room_at(node, origin))
 }
 
 // Whether the edge is a switch from a live node to a dead section that has no load.
@@ -122,33 +149,33 @@ pub fn Draft.leads_to_unloaded(self, edge: EdgeId, from: NodeId) -> Bool {
 pub fn Draft.connect(edit self, link: Link, should_cross: fn(EdgeId, NodeId) -> Bool) {
   top = @network.edges[link.edge].other_end(link.parent)
   @spread(top, Feed { is_live: true, link, limit: @limits.edges[link.edge] }, should_cross)
-  @add_load(link.parent, @feeds[top].load)
+  @add_load(link.parent, @feeds[top])
 }
 
 // Feeds the branch under `top` through a tie instead. The tie's parent is outside the branch.
 pub fn Draft.transfer(edit self, top: NodeId, tie: Link) {
-  old_link = @feeds[top].link else panic("a source can't be moved")
-  moved = @feeds[top].load
-  @add_load(old_link.parent, -moved)
+  moved = @feeds[top]
+  @lift(top)
 
   // The edges between the tie and the old top now carry supply the other way.
-  var link = tie, left_behind = 0
+  var link = tie, left_behind = 0, turned = List<NodeId>()
   loop {
     node = @network.edges[link.edge].other_end(link.parent)
     (before, limit) = (@feeds[node], @limits.edges[link.edge])
-    @set(node, Feed { is_live: true, link, load: moved - left_behind, limit })
+    @set(node, Feed { ..moved, link, load: moved.load - left_behind, limit })
+    turned.push(node)
     if node == top { break }
     link = Link { edge: before.link?.edge else panic("the tie isn't under the top"), parent: node }
     left_behind = before.load
   }
 
+  for node in reverse turned { @narrow_origin(node) }
   @add_load(tie.parent, moved)
 }
 
 // Opens the switch that feeds `top`.
 pub fn Draft.disconnect(edit self, top: NodeId) {
-  link = @feeds[top].link else panic("a source can't be disconnected")
-  @add_load(link.parent, -@feeds[top].load)
+  @lift(top)
   for node in @branch(top) { @set(node, Feed {}) }
 }
 
@@ -201,7 +228,7 @@ pub fn Draft.shed_overloads(edit self) {
 
   // No switch can help a source's own section. Its load becomes its limit, so that it can't grow.
   for node in @overloaded.keys() {
-    @set(node, Feed { ..@feeds[node], limit: @feeds[node].load })
+    @set(node, Feed { ..@feeds[node], limit: Limit.flat(@feeds[node].load) })
   }
 }
 
@@ -248,9 +275,9 @@ fn Draft.write(edit self, node: NodeId, feed: Feed) {
   @feeds[node] = feed
   if is_rewired { @cost += @cost_at(node) }
 
-  if feed.load > feed.limit {
+  if feed.excess() > 0 {
     @overloaded.add(node)
-  } else if before.load > before.limit {
+  } else if before.excess() > 0 {
     _ = @overloaded.swap_remove(node)
   }
 }
@@ -261,14 +288,35 @@ fn Draft.cost_at(self, node: NodeId) -> Size {
   })
 }
 
-// Changes the load on a node, and on all those between it and its source.
-fn Draft.add_load(edit self, from: NodeId, change: Int) {
+// Adds a branch's load to a node, and to all those between it and its source.
+fn Draft.add_load(edit self, from: NodeId, branch: Feed) {
   var node = from
   loop {
     feed = @feeds[node]
-    @set(node, Feed { ..feed, load: feed.load + change })
+    @set(node, feed.plus(branch))
     node = feed.link?.parent else return
   }
+}
+
+// Takes the load of the branch under `top` off all the nodes above it.
+fn Draft.lift(edit self, top: NodeId) {
+  load = @feeds[top].load
+  var node = @feeds[top].link?.parent else panic("a source can't be moved or cut off")
+  loop {
+    feed = @feeds[node]
+    @set(node, Feed { ..feed, load: feed.load - load })
+    @narrow_origin(node, without: top)
+    node = feed.link?.parent else return
+  }
+}
+
+// Works out a node's origin again, after it has lost some load. An origin of one number can only
+// go with the last of the load, which spares a look at each child when no part is tight.
+fn Draft.narrow_origin(edit self, node: NodeId, without: NodeId? = none) {
+  feed = @feeds[node]
+  if feed.load > 0 and feed.origin.first == feed.origin.last { return }
+  origin = if feed.load == 0 { nowhere } else { @origin_at(node, without) }
+  if origin != feed.origin { @set(node, Feed { ..feed, origin }) }
 }
 
 // Gives `top` its feed, and spreads the supply from there along fixed edges, and through each
@@ -278,7 +326,8 @@ fn Draft.spread(edit self, top: NodeId, top_feed: Feed, should_cross: fn(EdgeId,
   waiting.push_back((top, top_feed))
   while waiting.pop_front() is some((node, feed)) {
     if @is_live(node) { continue }
-    @set(node, Feed { ..feed, load: @network.nodes[node].load() })
+    load = @network.nodes[node].load()
+    @set(node, Feed { ..feed, load, origin: @limits.origin_of(node, load) })
     reached.push(node)
     for id in @wiring[node] {
       edge = @network.edges[id]
@@ -298,8 +347,7 @@ fn Draft.spread(edit self, top: NodeId, top_feed: Feed, should_cross: fn(EdgeId,
 
   for node in reverse reached {
     if node != top and @feeds[node].link is some(link) {
-      parent = @feeds[link.parent]
-      @set(link.parent, Feed { ..parent, load: parent.load + @feeds[node].load })
+      @set(link.parent, @feeds[link.parent].plus(@feeds[node]))
     }
   }
 }

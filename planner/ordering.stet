@@ -3,6 +3,7 @@
 // The faults are isolated and load is shed first. What's left to do is a number of moves, each of
 // which lifts a piece of the network off its old feed, and closes the switch to its new one.
 
+import ../areas { anywhere }
 import ../network { EdgeId, NodeId, Operation }
 import ../trees { Link }
 import ./draft { Draft }
@@ -129,7 +130,11 @@ fn Sequence.spares_others(self, move: Move) -> Bool {
   old_path = Set.of(if lifted is some(top) { @now.path(top) } else { [] })
   load = move.nodes.sum(node => @now.network.nodes[node].load())
   load == 0 or @now.path(move.link.parent).all(node => {
-    if old_path.has(node) { @now.excess_at(node) == 0 } else { load <= @now.room_at(node) }
+    if old_path.has(node) {
+      @now.excess_at(node) == 0
+    } else {
+      load <= @now.room_at(node, anywhere)
+    }
   })
 }
 
@@ -143,7 +148,7 @@ fn Sequence.make(edit self, move: Move) {
   // Only pieces that have yet to move can be in the way, since the final layout has room.
   load = move.nodes.sum(node => network.nodes[node].load())
   for node in @now.path(move.link.parent) {
-    while load > @now.room_at(node) { @open(@heaviest_waiting(node)) }
+    while load > @now.room_at(node, anywhere) { @open(@heaviest_waiting(node)) }
   }
 
   @now.connect(move.link, (id, next) => network.edges[id].conducts() and nodes.has(next))

@@ -1,5 +1,6 @@
 // Brings supply to the dead sections, one at a time and the worthiest first.
 
+import ../areas { Span, nowhere }
 import ../network { Amount, EdgeId }
 import ./draft { Draft }
 import ./reach { Reach }
@@ -104,7 +105,10 @@ fn serve(
   var search = Search.new(draft, goal, preference), crowded = List<Route>()
   while search.next(draft) is some(route) {
     way_in = draft.path(route.exit.outside)
-    if way_in.any(node => route.load > bottlenecks.allowance(draft, node)) { continue }
+    if way_in.any(node => route.load > bottlenecks.allowance(draft, node, route.origin)) {
+      continue
+    }
+
     if draft.needs_crew_for(route.cost) and search.cost_with(edit draft, route) is some(cost) {
       cheaper = crowded.filter(other => other.cost < route.cost)
       if search.feed_crowded(edit draft, cheaper, edit bottlenecks, below: cost) { return true }
@@ -120,13 +124,17 @@ fn serve(
   }
 
   if search.feed_crowded(edit draft, crowded, edit bottlenecks) { return true }
-  reach.note_failure(draft, search.entered_by.size, node => bottlenecks.allowance(draft, node))
+  reach.note_failure(
+    draft,
+    search.entered_by.size,
+    node => bottlenecks.allowance(draft, node, nowhere),
+  )
   false
 }
 
 // A way from the section that needs supply, through other dead ones, as far as `exit`. The switch
-// there would carry `load`, and `cost` is that of closing the way's switches.
-data Route { exit: Exit, load: Amount, cost: Size }
+// there would carry `load`, of this `origin`, and `cost` is that of closing the way's switches.
+data Route { exit: Exit, load: Amount, origin: Span, cost: Size }
 
 // A search outward from one dead section, which yields the best route to each live switch in turn.
 type Search {
@@ -156,11 +164,12 @@ fn Search.enter(edit self, draft: Draft, id: SectionId, so_far: Route?) {
   (preference, section) = (@preference, draft.sections.all[id])
   @entered_by[id] = so_far?.exit
   load = (so_far?.load else 0) + section.load
+  origin = (so_far?.origin else nowhere).joined(section.origin)
   for exit in section.exits {
-    limit = draft.limits.edges[exit.edge]
+    limit = draft.limits.edges[exit.edge].on(origin)
     if load > limit or @entered_by.has(draft.sections.of_node[exit.outside]) { continue }
     cost = (so_far?.cost else 0) + draft.cost_to_close(exit.edge)
-    @routes.push(Route { exit, load, cost }, (a, b) => is_better(preference, a, b))
+    @routes.push(Route { exit, load, origin, cost }, (a, b) => is_better(preference, a, b))
   }
 }
 

@@ -2,6 +2,7 @@
 // The search in restoring.stet is no substitute, since it tries just one way into each section,
 // whether or not the fixed edges there can carry the load.
 
+import ../areas { anywhere, nowhere }
 import ../network { Amount, EdgeId, NodeId }
 import ../trees { Link }
 import ./draft { Draft }
@@ -22,7 +23,7 @@ pub type Router {
 }
 
 pub fn Router.new(draft: Draft) -> Router {
-  Router { reach: Reach.of(draft, node => draft.room_at(node)) }
+  Router { reach: Reach.of(draft, node => draft.room_at(node, nowhere)) }
 }
 
 pub fn Router.rules_out(self, section: SectionId) -> Bool { @reach.rules_out(section) }
@@ -62,7 +63,7 @@ pub fn Router.find(edit self, draft: Draft, goal: SectionId) -> Route? {
 }
 
 fn Router.note_failure(edit self, draft: Draft, crossed: Size) {
-  @reach.note_failure(draft, crossed, node => draft.room_at(node))
+  @reach.note_failure(draft, crossed, node => draft.room_at(node, nowhere))
 }
 
 // The first node at which the route leaves a section that it has left before.
@@ -100,7 +101,13 @@ fn Search.run(
     if search.lightest.has(way.node) { continue }
     search.lightest[way.node] = way
     if draft.is_live(way.node) {
-      if draft.first_without_room(way.node, way.load) is none { search.supply = way.node }
+      if draft.first_without_room(
+        way.node,
+        way.load,
+        if way.load == 0 { nowhere } else { anywhere },
+      ) is none {
+        search.supply = way.node
+      }
     } else if not dead_ends.has(draft.sections.of_node[way.node]) {
       for edge in draft.wiring[way.node] {
         if extended(draft, way, edge, barred) is some(longer) { ways.push(longer, is_lighter) }

@@ -2,6 +2,7 @@
 // whole or not at all.
 
 import graph { UnionFind }
+import ../areas { Span, nowhere }
 import ../network { Amount, EdgeId, Network, NodeId, Wiring }
 import ../sound
 import ../trees { Link }
@@ -41,6 +42,7 @@ pub data Section {
   // The switches that lead to other healthy sections.
   exits: List<Exit> = [],
   load: Amount = 0,
+  origin: Span = nowhere,
   worth: Worth = [],
   is_faulted: Bool = false,
   // Whether its supply at the start is neither faulted nor overloaded, and so has to be kept.
@@ -68,6 +70,7 @@ pub fn Sections.of(network: Network, wiring: Wiring, limits: Limits) -> Sections
     edit section = sections.all[sections.of_node[id]]
     section.nodes.push(id)
     section.load += node.load()
+    section.origin = section.origin.joined(limits.origin_of(id, node.load()))
     section.is_sound = is_sound[id]
     if node.is_faulted { section.is_faulted = true }
   }
@@ -107,16 +110,22 @@ fn Sections.weigh_fixed_edges(edit self, network: Network, wiring: Wiring, limit
       (edge, below) = (network.edges[link.edge], loads[node])
       loads[link.parent] += below
       @load_beyond_to[link.edge] = if node == edge.to { below } else { section.load - below }
-      @overloads_from[root] += Int(below > limits.edges[link.edge])
+      @overloads_from[root] += Int(is_too_thin(limits, link.edge, node, below))
     }
 
     // Moving the way in by one edge turns just that edge round.
     for (node, link) in tree {
-      (limit, below) = (limits.edges[link.edge], loads[node])
-      change = Int(section.load - below > limit) - Int(below > limit)
+      change = Int(is_too_thin(limits, link.edge, link.parent, section.load - loads[node]))
+        - Int(is_too_thin(limits, link.edge, node, loads[node]))
       @overloads_from[node] = @overloads_from[link.parent] + change
     }
   }
+}
+
+// Whether a fixed edge can't carry the part of its section that's on this end's side. That load is
+// all the edge's own if it fed this end at the start, and is all new otherwise.
+fn is_too_thin(limits: Limits, edge: EdgeId, end: NodeId, load: Amount) -> Bool {
+  load > limits.edges[edge].on(limits.origin_of(end, load))
 }
 
 // The other nodes that are fixed to the root, each with its link, and each after its parent.
@@ -162,7 +171,7 @@ pub data Crossing { picks_up: Amount, room: Amount }
 
 // Returns none if no route can take this link.
 pub fn Sections.crossing(self, network: Network, limits: Limits, link: Link) -> Crossing? {
-  (edge, limit) = (network.edges[link.edge], limits.edges[link.edge])
+  (edge, limit) = (network.edges[link.edge], limits.edges[link.edge].mixed)
   node = edge.other_end(link.parent)
   load = @around(node).load
   if edge.position is :fixed {

@@ -24,8 +24,9 @@ pub fn Squeezer.new() -> Squeezer { Squeezer {} }
 // Returns whether it served the section.
 pub fn Squeezer.serve(edit self, edit draft: Draft, goal: SectionId) -> Bool {
   section = draft.sections.all[goal]
-  links =
-    section.exits.filter(exit => draft.could_feed(exit, section.load)).map(exit => exit.link())
+  links = section.exits
+    .filter(exit => draft.could_feed(exit, section.load, section.origin))
+    .map(exit => exit.link())
   for link in links {
     if @by_moving(edit draft, section, link) { return true }
   }
@@ -39,7 +40,7 @@ pub fn Squeezer.serve(edit self, edit draft: Draft, goal: SectionId) -> Bool {
 
 // Moves one branch, which may be the one that the section joins, to a neighbor that has room.
 fn Squeezer.by_moving(edit self, edit draft: Draft, section: Section, link: Link) -> Bool {
-  crowded = draft.first_without_room(link.parent, section.load) else return false
+  crowded = draft.first_without_room(link.parent, section.load, section.origin) else return false
   ties = @ties.get_or_insert_by(crowded, () => transfers.ties_out_of(draft, crowded))
   draft.try_out((edit trial) => {
     trial.connect(link, (_, _) => false)
@@ -54,7 +55,7 @@ fn Squeezer.by_cutting(edit self, edit draft: Draft, section: Section, link: Lin
 
   // What's freed lower down on the path is freed further up too.
   for node in path {
-    needed = section.load - draft.room_at(node)
+    needed = section.load - draft.room_at(node, section.origin)
     if freed >= needed { continue }
     for spare in @spares.get_or_insert_by(node, () => spares_under(draft, node)) {
       if freed >= needed or spare.priority >= section.worth[0].priority { break }

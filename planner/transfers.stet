@@ -1,5 +1,6 @@
 // Clears a draft's overloads by moving whole branches to their neighbors.
 
+import ../areas { Span, anywhere }
 import ../network { Amount, EdgeId, NodeId, Position }
 import ../trees { Link }
 import ./draft { Draft }
@@ -29,10 +30,10 @@ fn Bottlenecks.rules_out(self, node: NodeId, excess: Amount) -> Bool {
   @most_worth_trying(node) is some(most) and excess > most
 }
 
-// The most load that's worth trying to add to a live node's link, or to a source.
-pub fn Bottlenecks.allowance(self, draft: Draft, node: NodeId) -> Amount {
+// The most load of this origin that's worth trying to add to a live node's link, or to a source.
+pub fn Bottlenecks.allowance(self, draft: Draft, node: NodeId, origin: Span) -> Int {
   excess = @most_worth_trying(node) else return Int.max_value()
-  draft.room_at(node).saturating_add(excess)
+  draft.room_at(node, origin).saturating_add(excess)
 }
 
 // Returns whether it cleared every overload. If not, the caller has to undo what it did.
@@ -121,8 +122,8 @@ pub fn through(draft: Draft, tie: Link) -> List<Transfer> {
   }
 
   // The largest branch that the new path has room for.
-  var room = i128(draft.limits.edges[tie.edge]), found = List<Transfer>()
-  for node in taking { room = min(room, draft.room_at(node)) }
+  var room = i128(draft.limits.edges[tie.edge].mixed), found = List<Transfer>()
+  for node in taking { room = min(room, draft.room_at(node, anywhere)) }
 
   excesses = giving.map(node => draft.excess_at(node)).filter(excess => excess > 0)
   needed = excesses.max() else 0
@@ -135,7 +136,7 @@ pub fn through(draft: Draft, tie: Link) -> List<Transfer> {
     }
 
     // In a larger branch, this node's link is turned round, and carries all but this node's load.
-    room = min(room, i128(feed.limit) + feed.load)
+    room = min(room, i128(feed.limit.mixed) + feed.load)
   }
 
   found

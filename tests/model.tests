@@ -237,3 +237,35 @@ pub fn open_around(edit network: Network, is_inside: [Bool]) {
     }
   }
 }
+
+// Whether each node, and then each edge, feeds each node. Of the nodes, only sources feed any.
+fn areas(network: Network) -> List<List<Bool>> {
+  is_live = live_nodes(network)
+  sources = List.filled_by(is_live.size, at => {
+    is_source = network.nodes[at].role is :source(_) and is_live[at]
+    reach(network, at).map(is_reached => is_source and is_reached)
+  })
+
+  sources + List.filled_by(network.edges.size, edge => {
+    is_spared = live_nodes(network, without: edge)
+    List.filled_by(is_live.size, at => is_live[at] and not is_spared[at])
+  })
+}
+
+// Whether some part has load that it doesn't have in `given`, and less than the reserve free.
+pub fn uses_reserve(given: Network, end: Network) -> Bool {
+  if given.reserve == 0 { return false }
+  capacities = given.nodes.map(node => if node.role is :source(capacity) { capacity } else { 0 })
+    + given.edges.map(edge => edge.capacity)
+
+  before = areas(given)
+  for part, is_fed in areas(end) {
+    is_new = List.filled_by(is_fed.size, at => is_fed[at] and not before[part][at])
+    (capacity, load) = (i128(capacities[part]), total_load(end, is_fed))
+    if total_load(end, is_new) > 0 and (capacity - load) * 100 < capacity * given.reserve {
+      return true
+    }
+  }
+
+  false
+}

@@ -141,3 +141,32 @@ test "a reserve of 100 still lets a consumer with no load be restored" {
   result = plan(drawn(["kiosk:0 .. north=10 .. homes:1"], reserve: 100))
   expect unserved_names(result) == ["homes"]
 }
+
+test "a part that's into its reserve takes on nobody else, even if its total would go down" {
+  lines = ["clinic:5!2 .. homes:4", "south=20 == homes -- flats:6 .. east=99", "homes == mill:10"]
+  expect unserved_names(plan(drawn(lines, reserve: 5))) == []
+  expect steps(plan(drawn(lines, reserve: 10))) == ""
+}
+
+test "nor in place of load that a fault has cut off" {
+  lines = ["south=10 -- homes:5 -- shop:5", "homes .. farm:4"]
+  expect unserved_names(plan(drawn(lines, ["shop"], reserve: 10))) == ["shop"]
+  expect unserved_names(plan(drawn(lines, ["shop"], reserve: 11))) == ["shop", "farm"]
+}
+
+test "an edge that's turned round has new load, however much it had before" {
+  network = drawn(["north=30 -- pole -- homes:5 --5 shop:5 .. south=30"], ["pole"], reserve: 10)
+  expect unserved_names(plan(network)) == ["homes"]
+}
+
+test "a part may take its own consumers back by another way" {
+  lines = ["north=10 -- homes:4 .. shop:3 --3 farm:3", "north -- pole -- shop"]
+  result = plan(drawn(lines, ["pole"], reserve: 10))
+  expect steps(result) == "open north-pole, open pole-shop, close homes-shop"
+  expect supplied_by(result, "north") == 10
+}
+
+test "beyond a faulted source, all load is new" {
+  lines = ["north=30 -- homes:4 --3 farm:3", "homes .. south=30"]
+  expect unserved_names(plan(drawn(lines, ["north"], reserve: 10))) == ["farm"]
+}
