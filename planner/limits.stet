@@ -14,6 +14,8 @@ pub data Limit { own: Amount, mixed: Amount, area: Span }
 
 pub fn Limit.flat(most: Amount) -> Limit { Limit { own: most, mixed: most, area: anywhere } }
 
+pub fn Limit.is_tight(self) -> Bool { @own > @mixed }
+
 pub fn Limit.on(self, origin: Span) -> Amount {
   if @area.covers(origin) { @own } else { @mixed }
 }

@@ -1,9 +1,10 @@
 // Clears a draft's overloads by moving whole branches to their neighbors.
 
-import ../areas { Span, anywhere }
+import ../areas { Span, nowhere }
 import ../network { Amount, EdgeId, NodeId, Position }
 import ../trees { Link }
 import ./draft { Draft }
+import ./limits { Limit }
 
 // How many of an attempt's transfers may overload a neighbor, which then has to pass load on in its
 // turn. It bounds the search, and has no bearing on safety.
@@ -121,25 +122,70 @@ pub fn through(draft: Draft, tie: Link) -> List<Transfer> {
     _ = taking.pop()
   }
 
-  // The largest branch that the new path has room for.
-  var room = i128(draft.limits.edges[tie.edge].mixed), found = List<Transfer>()
-  for node in taking { room = min(room, draft.room_at(node, anywhere)) }
+  var room = Room {}, found = List<Transfer>()
+  room.add(draft.limits.edges[tie.edge], load: 0, origin: nowhere)
+  for node in taking {
+    feed = draft.feeds[node]
+    room.add(feed.limit, feed.allowed_load(), feed.origin)
+  }
 
   excesses = giving.map(node => draft.excess_at(node)).filter(excess => excess > 0)
   needed = excesses.max() else 0
-  for top in giving {
+  has_tight_part = giving.any(node => draft.feeds[node].limit.is_tight())
+  for at, top in giving {
     feed = draft.feeds[top]
+    if not room.only_for_own.is_empty() {
+      room.take_in(draft.origin_at(top, without: giving.get(at - 1)))
+    }
+
     if feed.link is some(link) and draft.is_behind_switch(top) {
       added_cost = cost_to(draft, tie.edge, :closed) + cost_to(draft, link.edge, :open)
-      clears = if feed.load >= needed { excesses.size } else { 0 }
-      found.push(Transfer { top, tie, spill: Int(max(feed.load - room, 0)), added_cost, clears })
+      spill = Int(max(feed.load - room.most, 0))
+      is_cleared = feed.load >= needed
+        or (has_tight_part and spill == 0 and fits_without_first(draft, giving[at..]))
+
+      clears = if is_cleared { excesses.size } else { 0 }
+      found.push(Transfer { top, tie, spill, added_cost, clears })
     }
 
     // In a larger branch, this node's link is turned round, and carries all but this node's load.
-    room = min(room, i128(feed.limit.mixed) + feed.load)
+    room.add(feed.limit, -feed.load, nowhere)
   }
 
   found
+}
+
+// The largest branch that a new path has room for. `only_for_own` has the area of each tight part
+// on it that would still have only its own load, and what that part has room for otherwise.
+type Room { most: i128 = Int.max_value(), only_for_own: List<(Span, i128)> = [] }
+
+// Adds a part that would carry this load as well as the branch's.
+fn Room.add(edit self, limit: Limit, load: Int, origin: Span) {
+  @most = min(@most, i128(limit.on(origin)) - load)
+  for_others = i128(limit.mixed) - load
+  if for_others < @most { @only_for_own.push((limit.area, for_others)) }
+}
+
+// The branch grows by some load of this origin.
+fn Room.take_in(edit self, origin: Span) {
+  for (area, for_others) in @only_for_own {
+    if not area.covers(origin) { @most = min(@most, for_others) }
+  }
+
+  @only_for_own.retain(((_, for_others)) => for_others < @most)
+}
+
+// Whether the rest of this way up has no overload once its first node's branch has gone. For a
+// tight part, it may be enough that its new load goes.
+fn fits_without_first(draft: Draft, path: [NodeId]) -> Bool {
+  var origin = nowhere
+  for at in 1..path.size {
+    feed = draft.feeds[path[at]]
+    origin = origin.joined(draft.origin_at(path[at], without: path[at - 1]))
+    if feed.load - draft.feeds[path[0]].load > feed.limit.on(origin) { return false }
+  }
+
+  true
 }
 
 // Moving a switch adds an operation, unless that puts it back where it was at the start.

@@ -49,7 +49,7 @@ fn edge_ids(network: Network) -> List<EdgeId> {
 }
 
 // Whether closing one switch would serve this dead consumer, and just those who are fixed to them.
-fn is_one_switch_away(network: Network, consumer: NodeId) -> Bool {
+fn is_one_switch_away(given: Network, network: Network, consumer: NodeId) -> Bool {
   section = model.reach(model.with_switches_open(network), Int(consumer))
   var parted = copy network
   model.open_around(edit parted, section)
@@ -57,6 +57,7 @@ fn is_one_switch_away(network: Network, consumer: NodeId) -> Bool {
     section[Int(network.edges[id].from)] != section[Int(network.edges[id].to)]
       and after_steps(parted, [:close(id)]) is some(after)
       and not after.unserved.has(consumer)
+      and not model.uses_reserve(given, after.network)
   })
 }
 
@@ -77,9 +78,9 @@ fn crowded_network(seed: Int) -> Network {
   samples.with_more_ties(samples.radial_network(seed, max_nodes: 24), seed)
 }
 
-pub fn expect_no_gain_by_one_move(result: Plan) {
+pub fn expect_no_gain_by_one_move(given: Network, result: Plan) {
   for layout in within_one_move(result) {
-    expect result.unserved.filter(consumer => is_one_switch_away(layout, consumer)) == []
+    expect result.unserved.filter(consumer => is_one_switch_away(given, layout, consumer)) == []
   }
 }
 
@@ -92,7 +93,7 @@ test "nobody is left whom one switch would serve, once one branch had moved to m
     result = plan(network)
     if result.unserved.is_empty() { continue }
     unserved += result.unserved.size
-    expect_no_gain_by_one_move(result)
+    expect_no_gain_by_one_move(network, result)
   }
 
   expect unserved >= 4000
@@ -136,7 +137,8 @@ test "nobody is left whom one switch would serve, if less important consumers ga
         for (inside, outside) in [(edge.from, edge.to), (edge.to, edge.from)] {
           if not (section[Int(inside)] and is_live[Int(outside)]) { continue }
           tried += 1
-          expect not is_one_switch_away(without_lesser(end, sound, priority, outside), consumer)
+          rest = without_lesser(end, sound, priority, outside)
+          expect not is_one_switch_away(network, rest, consumer)
         }
       }
     }

@@ -170,3 +170,14 @@ test "beyond a faulted source, all load is new" {
   lines = ["north=30 -- homes:4 --3 farm:3", "homes .. south=30"]
   expect unserved_names(plan(drawn(lines, ["north"], reserve: 10))) == ["farm"]
 }
+
+test "an overload is moved to a feeder whose full source fed it already" {
+  network = drawn(["north=10 --5 homes:4 -- shop:3 .. farm:3 -- north"], reserve: 10)
+  expect steps(plan(network)) == "open homes-shop, close shop-farm"
+}
+
+test "a full feeder needn't free its reserve if the new load goes to a neighbor" {
+  lines = ["north=20 == mill:19 -- shop:1 .. east=10", "shop .. clinic:2"]
+  result = plan(drawn(lines, reserve: 25))
+  expect steps(result) == "open mill-shop, close shop-east, close shop-clinic"
+}

@@ -2,6 +2,7 @@
 
 import switching { Network, plan }
 import ./model
+import ./next_door
 import ./samples
 
 // Returns whether the plan for no reserve would have used it.
@@ -24,4 +25,14 @@ test "no plan uses the reserve to take on new load" {
   }
 
   expect at_stake >= 2000
+}
+
+test "nobody is left whom one switch and one move would serve outside the reserve" {
+  set_time_limit(120s)
+  for seed in 0..4000 {
+    plain = samples.with_more_ties(samples.radial_network(seed, max_nodes: 16), seed)
+    network = samples.with_reserve(plain, seed)
+    if model.has_inseparable_fault(network) { continue }
+    next_door.expect_no_gain_by_one_move(network, plan(network))
+  }
 }

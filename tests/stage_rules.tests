@@ -30,7 +30,7 @@ fn expect_rules_at_the_end(network: Network, result: Plan) {
   rules.expect_overloads_relieved(result)
   rules.expect_no_easy_gain(result)
   _ = priorities.expect_priorities_kept_by(result, network)
-  if not result.unserved.is_empty() { next_door.expect_no_gain_by_one_move(result) }
+  if not result.unserved.is_empty() { next_door.expect_no_gain_by_one_move(network, result) }
 }
 
 fn is_worth_a_crew(pause: Network, end: Network) -> Bool {
