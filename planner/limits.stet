@@ -25,6 +25,8 @@ pub data Limits {
   sources: Map<NodeId, Limit>,
   // The first number in the area of the nearest tight part that fed the node, or else `outside`.
   homes: SideTable<NodeId, Int>,
+  // For each of those but `outside`, that part's area and the home of the node above it.
+  tight: Map<Int, (Span, Int)> = Map(),
 }
 
 // The limits between steps, where only the capacities count.
@@ -58,7 +60,10 @@ pub fn Limits.of(network: Network, wiring: Wiring) -> Limits {
       is_tight = allow(edit limits.sources[node], load, capacity, area)
     }
 
-    if is_tight { limits.homes[node] = area.first }
+    if is_tight {
+      limits.tight[area.first] = (area, limits.homes[node])
+      limits.homes[node] = area.first
+    }
   }
 
   limits
@@ -75,4 +80,16 @@ fn allow(edit limit: Limit, load: Amount, capacity: Amount, area: Span) -> Bool 
 // The origin of a load that's at this node. No load at all is new to no part.
 pub fn Limits.origin_of(self, node: NodeId, load: Amount) -> Span {
   if load == 0 { nowhere } else { Span { first: @homes[node], last: @homes[node] } }
+}
+
+// The widest origin that every part treats like this one.
+pub fn Limits.widened(self, origin: Span) -> Span {
+  if origin == nowhere { return nowhere }
+  var home = origin.first
+  while @tight.get(home) is some((area, above)) {
+    if area.covers(origin) { return area }
+    home = above
+  }
+
+  anywhere
 }

@@ -1,6 +1,7 @@
 // Finds, all at once, the dead sections that no route is worth trying for. Searching outward from
 // each in turn would cross a large outage once for every section in it.
 
+import ../areas { nowhere }
 import ../network { Amount, NodeId }
 import ../trees { Link }
 import ./draft { Draft }
@@ -55,8 +56,8 @@ fn pass_on(edit offers: Heap<Offer>, draft: Draft, parent: NodeId, load: Amount)
   for edge in draft.wiring[parent] {
     node = draft.network.edges[edge].other_end(parent)
     if draft.is_live(node) { continue }
-    crossing =
-      draft.sections.crossing(draft.network, draft.limits, Link { edge, parent }) else continue
+    crossing = draft.sections.crossing(draft.network, draft.limits, Link { edge, parent }, nowhere)
+      else continue
     if crossing.picks_up <= load {
       offers.push(Offer { node, load: min(load - crossing.picks_up, crossing.room) }, is_larger)
     }

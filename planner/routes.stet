@@ -2,7 +2,7 @@
 // The search in restoring.stet is no substitute, since it tries just one way into each section,
 // whether or not the fixed edges there can carry the load.
 
-import ../areas { anywhere, nowhere }
+import ../areas { Span, nowhere }
 import ../network { Amount, EdgeId, NodeId }
 import ../trees { Link }
 import ./draft { Draft }
@@ -49,7 +49,7 @@ pub fn Router.find(edit self, draft: Draft, goal: SectionId) -> Route? {
   for _ in 0..max_searches {
     barred = cases.pop() else break
     search = Search.run(draft, goal, barred, @dead_ends)
-    crossed += search.lightest.size
+    crossed += search.ways.size
     route = search.route(draft) else continue
     again = second_departure(draft, route) else return route
     others = draft.sections.around(again).nodes.filter(node => node != again)
@@ -78,14 +78,26 @@ fn second_departure(draft: Draft, route: Route) -> NodeId? {
   none
 }
 
-// A way from `node` to the goal, which starts with `edge` unless it's there already. The sections
-// after this node's draw `load`, and `cost` is that of closing the way's switches.
-data Way { node: NodeId, edge: EdgeId? = none, load: Amount = 0, cost: Size = 0 }
+// A way from `node` to the goal. Unless it's there already, it starts with an edge, and goes on by
+// the search's way of that number. The sections after this node's draw `load`, of this `origin`,
+// and `cost` is that of closing the way's switches.
+data Way {
+  node: NodeId,
+  onward: (EdgeId, Size)? = none,
+  load: Amount = 0,
+  origin: Span = nowhere,
+  cost: Size = 0,
+}
 
 fn is_lighter(a: Way, b: Way) -> Bool { (a.load, a.cost, a.node) < (b.load, b.cost, b.node) }
 
-// The lightest way from each node that a search came to, and the live one that had room for it.
-type Search { lightest: Map<NodeId, Way> = Map(), supply: NodeId? = none }
+// The ways that a search kept, their origins at each node that it came to, and whether the last one
+// starts at a live node that has room for it.
+type Search {
+  ways: List<Way> = [],
+  origins: Map<NodeId, List<Span>> = Map(),
+  has_supply: Bool = false,
+}
 
 // Goes outward from the goal, a node at a time. No way leaves a section at a barred node.
 fn Search.run(
@@ -97,20 +109,13 @@ fn Search.run(
   var search = Search {}, ways = Heap<Way>()
   for node in draft.sections.all[goal].nodes { ways.push(Way { node }, is_lighter) }
 
-  while search.supply is none and ways.pop(is_lighter) is some(way) {
-    if search.lightest.has(way.node) { continue }
-    search.lightest[way.node] = way
+  while not search.has_supply and ways.pop(is_lighter) is some(way) {
+    if not search.keep(way) { continue }
     if draft.is_live(way.node) {
-      if draft.first_without_room(
-        way.node,
-        way.load,
-        if way.load == 0 { nowhere } else { anywhere },
-      ) is none {
-        search.supply = way.node
-      }
+      search.has_supply = draft.first_without_room(way.node, way.load, way.origin) is none
     } else if not dead_ends.has(draft.sections.of_node[way.node]) {
       for edge in draft.wiring[way.node] {
-        if extended(draft, way, edge, barred) is some(longer) { ways.push(longer, is_lighter) }
+        if search.extended(draft, edge, barred) is some(longer) { ways.push(longer, is_lighter) }
       }
     }
   }
@@ -118,25 +123,44 @@ fn Search.run(
   search
 }
 
-// The way that starts at the other end of this edge, if it may and there's room.
-fn extended(draft: Draft, way: Way, id: EdgeId, barred: Set<NodeId>) -> Way? {
-  edge = draft.network.edges[id]
-  parent = edge.other_end(way.node)
-  crossing = try draft.sections.crossing(draft.network, draft.limits, Link { edge: id, parent })
-  if way.load > crossing.room or (edge.position is not :fixed and barred.has(parent)) {
+// A way is kept if it's the lightest from its node, or if its load might be a tight part's own
+// where that of the lighter ones isn't. Returns whether it was.
+fn Search.keep(edit self, way: Way) -> Bool {
+  edit origins = @origins.get_or_insert(way.node, [])
+  if origins.any(lighter => way.origin.covers(lighter)) { return false }
+  origins.push(way.origin)
+  @ways.push(way)
+  true
+}
+
+// The last way that was kept, from the other end of this edge, if it may start there and has room.
+fn Search.extended(self, draft: Draft, id: EdgeId, barred: Set<NodeId>) -> Way? {
+  (edge, last) = (draft.network.edges[id], @ways.size - 1)
+  way = @ways[last]
+  link = Link { edge: id, parent: edge.other_end(way.node) }
+  crossing = try draft.sections.crossing(draft.network, draft.limits, link, way.origin)
+  if way.load > crossing.room or (edge.position is not :fixed and barred.has(link.parent)) {
     return none
   }
 
-  cost = way.cost + draft.cost_to_close(id)
-  Way { node: parent, edge: id, load: way.load + crossing.picks_up, cost }
+  Way {
+    node: link.parent,
+    onward: (id, last),
+    load: way.load + crossing.picks_up,
+    origin: draft.limits.widened(way.origin.joined(crossing.origin)),
+    cost: way.cost + draft.cost_to_close(id),
+  }
 }
 
 fn Search.route(self, draft: Draft) -> Route? {
-  var route = List<Link>(), parent = try @supply
-  while @lightest[parent].edge is some(id) {
-    edge = draft.network.edges[id]
-    if edge.position is not :fixed { route.push(Link { edge: id, parent }) }
-    parent = edge.other_end(parent)
+  if not @has_supply { return none }
+  var route = List<Link>(), way = @ways[@ways.size - 1]
+  while way.onward is some((edge, next)) {
+    if draft.network.edges[edge].position is not :fixed {
+      route.push(Link { edge, parent: way.node })
+    }
+
+    way = @ways[next]
   }
 
   route

@@ -167,19 +167,26 @@ pub fn Sections.around(self, node: NodeId) -> read Section { @all[@of_node[node]
 
 // One edge of a route through dead sections. A switch picks up the section that it leads to, and a
 // fixed edge picks up nothing more. `room` is the most that the sections after that one may draw.
-pub data Crossing { picks_up: Amount, room: Amount }
+pub data Crossing { picks_up: Amount, origin: Span, room: Amount }
 
-// Returns none if no route can take this link.
-pub fn Sections.crossing(self, network: Network, limits: Limits, link: Link) -> Crossing? {
-  (edge, limit) = (network.edges[link.edge], limits.edges[link.edge].mixed)
+// Returns none if no route can take this link. `after` is the origin of those later sections' load.
+pub fn Sections.crossing(
+  self,
+  network: Network,
+  limits: Limits,
+  link: Link,
+  after: Span,
+) -> Crossing? {
+  (edge, limit) = (network.edges[link.edge], limits.edges[link.edge])
   node = edge.other_end(link.parent)
-  load = @around(node).load
+  (load, origin) = (@around(node).load, @around(node).origin)
   if edge.position is :fixed {
     beyond_to = @load_beyond_to[link.edge]
     beyond = if node == edge.to { beyond_to } else { load - beyond_to }
-    return Crossing { picks_up: 0, room: try Amount.of(limit - beyond) }
+    most = limit.on(after.joined(limits.origin_of(node, beyond)))
+    return Crossing { picks_up: 0, origin: nowhere, room: try Amount.of(most - beyond) }
   }
 
   if not @is_usable[link.edge] or @overloads_from[node] > 0 { return none }
-  Crossing { picks_up: load, room: try Amount.of(limit - load) }
+  Crossing { picks_up: load, origin, room: try Amount.of(limit.on(after.joined(origin)) - load) }
 }

@@ -141,9 +141,9 @@ fn without_lesser(end: Network, sound: [Int], priority: Int) -> Network {
   network
 }
 
-// The nodes that some route would serve. It tries every route, a switch at a time, going on
-// from the nodes that have supply and didn't have it before the last switch closed.
-pub fn within_reach(network: Network, was_live: [Bool]) -> Set<NodeId> {
+// The nodes that some route would serve outside the reserve. It tries every route, a switch at a
+// time, going on from the nodes that have supply and didn't have it before the last switch closed.
+pub fn within_reach(given: Network, network: Network, was_live: [Bool]) -> Set<NodeId> {
   is_live = model.live_nodes(network)
   var found = Set<NodeId>()
   for id: NodeId, _ in network.nodes {
@@ -154,7 +154,8 @@ pub fn within_reach(network: Network, was_live: [Bool]) -> Set<NodeId> {
     (from, to) = (Int(edge.from), Int(edge.to))
     if is_live[from] == is_live[to] or was_live[from] or was_live[to] { continue }
     after = check(network, [:close(id)]) catch _ { continue }
-    found.add_all(within_reach(after.network, is_live))
+    if model.uses_reserve(given, after.network) { continue }
+    found.add_all(within_reach(given, after.network, is_live))
   }
 
   found
@@ -174,7 +175,7 @@ pub fn expect_priorities_kept_by(result: Plan, network: Network) -> Int {
       result.unserved.filter(id => network.nodes[id].role is :consumer(_, own) and own == priority)
     if left_out.is_empty() { continue }
     rest = without_lesser(result.network, sound, priority)
-    reached = within_reach(rest, was_live: List.filled(network.nodes.size, false))
+    reached = within_reach(network, rest, was_live: List.filled(network.nodes.size, false))
     expect left_out.filter(id => reached.has(id)) == []
   }
 

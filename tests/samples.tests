@@ -232,6 +232,29 @@ pub fn tangled_outage(seed: Int) -> Network {
   shuffled(network, edit rng)
 }
 
+// The same tangle with every node fed, and with most of its parts full or nearly so.
+pub fn full_tangle(seed: Int) -> Network {
+  var rng = random.stream(seed, 5), network = tangled_outage(seed)
+  for at in 0..network.edges.size {
+    if network.edges[at].position != :open { continue }
+    network.edges[at].position = :closed
+    _ = check(network, []) catch _ { network.edges[at].position = :open }
+  }
+
+  usual = check(network, []) catch refusal { panic("{refusal}") }
+  for id: EdgeId, edit edge in network.edges {
+    if edge.position != :open {
+      edge.capacity = usual.edge_loads[id] + if rng.chance(0.7) { rng.below(3) } else { 24 }
+    }
+  }
+
+  for id: NodeId, edit node in network.nodes {
+    if node.role is :source(_) { node.role = :source(usual.node_loads[id] + rng.below(9)) }
+  }
+
+  network
+}
+
 // A radial network with some ties closed, so that it may have loops and joined sources.
 pub fn any_network(seed: Int) -> Network {
   var rng = random.stream(seed, 1), network = radial_network(seed)
