@@ -1,9 +1,13 @@
 // The rules for a network with a reserve, judged by the plain model on random networks.
 
-import switching { Network, plan }
+import switching { EdgeId, Network, plan }
 import ./model
 import ./next_door
+import ./order_rules
+import ./priorities
+import ./rules
 import ./samples
+import ./stage_rules
 
 // Returns whether the plan for no reserve would have used it.
 fn expect_reserve_kept(network: Network) -> Bool {
@@ -35,4 +39,69 @@ test "nobody is left whom one switch and one move would serve outside the reserv
     if model.has_inseparable_fault(network) { continue }
     next_door.expect_no_gain_by_one_move(network, plan(network))
   }
+}
+
+fn served(network: Network) -> List<Int> { model.worth(network, model.live_nodes(network)) }
+
+// All that the other tests ask of a plan, with every switch remote and then with some manual.
+fn expect_every_rule(plain: Network, seed: Int) {
+  network = samples.with_reserve(plain, seed)
+  rules.expect_rules(network)
+  if model.has_inseparable_fault(network) { return }
+  result = plan(network)
+  _ = priorities.expect_priorities_kept_by(result, network)
+  _ = order_rules.expect_stage_in_order(network, result)
+  next_door.expect_no_gain_by_one_move(network, result)
+
+  marked = samples.with_marks(network, seed)
+  _ = stage_rules.expect_rules(marked)
+  expect served(plan(marked).network) >= served(result.network)
+}
+
+test "a plan with a reserve keeps every other rule" {
+  set_time_limit(120s)
+  for seed in 0..2000 {
+    expect_every_rule(samples.with_more_ties(samples.radial_network(seed, 16), seed), seed)
+  }
+}
+
+test "so it does where most parts are into their reserve at the start" {
+  set_time_limit(120s)
+  for seed in 0..1000 {
+    expect_every_rule(samples.with_line_fault(samples.full_tangle(seed), seed), seed)
+    expect_every_rule(samples.with_line_fault(samples.well_run_network(seed, 16), seed), seed)
+  }
+}
+
+test "so it does in a town that loses a feeder or a substation" {
+  set_time_limit(120s)
+  for seed in 0..6 { expect_every_rule(samples.town_with_a_loss(seed), seed) }
+}
+
+test "so it does with the largest amounts" (seed: u32) {
+  plain = samples.with_more_ties(samples.radial_network(seed), seed)
+  rules.expect_rules(samples.with_reserve(rules.with_largest_amounts(plain), seed))
+}
+
+test "if one tie would serve everyone outside the reserve, so does the plan, in no more operations" {
+  set_time_limit(120s)
+  var tried = 0
+  for seed in 0..3000 {
+    plain = samples.with_line_fault(samples.well_run_network(seed, size: 24), seed)
+    network = samples.with_reserve(plain, seed)
+    var isolated = copy network
+    for edit edge in isolated.edges {
+      if edge.is_faulted { edge.position = :open }
+    }
+
+    for id: EdgeId, _ in network.edges {
+      after = model.after_step(isolated, :close(id)) else continue
+      if not model.unserved(after).is_empty() or model.uses_reserve(network, after) { continue }
+      result = plan(network)
+      expect result.unserved.is_empty() and result.operations.size <= 2
+      tried += 1
+    }
+  }
+
+  expect tried >= 300
 }

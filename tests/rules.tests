@@ -29,10 +29,10 @@ pub fn expect_overloads_relieved(result: Plan) {
 }
 
 // The plan is allowed to miss a clever layout, but not one that's a single step away.
-pub fn expect_no_easy_gain(result: Plan) {
+pub fn expect_no_easy_gain(given: Network, result: Plan) {
   for id: EdgeId, _ in result.network.edges {
     after = model.after_step(result.network, :close(id)) else continue
-    expect model.unserved(after).size == result.unserved.size
+    expect model.unserved(after).size == result.unserved.size or model.uses_reserve(given, after)
   }
 }
 
@@ -69,7 +69,7 @@ pub fn expect_no_idle_branch(start: Network, result: Plan) {
   }
 }
 
-fn expect_rules(network: Network) {
+pub fn expect_rules(network: Network) {
   if model.has_inseparable_fault(network) {
     expect plan(network) fails Refusal { problem: :cannot_isolate(source), .. }
       and model.has_inseparable_fault(model.with_only_source(network, Int(source)))
@@ -80,7 +80,8 @@ fn expect_rules(network: Network) {
   expect_safe_and_exact(network, result)
   expect_sound_supply_kept(network, result)
   expect_overloads_relieved(result)
-  expect_no_easy_gain(result)
+  expect not model.uses_reserve(network, result.network)
+  expect_no_easy_gain(network, result)
   expect_no_needless_steps(network, result)
   expect_dead_switches_left_alone(result)
   expect_no_idle_branch(network, result)

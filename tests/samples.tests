@@ -255,6 +255,17 @@ pub fn full_tangle(seed: Int) -> Network {
   network
 }
 
+// Faults one of the closed switches, if there's any.
+pub fn with_line_fault(take network: Network, seed: Int) -> Network {
+  var rng = random.stream(seed, 6)
+  all = List.filled_by(network.edges.size, at => at)
+  if rng.choice(all.filter(at => network.edges[at].position == :closed)) is some(at) {
+    network.edges[at].is_faulted = true
+  }
+
+  network
+}
+
 // A radial network with some ties closed, so that it may have loops and joined sources.
 pub fn any_network(seed: Int) -> Network {
   var rng = random.stream(seed, 1), network = radial_network(seed)

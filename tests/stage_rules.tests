@@ -16,6 +16,7 @@ fn expect_remote_rules(network: Network, pause: Plan) {
   expect pause.operations.all(operation => not network.edges[operation.edge()].is_manual)
   expect pause == check(network, pause.operations)
   rules.expect_safe_and_exact(network, pause)
+  expect not model.uses_reserve(network, pause.network)
 }
 
 fn expect_crew_rules(start: Network, crew: Plan) {
@@ -28,7 +29,8 @@ fn expect_crew_rules(start: Network, crew: Plan) {
 fn expect_rules_at_the_end(network: Network, result: Plan) {
   rules.expect_sound_supply_kept(network, result)
   rules.expect_overloads_relieved(result)
-  rules.expect_no_easy_gain(result)
+  expect not model.uses_reserve(network, result.network)
+  rules.expect_no_easy_gain(network, result)
   _ = priorities.expect_priorities_kept_by(result, network)
   if not result.unserved.is_empty() { next_door.expect_no_gain_by_one_move(network, result) }
 }
@@ -39,9 +41,9 @@ fn is_worth_a_crew(pause: Network, end: Network) -> Bool {
     or List.filled_by(before.size, at => after[at] < before[at]).has(true)
 }
 
-type Shape = refused | no_pause | no_crew | two_stages
+pub type Shape = refused | no_pause | no_crew | two_stages
 
-fn expect_rules(network: Network) -> Shape {
+pub fn expect_rules(network: Network) -> Shape {
   if model.has_inseparable_fault(network) {
     expect plan(network) fails Refusal { problem: :cannot_isolate(_), .. }
     return :refused
