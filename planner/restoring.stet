@@ -127,7 +127,7 @@ fn serve(
   reach.note_failure(
     draft,
     search.entered_by.size,
-    node => bottlenecks.allowance(draft, node, nowhere),
+    (node, origin) => bottlenecks.allowance(draft, node, origin),
   )
   false
 }

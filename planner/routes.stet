@@ -23,7 +23,7 @@ pub type Router {
 }
 
 pub fn Router.new(draft: Draft) -> Router {
-  Router { reach: Reach.of(draft, node => draft.room_at(node, nowhere)) }
+  Router { reach: Reach.of(draft, (node, origin) => draft.room_at(node, origin)) }
 }
 
 pub fn Router.rules_out(self, section: SectionId) -> Bool { @reach.rules_out(section) }
@@ -63,7 +63,7 @@ pub fn Router.find(edit self, draft: Draft, goal: SectionId) -> Route? {
 }
 
 fn Router.note_failure(edit self, draft: Draft, crossed: Size) {
-  @reach.note_failure(draft, crossed, node => draft.room_at(node, nowhere))
+  @reach.note_failure(draft, crossed, (node, origin) => draft.room_at(node, origin))
 }
 
 // The first node at which the route leaves a section that it has left before.

@@ -41,6 +41,22 @@ test "so is an outage of any shape whose one neighbor has little room or none, b
   expect plan(network).node_loads[hub] == room
 }
 
+test "so is one whose neighbor is into its reserve, and only has room for its own consumers" {
+  set_time_limit(60s)
+  size = 5_000
+  var network = lost_feeder(seed: 2, size: size, spread: each(1, 20, size)), rng = random.new(3)
+  network.reserve = 10
+  hub = network.add_consumer("hub", load: 9_500)
+  network.add_edge("breaker", network.add_source("neighbor", 10_000), hub, plenty, :closed)
+  lane = network.add_edge("lane", hub, network.add_consumer("mill", each(0, 500)), plenty, :closed)
+  network.edges[lane].is_faulted = true
+  for at in 0..size / 20 {
+    network.add_edge("tie {at}", hub, NodeId(rng.between(1, size)), plenty, :open)
+  }
+
+  expect plan(network).node_loads[hub] == 9_500
+}
+
 test "so is one whose neighbor is beyond a thin fixed edge that has no supply yet" {
   set_time_limit(30s)
   (size, room) = (10_000, each(0, 20))
