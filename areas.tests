@@ -14,7 +14,7 @@ test "a node's area has just the nodes that it feeds" (seed: u32) {
     }
 
     for at, number in areas.numbers.items {
-      expect areas.under(top).has(number) == (is_live[at] and not is_spared[at])
+      expect areas.nodes[top].has(number) == (is_live[at] and not is_spared[at])
     }
   }
 }

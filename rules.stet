@@ -1,7 +1,7 @@
 // SPEC.md's rules, in terms of paths through the network. The claims elsewhere are written with
 // these definitions, which are never compiled and call none of the package's code.
 
-part proofs/opening, proofs/runs
+part proofs/opening, proofs/reserve, proofs/runs
 
 import ./network { Amount, Edge, EdgeId, Network, NodeId, Operation, Part, Position }
 
@@ -365,5 +365,40 @@ pub spec fn is_relieved_remotely(network: Network) -> Bool {
 pub spec fn is_worth_a_crew(pause: Network, end: Network) -> Bool {
   (any id: NodeId { is_unserved(pause, id) and not is_unserved(end, id) }) or any part: Part {
     is_overloaded(pause, part) and load_on(end, part) < load_on(pause, part)
+  }
+}
+
+// Whether the load leaves less than this percentage of the capacity free.
+pub spec fn leaves_too_little(load: Int, capacity: Int, percent: Int) -> Bool {
+  100 * (capacity - load) < percent * capacity
+}
+
+pub spec fn is_into_reserve(network: Network, part: Part) -> Bool {
+  match part {
+    :node(id) => network.nodes.get(Int(id)) is some(node)
+      and node.role is :source(capacity)
+      and leaves_too_little(load_on(network, part), capacity, network.reserve)
+    :edge(id) => network.edges.get(Int(id)) is some(edge)
+      and leaves_too_little(load_on(network, part), edge.capacity, network.reserve)
+  }
+}
+
+// Whether the node has some load, which the part feeds at the end and didn't feed at the start.
+pub spec fn is_new_load(start: Network, end: Network, part: Part, node: Int) -> Bool {
+  demand(end, node) > 0 and feeds(end, part, node) and not feeds(start, part, node)
+}
+
+pub spec fn keeps_reserve(start: Network, end: Network) -> Bool {
+  every part: Part {
+    every node in 0..end.nodes.size {
+      not (is_new_load(start, end, part, node) and is_into_reserve(end, part))
+    }
+  }
+}
+
+// The same harm in terms of totals alone: no load that has gone up ends in the reserve.
+pub spec fn fills_no_reserve(start: Network, end: Network) -> Bool {
+  every part: Part {
+    if is_into_reserve(end, part) { load_on(end, part) <= load_on(start, part) }
   }
 }

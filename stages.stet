@@ -7,6 +7,7 @@ import ./planner/planner
 import ./problem { Problem }
 import ./reasons
 import ./replay { Plan }
+import ./reserve
 import ./rules
 
 // Whether the control room can reach this state without a crew, and can wait in it. Like any Plan,
@@ -16,6 +17,7 @@ pub spec fn is_safe_pause(start: Network, pause: Plan) -> Bool {
     and rules.moves_only_remote_switches(start, pause.operations)
     and rules.is_relieved_remotely(pause.network)
     and rules.keeps_sound_supply(rules.without_crew(start), pause.network)
+    and rules.keeps_reserve(start, pause.network)
 }
 
 // Whether the plan ends at the pause, or else goes on from it with a crew stage that's of some use.
@@ -37,7 +39,8 @@ pub fn plan(network: Network, wiring: Wiring) -> Plan {
   claim if result.pause() is some(pause) { goes_on_from(pause, result) }
   claim if result.pause() is some(pause)
       and rules.keeps_sound_supply(network, result.network)
-      and rules.is_relieved(result.network) {
+      and rules.is_relieved(result.network)
+      and rules.keeps_reserve(network, result.network) {
     is_safe_pause(network, pause)
   }
 
@@ -46,7 +49,7 @@ pub fn plan(network: Network, wiring: Wiring) -> Plan {
     return checked(network, planner.propose(network, wiring))
   }
 
-  pause = remote_stage(network) else {
+  pause = remote_stage(network, wiring) else {
     alone = checked(network, planner.propose_for_crew(network, wiring, start: network))
     if alone.pause() is not none { panic("only a manual switch can cut off one of the faults") }
     return alone
@@ -59,29 +62,36 @@ pub fn plan(network: Network, wiring: Wiring) -> Plan {
   if outcome.gains(pause, crew) { pause.followed_by(crew) } else { pause }
 }
 
-fn remote_stage(network: Network) -> Plan? {
+fn remote_stage(network: Network, wiring: Wiring) -> Plan? {
+  proved require network.is_wired_by(wiring)
   claim (result is none) == reasons.has_no_safe_pause(network)
   claim if result is some(pause) {
     is_safe_pause(network, pause) and pause.pause() == some(pause)
   }
 
   view = remote_view(network)
-  wiring = admission.admit(view) catch problem {
+  view_wiring = admission.admit(view) catch problem {
     if problem is :cannot_isolate(_) { return none }
     panic("marks can't make a network malformed")
   }
 
-  pause = checked(network, planner.propose(view, wiring))
+  pause = checked(network, planner.propose(view, view_wiring))
   if pause.pause() is none {
     panic("the planner has a bug: its remote stage needs a crew")
   }
 
-  if outcome.lost_consumer(view, wiring, pause) is some(consumer) {
+  if outcome.lost_consumer(view, view_wiring, pause) is some(consumer) {
     panic("the planner has a bug: {network.nodes[consumer].name} needn't be off at the pause")
   }
 
   if outcome.remotely_reducible_overload(pause) is some(part) {
     panic("the planner has a bug: it could have relieved {network.name_of(part)} at the pause")
+  }
+
+  if reserve.intruder(network, wiring, pause) is some(consumer) {
+    panic(
+      "the planner has a bug: it used a reserve for {network.nodes[consumer].name} at the pause"
+    )
   }
 
   pause

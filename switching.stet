@@ -12,6 +12,7 @@ import ./outcome
 import ./problem
 import ./reasons
 import ./replay
+import ./reserve
 import ./rules
 import ./stages
 
@@ -31,9 +32,9 @@ pub type Operation = parts.Operation
 pub type Plan = replay.Plan
 
 // Finds a safe list of operations that isolates the faults, relieves the overloads and restores
-// supply, highest priority first. Those before its pause need no crew. It fails if the network is
-// malformed, already has a loop or joined sources, or has a fault that no switch can cut off from a
-// working source.
+// supply, highest priority first. Those before its pause need no crew, and the network's reserve is
+// kept free of new load. It fails if the network is malformed, already has a loop or joined
+// sources, or has a fault that no switch can cut off from a working source.
 pub fn plan(network: Network) -> Plan fails Refusal {
   claim if succeeds {
     rules.is_safe_run(network, result.operations, result.network)
@@ -42,6 +43,16 @@ pub fn plan(network: Network) -> Plan fails Refusal {
   claim if succeeds { rules.keeps_sound_supply(network, result.network) }
   claim if succeeds { rules.spares_healthy_feeders(network, result.network) }
   claim if succeeds { rules.is_relieved(result.network) }
+  claim if succeeds {
+    result.network.reserve == network.reserve
+      and rules.keeps_reserve(network, result.network)
+      and rules.fills_no_reserve(network, result.network)
+  }
+
+  claim if succeeds and result.pause() is some(pause) {
+    pause.network.reserve == network.reserve and rules.fills_no_reserve(network, pause.network)
+  }
+
   claim if succeeds {
     (result.pause() is none) == reasons.has_no_safe_pause(network)
   }
@@ -70,6 +81,13 @@ pub fn plan(network: Network) -> Plan fails Refusal {
     panic("the planner has a bug: it could have relieved {network.name_of(part)}")
   }
 
+  if reserve.intruder(network, wiring, checked) is some(consumer) {
+    panic("the planner has a bug: it used a reserve for {network.nodes[consumer].name}")
+  }
+
+  proof rules.more_load_is_new_load(network, checked.operations, checked.network)
+  spec paused = checked.pause() else checked
+  proof rules.more_load_is_new_load(network, paused.operations, paused.network)
   checked
 }
 

@@ -51,7 +51,7 @@ pub fn Limits.of(network: Network, wiring: Wiring) -> Limits {
   start = flow_after_opening(network, wiring)
   areas = Areas.of(network, wiring, start)
   for node in start.trees.order {
-    (load, area) = (start.node_loads[node], areas.under(node))
+    (load, area) = (start.node_loads[node], areas.nodes[node])
     var is_tight = false
     if start.trees.places[node].link is some(link) {
       limits.homes[node] = limits.homes[link.parent]
