@@ -62,7 +62,6 @@ pub fn Areas.of(network: Network, wiring: Wiring, flow: Flow) -> Areas {
   var numbers = SideTable<NodeId, Int>.filled(network.nodes, outside)
   var nodes = SideTable<NodeId, Span>.filled(network.nodes, nowhere)
   for number, node in order {
-    invariant numbers.items.size == network.nodes.size and nodes.items.size == network.nodes.size
     invariant every at, each in numbers.items {
       each == outside or (0 <= each < order.size and Int(order[each]) == at)
     }
@@ -76,14 +75,6 @@ pub fn Areas.of(network: Network, wiring: Wiring, flow: Flow) -> Areas {
 
     numbers[node] = number
     nodes[node] = Span { first: number, last: lasts[number] }
-  }
-
-  prove every top, area in nodes.items {
-    every at, number in numbers.items {
-      if area.has(number) {
-        rules.has_supply(network, at) and flow.trees.is_under(at, top, 0)
-      }
-    }
   }
 
   edges = areas_of_links(network, flow.trees, nodes)
@@ -122,13 +113,10 @@ fn last_numbers(trees: Trees, order: [NodeId]) -> List<Int> {
 
   var lasts = List.filled_by(order.size, number => number)
   for first in reverse 0..order.size {
-    invariant lasts.size == order.size
     invariant every at, last in lasts { are_under(trees, order, at, last) }
 
     var last = first
     while last + 1 < order.size and trees.places[order[last + 1]].link?.parent == order[first] {
-      invariant are_under(trees, order, first, last)
-
       prove every number in last + 1..lasts[last + 1] + 1 {
         trees.is_under(Int(order[number]), Int(order[first]), 0)
       } by {

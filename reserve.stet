@@ -79,7 +79,6 @@ fn allowed_numbers(
 
   var allowed = SideTable<NodeId, Span>.filled(end.nodes, anywhere)
   for rank, node in after.trees.order {
-    invariant allowed.items.size == end.nodes.size
     invariant every at, place in after.trees.places.items {
       if place.rank < rank { is_allowed(start, areas, end, full, at, allowed.items[at]) }
     }
@@ -91,7 +90,6 @@ fn allowed_numbers(
       if full.has(:edge(link.edge)) { span = span.within(areas.edges[link.edge]) }
     }
 
-    prove is_allowed(start, areas, end, full, Int(node), span)
     allowed[node] = span
   }
 

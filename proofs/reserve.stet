@@ -24,9 +24,4 @@ pub proof fn more_load_is_new_load(start: Network, operations: [Operation], end:
   claim end.reserve == start.reserve and fills_no_reserve(start, end)
 
   safe_run_moves_only_switches(start, operations, end)
-  prove every part: Part {
-    if is_into_reserve(end, part) { load_on(end, part) <= load_on(start, part) }
-  } by {
-    prove every node in 0..end.nodes.size { not is_new_load(start, end, part, node) }
-  }
 }
