@@ -24,7 +24,8 @@ fn best_possible(given: Network, start: Network) -> (List<Int>, (Int, Int)) {
     score = (served(network), -manual, -all)
     if score <= best or model.has_loop(network) or model.joins_sources(network) { continue }
     if model.fed_faults(network).has(true) or model.excesses(network) != unavoidable { continue }
-    if not model.unserved(network).any(at => sound.has(at)) { best = score }
+    if model.unserved(network).any(at => sound.has(at)) { continue }
+    if not model.uses_reserve(given, network) { best = score }
   }
 
   (best.0, (-best.1, -best.2))
@@ -65,6 +66,25 @@ test "nearly all small networks get the best crew stage, with the least effort" 
   expect with_crews >= 200
 
   // Both miss the best packing. In the second, a load of 4 is served in place of a 3 and a 1.
+  expect misses == [91, 668]
+}
+
+test "nearly all small networks with a reserve get the best layout, in the fewest operations" {
+  set_time_limit(120s)
+  var needing_work = 0, misses = List<Int>()
+  for seed in 0..700 {
+    network = samples.with_reserve(samples.radial_network(seed, max_nodes: 9), seed)
+    if model.has_inseparable_fault(network) { continue }
+    result = plan(network)
+    if not result.operations.is_empty() { needing_work += 1 }
+    if (served(result.network), (0, result.operations.size)) != best_possible(network, network) {
+      misses.push(seed)
+    }
+  }
+
+  expect needing_work >= 300
+
+  // These two miss the best packing with no reserve as well.
   expect misses == [91, 668]
 }
 
