@@ -19,10 +19,6 @@ pub data Feed {
 
 fn Feed.excess(self) -> Amount { max(@load - @limit.on(@origin), 0) }
 
-fn Feed.plus(self, branch: Feed) -> Feed {
-  Feed { ..self, load: @load + branch.load, origin: @origin.joined(branch.origin) }
-}
-
 // The load that it carries within its limit.
 pub fn Feed.allowed_load(self) -> Amount { @load - @excess() }
 
@@ -271,13 +267,26 @@ fn Draft.set(edit self, node: NodeId, feed: Feed) {
 fn Draft.write(edit self, node: NodeId, feed: Feed) {
   before = @feeds[node]
   is_rewired = before.is_live != feed.is_live or before.link != feed.link
+  was_overloaded = before.excess() > 0
   if is_rewired { @cost -= @cost_at(node) }
   @feeds[node] = feed
   if is_rewired { @cost += @cost_at(node) }
+  @note_overload(node, was_overloaded)
+}
 
-  if feed.excess() > 0 {
+// Like `set`, but in place, since this is done all along a path for each change of a layout.
+fn Draft.set_load(edit self, node: NodeId, load: Amount, origin: Span) {
+  @journal.push((node, @feeds[node]))
+  was_overloaded = @excess_at(node) > 0
+  @feeds[node].load = load
+  @feeds[node].origin = origin
+  @note_overload(node, was_overloaded)
+}
+
+inline fn Draft.note_overload(edit self, node: NodeId, was_overloaded: Bool) {
+  if @excess_at(node) > 0 {
     @overloaded.add(node)
-  } else if before.excess() > 0 {
+  } else if was_overloaded {
     _ = @overloaded.swap_remove(node)
   }
 }
@@ -292,9 +301,8 @@ fn Draft.cost_at(self, node: NodeId) -> Size {
 fn Draft.add_load(edit self, from: NodeId, branch: Feed) {
   var node = from
   loop {
-    feed = @feeds[node]
-    @set(node, feed.plus(branch))
-    node = feed.link?.parent else return
+    @set_load(node, @feeds[node].load + branch.load, @feeds[node].origin.joined(branch.origin))
+    node = @feeds[node].link?.parent else return
   }
 }
 
@@ -303,10 +311,9 @@ fn Draft.lift(edit self, top: NodeId) {
   load = @feeds[top].load
   var node = @feeds[top].link?.parent else panic("a source can't be moved or cut off")
   loop {
-    feed = @feeds[node]
-    @set(node, Feed { ..feed, load: feed.load - load })
+    @set_load(node, @feeds[node].load - load, @feeds[node].origin)
     @narrow_origin(node, without: top)
-    node = feed.link?.parent else return
+    node = @feeds[node].link?.parent else return
   }
 }
 
@@ -316,7 +323,7 @@ fn Draft.narrow_origin(edit self, node: NodeId, without: NodeId? = none) {
   feed = @feeds[node]
   if feed.load > 0 and feed.origin.first == feed.origin.last { return }
   origin = if feed.load == 0 { nowhere } else { @origin_at(node, without) }
-  if origin != feed.origin { @set(node, Feed { ..feed, origin }) }
+  if origin != feed.origin { @set_load(node, feed.load, origin) }
 }
 
 // Gives `top` its feed, and spreads the supply from there along fixed edges, and through each
@@ -347,7 +354,8 @@ fn Draft.spread(edit self, top: NodeId, top_feed: Feed, should_cross: fn(EdgeId,
 
   for node in reverse reached {
     if node != top and @feeds[node].link is some(link) {
-      @set(link.parent, @feeds[link.parent].plus(@feeds[node]))
+      (parent, child) = (@feeds[link.parent], @feeds[node])
+      @set_load(link.parent, parent.load + child.load, parent.origin.joined(child.origin))
     }
   }
 }
