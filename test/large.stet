@@ -3,7 +3,7 @@
 // restores.
 
 import random
-import switching { EdgeId, Network, NodeId, Plan, check, plan }
+import switching { EdgeId, Network, NodeId, Percent, Plan, check, plan }
 
 // Each substation feeds about `span` by `span` of a square grid's nodes.
 const span = 30
@@ -192,6 +192,10 @@ fn timed_plan(title: Str, network: Network) -> Plan {
   result
 }
 
+fn with_reserve(take network: Network, reserve: Percent) -> Network {
+  Network { ..network, reserve }
+}
+
 // The part of the sources' capacity that's in use, in percent.
 fn utilization(result: Plan) -> Int {
   var used = 0, total = 0
@@ -216,6 +220,22 @@ fn main() -> u8 {
     // The planner leaves 19 today, which may not be the fewest possible.
     timed_plans("a storm", after_storm(town(3, 4))).unserved.size <= 19,
     timed_plans("a long line", long_line(5_000)).operations.size == 2,
+    timed_plans(
+      "a lost substation, with a reserve",
+      with_reserve(without_middle_source(town(3, 30)), 10),
+    ).unserved.is_empty(),
+    timed_plans(
+      "one in a city, with a reserve",
+      with_reserve(without_middle_source(town(11, 30)), 10),
+    ).unserved.is_empty(),
+    // The sources that work start at 77% of their capacity, and may only be filled to 80%.
+    utilization(
+      timed_plan("too large a reserve for it", with_reserve(without_middle_source(town(3, 30)), 20))
+    ) == 79,
+    // Each source is into its reserve, and is still filled with its own consumers.
+    utilization(
+      timed_plan("every source overloaded, with a reserve", with_reserve(town(3, -5), 10))
+    ) >= 99,
   ]
 
   if outcomes.all(is_good => is_good) { return 0 }

@@ -104,3 +104,19 @@ test "a crew gives supply back at once to a long line that only its breaker coul
   expect result.pause()?.unserved.size == size
   expect result.operations.size == 3 and result.unserved == [last]
 }
+
+test "a long line that's full all along gets its own load back at once, whatever the reserve" {
+  set_time_limit(30s)
+  size = 100_000
+  var network = Network { reserve: 10 }, last = network.add_source("north", plenty)
+  for at in 0..size {
+    next = network.add_consumer("c{at}", load: 1)
+    network.add_edge("e{at}", last, next, size - at, if at == 0 { :closed } else { :fixed })
+    last = next
+  }
+
+  network.edges[0].is_faulted = true
+  network.add_edge("tie", network.add_source("south", plenty), NodeId(1), plenty, :open)
+  result = plan(network)
+  expect result.operations.size == 2 and result.unserved.is_empty()
+}
