@@ -1,5 +1,6 @@
 // The rules for a network with a reserve, judged by the plain model on random networks.
 
+import random
 import switching { EdgeId, Network, plan }
 import ./model
 import ./next_door
@@ -104,4 +105,30 @@ test "if one tie would serve everyone outside the reserve, so does the plan, in 
   }
 
   expect tried >= 300
+}
+
+// A branch is put on a tie, so the way back is a known answer, unless that would use the reserve.
+test "so it does if one move would clear every overload outside the reserve" {
+  set_time_limit(120s)
+  var tried = 0
+  for seed in 0..4000 {
+    usual = samples.with_reserve(samples.well_run_network(seed, size: 24), seed)
+    var network = copy usual, rng = random.stream(seed, 1)
+    all = List.filled_by(network.edges.size, at => at)
+    switch = rng.choice(all.filter(at => network.edges[at].position == :closed)) else continue
+    network.edges[switch].position = :open
+    is_live = model.live_nodes(network)
+    ties = all.filter(at => is_live[Int(usual.edges[at].from)] != is_live[Int(usual.edges[at].to)])
+    network.edges[rng.choice(ties) else switch].position = :closed
+    if model.excesses(network).all(excess => excess == 0) or model.uses_reserve(network, usual) {
+      continue
+    }
+
+    result = plan(network)
+    expect result.unserved.is_empty() and result.overloaded.is_empty()
+    expect result.operations.size <= 2
+    tried += 1
+  }
+
+  expect tried >= 100
 }
