@@ -45,6 +45,7 @@ demo/main.stet is a larger example, in which a full neighbor passes a branch on 
 - An edge is `:closed`, `:open`, or `:fixed` if it has no switch. An open switch disconnects its edge at both ends, so give a line with a switch at one end as two edges, with a junction (`add_junction`) between them.
 - A switch is remote unless it has `is_manual` set. That mark means nothing on a fixed edge.
 - Any node or edge may have `is_faulted` set. A faulted source is out of service.
+- Its `reserve` is the percentage of each capacity that a plan keeps free of new load. See below.
 
 **`plan(network)`** returns a `Plan`.
 
@@ -113,6 +114,38 @@ unserved: shop
 
 If no remote switch lies between some fault and a working source that feeds it, there's no safe state to wait in. `plan.pause()` is then none, and every operation is in the crew stage.
 
+## Keeping capacity in reserve
+
+Loads are estimates, and they climb while a repair goes on. Set a network's `reserve`, and a plan puts new load on an edge or a source only if that part is left with at least this share of its capacity free.
+
+```stet
+import grid/switching { Network }
+
+fn main() {
+  var network = Network { reserve: 10 }
+  east = network.add_source("east", capacity: 20)
+  south = network.add_source("south", capacity: 30)
+  homes = network.add_consumer("homes", load: 19)
+
+  network.add_edge("east tie", homes, east, capacity: 50, position: :open)
+  network.add_edge("south tie", homes, south, capacity: 50, position: :open)
+
+  plan = switching.plan(network)
+  for operation in plan.operations { Console.print(network.describe(operation)) }
+}
+```
+
+```text
+close south tie
+```
+
+- **The reserve is a `Percent`,** a whole number from 0 to 100, and is 0 unless it's set. Any other value fails to compile or panics, so read one from outside with `Percent.of(n)`, which is none if n is out of range. The networks that a plan reports keep it.
+- **It holds at the pause and at the end.** Between steps, only the capacity counts. Nothing is rounded in the load's favor: a capacity of 15 takes a load of 13 with a reserve of 13, but not with 14.
+- **It isn't room,** for any priority, or for a branch that's moved off an overload. The plan takes another tie, makes room, or leaves the consumer unserved. You can always plan again with a smaller reserve.
+- **New load is that of any consumer whom the part doesn't feed in the network that you gave.** A part that's already into its reserve may keep its own consumers, and get them back after an interruption, up to its capacity. That isn't an overload, and nobody is moved or shed for it. But to take on anyone else it has to end with its whole reserve free, even if its total goes down.
+- **Nothing is fed beyond an open switch or a faulted source,** so all load that's restored there is new, even on the lines that usually carry it. The same goes for whoever is unserved in `plan.network` when you plan from that again.
+- **`check` ignores it,** and it makes no difference to which networks are refused.
+
 ## What's proved
 
 These hold for every `Plan`, from either call, and for its pause. rules.stet states them in terms of paths through the network.
@@ -125,6 +158,7 @@ These hold for every `Plan`, from either call, and for its pause. rules.stet sta
 These hold too for a `Plan` from `plan`.
 - A consumer with a sound supply still has supply at the end, though a move may interrupt it. A supply is sound if it's neither faulted nor overloaded, as NOTES.md spells out. In particular, a feeder with no fault and no overload loses no consumer.
 - No overload is left that opening more switches could reduce.
+- At the pause and at the end, each edge or source that has new load has at least the reserve's share of its capacity free. In particular, no load that has gone up ends in the reserve. Both networks have the reserve that you gave.
 - It has a pause unless some fault has no remote switch between it and a working source, and then it has none.
 - The operations before the pause are the plan's first, and move only remote switches. They leave no overload that opening more remote switches could reduce.
 - A consumer whose supply is sound, with closed manual switches taken as fixed edges, has supply at the pause.
@@ -144,7 +178,7 @@ The proofs are about calls that return or refuse. They don't say that a call end
 
 On random networks, against a slow, plain model or a known answer:
 - `plan` finds a plan, without a panic, for any network that it doesn't refuse.
-- It restores supply. The proofs would accept a plan that restored nobody.
+- It restores supply, as far as any reserve allows. The proofs would accept a plan that restored nobody.
   - If closing one tie or moving one branch would serve everyone, the plan does. With no manual switch, it takes no more operations.
   - No consumer is left whom closing one more switch could serve. That holds even if one branch had to move first, or else if lower priorities with no sound supply had to give up their room.
   - Nobody is left without supply for the sake of less important consumers whose supply wasn't sound. If cutting those off would leave a route with room, across any number of switches, the consumer is served, within the limit below. NOTES.md spells this out.
@@ -153,9 +187,11 @@ On random networks, against a slow, plain model or a known answer:
 - No switch is operated twice in a stage, none with no supply at either end, and none at all if there's nothing to mend.
 - The operations of each stage come in the order that NOTES.md gives.
 
+With no reserve, the plans for about 8,000 random networks are compared with those from before there were reserves, by a hash.
+
 By examples: who gets scarce room, how far room is passed along, and the wording of a refusal, including the names in it.
 
-A test tries every setting of the switches on several hundred networks of up to 9 nodes. On all but one, the plan serves as much as these rules allow, in the fewest operations. With manual switches, the same goes for the crew stage on all but two, counting manual operations first. Other tests keep the totals for 5,000 networks of up to 40 nodes, and for 500 towns with manual switches, from getting worse.
+A test tries every setting of the switches on several hundred networks of up to 9 nodes. On all but one, the plan serves as much as these rules allow, in the fewest operations. With manual switches, the same goes for the crew stage on all but two, counting manual operations first. With a reserve and no manual switch, it goes for all but two as well. Other tests keep the totals for 5,000 networks of up to 40 nodes, and for 500 towns with manual switches, from getting worse.
 
 ## What it can miss
 
@@ -177,5 +213,7 @@ test/large.stet plans for these, and took about this long on one core:
 | All 121 lost | 108,900 | 0 | 0.7 s |
 
 With two switches in three marked as manual, each took 2 to 4 times as long. slow/scarce_room.stet times the two slowest that way, and the gate doesn't run it.
+
+A reserve costs little time in itself, and with one of 10, the first, third and fifth of these took at most twice as long. But it makes room scarcer, and the search is then as slow as it is with smaller capacities. With a reserve of 20, the first network has too little room, and takes as long as the second.
 
 Checking a step takes time in proportion to the whole network, so a plan of 20,000 operations on 20,000 nodes took 18 s. The search is slow when room is scarce: with ten of 100 substations lost and little room, a network of 90,000 nodes took 30 s.
