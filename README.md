@@ -156,18 +156,20 @@ These hold for every `Plan`, from either call, and for its pause. rules.stet sta
 - Each reported load is exactly the sum of the loads that the edge or node feeds. `unserved` has just the consumers with no path to a working source, and `overloaded` has just the parts that are beyond their capacity.
 
 These hold too for a `Plan` from `plan`.
-- A consumer with a sound supply still has supply at the end, though a move may interrupt it. A supply is sound if it's neither faulted nor overloaded, as NOTES.md spells out. In particular, a feeder with no fault and no overload loses no consumer.
+- A consumer with a sound supply still has supply at the end, though a move may interrupt it. In particular, if a source has no fault or overload on any of its feeders, and isn't overloaded itself, none of its consumers is left unserved.
 - No overload is left that opening more switches could reduce.
-- At the pause and at the end, each edge or source that has new load has at least the reserve's share of its capacity free. In particular, no load that has gone up ends in the reserve. Both networks have the reserve that you gave.
-- It has a pause unless some fault has no remote switch between it and a working source, and then it has none.
+- At the pause and at the end, each edge or source that has new load has at least the reserve's share of its capacity free. So no part that's left in its reserve carries more than it did in the network that you gave. Both reported networks have the reserve that you gave.
+- It has a pause unless some fault has no remote switch between it and a working source that feeds it. Then it has none.
 - The operations before the pause are the plan's first, and move only remote switches. They leave no overload that opening more remote switches could reduce.
 - A consumer whose supply is sound, with closed manual switches taken as fixed edges, has supply at the pause.
-- If any operations come after the pause, they serve someone whom the pause doesn't, or lessen an overload.
+- If any operations come after the pause, they serve someone whom the pause doesn't, or lessen an overload. It isn't proved that they need a crew, or that they serve more in all.
+
+A supply is **sound** if its path from the source has no fault on it, and no overload once the faults are cut off. Being fixed to a fault, or to an overloaded edge that no switch can relieve, makes it unsound too. NOTES.md spells this out. So the proofs would let a plan cut off everyone beyond an overload, however small. How much it sheds, and whom it puts first, are only tested.
 
 The search itself isn't proved. Its answer is **checked on every call** against all of the rules above, and it's those checks which are proved. If the search ever broke a rule, `plan` would panic rather than return its answer.
 
 These hold for every `Refusal`, and reasons.stet states them.
-- Its `problem` is true of the very edge, source or fault that it names. If it has a `step`, that step has the problem, and the steps before it are safe.
+- Its `problem` is true of the very edge, source or fault that it names. If it has a `step`, which counts from 0, that step has the problem, and the steps before it are safe.
 - Neither call accepts a malformed network: one with a loop, joined sources, an edge to an unknown node, or loads that add up to more than an Int holds.
 - `plan` refuses just those networks, and the ones with a fault fixed to a working source.
 - On a network that isn't malformed, `check` refuses no list that's safe and leaves no fault fed.
