@@ -1,9 +1,5 @@
 # Notes
 
-## Open questions
-- What is "new load" on a part that's already into its reserve? It's taken to be the load of any consumer whom the part doesn't feed in the network as given, even if the part's total goes down. So a neighbor at 95% that swaps one branch for another has to end with its whole reserve free. Comparing totals alone would sometimes serve more.
-- Do consumers beyond a fault count as a part's own? They do if closed switches join them to it and to a working source in the network as given, so a full substation may take them back by another feeder. Beyond an open breaker or a faulted source nothing is fed, so all load is new there, and a line that's full with its usual consumers can't get them all back.
-
 ## Rules that must always hold
 1. No step closes a loop or joins two sources.
 2. No step feeds a faulted part, and no fault is still fed at the pause or when the plan ends.
@@ -15,9 +11,9 @@
 8. Nobody is left without supply for the sake of less important consumers whose supply wasn't sound, however many switches lie on the way to them, within the limit that README.md gives.
 9. The control room can reach the pause without a crew, and can wait there for hours. The remote stage moves only remote switches, leaves no overload that opening one could reduce, and leaves nobody off for a move that's half made.
 10. No plan uses the reserve of an edge or a source to take on new load. At the pause and at the end, a part that has any is left with at least the reserve's share of its capacity free, with nothing rounded in the load's favor.
-11. With no reserve, every plan is as it was before there were reserves.
 
 ## Other rules
+- Consumers beyond a fault count as a part's own if closed switches join them to it and to a working source in the network as given. So a full substation may take them back by another feeder.
 - New load is judged from the network as it was given, at the end as well as at the pause. So a sound consumer whom the remote stage cut off gets supply back, as rule 5 asks, even on a feeder that's into its reserve.
 - Being into the reserve isn't an overload. Nobody is moved or shed for it, it makes no supply unsound, and an overload is only shed down to the capacity.
 - Wherever these rules speak of room, they mean what rule 10 allows, except in the order of operations, where only the capacity counts.

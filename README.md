@@ -146,6 +146,8 @@ close south tie
 - **Nothing is fed beyond an open switch or a faulted source,** so all load that's restored there is new, even on the lines that usually carry it. The same goes for whoever is unserved in `plan.network` when you plan from that again.
 - **`check` ignores it,** and it makes no difference to which networks are refused.
 
+**A feeder that runs inside its reserve may not get all of its own consumers back** after its breaker trips or its source is lost, since they're then new load on their own line. If a plan leaves them off, plan again with a smaller reserve.
+
 ## What's proved
 
 These hold for every `Plan`, from either call, and for its pause. rules.stet states them in terms of paths through the network.
@@ -188,8 +190,6 @@ On random networks, against a slow, plain model or a known answer:
 - The end serves no less, by priority and load, than the plan for the same network with every switch remote.
 - No switch is operated twice in a stage, none with no supply at either end, and none at all if there's nothing to mend.
 - The operations of each stage come in the order that NOTES.md gives.
-
-With no reserve, the plans for about 8,000 random networks are compared with those from before there were reserves, by a hash.
 
 By examples: who gets scarce room, how far room is passed along, and the wording of a refusal, including the names in it.
 

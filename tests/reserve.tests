@@ -171,6 +171,12 @@ test "beyond a faulted source, all load is new" {
   expect unserved_names(plan(drawn(lines, ["north"], reserve: 10))) == ["farm"]
 }
 
+test "a smaller reserve gives a full feeder its own consumers back after its breaker trips" {
+  lines = ["north=99 ..20 homes:19"]
+  expect unserved_names(plan(drawn(lines, reserve: 10))) == ["homes"]
+  expect unserved_names(plan(drawn(lines, reserve: 5))) == []
+}
+
 test "an overload is moved to a feeder whose full source fed it already" {
   network = drawn(["north=10 --5 homes:4 -- shop:3 .. farm:3 -- north"], reserve: 10)
   expect steps(plan(network)) == "open homes-shop, close shop-farm"
