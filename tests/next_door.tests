@@ -39,6 +39,22 @@ test "an overload doesn't end with a high priority off, and a low one on in its 
   expect unserved_names(plan(network)) == ["shop"]
 }
 
+test "a move makes room for a clinic whose tie is beyond a mast" {
+  result = plan(
+    drawn(
+      [
+        "north=8 -- shop:4 --5 pole -- kiosk:1 .. south=99",
+        "east=9 -- mast -- clinic:5!2",
+        "pole .. mast",
+      ],
+      faults: ["east-mast"],
+    )
+  )
+
+  expect steps(result) == "open east-mast, open shop-pole, close kiosk-south, close pole-mast"
+  expect result.unserved.is_empty()
+}
+
 // The drawn tests try steps with `check`, which is proved, and is much faster than the plain model.
 fn after_steps(network: Network, operations: [Operation]) -> Plan? {
   check(network, operations) catch _ { return none }
