@@ -1,4 +1,4 @@
-// The rules for a consumer who is just one switch away from a supply.
+// The rules for a consumer whom closing just one switch would serve.
 
 import switching { EdgeId, Network, NodeId, Operation, Plan, check, plan }
 import ./model
@@ -77,6 +77,17 @@ fn is_one_switch_away(given: Network, network: Network, consumer: NodeId) -> Boo
   })
 }
 
+// The switches that would serve someone if they were closed, wherever that consumer is.
+fn useful_switches(given: Network, network: Network, unserved: Size) -> List<EdgeId> {
+  is_live = model.live_nodes(network)
+  edge_ids(network).filter(id => {
+    is_live[Int(network.edges[id].from)] != is_live[Int(network.edges[id].to)]
+      and after_steps(network, [:close(id)]) is some(after)
+      and after.unserved.size < unserved
+      and not model.uses_reserve(given, after.network)
+  })
+}
+
 // The plan's layout, and each that's reached from it by moving one branch to a live neighbor.
 fn within_one_move(result: Plan) -> List<Network> {
   var layouts: List<Network> = [result.network]
@@ -97,6 +108,7 @@ fn crowded_network(seed: Int) -> Network {
 pub fn expect_no_gain_by_one_move(given: Network, result: Plan) {
   for layout in within_one_move(result) {
     expect result.unserved.filter(consumer => is_one_switch_away(given, layout, consumer)) == []
+    expect useful_switches(given, layout, result.unserved.size) == []
   }
 }
 
@@ -113,6 +125,21 @@ test "nobody is left whom one switch would serve, once one branch had moved to m
   }
 
   expect unserved >= 4000
+}
+
+test "nor where the consumer is several closed switches away from that one" {
+  set_time_limit(120s)
+  var unserved = 0
+  for seed in 0..3000 {
+    plain = samples.full_feeder_with_spurs(seed)
+    for network in [plain, samples.with_reserve(plain, seed), samples.with_marks(plain, seed)] {
+      result = plan(network)
+      unserved += result.unserved.size
+      if not result.unserved.is_empty() { expect_no_gain_by_one_move(network, result) }
+    }
+  }
+
+  expect unserved >= 3000
 }
 
 // The plan's layout, less each branch that has only unsound consumers below this priority, unless

@@ -203,6 +203,40 @@ fn add_feeder(edit network: Network, edit rng: random.Rng, source: NodeId) -> Li
   nodes
 }
 
+// A nearly full feeder that can only make room by moving a branch to its neighbor. Beside it are
+// some spurs with no supply, whose consumers may be several closed switches away from their ties.
+pub fn full_feeder_with_spurs(seed: Int) -> Network {
+  var rng = random.new(seed), network = Network {}
+  size = rng.between(3, 7)
+  loads = List.filled_by(size, _ => rng.between(0, 4))
+  network.add_source("north", capacity: loads.sum() + rng.below(6))
+  for at, load in loads {
+    added = network.add_consumer("c{at}", load)
+    network.add_edge("e{at}", NodeId(at), added, loads[at..].sum() + rng.below(8), :closed)
+  }
+
+  network.add_edge("tie", NodeId(size), network.add_source("south", rng.below(30)), 99, :open)
+  for _ in 0..rng.between(1, 2) {
+    first = network.nodes.size
+    for at in first..first + rng.between(1, 4) {
+      added = if rng.chance(0.5) {
+        network.add_junction("j{at}")
+      } else {
+        network.add_consumer("c{at}", load: rng.between(0, 6), priority: rng.between(-1, 1))
+      }
+
+      if at == first {
+        add_edge(edit network, edit rng, NodeId(rng.between(1, size)), added)
+      } else {
+        position: Position = if rng.chance(0.25) { :fixed } else { :closed }
+        network.add_edge("e{at}", NodeId(rng.between(first, at - 1)), added, rng.below(24), position)
+      }
+    }
+  }
+
+  shuffled(network, edit rng)
+}
+
 // An outage beside one source. Half of its edges are fixed and thin, so a route's room depends on
 // where it enters and leaves each group of fixed nodes, and there are many ways round.
 pub fn tangled_outage(seed: Int) -> Network {
