@@ -69,12 +69,15 @@ fn better(take first: Draft, take second: Draft) -> Draft {
 }
 
 // Tidying moves branches and feeds junctions, which can open a way to a section that was passed
-// over. Room is reclaimed last, so that it's the final layout which is found to have none to give.
+// over. It only ends once the final layout is found to have no room to give, and none to make.
 fn layout(take draft: Draft, preference: Preference) -> Draft {
   _ = restoring.restore(edit draft, preference)
   loop {
     tidying.tidy(edit draft)
-    has_gained = restoring.restore(edit draft, preference) or reclaiming.reclaim(edit draft)
+    has_gained = restoring.restore(edit draft, preference)
+      or reclaiming.reclaim(edit draft)
+      or restoring.restore_from_afar(edit draft)
+
     if not has_gained { return draft }
   }
 }

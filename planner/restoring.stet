@@ -39,6 +39,20 @@ fn serve_each(edit draft: Draft, preference: Preference) -> Bool {
   has_gained
 }
 
+// Serves those for whom one move makes room, by a switch that isn't next to them. Returns whether
+// there were any.
+pub fn restore_from_afar(edit draft: Draft) -> Bool {
+  var has_gained = false, squeezer = Squeezer.new()
+  for section in wanted(draft) {
+    if not squeezer.serve_from_afar(edit draft, section) { continue }
+    draft.settle()
+    has_gained = true
+    squeezer = Squeezer.new()
+  }
+
+  has_gained
+}
+
 // The dead sections that have consumers and no fault, the worthiest first.
 pub fn wanted(draft: Draft) -> List<SectionId> {
   var found = List<SectionId>()

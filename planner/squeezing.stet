@@ -1,12 +1,13 @@
-// The last try for a section that's one switch away from a supply. The search in restoring.stet
+// The last try for a section that closing one switch would feed. The search in restoring.stet
 // gives up early to save time, and may have given the room to a less important section. This tries
 // each way of making room by one move, and then takes room back from the less important.
 // reclaiming.stet would take that room back too, but only once the rest had been given out.
 
-import ../network { Amount, NodeId }
+import ../areas { Span }
+import ../network { Amount, EdgeId, NodeId }
 import ../trees { Link }
 import ./draft { Draft }
-import ./sections { Section, SectionId }
+import ./sections { Exit, Section, SectionId }
 import ./transfers
 
 // What it has found out about the branches under some nodes. That holds only for as long as the
@@ -14,6 +15,12 @@ import ./transfers
 pub type Squeezer {
   ties: Map<NodeId, List<Link>> = Map(),
   spares: Map<NodeId, List<Spare>> = Map(),
+  // The loads, with their origins, that no move makes room for at a live node.
+  too_much: Map<NodeId, List<(Amount, Span)>> = Map(),
+  // The ways into each empty stretch, which is dead sections with no consumer that closed switches
+  // join, and the stretch that each such section is in.
+  ways_in: List<List<Exit>> = [],
+  stretches: Map<SectionId, Size> = Map(),
 }
 
 // A section that may be cut off, and the highest priority that's fed at or through it.
@@ -24,11 +31,9 @@ pub fn Squeezer.new() -> Squeezer { Squeezer {} }
 // Returns whether it served the section.
 pub fn Squeezer.serve(edit self, edit draft: Draft, goal: SectionId) -> Bool {
   section = draft.sections.all[goal]
-  links = section.exits
-    .filter(exit => draft.could_feed(exit, section.load, section.origin))
-    .map(exit => exit.link())
+  links = links_for(draft, section, section.exits)
   for link in links {
-    if @by_moving(edit draft, section, link) { return true }
+    if @by_moving(edit draft, goal, link) { return true }
   }
 
   for link in links {
@@ -38,13 +43,85 @@ pub fn Squeezer.serve(edit self, edit draft: Draft, goal: SectionId) -> Bool {
   false
 }
 
+// The same by one move, where the switch to close isn't next to the section.
+pub fn Squeezer.serve_from_afar(edit self, edit draft: Draft, goal: SectionId) -> Bool {
+  section = draft.sections.all[goal]
+  for link in links_for(draft, section, @ways_from_afar(draft, section)) {
+    if @by_moving(edit draft, goal, link) { return true }
+  }
+
+  false
+}
+
+fn links_for(draft: Draft, section: Section, exits: [Exit]) -> List<Link> {
+  exits
+    .filter(exit => draft.could_feed(exit, section.load, section.origin))
+    .map(exit => exit.link())
+}
+
+// The ways into the empty stretches that the section is joined to. A switch that's further off
+// would feed some other consumer first, and there's room for that one if there is for both.
+fn Squeezer.ways_from_afar(edit self, draft: Draft, section: Section) -> List<Exit> {
+  var found = List<Exit>()
+  for exit in section.exits {
+    if not leads_to_empty(draft, exit.edge, exit.outside) { continue }
+    next = draft.sections.of_node[exit.outside]
+    if not @stretches.has(next) { @add_stretch(draft, next) }
+    found.extend(@ways_in[@stretches[next]])
+  }
+
+  found
+}
+
+fn Squeezer.add_stretch(edit self, draft: Draft, start: SectionId) {
+  var ways = List<Exit>(), waiting: List<SectionId> = [start]
+  @stretches[start] = @ways_in.size
+  while waiting.pop() is some(id) {
+    for exit in draft.sections.all[id].exits {
+      next = draft.sections.of_node[exit.outside]
+      if draft.is_live(exit.outside) { ways.push(exit) }
+      if leads_to_empty(draft, exit.edge, exit.outside) and not @stretches.has(next) {
+        @stretches[next] = @ways_in.size
+        waiting.push(next)
+      }
+    }
+  }
+
+  @ways_in.push(ways)
+}
+
+// Whether the switch is closed, and this end of it is in a dead section that has no consumer.
+fn leads_to_empty(draft: Draft, switch: EdgeId, end: NodeId) -> Bool {
+  draft.network.edges[switch].conducts()
+    and not draft.is_live(end)
+    and draft.sections.around(end).worth.is_empty()
+}
+
 // Moves one branch, which may be the one that the section joins, to a neighbor that has room.
-fn Squeezer.by_moving(edit self, edit draft: Draft, section: Section, link: Link) -> Bool {
-  crowded = draft.first_without_room(link.parent, section.load, section.origin) else return false
+fn Squeezer.by_moving(edit self, edit draft: Draft, goal: SectionId, link: Link) -> Bool {
+  (load, origin) = (draft.sections.all[goal].load, draft.sections.all[goal].origin)
+  edit too_much = @too_much.get_or_insert(link.parent, [])
+  if too_much.any(((less, narrower)) => less <= load and origin.covers(narrower)) { return false }
+  crowded = draft.first_without_room(link.parent, load, origin) else return false
   ties = @ties.get_or_insert_by(crowded, () => transfers.ties_out_of(draft, crowded))
+  if ties.is_empty() { return false }
+  way_up = Set.of(draft.path(link.parent))
   draft.try_out((edit trial) => {
-    trial.connect(link, (_, _) => false)
-    transfers.clear_in_one_move(edit trial, ties) and trial.overloaded.is_empty()
+    connect_as_far_as(edit trial, link, goal)
+    if not way_up.has_all(trial.overloaded) { return false }
+    if transfers.clear_in_one_move(edit trial, ties) and trial.overloaded.is_empty() { return true }
+    too_much.push((load, origin))
+    false
+  })
+}
+
+// Feeds the goal, and the empty stretch that the link leads into, if it's not at the goal itself.
+fn connect_as_far_as(edit draft: Draft, link: Link, goal: SectionId) {
+  (network, sections) = (draft.network, draft.sections)
+  draft.connect(link, (edge, next) => {
+    network.edges[edge].conducts()
+      and sections.of_node[network.edges[edge].other_end(next)] != goal
+      and (sections.of_node[next] == goal or sections.around(next).worth.is_empty())
   })
 }
 

@@ -57,6 +57,26 @@ test "so is one whose neighbor is into its reserve, and only has room for its ow
   expect plan(network).node_loads[hub] == 9_500
 }
 
+test "so is one whose consumers hang from junctions, and whose full neighbor can't move a branch" {
+  set_time_limit(60s)
+  size = 3_000
+  var network = lost_feeder(seed: 5, size: size, spread: each(1, 20)), rng = random.new(3)
+  for at in 1..=size {
+    spur = network.add_junction("spur {at}")
+    network.nodes[spur].role = replace(edit network.nodes[at].role, :junction)
+    network.add_edge("to spur {at}", NodeId(at), spur, plenty, :closed)
+  }
+
+  hub = network.add_consumer("hub", load: 50)
+  network.add_edge("breaker", network.add_source("neighbor", 50), hub, plenty, :closed)
+  network.add_edge("spare", network.add_source("small", 10), hub, plenty, :open)
+  for at in 0..size / 20 {
+    network.add_edge("tie {at}", hub, NodeId(rng.between(1, size)), plenty, :open)
+  }
+
+  expect plan(network).unserved.size == size
+}
+
 test "so is one whose neighbor is beyond a thin fixed edge that has no supply yet" {
   set_time_limit(30s)
   (size, room) = (10_000, each(0, 20))

@@ -229,7 +229,13 @@ pub fn full_feeder_with_spurs(seed: Int) -> Network {
         add_edge(edit network, edit rng, NodeId(rng.between(1, size)), added)
       } else {
         position: Position = if rng.chance(0.25) { :fixed } else { :closed }
-        network.add_edge("e{at}", NodeId(rng.between(first, at - 1)), added, rng.below(24), position)
+        network.add_edge(
+          "e{at}",
+          NodeId(rng.between(first, at - 1)),
+          added,
+          rng.below(24),
+          position,
+        )
       }
     }
   }
