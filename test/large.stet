@@ -181,7 +181,7 @@ pub fn timed_plans(title: Str, network: Network) -> Plan {
   all_remote
 }
 
-fn timed_plan(title: Str, network: Network) -> Plan {
+pub fn timed_plan(title: Str, network: Network) -> Plan {
   start = Clock.monotonic()
   result = plan(network) catch refusal { panic("{title}: {refusal}") }
   counts = "{network.nodes.size} nodes, {result.operations.size} operations, {result.unserved.size} unserved"

@@ -1,0 +1,49 @@
+// Plans for large networks that have no room to spare. Each time limit is several times what a plan
+// takes, and each load is 99.5% of what a search with no limit on its work serves.
+
+import switching { Network, NodeId }
+import ./large { timed_plan, town }
+
+// Three lines of consumers, each with 5% to spare, but the first source has lost a fifth.
+fn three_lines(size: Int, ties: Int) -> Network {
+  var network = Network {}, lines = List<List<NodeId>>()
+  loads = List.filled_by(size, k => 1 + 7 * k % 20)
+  for line, percent in [84, 105, 105] {
+    var last = network.add_source("s{line}", loads.sum() * percent / 100), ids = List<NodeId>()
+    for k, load in loads {
+      next = network.add_consumer("c{line}.{k}", load, priority: k % 3)
+      network.add_edge("e{line}.{k}", last, next, loads[k..].sum() * 105 / 100, :closed)
+      ids.push(next)
+      last = next
+    }
+
+    lines.push(ids)
+  }
+
+  for t in 0..ties {
+    (from, to) = (lines[t % 3][37 * t % size], lines[(t + 1) % 3][101 * t % size])
+    network.add_edge("t{t}", from, to, 100_000, :open)
+  }
+
+  network
+}
+
+fn is_served_in_time(title: Str, network: Network, least_load: Int, limit: Duration) -> Bool {
+  start = Clock.monotonic()
+  result = timed_plan(title, network)
+  took = Clock.monotonic() - start
+  load =
+    network.nodes.sum(node => node.load()) - result.unserved.sum(id => network.nodes[id].load())
+  if load >= least_load and took <= limit { return true }
+  Log.line("{title}: it served {load} in {took}, and should serve {least_load} in {limit}")
+  false
+}
+
+fn main() -> u8 {
+  outcomes = [
+    is_served_in_time("three long lines", three_lines(2_000, ties: 400), 61_397, 20s),
+    is_served_in_time("a city in a heat wave", town(11, -5), 1_081_050, 90s),
+  ]
+
+  if outcomes.all(is_good => is_good) { 0 } else { 1 }
+}
