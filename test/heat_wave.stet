@@ -1,6 +1,7 @@
 // Plans for large networks that have no room to spare. Each time limit is several times what a plan
-// takes, and each load is 99.5% of what a search with no limit on its work serves.
+// takes.
 
+import random
 import switching { Network, NodeId }
 import ./large { timed_plan, town }
 
@@ -28,6 +29,28 @@ fn three_lines(size: Int, ties: Int) -> Network {
   network
 }
 
+// Lines of consumers with ties all over, whose sources are each 5% short.
+fn short_feeders(count: Int, size: Int) -> Network {
+  var network = Network {}, rng = random.new(count), consumers = List<NodeId>()
+  for line in 0..count {
+    loads = List.filled_by(size, _ => rng.between(1, 20))
+    var last = network.add_source("s{line}", loads.sum() * 95 / 100)
+    for at, load in loads {
+      next = network.add_consumer("c{line}.{at}", load, priority: rng.below(3))
+      network.add_edge("e{line}.{at}", last, next, loads[at..].sum() * 105 / 100, :closed)
+      consumers.push(next)
+      last = next
+    }
+  }
+
+  for at in 0..consumers.size / 10 {
+    (from, to) = (consumers[rng.below(consumers.size)], consumers[rng.below(consumers.size)])
+    network.add_edge("t{at}", from, to, 100_000, :open)
+  }
+
+  network
+}
+
 fn is_served_in_time(title: Str, network: Network, least_load: Int, limit: Duration) -> Bool {
   start = Clock.monotonic()
   result = timed_plan(title, network)
@@ -40,10 +63,17 @@ fn is_served_in_time(title: Str, network: Network, least_load: Int, limit: Durat
 }
 
 fn main() -> u8 {
-  outcomes = [
+  // These loads are 99.5% of what a search with no limit on its work serves.
+  var outcomes: List<Bool> = [
     is_served_in_time("three long lines", three_lines(2_000, ties: 400), 61_397, 20s),
     is_served_in_time("a city in a heat wave", town(11, -5), 1_081_050, 90s),
   ]
+
+  for (count, size) in [(4, 1_500), (20, 500), (200, 100)] {
+    network = short_feeders(count, size)
+    least_load = network.nodes.sum(node => node.load()) * 94 / 100
+    outcomes.push(is_served_in_time("{count} short feeders", network, least_load, 30s))
+  }
 
   if outcomes.all(is_good => is_good) { 0 } else { 1 }
 }

@@ -1,8 +1,9 @@
 // Large outages. These tests are about time: each takes minutes if the planner crosses the whole
-// outage again for every consumer that it can't serve, or every overload that it can't clear.
+// outage again for every consumer that it can't serve, or every overload that it can't clear, or
+// if the whole network is checked again for every step.
 
 import random
-import switching { Network, NodeId, plan }
+import switching { Network, NodeId, Operation, check, plan }
 
 const plenty = 1_000_000_000
 
@@ -139,4 +140,19 @@ test "a long line that's full all along gets its own load back at once, whatever
   network.add_edge("tie", network.add_source("south", plenty), NodeId(1), plenty, :open)
   result = plan(network)
   expect result.operations.size == 2 and result.unserved.is_empty()
+}
+
+test "a step takes no longer to check for all the feeders that it doesn't touch" {
+  set_time_limit(30s)
+  var network = Network {}, rng = random.new(6), operations = List<Operation>()
+  for at in 0..20_000 {
+    homes = network.add_consumer("c{at}", load: rng.between(1, 9))
+    breaker = network.add_edge("e{at}", network.add_source("a{at}", 9), homes, 9, :closed)
+    tie = network.add_edge("tie {at}", network.add_source("b{at}", 9), homes, 9, :open)
+    if rng.chance(0.7) { operations.push(:open(breaker)) } else { continue }
+    if rng.chance(0.7) { operations.push(:close(tie)) }
+  }
+
+  closes = operations.count(operation => operation is :close(_))
+  expect check(network, operations).unserved.size == operations.size - 2 * closes
 }
