@@ -218,4 +218,4 @@ With two switches in three marked as manual, each took 2 to 4 times as long. slo
 
 A reserve costs little time in itself, and with one of 10, the first, third and fifth of these took at most twice as long. But it makes room scarcer, and the search is then as slow as it is with smaller capacities. With a reserve of 20, the first network has too little room, and takes as long as the second.
 
-Checking a step takes time in proportion to the whole network, so a plan of 20,000 operations on 20,000 nodes took 18 s. The search is slow when room is scarce: with ten of 100 substations lost and little room, a network of 90,000 nodes took 30 s.
+Checking a switch that closes takes time in proportion to its tree, or to the whole network if that tree is large or has an overload. One that opens takes none. The search is slow when room is scarce: with ten of 100 substations lost and little room, a network of 90,000 nodes took 30 s.

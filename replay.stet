@@ -1,8 +1,10 @@
 // Takes operations one at a time, and refuses any that isn't safe. Every Plan is made here, and
-// the whole network is worked out afresh after each step, so nothing the planner believed is
-// trusted.
+// the tree around each switch that closes is worked out afresh, so nothing the planner believed is
+// trusted. Opening a switch is proved to be safe, and needs no such check.
 
+import ./fixed { flow_after_opening }
 import ./flow { Flow }
+import ./nearby
 import ./network { Amount, EdgeId, Network, NodeId, Operation, Part, Wiring }
 import ./problem { Problem, Refusal }
 import ./reasons
@@ -74,16 +76,23 @@ pub fn Plan.of(start: Network, operations: [Operation]) -> Plan fails Refusal {
 
   var network = copy start
   wiring = network.wiring() catch problem { fail Refusal.of(network, problem) }
-  var flow = Flow.of(network, wiring) catch problem { fail Refusal.of(network, problem) }
+  var known: Flow? = Flow.of(network, wiring) catch problem { fail Refusal.of(network, problem) }
+  var has_closed = false
   for step, operation in operations {
-    // The steps so far were safe, and the flow is that of the network they led to.
-    invariant rules.is_safe_run(start, operations[..step], network) and flow.describes(network)
+    // The steps so far were safe, and any flow that's known is that of the network they led to.
+    invariant rules.is_safe_run(start, operations[..step], network)
+    invariant rules.has_no_loop(network) and rules.keeps_sources_apart(network)
+    invariant if known is some(flow) { flow.describes(network) }
+    invariant if has_closed { rules.is_in_order(network) }
 
-    flow = take_step(edit network, wiring, flow, operation) catch problem {
+    known = take_step(edit network, wiring, known, has_closed, operation) catch problem {
       fail Refusal.of(network, problem, step)
     }
+
+    if operation is :close(_) { has_closed = true }
   }
 
+  flow = known else flow_after_opening(network, wiring)
   if fed_faults(network, flow).first() is some(fault) {
     fail Refusal.of(network, :fed_fault(fault))
   }
@@ -100,45 +109,47 @@ pub fn Plan.of(start: Network, operations: [Operation]) -> Plan fails Refusal {
   }
 }
 
-// Operates one switch, and returns the new flow.
-fn take_step(edit network: Network, wiring: Wiring, before: Flow, operation: Operation) -> Flow
-    fails Problem {
-  proved require network.is_wired_by(wiring), before.describes(network)
-  claim if succeeds { network.is_wired_by(wiring) and result.describes(network) }
+// Operates one switch, and returns the new flow if it had to be worked out. Once one switch has
+// closed, no fault is fed anywhere, so a look at the tree around each later one may be enough.
+fn take_step(
+  edit network: Network,
+  wiring: Wiring,
+  take known: Flow?,
+  has_closed: Bool,
+  operation: Operation,
+) -> Flow? fails Problem {
+  proved require network.is_wired_by(wiring)
+  proved require rules.has_no_loop(network), rules.keeps_sources_apart(network)
+  proved require if known is some(flow) { flow.describes(network) }
+  proved require if has_closed { rules.is_in_order(network) }
+  claim if succeeds { network.is_wired_by(wiring) }
+  claim if succeeds and result is some(flow) { flow.describes(network) }
   claim if succeeds { rules.is_safe_step(old network, operation, network) }
   claim if fails problem { reasons.stops_step(old network, operation, problem) }
 
-  faults_before = Set.of(fed_faults(network, before))
   operate(edit network, operation)
+  :close(switch) = operation else {
+    proof rules.opening_is_safe(old network, operation, network)
+    return none
+  }
+
+  if has_closed and nearby.is_in_good_tree(network, wiring, switch) { return none }
+
+  // The flow that it had before may have to be worked out first.
+  spec closed = network
+  network.edges[switch].position = :open
+  prove network == old network
+  before = known else flow_after_opening(network, wiring)
+  prove before.describes(old network)
+  network.edges[switch].position = :closed
+  prove network == closed
   after = Flow.of(network, wiring)
-  refuse_fed_faults(network, operation, faults_before, after)
+
+  // Opening may take several steps to clear the faults. Nothing may close until it has, since that
+  // could send more load through a fault that's already fed.
+  if fed_faults(network, after).first() is some(fault) { fail :fed_fault(fault) }
   refuse_added_overloads(network, before, after)
   after
-}
-
-// Opening may take several steps to clear the faults. Nothing may close until it has, since that
-// could send more load through a fault that's already fed.
-fn refuse_fed_faults(network: Network, operation: Operation, faults_before: Set<Part>, after: Flow)
-    fails Problem {
-  proved require after.describes(network)
-  claim if succeeds {
-    every part: Part {
-      if rules.is_fed_fault(network, part) { operation is :open(_) and faults_before.has(part) }
-    }
-  }
-
-  claim if fails problem {
-    problem is :fed_fault(part)
-      and rules.is_fed_fault(network, part)
-      and (operation is :close(_) or not faults_before.has(part))
-  }
-
-  faults = fed_faults(network, after)
-  for at, fault in faults {
-    invariant every earlier in faults[..at] { operation is :open(_) and faults_before.has(earlier) }
-
-    if operation is :close(_) or not faults_before.has(fault) { fail :fed_fault(fault) }
-  }
 }
 
 fn refuse_added_overloads(network: Network, before: Flow, after: Flow) fails Problem {
@@ -175,7 +186,7 @@ fn operate(edit network: Network, operation: Operation) fails Problem {
   }
 }
 
-fn fed_faults(network: Network, flow: Flow) -> List<Part> {
+pub fn fed_faults(network: Network, flow: Flow) -> List<Part> {
   proved require flow.describes(network)
   claim every part: Part { result.has(part) == rules.is_fed_fault(network, part) }
 

@@ -115,6 +115,13 @@ pub spec fn is_fed_fault(network: Network, part: Part) -> Bool {
   }
 }
 
+// Whether the network has no loop, no joined sources and no fault that's fed.
+pub spec fn is_in_order(network: Network) -> Bool {
+  has_no_loop(network)
+    and keeps_sources_apart(network)
+    and every part: Part { not is_fed_fault(network, part) }
+}
+
 pub spec fn is_overloaded(network: Network, part: Part) -> Bool {
   match part {
     :node(id) => network.nodes.get(Int(id)) is some(node)

@@ -1,4 +1,5 @@
-// Why opening switches never adds to a load, so that having them all open gives the least.
+// Why opening switches never adds to a load, so that it's safe, and having them all open gives the
+// least.
 
 part of rules
 
@@ -8,6 +9,25 @@ pub proof fn opening_adds_no_load(before: Network, after: Network, part: Part) {
 
   prove every node in 0..before.nodes.size {
     if feeds(after, part, node) { feeds(before, part, node) }
+  }
+}
+
+pub proof fn opening_is_safe(before: Network, operation: Operation, after: Network) {
+  require operation is :open(_), is_step(before, operation, after)
+  require has_no_loop(before), keeps_sources_apart(before)
+  claim is_safe_step(before, operation, after)
+
+  prove only_opens(before, after)
+  prove every path: Path {
+    every from: NodeId {
+      every to: NodeId {
+        if leads(after, path, from, to) { leads(before, path, from, to) }
+      }
+    }
+  }
+
+  prove every part: Part { load_on(after, part) <= load_on(before, part) } by {
+    opening_adds_no_load(before, after, part)
   }
 }
 

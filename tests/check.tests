@@ -87,7 +87,9 @@ test "steps are accepted exactly when the plain model finds them safe" (
   seed: u32,
   picks: List<u8>,
 ) {
-  start = samples.radial_network(seed)
+  // In a larger network, a step is checked by its own tree alone.
+  var start = samples.radial_network(seed)
+  for at in 0..each(0, 100) { start.add_junction("far {at}") }
   var network = copy start, accepted = List<Operation>()
   for pick in picks {
     if network.edges.is_empty() { break }
