@@ -34,7 +34,7 @@
 - A branch is moved by opening first and closing afterward, so its consumers are interrupted, even if their supply was sound. They're off for just one step where the order allows it.
 - Switches that feed a fault open first, then the others that isolate a fault or shed load. The moves follow, highest priority first, except that one which cuts off nobody else goes before one that does. A move that another is fed through comes before it, and is at least as urgent.
 - Within one priority, serving more load is better than serving more consumers, and the largest loads are placed first, unless moving whole branches does better. Fewer operations only count after that.
-- To make room for one consumer, at most 64 branches are moved to neighbors that then have to pass load on in their turn. So room is found along a chain of 65 full feeders, but no further.
+- To make room for one consumer, at most 64 branches are moved to neighbors that then have to pass load on in their turn. So room is found along a chain of 65 full feeders, but no further. That search also has a limit on its work, which README.md gives, and on which no rule that must always hold depends.
 - A consumer with no load is restored like any other. A junction that serves nobody is only fed if leaving it without supply would take as many operations, or more.
 - Nodes that fixed edges join get supply together or not at all. So a consumer who is fixed to a fault, or to an edge that would be overloaded even with every switch beyond it open, goes unserved, and so may those fed through them. Rule 5 doesn't count their supply as sound.
 - For rule 5, overloads are judged once the faults are cut off, so one that goes away with a fault costs nobody their supply. Those who are fixed to a working source always keep theirs.

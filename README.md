@@ -201,6 +201,8 @@ A test tries every setting of the switches on several hundred networks of up to 
 
 **The limit on routes is 1,000 searches for one consumer.** After that, the planner gives up on them, and on routes through them. One search covers any number of switches and routes. More are only needed when the lightest way gets round a fixed edge that's too thin, by leaving that group of fixed nodes and coming back to it, which would close a loop. It takes 500 such edges in a line to reach the limit, and far fewer if each one multiplies the ways to try. A network with no fixed edge that's too thin for a route never needs a second search.
 
+**The search for room by several moves has a limit on its work,** of about a second for each layout that's tried. It's counted in steps, so the same network always gets the same plan. After that, the first failure to make room under a source is the last try there. Only large networks with little room reach it. In those that were timed, it cost at most 0.3% of the load, and 2% of the top priority's. It doesn't limit the search for one move or for a route, so nothing that's promised above depends on it.
+
 ## Speed
 
 test/large.stet plans for these, and took about this long on one core:

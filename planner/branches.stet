@@ -27,7 +27,7 @@ fn relieve_overloads(edit draft: Draft) -> Bool {
   var has_moved = false, useless = Set<Link>()
   for crowded in draft.overloaded.keys().sorted_by(node => draft.feeds[node].load) {
     if draft.excess_at(crowded) == 0 { continue }
-    ties = transfers.ties_out_of(draft, crowded).filter(tie => not useless.has(tie))
+    ties = transfers.ties_out_of(draft, draft.branch(crowded)).filter(tie => not useless.has(tie))
     if transfers.clear_in_one_move(edit draft, ties) {
       has_moved = true
     } else {

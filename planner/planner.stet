@@ -10,6 +10,7 @@ import ./reclaiming
 import ./restoring { Preference }
 import ./sections { Sections }
 import ./tidying
+import ./transfers { Bottlenecks }
 
 // The network has to be well formed, with a switch between each working source and any fault.
 pub fn propose(network: Network, wiring: Wiring) -> List<Operation> {
@@ -71,10 +72,11 @@ fn better(take first: Draft, take second: Draft) -> Draft {
 // Tidying moves branches and feeds junctions, which can open a way to a section that was passed
 // over. It only ends once the final layout is found to have no room to give, and none to make.
 fn layout(take draft: Draft, preference: Preference) -> Draft {
-  _ = restoring.restore(edit draft, preference)
+  var bottlenecks = Bottlenecks.new()
+  _ = restoring.restore(edit draft, preference, edit bottlenecks)
   loop {
     tidying.tidy(edit draft)
-    has_gained = restoring.restore(edit draft, preference)
+    has_gained = restoring.restore(edit draft, preference, edit bottlenecks)
       or reclaiming.reclaim(edit draft)
       or restoring.restore_from_afar(edit draft)
 

@@ -14,15 +14,15 @@ pub type Preference = fewest_closes | lightest
 
 // Serving one section can open a way to another that was passed over, so it goes round again until
 // a round gains nothing. Returns whether it served any.
-pub fn restore(edit draft: Draft, preference: Preference) -> Bool {
+pub fn restore(edit draft: Draft, preference: Preference, edit bottlenecks: Bottlenecks) -> Bool {
   var has_gained = false
-  while serve_each(edit draft, preference) { has_gained = true }
+  while serve_each(edit draft, preference, edit bottlenecks) { has_gained = true }
   has_gained
 }
 
-fn serve_each(edit draft: Draft, preference: Preference) -> Bool {
-  var has_gained = false, bottlenecks = Bottlenecks.new()
-  var reach = Reach.new(), squeezer = Squeezer.new()
+fn serve_each(edit draft: Draft, preference: Preference, edit bottlenecks: Bottlenecks) -> Bool {
+  bottlenecks.forget()
+  var has_gained = false, reach = Reach.new(), squeezer = Squeezer.new()
   for section in wanted(draft) {
     if draft.serves(section) { continue }
     is_served = serve(edit draft, section, preference, edit bottlenecks, edit reach)

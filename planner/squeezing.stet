@@ -103,7 +103,7 @@ fn Squeezer.by_moving(edit self, edit draft: Draft, goal: SectionId, link: Link)
   edit too_much = @too_much.get_or_insert(link.parent, [])
   if too_much.any(((less, narrower)) => less <= load and origin.covers(narrower)) { return false }
   crowded = draft.first_without_room(link.parent, load, origin) else return false
-  ties = @ties.get_or_insert_by(crowded, () => transfers.ties_out_of(draft, crowded))
+  ties = @ties.get_or_insert_by(crowded, () => transfers.ties_out_of(draft, draft.branch(crowded)))
   if ties.is_empty() { return false }
   way_up = Set.of(draft.path(link.parent))
   draft.try_out((edit trial) => {

@@ -66,8 +66,8 @@ fn could_save(draft: Draft, switch: EdgeId) -> Bool {
 fn put_back(edit draft: Draft, switch: EdgeId) {
   edge = draft.network.edges[switch]
   for parent in [edge.from, edge.to] {
-    options = transfers.through(draft, Link { edge: switch, parent })
-    if options.first_where(option => option.spill == 0 and option.added_cost < 0) is some(option) {
+    options = transfers.through(draft, Link { edge: switch, parent }, most_spill: 0)
+    if options.first_where(option => option.added_cost < 0) is some(option) {
       draft.transfer(option.top, option.tie)
       return
     }

@@ -10,6 +10,11 @@ import ./limits { Limit }
 // turn. It bounds the search, and has no bearing on safety.
 const max_spills = 64
 
+// How much work one layout's attempts may take, at 1 for each transfer that's weighed up and 3 for
+// each node that's searched for ties. After that, the first attempt to fail under a source is the
+// last there. It doesn't limit squeezing.stet or reclaiming.stet, on which the rules rely.
+const max_work = 30_000_000
+
 // Feeding the branch under `top` through `tie`. `spill` is the most by which that overloads any
 // part of the branch's new path, and `added_cost` is what it does to the draft's cost.
 // `clears` is how many overloads are on the path that it relieves, if it leaves none there.
@@ -17,9 +22,17 @@ pub data Transfer { top: NodeId, tie: Link, spill: Int, added_cost: Int, clears:
 
 // The overloads that couldn't be cleared, and how large each one was. Failing to make room is the
 // slowest part of the search, and a large outage would repeat it for each of its sections.
-pub type Bottlenecks { excesses: Map<NodeId, Amount> }
+pub type Bottlenecks {
+  excesses: Map<NodeId, Amount> = Map(),
+  work: Int = 0,
+  // The sources under which an attempt has failed since the work passed `max_work`.
+  given_up: Set<NodeId> = Set(),
+}
 
-pub fn Bottlenecks.new() -> Bottlenecks { Bottlenecks { excesses: Map() } }
+pub fn Bottlenecks.new() -> Bottlenecks { Bottlenecks {} }
+
+// Gives each overload another chance, but not the sources that it has given up on.
+pub fn Bottlenecks.forget(edit self) { @excesses.clear() }
 
 // An overload is only worth another try once it's at least an eighth smaller. That's a guess, since
 // the next load may hang on a branch that can move, so squeezing.stet goes on without it.
@@ -41,6 +54,9 @@ pub fn Bottlenecks.allowance(self, draft: Draft, node: NodeId, origin: Span) -> 
 pub fn make_room(edit draft: Draft, edit bottlenecks: Bottlenecks) -> Bool {
   excesses = Map.of(draft.overloaded.keys(), node => (node, draft.excess_at(node)))
   if excesses.any((node, excess) => bottlenecks.rules_out(node, excess)) { return false }
+  first = excesses.keys().first() else return true
+  source = draft.path(first).last() else never
+  if bottlenecks.given_up.has(source) { return false }
 
   // A switch that this attempt has opened isn't closed again, so it can't go round in circles.
   var opened = Set<EdgeId>(), spills = 0, cause: NodeId? = none
@@ -48,8 +64,11 @@ pub fn make_room(edit draft: Draft, edit bottlenecks: Bottlenecks) -> Bool {
   // Load that leaves the lowest overload may leave those above it too.
   while draft.overloaded.keys().min_by(node => draft.feeds[node].load) is some(crowded) {
     if excesses.has(crowded) { cause = crowded }
-    feed_unloaded_neighbors(edit draft, crowded)
-    transfer = best_relief(draft, crowded, opened) else break
+    branch = with_unloaded_neighbors(edit draft, crowded)
+    ties = ties_out_of(draft, branch).filter(tie => not opened.has(tie.edge))
+    options = ties.flat_map(tie => through(draft, tie))
+    bottlenecks.work += 3 * branch.size + options.size
+    transfer = best_relief(draft, crowded, options) else break
     if transfer.spill > 0 { spills += 1 }
     if spills > max_spills { break }
     opened.add(draft.feeds[transfer.top].link?.edge else panic("a branch hangs by a switch"))
@@ -58,14 +77,15 @@ pub fn make_room(edit draft: Draft, edit bottlenecks: Bottlenecks) -> Bool {
 
   if draft.overloaded.is_empty() { return true }
   if cause is some(node) { bottlenecks.excesses[node] = excesses[node] }
+  if bottlenecks.work > max_work { bottlenecks.given_up.add(source) }
   false
 }
 
 // Moves one branch by one of these ties to a neighbor that has room, if that leaves no overload on
 // the path that it relieves. It takes the move that clears the most overloads.
 pub fn clear_in_one_move(edit draft: Draft, ties: [Link]) -> Bool {
-  var options = ties.flat_map(tie => through(draft, tie))
-  options.retain(option => option.spill == 0 and option.clears > 0)
+  var options = ties.flat_map(tie => through(draft, tie, most_spill: 0))
+  options.retain(option => option.clears > 0)
   best = options.min_by(each => (-each.clears, each.added_cost, draft.feeds[each.top].load))
   transfer = best else return false
   draft.transfer(transfer.top, transfer.tie)
@@ -73,23 +93,26 @@ pub fn clear_in_one_move(edit draft: Draft, ties: [Link]) -> Bool {
 }
 
 // A branch can only be moved through a section that's live. One with no load costs no room, so it's
-// fed in case it leads to a tie. Tidying cuts off those that turn out to be of no use.
-fn feed_unloaded_neighbors(edit draft: Draft, top: NodeId) {
-  sections = draft.sections
-  for parent in draft.branch(top) {
+// fed in case it leads to a tie. Tidying cuts off those that turn out to be of no use. Returns the
+// branch under `top`, with them in it.
+fn with_unloaded_neighbors(edit draft: Draft, top: NodeId) -> List<NodeId> {
+  (sections, branch) = (draft.sections, draft.branch(top))
+  var has_grown = false
+  for parent in branch {
     for edge in draft.wiring[parent] {
       if draft.leads_to_unloaded(edge, parent) {
         draft.connect(Link { edge, parent }, (_, next) => sections.around(next).load == 0)
+        has_grown = true
       }
     }
   }
+
+  if has_grown { draft.branch(top) } else { branch }
 }
 
 // The transfer that leaves the least overload, then costs the least, then moves the least.
-fn best_relief(draft: Draft, crowded: NodeId, opened: Set<EdgeId>) -> Transfer? {
+fn best_relief(draft: Draft, crowded: NodeId, take options: List<Transfer>) -> Transfer? {
   excess = draft.excess_at(crowded)
-  ties = ties_out_of(draft, crowded).filter(tie => not opened.has(tie.edge))
-  var options = ties.flat_map(tie => through(draft, tie))
   options.retain(option => draft.feeds[option.top].load > 0)
   try options.min_by(option => {
     moved = draft.feeds[option.top].load
@@ -97,22 +120,22 @@ fn best_relief(draft: Draft, crowded: NodeId, opened: Set<EdgeId>) -> Transfer? 
   })
 }
 
-// The spare ties that could feed a part of this node's branch from outside it.
-pub fn ties_out_of(draft: Draft, top: NodeId) -> List<Link> {
-  branch = Set.of(draft.branch(top))
-  var ties = List<Link>()
+// The spare ties that could feed a part of this branch from outside it.
+pub fn ties_out_of(draft: Draft, branch: [NodeId]) -> List<Link> {
+  var ties = List<Link>(), ends = Set<NodeId>()
   for node in branch {
     for edge in draft.wiring[node] {
-      parent = draft.network.edges[edge].other_end(node)
-      if draft.is_spare_tie(edge) and not branch.has(parent) { ties.push(Link { edge, parent }) }
+      if not draft.is_spare_tie(edge) { continue }
+      ties.push(Link { edge, parent: draft.network.edges[edge].other_end(node) })
+      ends.add(node)
     }
   }
 
-  ties
+  ties.filter(tie => not ends.has(tie.parent))
 }
 
-// Each transfer that closes this tie, whose ends are both live.
-pub fn through(draft: Draft, tie: Link) -> List<Transfer> {
+// Each transfer that closes this tie, whose ends are both live, and spills no more than this.
+pub fn through(draft: Draft, tie: Link, most_spill: Int = Int.max_value()) -> List<Transfer> {
   edge = draft.network.edges[tie.edge]
   var giving = draft.path(edge.other_end(tie.parent)), taking = draft.path(tie.parent)
 
@@ -129,6 +152,8 @@ pub fn through(draft: Draft, tie: Link) -> List<Transfer> {
     room.add(feed.limit, feed.allowed_load(), feed.origin)
   }
 
+  // A larger branch never spills less.
+  if giving.is_empty() or draft.feeds[giving[0]].load - room.most > most_spill { return found }
   excesses = giving.map(node => draft.excess_at(node)).filter(excess => excess > 0)
   needed = excesses.max() else 0
   has_tight_part = giving.any(node => draft.feeds[node].limit.is_tight())
@@ -138,6 +163,7 @@ pub fn through(draft: Draft, tie: Link) -> List<Transfer> {
       room.take_in(draft.origin_at(top, without: giving.get(at - 1)))
     }
 
+    if feed.load - room.most > most_spill { break }
     if feed.link is some(link) and draft.is_behind_switch(top) {
       added_cost = cost_to(draft, tie.edge, :closed) + cost_to(draft, link.edge, :open)
       spill = Int(max(feed.load - room.most, 0))
