@@ -1,6 +1,8 @@
 // No district is served worse because of one that isn't connected to it.
 
-import switching { plan }
+import random
+import switching { Edge, Network, NodeId, Plan, plan }
+import ./model
 import ./samples { drawn, steps }
 
 test "trouble in one district doesn't shed a shop in another" {
@@ -15,4 +17,91 @@ test "trouble in one district doesn't shed a shop in another" {
 
   expect result.unserved.is_empty()
   expect steps(result) == "close north-a, open east-d, close d-west, open south-e, close f-east"
+}
+
+// The districts as one network, and each node's district. Their nodes and edges are mixed up with
+// the others', but each district keeps its own order.
+fn joined(districts: [Network], seed: Int) -> (Network, List<Int>) {
+  var rng = random.stream(seed, 7), whole = Network { reserve: districts[0].reserve }
+  var homes = List<Int>(), edge_homes = List<Int>()
+  for at, district in districts {
+    homes.grow_by(district.nodes.size, at)
+    edge_homes.grow_by(district.edges.size, at)
+  }
+
+  rng.shuffle(edit homes)
+  rng.shuffle(edit edge_homes)
+  var ids = List.filled(districts.size, List<NodeId>()), done = List.filled(districts.size, 0)
+  for at, home in homes {
+    whole.nodes.push(districts[home].nodes[ids[home].size])
+    ids[home].push(NodeId(at))
+  }
+
+  for home in edge_homes {
+    edge = districts[home].edges[done[home]]
+    whole.edges.push(Edge { ..edge, from: ids[home][Int(edge.from)], to: ids[home][Int(edge.to)] })
+    done[home] += 1
+  }
+
+  (whole, homes)
+}
+
+fn served(result: Plan, is_counted: fn(Int) -> Bool) -> List<Int> {
+  model.worth(
+    result.network,
+    List.filled_by(
+      result.network.nodes.size,
+      at => is_counted(at) and not result.unserved.has(NodeId(at)),
+    ),
+  )
+}
+
+// Returns whether a district that has a pause of its own had to do without.
+fn expect_no_worse_than_alone(districts: [Network], seed: Int) -> Bool {
+  (whole, homes) = joined(districts, seed)
+  together = plan(whole)
+  plans = districts.map(district => plan(district))
+  expect (together.pause() is none) == plans.any(alone => alone.pause() is none)
+  for home, alone in plans {
+    expect served(together, at => homes[at] == home) >= served(alone, _ => true)
+    if together.pause() is some(pause) and alone.pause() is some(own) {
+      expect served(pause, at => homes[at] == home) >= served(own, _ => true)
+    }
+  }
+
+  together.pause() is none and plans.any(alone => alone.pause() is not none)
+}
+
+// Some have manual switches, and in every third network they all have the same reserve.
+fn varied(plain: [Network], seed: Int) -> List<Network> {
+  var districts = List<Network>()
+  for at, network in plain {
+    marked = if (seed + at) % 4 == 0 { network } else { samples.with_marks(network, seed + at) }
+    districts.push(if seed % 3 == 0 { samples.with_reserve(marked, seed) } else { marked })
+  }
+
+  districts
+}
+
+test "no district is served worse than alone, at the end or at the pause" {
+  set_time_limit(120s)
+  var without_own_pause = 0
+  for seed in 0..1500 {
+    plain = List
+      .filled_by(3, at => 3 * seed + at)
+      .map(own => samples.with_more_ties(samples.radial_network(own, max_nodes: 24), own))
+      .filter(network => not model.has_inseparable_fault(network))
+    if plain.is_empty() { continue }
+    without_own_pause += Int(expect_no_worse_than_alone(varied(plain, seed), seed))
+  }
+
+  expect without_own_pause >= 300
+}
+
+test "nor is any of several towns that each lose a feeder or a substation" {
+  set_time_limit(120s)
+  for seed in 0..20 {
+    towns = List.filled_by(5, at => samples.town_with_a_loss(5 * seed + at))
+    _ = expect_no_worse_than_alone(varied(towns, seed), seed)
+  }
 }
