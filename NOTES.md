@@ -11,6 +11,7 @@
 8. Nobody is left without supply for the sake of less important consumers whose supply wasn't sound, however many switches lie on the way to them, within the limit that README.md gives.
 9. The control room can reach the pause without a crew, and can wait there for hours. The remote stage moves only remote switches, leaves no overload that opening one could reduce, and leaves nobody off for a move that's half made.
 10. No plan uses the reserve of an edge or a source to take on new load. At the pause and at the end, a part that has any is left with at least the reserve's share of its capacity free, with nothing rounded in the load's favor.
+11. No district is served worse, by priority and load, because of one that no edge joins to it. That's at the end, and at the pause if there is one, against its plan alone with its nodes and edges in the same order.
 
 ## Other rules
 - Consumers beyond a fault count as a part's own if closed switches join them to it and to a working source in the network as given. So a full substation may take them back by another feeder.
@@ -22,7 +23,7 @@
 - At the end, rules 5 and 8 judge sound supply from the network as it was given. So a sound consumer whom the remote stage cut off gets supply back, and one whom it restored may have to give up the room again.
 - The end serves no less, by priority and load, than the plan for the same network with every switch remote.
 - After a pause, there's no crew stage unless it serves someone whom the pause doesn't, or lessens an overload.
-- A plan has no pause just when no remote switch lies between some fault and a working source that feeds it. All of its operations are then in the crew stage.
+- A plan has no pause just when no remote switch lies between some fault and a working source that feeds it. All of its operations are then in the crew stage, even those in other districts.
 - Wherever these rules count operations, a crew stage counts the manual ones first, and then all of them.
 - `check` doesn't split a list of one's own into stages, and there's no threshold on a crew's work: any gain outranks any number of manual operations.
 - The rules for the order of operations hold within each stage, and a switch may be operated once in each.

@@ -63,6 +63,8 @@ demo/main.stet is a larger example, in which a full neighbor passes a branch on 
 
 Both fail with a `Refusal`, which prints as a sentence, and has the `problem` and the `step` as data. They refuse a network that already has a loop or two joined sources. `plan` also refuses one with no switch between a fault and a working source: shut that source down, mark it as faulted, and plan again.
 
+Districts that no edge joins are each planned for by themselves, so trouble in one never costs another its supply. Their operations come in one list, by priority, and whether there's a pause is decided for the whole network.
+
 ## A plan in two stages
 
 ```stet
@@ -188,6 +190,7 @@ On random networks, against a slow, plain model or a known answer:
   - Nobody is left without supply for the sake of less important consumers whose supply wasn't sound. If cutting those off would leave a route with room, across any number of switches, the consumer is served, within the limit below. NOTES.md spells this out.
 - The remote stage is just the plan for the network with its closed manual switches fixed and its open ones removed. So it restores supply in the same way, and leaves no move half made.
 - The end serves no less, by priority and load, than the plan for the same network with every switch remote.
+- A district that no edge joins to the rest is served no worse than when it's planned alone, at the end and at any pause.
 - No switch is operated twice in a stage, none with no supply at either end, and none at all if there's nothing to mend.
 - The operations of each stage come in the order that NOTES.md gives.
 
@@ -201,7 +204,7 @@ A test tries every setting of the switches on several hundred networks of up to 
 
 **The limit on routes is 1,000 searches for one consumer.** After that, the planner gives up on them, and on routes through them. One search covers any number of switches and routes. More are only needed when the lightest way gets round a fixed edge that's too thin, by leaving that group of fixed nodes and coming back to it, which would close a loop. It takes 500 such edges in a line to reach the limit, and far fewer if each one multiplies the ways to try. A network with no fixed edge that's too thin for a route never needs a second search.
 
-**The search for room by several moves has a limit on its work,** of about a second for each layout that's tried. It's counted in steps, so the same network always gets the same plan. After that, the first failure to make room under a source is the last try there. Only large networks with little room reach it. In those that were timed, it cost at most 0.3% of the load, and 2% of the top priority's. It doesn't limit the search for one move or for a route, so nothing that's promised above depends on it.
+**The search for room by several moves has a limit on its work,** of about a second for each layout that's tried for a district. It's counted in steps, so the same network always gets the same plan. After that, the first failure to make room under a source is the last try there. Only large networks with little room reach it. In those that were timed, it cost at most 0.3% of the load, and 2% of the top priority's. It doesn't limit the search for one move or for a route, so nothing that's promised above depends on it.
 
 ## Speed
 

@@ -1,9 +1,10 @@
-// Decides whether a plan can be made for a network.
+// Decides whether a plan can be made for a network, or for its remote stage.
 
 import ./fixed { Fixed }
 import ./network { Network, NodeId, Wiring }
 import ./problem { Problem }
 import ./reasons
+import ./rules
 import ./trees { Trees }
 
 pub fn admit(network: Network) -> Wiring fails Problem {
@@ -22,4 +23,18 @@ pub fn admit(network: Network) -> Wiring fails Problem {
   }
 
   wiring
+}
+
+// A closed manual switch becomes a fixed edge. An open one is marked as faulted, so that it's never
+// closed. Removing it would change the other edges' ids.
+pub fn remote_view(network: Network) -> Network {
+  claim result == rules.without_crew(network)
+
+  var view = copy network
+  for edit edge in view.edges {
+    if not edge.needs_crew() { continue }
+    if edge.position is :closed { edge.position = :fixed } else { edge.is_faulted = true }
+  }
+
+  view
 }

@@ -46,36 +46,38 @@ pub fn plan(network: Network, wiring: Wiring) -> Plan {
 
   if not network.edges.any(edge => edge.needs_crew()) {
     prove rules.without_crew(network) == network
-    return checked(network, planner.propose(network, wiring))
+    return checked(network, planner.propose(network))
   }
 
-  pause = remote_stage(network, wiring) else {
-    alone = checked(network, planner.propose_for_crew(network, wiring, start: network))
+  view = admission.remote_view(network)
+  view_wiring = admission.admit(view) catch problem {
+    if problem is not :cannot_isolate(_) { panic("marks can't make a network malformed") }
+    alone = checked(network, planner.propose_without_pause(network))
     if alone.pause() is not none { panic("only a manual switch can cut off one of the faults") }
     return alone
   }
 
-  crew = checked(pause.network, planner.propose_for_crew(network, wiring, start: pause.network))
+  (remote, rest) = planner.propose_stages(network)
+  pause = checked_pause(network, wiring, view, view_wiring, remote)
+  crew = checked(pause.network, rest)
   proof rules.safe_runs_join(
     network, pause.operations, pause.network, crew.operations, crew.network,
   )
   if outcome.gains(pause, crew) { pause.followed_by(crew) } else { pause }
 }
 
-fn remote_stage(network: Network, wiring: Wiring) -> Plan? {
+fn checked_pause(
+  network: Network,
+  wiring: Wiring,
+  view: Network,
+  view_wiring: Wiring,
+  operations: [Operation],
+) -> Plan {
   proved require network.is_wired_by(wiring)
-  claim (result is none) == reasons.has_no_safe_pause(network)
-  claim if result is some(pause) {
-    is_safe_pause(network, pause) and pause.pause() == some(pause)
-  }
+  proved require view == rules.without_crew(network), view.is_wired_by(view_wiring)
+  claim is_safe_pause(network, result) and result.pause() == some(result)
 
-  view = remote_view(network)
-  view_wiring = admission.admit(view) catch problem {
-    if problem is :cannot_isolate(_) { return none }
-    panic("marks can't make a network malformed")
-  }
-
-  pause = checked(network, planner.propose(view, view_wiring))
+  pause = checked(network, operations)
   if pause.pause() is none {
     panic("the planner has a bug: its remote stage needs a crew")
   }
@@ -95,20 +97,6 @@ fn remote_stage(network: Network, wiring: Wiring) -> Plan? {
   }
 
   pause
-}
-
-// A closed manual switch becomes a fixed edge. An open one is marked as faulted, so that it's never
-// closed. Removing it would change the other edges' ids.
-fn remote_view(network: Network) -> Network {
-  claim result == rules.without_crew(network)
-
-  var view = copy network
-  for edit edge in view.edges {
-    if not edge.needs_crew() { continue }
-    if edge.position is :closed { edge.position = :fixed } else { edge.is_faulted = true }
-  }
-
-  view
 }
 
 fn checked(start: Network, operations: [Operation]) -> Plan {

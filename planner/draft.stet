@@ -36,27 +36,51 @@ pub type Draft {
   journal: List<(NodeId, Feed)> = [],
 }
 
+// Whether each edge carries supply. That's all that it takes to make a layout again.
+pub type Links = SideTable<EdgeId, Bool>
+
 // The network as it stands, less the faults and all that's fed through them.
 pub fn Draft.new(network: Network, wiring: Wiring, sections: Sections, limits: Limits) -> Draft {
+  links = Links.filled_by(network.edges, edge => edge.conducts())
+  Draft.of(network, wiring, sections, limits, links)
+}
+
+// The layout with these links, and with its cost counted from this network.
+pub fn Draft.of(
+  network: Network,
+  wiring: Wiring,
+  sections: Sections,
+  limits: Limits,
+  links: Links,
+) -> Draft {
+  from network, wiring, sections, limits
+
   feeds = SideTable<NodeId, Feed>.filled(network.nodes, Feed {})
   var draft = Draft { network, wiring, sections, limits, feeds }
   for id: NodeId, node in network.nodes {
     if node.is_working_source() {
-      draft.spread(
-        id,
-        Feed { is_live: true, limit: limits.sources[id] },
-        (edge, _) => network.edges[edge].conducts(),
-      )
+      draft.spread(id, Feed { is_live: true, limit: limits.sources[id] }, (edge, _) => links[edge])
+      draft.settle()
     }
   }
 
   draft
 }
 
-// The other's layout, with its cost counted from this one's network.
-pub fn Draft.changed_to(take self, other: Draft) -> Draft {
-  for node: NodeId, _ in other.network.nodes { @write(node, other.feeds[node]) }
-  self
+pub fn Draft.links(self) -> Links {
+  var links = Links.filled(@network.edges, false)
+  for feed in @feeds.items {
+    if feed.link is some(link) { links[link.edge] = true }
+  }
+
+  links
+}
+
+// The network with its switches where this layout has them.
+pub fn Draft.as_network(self) -> Network {
+  var network = copy @network
+  for id: EdgeId, edit edge in network.edges { edge.position = @position(id) }
+  network
 }
 
 pub fn Draft.is_live(self, node: NodeId) -> Bool { @feeds[node].is_live }
@@ -222,7 +246,11 @@ pub fn Draft.shed_overloads(edit self) {
     if @is_live(node) and @section_top(node) is some(top) { @disconnect(top) }
   }
 
-  // No switch can help a source's own section. Its load becomes its limit, so that it can't grow.
+  @accept_overloads()
+}
+
+// No switch can help a source's own section. Its load becomes its limit, so that it can't grow.
+pub fn Draft.accept_overloads(edit self) {
   for node in @overloaded.keys() {
     @set(node, Feed { ..@feeds[node], limit: Limit.flat(@feeds[node].load) })
   }

@@ -1,85 +1,80 @@
-// Proposes the operations for a plan. It first looks for a good layout, and then for an order in
-// which to reach it. Nothing in this folder is trusted, since replay.stet checks what it proposes.
-
-import ../network { Network, Operation, Wiring }
-import ./branches
-import ./draft { Draft }
-import ./limits { Limits }
-import ./ordering
-import ./reclaiming
-import ./restoring { Preference }
-import ./sections { Sections }
-import ./tidying
-import ./transfers { Bottlenecks }
-
+// Proposes the operations for a plan. It first looks for a good layout for each district, and then
+// for an order in which to reach them all. Nothing in this folder is trusted, since replay.stet
+// checks what it proposes.
+//
 // The network has to be well formed, with a switch between each working source and any fault.
-pub fn propose(network: Network, wiring: Wiring) -> List<Operation> {
-  proved require network.is_wired_by(wiring)
 
-  limits = Limits.of(network, wiring)
-  sections = Sections.of(network, wiring, limits)
-  ordering.operations_for(best_layout(Draft.new(network, wiring, sections, limits)))
+import ../admission
+import ../network { Network, Operation }
+import ./districts
+import ./draft { Links }
+import ./ordering
+import ./search
+import ./survey { Survey }
+
+// For a network with no manual switch.
+pub fn propose(network: Network) -> List<Operation> {
+  operations_for(network, districts.each_with(network, remote_layout))
 }
 
-// Goes on from `start`, which is the network itself or its pause. Sound supply and new load are
-// judged from the network. Starting from the pause, or avoiding manual switches, can lead the
-// search astray, so it also goes on from the layout that it finds with every switch remote.
-pub fn propose_for_crew(network: Network, wiring: Wiring, start: Network) -> List<Operation> {
-  proved require network.is_wired_by(wiring)
-
-  limits = Limits.of(network, wiring)
-  sections = Sections.of(network, wiring, limits)
-  var unmarked = copy network
-  for edit edge in unmarked.edges { edge.is_manual = false }
-
-  all_remote = best_layout(Draft.new(unmarked, wiring, sections, limits))
-  standing = Draft.new(start, wiring, sections, limits)
-  var best = layout(standing.changed_to(all_remote), :fewest_closes)
-  var shed = without_overloads(standing)
-  if restoring.restore_sound(edit shed) { best = better(by_sections(shed), best) }
-  ordering.operations_for(or_by_branches(best, standing))
-}
-
-fn best_layout(standing: Draft) -> Draft {
-  or_by_branches(by_sections(without_overloads(standing)), standing)
-}
-
-fn without_overloads(take draft: Draft) -> Draft {
-  draft.shed_overloads()
-  draft.settle()
-  draft
-}
-
-// Restores a section at a time. Neither preference is always the better one, so both are tried
-// unless the first serves everyone.
-fn by_sections(take start: Draft) -> Draft {
-  first = layout(start, :fewest_closes)
-  if restoring.wanted(first).is_empty() { return first }
-  better(first, layout(start, :lightest))
-}
-
-// The best so far, unless moving whole branches first does better.
-fn or_by_branches(take best: Draft, standing: Draft) -> Draft {
-  start = branches.moved_whole(standing) else return best
-  better(best, layout(start, :fewest_closes))
-}
-
-// The one that serves more, or else costs less. The first wins a tie.
-fn better(take first: Draft, take second: Draft) -> Draft {
-  if (second.worth(), -second.cost) > (first.worth(), -first.cost) { second } else { first }
-}
-
-// Tidying moves branches and feeds junctions, which can open a way to a section that was passed
-// over. It only ends once the final layout is found to have no room to give, and none to make.
-fn layout(take draft: Draft, preference: Preference) -> Draft {
-  var bottlenecks = Bottlenecks.new()
-  _ = restoring.restore(edit draft, preference, edit bottlenecks)
-  loop {
-    tidying.tidy(edit draft)
-    has_gained = restoring.restore(edit draft, preference, edit bottlenecks)
-      or reclaiming.reclaim(edit draft)
-      or restoring.restore_from_afar(edit draft)
-
-    if not has_gained { return draft }
+// The remote stage and the crew stage, for a network that has a safe pause.
+pub fn propose_stages(network: Network) -> (List<Operation>, List<Operation>) {
+  var pause = Links.filled(network.edges, false), end = copy pause
+  for district in districts.of(network) {
+    stages = stages_for(district.network)
+    districts.fill_in(edit pause, district, stages.pause)
+    districts.fill_in(edit end, district, stages.end)
   }
+
+  survey = Survey.of(network)
+  paused = survey.draft(network, pause).as_network()
+  remote = operations_for(admission.remote_view(network), pause)
+  (remote, ordering.operations_for(survey.draft(paused, end)))
+}
+
+pub fn propose_without_pause(network: Network) -> List<Operation> {
+  operations_for(network, districts.each_with(network, layout_without_pause))
+}
+
+fn operations_for(network: Network, links: Links) -> List<Operation> {
+  survey = Survey.of(network)
+  ordering.operations_for(survey.draft(network, links))
+}
+
+fn remote_layout(district: Network) -> Links {
+  survey = Survey.of(district)
+  search.best_layout(survey.standing(district))
+}
+
+// The layout that the district would get if every switch were remote.
+fn unmarked_layout(survey: Survey, district: Network) -> Links {
+  var unmarked = copy district
+  for edit edge in unmarked.edges { edge.is_manual = false }
+  search.best_layout(survey.standing(unmarked))
+}
+
+data Stages { pause: Links, end: Links }
+
+fn stages_for(district: Network) -> Stages {
+  pause = districts.each_with(admission.remote_view(district), remote_layout)
+  if not district.edges.any(edge => edge.needs_crew()) { return Stages { pause, end: pause } }
+  survey = Survey.of(district)
+  paused = survey.draft(district, pause).as_network()
+  end = search.best_for_crew(survey, paused, [unmarked_layout(survey, district)])
+  Stages { pause, end }
+}
+
+// It may be another district that leaves the network with no pause. This one is then served no
+// worse than by the two stages that it would have had.
+fn layout_without_pause(district: Network) -> Links {
+  if not district.edges.any(edge => edge.needs_crew()) { return remote_layout(district) }
+  survey = Survey.of(district)
+  var known: List<Links> = [unmarked_layout(survey, district)]
+  if has_safe_pause(district) { known.push(stages_for(district).end) }
+  search.best_for_crew(survey, district, known)
+}
+
+fn has_safe_pause(district: Network) -> Bool {
+  _ = admission.admit(admission.remote_view(district)) catch _ { return false }
+  true
 }

@@ -102,7 +102,7 @@ test "larger networks are served no worse than before, in no more operations" {
   }
 
   expect totals >= [42248, 14701, 36426, 13384, 34125, 12792]
-  expect operations <= 41334
+  expect operations <= 41301
 }
 
 test "towns with manual switches are served no worse than before, in no more manual operations" {
@@ -116,5 +116,5 @@ test "towns with manual switches are served no worse than before, in no more man
   }
 
   expect totals >= [117392, 23458, 112532, 22593, 112009, 22381]
-  expect manual <= 3002
+  expect manual <= 2988
 }
