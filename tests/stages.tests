@@ -117,6 +117,42 @@ test "a sound consumer gets the room back from a higher priority that had it at 
   expect unserved_names(pause_of(result)) == ["homes"] and unserved_names(result) == ["clinic"]
 }
 
+const faulted_mast = "pump:5 .. west=5 -- flats:4 --m mast"
+
+test "a crew that's needed at a mast doesn't cut off a school elsewhere" {
+  result = plan(
+    drawn(
+      [
+        "north=6 -- shop:5 .. kiosk:1 -- farm:2",
+        "north --m school:4 .. farm",
+        "kiosk .. south=6",
+        faulted_mast,
+        each("flats", "flats .. shop"),
+      ],
+      faults: ["mast"],
+    )
+  )
+
+  expect unserved_names(pause_of(result)) == ["flats"] and unserved_names(result) == ["pump"]
+  expect crew_steps(result) == "open pump-west, open flats-mast, close west-flats"
+}
+
+test "nor does it interrupt two consumers, just to serve the same two" {
+  result = plan(
+    drawn(
+      [
+        "east=7 ..m kiosk:1 .. north=7 -- homes:7 .. east",
+        faulted_mast,
+        each("flats", "flats ..0 homes"),
+      ],
+      faults: ["mast"],
+    )
+  )
+
+  expect unserved_names(pause_of(result)) == ["flats"] and unserved_names(result) == ["pump"]
+  expect crew_steps(result) == "open pump-west, open flats-mast, close west-flats"
+}
+
 test "with no manual switch, the pause is at the end" {
   result = plan(drawn([each("north=9 -- pole", "north=9 ==m mast -- pole")], faults: ["pole"]))
   expect result.operations.size == 1 and result.pause() == result
