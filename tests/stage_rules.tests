@@ -1,6 +1,7 @@
 // The rules for the two stages, judged by the plain model on random networks with manual switches.
 
 import switching { Network, Plan, Refusal, check, plan }
+import ./crew_parts
 import ./model
 import ./next_door
 import ./order_rules
@@ -54,6 +55,7 @@ pub fn expect_rules(network: Network) -> Shape {
   expect (result.pause() is none) == model.has_inseparable_fault(model.without_crew(network))
   pause = result.pause() else {
     expect_crew_rules(network, result)
+    _ = crew_parts.expect_each_part_gains(network, network, result.network)
     return :no_pause
   }
 
@@ -65,6 +67,7 @@ pub fn expect_rules(network: Network) -> Shape {
   expect result.edge_loads == crew.edge_loads and result.unserved == crew.unserved
   expect_crew_rules(pause.network, crew)
   expect is_worth_a_crew(pause.network, result.network)
+  _ = crew_parts.expect_each_part_gains(network, pause.network, result.network)
   :two_stages
 }
 
