@@ -12,6 +12,7 @@
 9. The control room can reach the pause without a crew, and can wait there for hours. The remote stage moves only remote switches, leaves no overload that opening one could reduce, and leaves nobody off for a move that's half made.
 10. No plan uses the reserve of an edge or a source to take on new load. At the pause and at the end, a part that has any is left with at least the reserve's share of its capacity free, with nothing rounded in the load's favor.
 11. No district is served worse, by priority and load, because of one that no edge joins to it. That's at the end, and at the pause if there is one, against its plan alone with its nodes and edges in the same order.
+12. No part of a crew's work is for nothing. Where a crew stage falls into parts that share no source, at the pause or at the end, each gives a sound supply back, lessens an overload, or serves more.
 
 ## Other rules
 - Consumers beyond a fault count as a part's own if closed switches join them to it and to a working source in the network as given. So a full substation may take them back by another feeder.
@@ -22,7 +23,7 @@
 - The remote stage is a plan in its own right, and keeps every rule here, with each closed manual switch taken as a fixed edge and each open one as absent. So it may cut off or shed more than a crew would have to.
 - At the end, rules 5 and 8 judge sound supply from the network as it was given. So a sound consumer whom the remote stage cut off gets supply back, and one whom it restored may have to give up the room again.
 - The end serves no less, by priority and load, than the plan for the same network with every switch remote.
-- After a pause, there's no crew stage unless it serves someone whom the pause doesn't, or lessens an overload.
+- With no pause, rule 12 is judged from the network as it was given, and cutting off a fault is a gain too.
 - A plan has no pause just when no remote switch lies between some fault and a working source that feeds it. All of its operations are then in the crew stage, even those in other districts.
 - Wherever these rules count operations, a crew stage counts the manual ones first, and then all of them.
 - `check` doesn't split a list of one's own into stages, and there's no threshold on a crew's work: any gain outranks any number of manual operations.

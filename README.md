@@ -112,7 +112,7 @@ unserved: shop
 
 **The pause** is the state that it leaves, which is safe to wait in. `pause.operations.size` says how many of the plan's operations come before it, which may be 0. Its other fields give the loads, the unserved consumers, the overloads and the network at that point. With no manual switch, or nothing for a crew to gain, the pause is at the end.
 
-**The crew stage** is the rest of the operations, and may move any switch, even one that the remote stage moved. It gives supply back to those whose supply was sound, which may cost someone else the room that they had at the pause. Between crew stages that serve the same, it prefers fewer manual operations, and then fewer in all.
+**The crew stage** is the rest of the operations, and may move any switch, even one that the remote stage moved. It gives supply back to those whose supply was sound, which may cost someone else the room that they had at the pause. Between crew stages that serve the same, it prefers fewer manual operations, and then fewer in all. Where it falls into parts that share no source, each part gives a sound supply back, lessens an overload or serves more. Other switches stay as they are at the pause.
 
 If no remote switch lies between some fault and a working source that feeds it, there's no safe state to wait in. `plan.pause()` is then none, and every operation is in the crew stage.
 
@@ -190,6 +190,7 @@ On random networks, against a slow, plain model or a known answer:
   - Nobody is left without supply for the sake of less important consumers whose supply wasn't sound. If cutting those off would leave a route with room, across any number of switches, the consumer is served, within the limit below. NOTES.md spells this out.
 - The remote stage is just the plan for the network with its closed manual switches fixed and its open ones removed. So it restores supply in the same way, and leaves no move half made.
 - The end serves no less, by priority and load, than the plan for the same network with every switch remote.
+- Each part of a crew stage gains something by itself.
 - A district that no edge joins to the rest is served no worse than when it's planned alone, at the end and at any pause.
 - No switch is operated twice in a stage, none with no supply at either end, and none at all if there's nothing to mend.
 - The operations of each stage come in the order that NOTES.md gives.

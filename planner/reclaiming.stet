@@ -42,8 +42,7 @@ fn with_only_sound_supply(take draft: Draft) -> Draft {
     branch = draft.branch(source)
     for top in reverse branch {
       link = draft.feeds[top].link else continue
-      section = draft.sections.around(top)
-      if section.is_sound and not section.worth.is_empty() { is_needed[top] = true }
+      if draft.sections.around(top).has_sound_consumer() { is_needed[top] = true }
       if is_needed[top] { is_needed[link.parent] = true }
     }
 

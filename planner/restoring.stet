@@ -68,7 +68,7 @@ pub fn wanted(draft: Draft) -> List<SectionId> {
 pub fn sound_but_dead(draft: Draft) -> List<SectionId> {
   var found = List<SectionId>()
   for id: SectionId, section in draft.sections.all {
-    if section.is_sound and not (section.worth.is_empty() or draft.serves(id)) { found.push(id) }
+    if section.has_sound_consumer() and not draft.serves(id) { found.push(id) }
   }
 
   found

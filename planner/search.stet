@@ -9,22 +9,36 @@ import ./survey { Survey }
 import ./tidying
 import ./transfers { Bottlenecks }
 
-// Goes on from `start`, which is the district itself or its pause. Starting from the pause, or
-// avoiding manual switches, can lead the search astray, so it also goes on from each layout that's
-// known, and serves no less than any of those.
-pub fn best_for_crew(survey: Survey, start: Network, known: [Links]) -> Links {
-  standing = survey.standing(start)
-  var best = layout(survey.draft(start, known[0]), :fewest_closes)
-  for links in known[1..] {
-    best = better(best, layout(survey.draft(start, links), :fewest_closes))
-  }
+// For a district with no manual switch.
+pub fn best_for(district: Network) -> Links {
+  survey = Survey.of(district)
+  best_layout(survey.standing(district))
+}
 
+// The layout that the district would get if every switch were remote.
+pub fn best_unmarked(survey: Survey, district: Network) -> Links {
+  var unmarked = copy district
+  for edit edge in unmarked.edges { edge.is_manual = false }
+  best_layout(survey.standing(unmarked))
+}
+
+// Goes on from `start`, which is the district itself or its pause. Starting from the pause, or
+// avoiding manual switches, can lead the search astray, so it also goes on from a layout that's
+// known, and serves no less than that.
+pub fn best_for_crew(survey: Survey, start: Network, known: Links) -> Links {
+  standing = survey.standing(start)
+  var best = layout(survey.draft(start, known), :fewest_closes)
   var shed = without_overloads(standing)
   if restoring.restore_sound(edit shed) { best = better(by_sections(shed), best) }
   or_by_branches(best, standing).links()
 }
 
-pub fn best_layout(standing: Draft) -> Links {
+// A layout that serves more than this one, or else as much at no more cost.
+pub fn improved(survey: Survey, start: Network, links: Links) -> Links {
+  layout(survey.draft(start, links), :fewest_closes).links()
+}
+
+fn best_layout(standing: Draft) -> Links {
   or_by_branches(by_sections(without_overloads(standing)), standing).links()
 }
 

@@ -49,6 +49,8 @@ pub data Section {
   is_sound: Bool = false,
 }
 
+pub fn Section.has_sound_consumer(self) -> Bool { @is_sound and not @worth.is_empty() }
+
 pub data Sections {
   all: List<Section>,
   of_node: SideTable<NodeId, SectionId>,

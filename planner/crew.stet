@@ -1,0 +1,54 @@
+// Finds one district's layouts for the pause and for the end.
+
+import ../admission
+import ../network { Network }
+import ./districts
+import ./draft { Links }
+import ./parts
+import ./search
+import ./survey { Survey }
+
+pub data Stages { pause: Links, end: Links }
+
+// The district has to have a safe pause.
+pub fn stages_for(district: Network) -> Stages {
+  pause = districts.each_with(admission.remote_view(district), search.best_for)
+  if not has_manual_switch(district) { return Stages { pause, end: pause } }
+  survey = Survey.of(district)
+  paused = survey.draft(district, pause).as_network()
+  best = search.best_for_crew(survey, paused, known: search.best_unmarked(survey, district))
+  Stages { pause, end: without_idle_parts(survey, paused, best) }
+}
+
+// It may be another district that leaves the network with no pause. This one is then served no
+// worse than by the two stages that it would have had.
+pub fn layout_without_pause(district: Network) -> Links {
+  if not has_manual_switch(district) { return search.best_for(district) }
+  survey = Survey.of(district)
+  known = if has_safe_pause(district) {
+    stages_for(district).end
+  } else {
+    search.best_unmarked(survey, district)
+  }
+
+  without_idle_parts(survey, district, search.best_for_crew(survey, district, known))
+}
+
+fn has_manual_switch(district: Network) -> Bool { district.edges.any(edge => edge.needs_crew()) }
+
+fn has_safe_pause(district: Network) -> Bool {
+  _ = admission.admit(admission.remote_view(district)) catch _ { return false }
+  true
+}
+
+// Leaves each part that gains nothing as the crew finds it. That may leave room for someone, so the
+// search goes on from there. Each round serves more, or else as much at less cost, so it ends.
+fn without_idle_parts(survey: Survey, start: Network, take links: Links) -> Links {
+  standing = survey.standing(start)
+  loop {
+    end = survey.draft(start, links)
+    idle = parts.between(standing, end).filter(part => not part.gains(standing, end))
+    if idle.is_empty() { return links }
+    links = search.improved(survey, start, parts.mixed(end, standing, idle))
+  }
+}

@@ -1,0 +1,58 @@
+// Splits the change from one layout to another into parts that share no source in either. Each
+// part has whole trees in both, so it can be made or left out whatever becomes of the others.
+
+import graph { UnionFind }
+import ../network { NodeId }
+import ./draft { Draft, Links }
+import ./sections { Worth, worth_of }
+
+// The nodes that its sources feed, before or after.
+pub data Part { nodes: List<NodeId> }
+
+// The parts in which anything changes.
+pub fn between(before: Draft, after: Draft) -> List<Part> {
+  var groups = UnionFind.new()
+  for node: NodeId, _ in before.network.nodes {
+    for link in [before.feeds[node].link, after.feeds[node].link] {
+      if link is some(found) { _ = groups.union(Int(node), Int(found.parent)) }
+    }
+  }
+
+  var parts = Map<Size, Part>()
+  for at, label in groups.labels(before.network.nodes.size) {
+    node = NodeId(at)
+    if before.is_live(node) or after.is_live(node) {
+      parts.get_or_insert(label, Part { nodes: [] }).nodes.push(node)
+    }
+  }
+
+  parts.values()
+    .filter(part => part.nodes.any(node => before.feeds[node].link != after.feeds[node].link))
+}
+
+// The base's layout, but with the other's in these parts.
+pub fn mixed(base: Draft, other: Draft, parts: [Part]) -> Links {
+  var links = base.links()
+  nodes = parts.flat_map(part => part.nodes)
+  for link in nodes.filter_map(node => base.feeds[node].link) { links[link.edge] = false }
+  for link in nodes.filter_map(node => other.feeds[node].link) { links[link.edge] = true }
+  links
+}
+
+pub fn Part.worth_in(self, draft: Draft) -> Worth {
+  worth_of(draft.network, @nodes.filter(node => draft.is_live(node)))
+}
+
+// Whether it serves more, gives a sound supply back, lessens an overload or cuts off a fault.
+// `standing` is the layout that the crew finds, and `end` has no overload that could be reduced.
+pub fn Part.gains(self, standing: Draft, end: Draft) -> Bool {
+  network = standing.network
+  @worth_in(end) > @worth_in(standing) or @nodes.any(node => {
+    (before, after) = (standing.feeds[node], end.feeds[node])
+    if not before.is_live { return standing.sections.around(node).has_sound_consumer() }
+    is_relieved =
+      standing.excess_at(node) > 0 and (after.link != before.link or after.load < before.load)
+    is_relieved
+      or standing.wiring[node].any(edge => standing.position(edge) != network.edges[edge].position)
+  })
+}
