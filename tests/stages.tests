@@ -153,6 +153,28 @@ test "nor does it interrupt two consumers, just to serve the same two" {
   expect crew_steps(result) == "open pump-west, open flats-mast, close west-flats"
 }
 
+const thin_manual_span: List<Str> = [
+  "north=99 -- pole --m15 homes:11 -- farm:6",
+  "north .. mast --16 pole",
+  "homes .. mast",
+]
+
+test "nobody waits for a crew that would only move remote switches" {
+  result = plan(drawn(thin_manual_span))
+  expect steps(result) == "open mast-pole, close north-mast, open north-pole, close homes-mast"
+  expect result.unserved.is_empty() and supplied_by(result, "north") == 17
+  expect result.pause() == result
+}
+
+test "nor for one that's only needed elsewhere" {
+  result = plan(drawn(thin_manual_span + ["west=9 -- flats:4 --m stub", "stub .. farm"], ["stub"]))
+  pause = pause_of(result)
+  expect steps(pause)
+    == "open west-flats, open mast-pole, close north-mast, open north-pole, close homes-mast"
+  expect unserved_names(pause) == ["flats"]
+  expect crew_steps(result) == "open flats-stub, close west-flats" and result.unserved.is_empty()
+}
+
 test "with no manual switch, the pause is at the end" {
   result = plan(drawn([each("north=9 -- pole", "north=9 ==m mast -- pole")], faults: ["pole"]))
   expect result.operations.size == 1 and result.pause() == result
