@@ -61,6 +61,18 @@ pub fn expect_each_part_gains(given: Network, start: Network, end: Network) -> I
   parts.size
 }
 
+// A part that needs no crew may only wait for one if the pause would otherwise lose a supply that's
+// sound for the remote stage, or serve less.
+pub fn expect_each_part_needs_a_crew(given: Network, pause: Network, end: Network) {
+  for part in parts_of(pause, end) {
+    if part.switches.any(at => given.edges[at].is_manual) { continue }
+    after = after_part(pause, end, part)
+    is_live = model.live_nodes(after)
+    expect served(after) < served(pause)
+      or model.soundly_supplied(model.without_crew(given)).any(at => not is_live[at])
+  }
+}
+
 // The network, and a crew's job that's joined to it by a tie with no capacity. The flats have to
 // get their room back from a pump.
 fn with_job_nearby(take network: Network, seed: Int) -> Network {
@@ -92,4 +104,19 @@ test "no part of a crew's work is for nothing" {
   }
 
   expect with_several >= 3000
+}
+
+test "nobody waits for a part that moves only remote switches" {
+  set_time_limit(120s)
+  crowded = List.filled_by(8000, beside_a_job)
+
+  // The remote stage seldom misses what the crew stage finds, but it does in these towns.
+  towns =
+    [624, 2362, 3364, 4020].map(seed => samples.with_marks(samples.town_with_a_loss(seed), seed))
+  for network in crowded + towns {
+    if model.has_inseparable_fault(network) { continue }
+    result = plan(network)
+    pause = result.pause() else continue
+    expect_each_part_needs_a_crew(network, pause.network, result.network)
+  }
 }

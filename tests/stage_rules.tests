@@ -68,6 +68,7 @@ pub fn expect_rules(network: Network) -> Shape {
   expect_crew_rules(pause.network, crew)
   expect is_worth_a_crew(pause.network, result.network)
   _ = crew_parts.expect_each_part_gains(network, pause.network, result.network)
+  crew_parts.expect_each_part_needs_a_crew(network, pause.network, result.network)
   :two_stages
 }
 
