@@ -1,5 +1,8 @@
 # Notes
 
+## Open questions
+- Should the pause take over a remote-only part of the crew stage that gives a sound supply back, but serves less in all? The ticket's one exception doesn't name this, but it also says that the remote stage never serves less than with its manual switches fixed. That's taken to come first, so such a part waits for the crew. It has only been seen in a network that was made for it.
+
 ## Rules that must always hold
 1. No step closes a loop or joins two sources.
 2. No step feeds a faulted part, and no fault is still fed at the pause or when the plan ends.
@@ -9,7 +12,7 @@
 6. The plan leaves no overload that opening a switch could reduce.
 7. A refusal's reason is true, and names the part and the step that have the problem.
 8. Nobody is left without supply for the sake of less important consumers whose supply wasn't sound, however many switches lie on the way to them, within the limit that README.md gives.
-9. The control room can reach the pause without a crew, and can wait there for hours. The remote stage moves only remote switches, leaves no overload that opening one could reduce, and leaves nobody off for a move that's half made.
+9. The control room can reach the pause without a crew, and can wait there for hours. The remote stage moves only remote switches, leaves no overload that opening one could reduce, leaves nobody off for a move that's half made, and serves no less than the plan for the network with its manual switches fixed.
 10. No plan uses the reserve of an edge or a source to take on new load. At the pause and at the end, a part that has any is left with at least the reserve's share of its capacity free, with nothing rounded in the load's favor.
 11. No district is served worse, by priority and load, because of one that no edge joins to it. That's at the end, and at the pause if there is one, against its plan alone with its nodes and edges in the same order.
 12. No part of a crew's work is for nothing. Where a crew stage falls into parts that share no source, at the pause or at the end, each gives a sound supply back, lessens an overload, or serves more.
@@ -21,6 +24,7 @@
 - Wherever these rules speak of room, they mean what rule 10 allows, except in the order of operations, where only the capacity counts.
 - A consumer with no load is never new load.
 - The remote stage is a plan in its own right, and keeps every rule here, with each closed manual switch taken as a fixed edge and each open one as absent. So it may cut off or shed more than a crew would have to.
+- If a crew stage, or one of its parts, would move only remote switches, the pause already has that layout, or one that serves more. The part only waits if the pause would otherwise serve less, or lose a supply that's sound by the remote stage's reckoning. That can be a supply which is overloaded by the crew's, since the remote stage cuts off more load with a fault.
 - At the end, rules 5 and 8 judge sound supply from the network as it was given. So a sound consumer whom the remote stage cut off gets supply back, and one whom it restored may have to give up the room again.
 - The end serves no less, by priority and load, than the plan for the same network with every switch remote.
 - With no pause, rule 12 is judged from the network as it was given, and cutting off a fault is a gain too.

@@ -108,7 +108,7 @@ crew: close breaker
 unserved: shop
 ```
 
-**The remote stage** moves only remote switches. It's planned as if each closed manual switch were a fixed edge, and each open one weren't there, so it may cut off more than a crew would have to.
+**The remote stage** moves only remote switches. It's planned as if each closed manual switch were a fixed edge, and each open one weren't there, so it may cut off more than a crew would have to. It also takes over any part of the crew stage that would move only remote switches, unless the pause would then serve less, or lose a supply that's sound with the manual switches fixed.
 
 **The pause** is the state that it leaves, which is safe to wait in. `pause.operations.size` says how many of the plan's operations come before it, which may be 0. Its other fields give the loads, the unserved consumers, the overloads and the network at that point. With no manual switch, or nothing for a crew to gain, the pause is at the end.
 
@@ -188,9 +188,9 @@ On random networks, against a slow, plain model or a known answer:
   - If closing one tie or moving one branch would serve everyone, the plan does. With no manual switch, it takes no more operations.
   - No consumer is left whom closing one more switch could serve, wherever that switch is. That holds even if one branch had to move first, or else if lower priorities with no sound supply had to give up their room.
   - Nobody is left without supply for the sake of less important consumers whose supply wasn't sound. If cutting those off would leave a route with room, across any number of switches, the consumer is served, within the limit below. NOTES.md spells this out.
-- The remote stage is just the plan for the network with its closed manual switches fixed and its open ones removed. So it restores supply in the same way, and leaves no move half made.
+- The remote stage serves no less than the plan for the network with its closed manual switches fixed and its open ones removed. It restores supply by the same rules, and leaves no move half made.
 - The end serves no less, by priority and load, than the plan for the same network with every switch remote.
-- Each part of a crew stage gains something by itself.
+- Each part of a crew stage gains something by itself. After a pause, it also moves a manual switch, apart from the two exceptions above.
 - A district that no edge joins to the rest is served no worse than when it's planned alone, at the end and at any pause.
 - No switch is operated twice in a stage, none with no supply at either end, and none at all if there's nothing to mend.
 - The operations of each stage come in the order that NOTES.md gives.

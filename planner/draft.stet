@@ -128,6 +128,8 @@ pub fn Draft.position(self, id: EdgeId) -> Position {
   if @hangs_by(edge.from, id) or @hangs_by(edge.to, id) { :closed } else { :open }
 }
 
+pub fn Draft.has_moved(self, id: EdgeId) -> Bool { @position(id) != @network.edges[id].position }
+
 // A manual operation costs more than all the remote ones together, so those count first.
 pub fn Draft.cost_of(self, switch: EdgeId) -> Size {
   if @network.edges[switch].is_manual { @network.edges.size + 1 } else { 1 }
@@ -320,9 +322,7 @@ inline fn Draft.note_overload(edit self, node: NodeId, was_overloaded: Bool) {
 }
 
 fn Draft.cost_at(self, node: NodeId) -> Size {
-  @wiring[node].sum(edge => {
-    if @position(edge) == @network.edges[edge].position { 0 } else { @cost_of(edge) }
-  })
+  @wiring[node].sum(edge => if @has_moved(edge) { @cost_of(edge) } else { 0 })
 }
 
 // Adds a branch's load to a node, and to all those between it and its source.

@@ -43,16 +43,21 @@ pub fn Part.worth_in(self, draft: Draft) -> Worth {
   worth_of(draft.network, @nodes.filter(node => draft.is_live(node)))
 }
 
+// Whether it moves a manual switch, from where the draft's network has it.
+pub fn Part.needs_crew(self, end: Draft) -> Bool {
+  @nodes.any(node => {
+    end.wiring[node].any(edge => end.network.edges[edge].is_manual and end.has_moved(edge))
+  })
+}
+
 // Whether it serves more, gives a sound supply back, lessens an overload or cuts off a fault.
 // `standing` is the layout that the crew finds, and `end` has no overload that could be reduced.
 pub fn Part.gains(self, standing: Draft, end: Draft) -> Bool {
-  network = standing.network
   @worth_in(end) > @worth_in(standing) or @nodes.any(node => {
     (before, after) = (standing.feeds[node], end.feeds[node])
     if not before.is_live { return standing.sections.around(node).has_sound_consumer() }
     is_relieved =
       standing.excess_at(node) > 0 and (after.link != before.link or after.load < before.load)
-    is_relieved
-      or standing.wiring[node].any(edge => standing.position(edge) != network.edges[edge].position)
+    is_relieved or standing.wiring[node].any(edge => standing.has_moved(edge))
   })
 }

@@ -6,7 +6,7 @@ import ./draft { Draft, Links }
 import ./limits { Limits }
 import ./sections { Sections }
 
-pub type Survey { wiring: Wiring, limits: Limits, sections: Sections }
+pub type Survey { wiring: Wiring, limits: Limits, pub readonly sections: Sections }
 
 pub fn Survey.of(network: Network) -> Survey {
   wiring = network.wiring() catch _ { panic("a network that's planned for is well formed") }

@@ -113,10 +113,14 @@ test "nobody waits for a part that moves only remote switches" {
   // The remote stage seldom misses what the crew stage finds, but it does in these towns.
   towns =
     [624, 2362, 3364, 4020].map(seed => samples.with_marks(samples.town_with_a_loss(seed), seed))
+  var taken_over = 0
   for network in crowded + towns {
     if model.has_inseparable_fault(network) { continue }
     result = plan(network)
     pause = result.pause() else continue
     expect_each_part_needs_a_crew(network, pause.network, result.network)
+    if pause.unserved != plan(model.without_crew(network)).unserved { taken_over += 1 }
   }
+
+  expect taken_over >= 6
 }

@@ -1,6 +1,6 @@
 // The rules for the two stages, judged by the plain model on random networks with manual switches.
 
-import switching { Network, Plan, Refusal, check, plan }
+import switching { EdgeId, Network, Operation, Plan, Refusal, check, plan }
 import ./crew_parts
 import ./model
 import ./next_door
@@ -9,11 +9,36 @@ import ./priorities
 import ./rules
 import ./samples
 
-// The remote stage is the plan for a network with no manual switch, which the other tests judge.
+// The pause as a plan for the network in which no switch is manual, and the open ones aren't there.
+fn without_crew(network: Network, pause: Plan) -> Plan {
+  operations = pause.operations.map(operation => {
+    id = Int(operation.edge())
+    gone = network.edges[..id].count(edge => edge.is_manual and edge.position == :open)
+    if operation is :open(_) {
+      Operation.open(EdgeId(id - gone))
+    } else {
+      :close(EdgeId(id - gone))
+    }
+  })
+
+  check(model.without_crew(network), operations)
+}
+
+// The remote stage is the plan for a network with no manual switch, which the other tests judge,
+// unless it has taken over some of the crew's work. It then has to keep the same rules.
 fn expect_remote_rules(network: Network, pause: Plan) {
-  alone = plan(model.without_crew(network))
-  expect samples.steps(pause) == samples.steps(alone)
-    and pause.overloaded.size == alone.overloaded.size
+  fixed = model.without_crew(network)
+  alone = plan(fixed)
+  if pause.unserved == alone.unserved {
+    expect samples.steps(pause) == samples.steps(alone)
+  } else {
+    expect model.worth(fixed, model.live_nodes(pause.network))
+      >= model.worth(fixed, model.live_nodes(alone.network))
+    expect_crew_rules(fixed, without_crew(network, pause))
+    expect_rules_at_the_end(fixed, without_crew(network, pause))
+  }
+
+  expect pause.overloaded.size == alone.overloaded.size
   expect pause.operations.all(operation => not network.edges[operation.edge()].is_manual)
   expect pause == check(network, pause.operations)
   rules.expect_safe_and_exact(network, pause)
@@ -98,6 +123,17 @@ test "so they do in a town that loses a feeder or a substation" {
   set_time_limit(120s)
   for seed in 0..20 {
     _ = expect_rules(samples.with_marks(samples.town_with_a_loss(seed), seed))
+  }
+}
+
+test "so they do where the remote stage takes over some of the crew's work" {
+  set_time_limit(120s)
+  for seed in [2773, 5826, 8038, 8164, 16063, 25652, 65903, 66443, 73963, 77833] {
+    _ = expect_rules(with_many_ties(seed, max_nodes: 14))
+  }
+
+  for seed in [314, 8121, 10302, 15699, 17545, 20885] {
+    _ = expect_rules(with_many_ties(seed, max_nodes: 40))
   }
 }
 

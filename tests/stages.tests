@@ -175,6 +175,29 @@ test "nor for one that's only needed elsewhere" {
   expect crew_steps(result) == "open flats-stub, close west-flats" and result.unserved.is_empty()
 }
 
+// With the mill cut off along with the pole, the shop's supply is sound for the remote stage.
+test "remote switches wait for the crew if they'd take away a supply that's sound at the pause" {
+  result = plan(drawn(["clinic:8!2 .. north=10 -- shop:4", "north -- mill:8 --m pole"], ["pole"]))
+  expect unserved_names(pause_of(result)) == ["clinic", "mill"]
+  expect crew_steps(result) == "open north-shop, close clinic-north"
+}
+
+test "so they do if they'd give a sound supply back, and leave the pause serving less" {
+  result = plan(
+    drawn(
+      [
+        "north=5 -- pole --m stub",
+        "pole -- mast -- homes:4 .. south=5 .. flats:5",
+        "pole ..m clinic:5!2",
+      ],
+      faults: ["stub"],
+    )
+  )
+
+  expect unserved_names(pause_of(result)) == ["homes", "clinic"]
+  expect unserved_names(result) == ["flats"]
+}
+
 test "with no manual switch, the pause is at the end" {
   result = plan(drawn([each("north=9 -- pole", "north=9 ==m mast -- pole")], faults: ["pole"]))
   expect result.operations.size == 1 and result.pause() == result
