@@ -103,7 +103,7 @@ fn Squeezer.by_moving(edit self, edit draft: Draft, goal: SectionId, link: Link)
   edit too_much = @too_much.get_or_insert(link.parent, [])
   if too_much.any(((less, narrower)) => less <= load and origin.covers(narrower)) { return false }
   crowded = draft.first_without_room(link.parent, load, origin) else return false
-  ties = @ties.get_or_insert_by(crowded, () => transfers.ties_out_of(draft, draft.branch(crowded)))
+  ties = @ties.get_or_insert_by(crowded, () => ties_with_room(draft, crowded))
   if ties.is_empty() { return false }
   way_up = Set.of(draft.path(link.parent))
   draft.try_out((edit trial) => {
@@ -113,6 +113,12 @@ fn Squeezer.by_moving(edit self, edit draft: Draft, goal: SectionId, link: Link)
     too_much.push((load, origin))
     false
   })
+}
+
+// A tie that can't take any branch now won't be able to once there's more load.
+fn ties_with_room(draft: Draft, top: NodeId) -> List<Link> {
+  ties = transfers.ties_out_of(draft, draft.branch(top))
+  ties.filter(tie => not transfers.through(draft, tie, most_spill: 0).is_empty())
 }
 
 // Feeds the goal, and the empty stretch that the link leads into, if it's not at the goal itself.
