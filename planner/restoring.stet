@@ -40,10 +40,13 @@ fn serve_each(edit draft: Draft, preference: Preference, edit bottlenecks: Bottl
 }
 
 // Serves those for whom one move makes room, by a switch that isn't next to them. Returns whether
-// there were any.
+// there were any. Within a priority the lightest go first, since one failure rules out the rest.
 pub fn restore_from_afar(edit draft: Draft) -> Bool {
   var has_gained = false, squeezer = Squeezer.new()
-  for section in wanted(draft) {
+  sections = draft.sections
+  order =
+    wanted(draft).sorted_by(id => (sections.all[id].worth[0].priority, -sections.all[id].load))
+  for section in reverse order {
     if not squeezer.serve_from_afar(edit draft, section) { continue }
     draft.settle()
     has_gained = true

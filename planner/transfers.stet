@@ -56,7 +56,10 @@ pub fn make_room(edit draft: Draft, edit bottlenecks: Bottlenecks) -> Bool {
   if excesses.any((node, excess) => bottlenecks.rules_out(node, excess)) { return false }
   first = excesses.keys().first() else return true
   source = draft.path(first).last() else never
-  if bottlenecks.given_up.has(source) { return false }
+  if bottlenecks.given_up.has(source) {
+    for node, _ in excesses { bottlenecks.excesses[node] = 0 }
+    return false
+  }
 
   // A switch that this attempt has opened isn't closed again, so it can't go round in circles.
   var opened = Set<EdgeId>(), spills = 0, cause: NodeId? = none

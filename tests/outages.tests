@@ -78,6 +78,28 @@ test "so is one whose consumers hang from junctions, and whose full neighbor can
   expect plan(network).unserved.size == size
 }
 
+test "so is one like that with loads of every size, whose neighbor can only move too little" {
+  set_time_limit(120s)
+  size = 2_000
+  var network = lost_feeder(seed: 5, size: size, spread: each(1, 20)), rng = random.new(3)
+  for at in 1..=size {
+    network.nodes[at].role = :junction
+    spur = network.add_consumer("spur {at}", load: 20 + at)
+    network.add_edge("to spur {at}", NodeId(at), spur, plenty, :closed)
+  }
+
+  var last = network.add_source("neighbor", size / 20)
+  for at in 0..size / 20 {
+    next = network.add_consumer("n{at}", load: 1)
+    network.add_edge("to n{at}", last, next, plenty, :closed)
+    network.add_edge("tie {at}", next, NodeId(rng.between(1, size)), plenty, :open)
+    last = next
+  }
+
+  network.add_edge("spare", network.add_source("small", 10), last, plenty, :open)
+  expect plan(network).unserved.size == size
+}
+
 test "so is one whose neighbor is beyond a thin fixed edge that has no supply yet" {
   set_time_limit(30s)
   (size, room) = (10_000, each(0, 20))
