@@ -19,7 +19,6 @@ pub fn Excerpt.of(whole: Network, nodes: Set<NodeId>, edges: Set<EdgeId>) -> Exc
   for id in node_ids { network.nodes.push(whole.nodes[id]) }
   for at, id in edge_ids {
     invariant network.edges.size == at
-    invariant every done, edge in network.edges { is_copy(whole, edge_ids[done], node_ids, edge) }
 
     edge = whole.edges[id]
     network.edges.push(Edge {

@@ -79,11 +79,12 @@ pub fn Plan.of(start: Network, operations: [Operation]) -> Plan fails Refusal {
   var known: Flow? = Flow.of(network, wiring) catch problem { fail Refusal.of(network, problem) }
   var has_closed = false
   for step, operation in operations {
-    // The steps so far were safe, and any flow that's known is that of the network they led to.
+    // The steps so far were safe.
     invariant rules.is_safe_run(start, operations[..step], network)
     invariant rules.has_no_loop(network) and rules.keeps_sources_apart(network)
+
+    // Any flow that's known is that of the network they led to.
     invariant if known is some(flow) { flow.describes(network) }
-    invariant if has_closed { rules.is_in_order(network) }
 
     known = take_step(edit network, wiring, known, has_closed, operation) catch problem {
       fail Refusal.of(network, problem, step)
@@ -135,14 +136,11 @@ fn take_step(
 
   if has_closed and nearby.is_in_good_tree(network, wiring, switch) { return none }
 
-  // The flow that it had before may have to be worked out first.
-  spec closed = network
+  // The flow from before the step may have to be worked out first.
   network.edges[switch].position = :open
   prove network == old network
   before = known else flow_after_opening(network, wiring)
-  prove before.describes(old network)
   network.edges[switch].position = :closed
-  prove network == closed
   after = Flow.of(network, wiring)
 
   // Opening may take several steps to clear the faults. Nothing may close until it has, since that

@@ -73,8 +73,6 @@ proof fn path_has_twin(network: Network, tree: Excerpt, path: Path, from: NodeId
       node_in(tree, path.nodes[i]),
       node_in(tree, path.nodes[i + 1]),
     )
-  } by {
-    edge_has_twin(network, tree, edge, path.nodes[i], path.nodes[i + 1])
   }
 }
 
@@ -122,11 +120,7 @@ proof fn supply_has_one_side(
   }
 
   path_keeps_its_side(after, tree, path, path.nodes[0], end, path.edges.size)
-  if tree.nodes.has(end) {
-    path_has_twin(after, tree, path, path.nodes[0], end)
-  } else {
-    path_was_there(before, switch, after, tree, path, path.nodes[0], end)
-  }
+  if tree.nodes.has(end) { path_has_twin(after, tree, path, path.nodes[0], end) }
 }
 
 // The load that the part feeds at those of the first `count` nodes that are in the list.
@@ -274,10 +268,8 @@ proof fn no_fault_is_fed(
   if rules.is_fed_fault(after, part) {
     match part {
       :node(node) => supply_is_twinned_or_old(before, switch, after, tree, node)
-      :edge(id) => {
-        edge_has_twin(after, tree, id, after.edges[id].from, after.edges[id].to)
-        supply_is_twinned_or_old(before, switch, after, tree, after.edges[id].from)
-      }
+      // An edge is fed just if its ends are.
+      :edge(id) => supply_is_twinned_or_old(before, switch, after, tree, after.edges[id].from)
     }
   }
 }
