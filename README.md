@@ -190,7 +190,7 @@ On random networks, against a slow, plain model or a known answer:
   - Nobody is left without supply for the sake of less important consumers whose supply wasn't sound. If cutting those off would leave a route with room, across any number of switches, the consumer is served, within the limit below. NOTES.md spells this out.
 - The remote stage serves no less than the plan for the network with its closed manual switches fixed and its open ones removed. It restores supply by the same rules, and leaves no move half made.
 - The end serves no less, by priority and load, than the plan for the same network with every switch remote.
-- Each part of a crew stage gains something by itself. After a pause, it also moves a manual switch, apart from the two exceptions above.
+- Each part of a crew stage gains something by itself. After a pause, it also moves a manual switch, unless the pause would otherwise serve less or lose a sound supply.
 - A district that no edge joins to the rest is served no worse than when it's planned alone, at the end and at any pause.
 - No switch is operated twice in a stage, none with no supply at either end, and none at all if there's nothing to mend.
 - The operations of each stage come in the order that NOTES.md gives.
@@ -205,23 +205,25 @@ A test tries every setting of the switches on several hundred networks of up to 
 
 **The limit on routes is 1,000 searches for one consumer.** After that, the planner gives up on them, and on routes through them. One search covers any number of switches and routes. More are only needed when the lightest way gets round a fixed edge that's too thin, by leaving that group of fixed nodes and coming back to it, which would close a loop. It takes 500 such edges in a line to reach the limit, and far fewer if each one multiplies the ways to try. A network with no fixed edge that's too thin for a route never needs a second search.
 
-**The search for room by several moves has a limit on its work,** of about a second for each layout that's tried for a district. It's counted in steps, so the same network always gets the same plan. After that, the first failure to make room under a source is the last try there. Only large networks with little room reach it. In those that were timed, it cost at most 0.3% of the load, and 2% of the top priority's. It doesn't limit the search for one move or for a route, so nothing that's promised above depends on it.
+**The limit on making room by several moves is 30 million steps,** or about a second, for each layout that's tried for a district. Weighing up one move is a step, and searching one node for ties is three. After that, the first failure to make room under a source is the last try there. In the large networks that were timed, this cost at most 0.3% of the load, and 2% of the top priority's. It doesn't limit the search for one move or for a route, so nothing that's promised above depends on it.
 
 ## Speed
 
-test/large.stet plans for these, and took about this long on one core:
+test/large.stet and test/heat_wave.stet plan for these, and took about this long on one core:
 
 | Network | Nodes | Operations | Time |
 |-|-:|-:|-:|
-| One of 9 substations lost | 8,100 | 70 | 0.05 s |
-| The same, with too little room for its load | 8,100 | 330 | 1.5 s |
-| All 9 overloaded | 8,100 | 520 | 5 s |
-| One switch in 200 faulted, and a substation weakened | 8,100 | 95 | 0.1 s |
-| One of 121 substations lost | 108,900 | 70 | 1.5 s |
-| All 121 lost | 108,900 | 0 | 0.7 s |
+| One of 9 substations lost | 8,100 | 70 | 0.04 s |
+| The same, with too little room for its load | 8,100 | 330 | 1.2 s |
+| All 9 overloaded | 8,100 | 520 | 2.5 s |
+| One switch in 200 faulted, and a substation weakened | 8,100 | 95 | 0.05 s |
+| One of 121 substations lost | 108,900 | 50 | 0.6 s |
+| All 121 lost | 108,900 | 0 | 0.2 s |
+| All 121 overloaded | 108,900 | 6,750 | 16 s |
+| Three long lines with 400 ties, one of them overloaded | 6,003 | 320 | 2.5 s |
 
-With two switches in three marked as manual, each took 2 to 4 times as long. slow/scarce_room.stet times the two slowest that way, and the gate doesn't run it.
+With two switches in three marked as manual, each took 2 to 4 times as long. slow/scarce_room.stet times the second and third that way, and the gate doesn't run it.
 
 A reserve costs little time in itself, and with one of 10, the first, third and fifth of these took at most twice as long. But it makes room scarcer, and the search is then as slow as it is with smaller capacities. With a reserve of 20, the first network has too little room, and takes as long as the second.
 
-Checking a switch that closes takes time in proportion to its tree, or to the whole network if that tree is large or has an overload. One that opens takes none. The search is slow when room is scarce: with ten of 100 substations lost and little room, a network of 90,000 nodes took 30 s.
+The search is slowest when room is scarce: with ten of 100 substations lost and little room, a network of 90,000 nodes took 6 s. Checking a switch that opens takes next to no time. One that closes takes time in proportion to its tree, or to the whole network if that tree is large or has an overload.
