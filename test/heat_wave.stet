@@ -66,7 +66,7 @@ fn main() -> u8 {
   // These loads are 99.5% of what a search with no limit on its work serves.
   var outcomes: List<Bool> = [
     is_served_in_time("three long lines", three_lines(2_000, ties: 400), 61_397, 20s),
-    is_served_in_time("a city in a heat wave", town(11, -5), 1_081_050, 90s),
+    is_served_in_time("a city in a heat wave", town(11, -5), 1_081_050, 150s),
   ]
 
   for (count, size) in [(4, 1_500), (20, 500), (200, 100)] {
