@@ -185,7 +185,7 @@ The proofs are about calls that return or refuse. They don't say that a call end
 On random networks, against a slow, plain model or a known answer:
 - `plan` finds a plan, without a panic, for any network that it doesn't refuse.
 - It restores supply, as far as any reserve allows. The proofs would accept a plan that restored nobody.
-  - If closing one tie or moving one branch would serve everyone, the plan does. With no manual switch, it takes no more operations.
+  - If closing one tie or moving one branch would serve everyone, the plan does. With no manual switch, it takes no more operations in any drawn network, but REVIEWS.md has one where it does.
   - No consumer is left whom closing one more switch could serve, wherever that switch is. That holds even if one branch had to move first, or else if lower priorities with no sound supply had to give up their room.
   - Nobody is left without supply for the sake of less important consumers whose supply wasn't sound. If cutting those off would leave a route with room, across any number of switches, the consumer is served, within the limit below. NOTES.md spells this out.
 - The remote stage serves no less than the plan for the network with its closed manual switches fixed and its open ones removed. It restores supply by the same rules, and leaves no move half made.
