@@ -1,6 +1,6 @@
 import switching { EdgeId, Network, NodeId, Operation, Refusal, check }
 import ./model
-import ./samples { drawn, edge, node, unserved_names }
+import ./samples { drawn, edge, node, supplied_by, unserved_names }
 
 fn refusal(network: Network, operations: [Operation]) -> Text {
   _ = check(network, operations) catch e { return "{e}" }
@@ -44,6 +44,30 @@ test "an overload may stay, but not grow" {
   expect plan.overloaded == [:edge(edge(network, "north-a"))]
   expect refusal(network, [:close(edge(network, "a-b"))])
     == "step 1 is refused: north-a is pushed beyond its capacity"
+}
+
+test "a step is compared with the one before it, and not with the start" {
+  heavy = drawn(["north=4 -- homes:3 -- mill:3", "homes .. shop:2"])
+  swap: List<Operation> = [:open(edge(heavy, "homes-mill")), :close(edge(heavy, "homes-shop"))]
+  expect refusal(heavy, swap) == "step 2 is refused: north is pushed beyond its capacity"
+
+  plan = check(drawn(["north=4 -- homes:3 -- mill:3", "homes .. shop:1"]), swap)
+  expect supplied_by(plan, "north") == 4 and plan.overloaded.is_empty()
+  expect unserved_names(plan) == ["mill"]
+}
+
+test "a switch may close under an overload if it adds no load, in a small network or a large one" {
+  var network = drawn(["north=4 -- homes:5 .. sensor:0", "homes .. shop:1", "south=9 .. farm:2"])
+  for at in 0..each(0, 100) { network.add_junction("far {at}") }
+  harmless: List<Operation> = [
+    :close(edge(network, "south-farm")),
+    :close(edge(network, "homes-sensor")),
+  ]
+  plan = check(network, harmless)
+  expect supplied_by(plan, "north") == 5 and plan.overloaded == [:node(node(network, "north"))]
+  expect unserved_names(plan) == ["shop"]
+  expect refusal(network, harmless + [:close(edge(network, "homes-shop"))])
+    == "step 3 is refused: north is pushed beyond its capacity"
 }
 
 test "no step may feed a faulted node or edge" {

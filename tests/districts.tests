@@ -3,7 +3,7 @@
 import random
 import switching { Edge, Network, NodeId, Plan, plan }
 import ./model
-import ./samples { drawn, steps }
+import ./samples { crew_steps, drawn, pause_of, steps, unserved_names }
 
 test "trouble in one district doesn't shed a shop in another" {
   result = plan(drawn([
@@ -17,6 +17,20 @@ test "trouble in one district doesn't shed a shop in another" {
 
   expect result.unserved.is_empty()
   expect steps(result) == "close north-a, open east-d, close d-west, open south-e, close f-east"
+}
+
+test "each stage goes by priority across the districts" {
+  result = plan(drawn([
+    "north=9 .. shed:1!-1",
+    "north ..m school:2!1",
+    "south=9 .. farm:3",
+    "south ..m clinic:4!2",
+  ]))
+
+  expect steps(pause_of(result)) == "close south-farm, close north-shed"
+  expect unserved_names(pause_of(result)) == ["school", "clinic"]
+  expect crew_steps(result) == "close south-clinic, close north-school"
+  expect result.unserved.is_empty()
 }
 
 // The districts as one network, and each node's district. Their nodes and edges are mixed up with

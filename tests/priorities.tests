@@ -3,9 +3,7 @@
 
 import switching { EdgeId, Network, NodeId, Plan, check, plan }
 import ./model
-import ./samples { drawn, edge, node, steps, unserved_names }
-
-fn supplied_by(result: Plan, source: Str) -> Int { result.node_loads[node(result.network, source)] }
+import ./samples { drawn, edge, steps, supplied_by, unserved_names }
 
 test "a pump beyond a shop gets the room, and not a mill" {
   result = plan(

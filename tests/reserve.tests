@@ -2,9 +2,7 @@
 
 import random
 import switching { EdgeId, Network, Operation, Percent, Plan, Refusal, check, plan }
-import ./samples { drawn, edge, node, steps, unserved_names }
-
-fn supplied_by(result: Plan, source: Str) -> Int { result.node_loads[node(result.network, source)] }
+import ./samples { drawn, edge, steps, supplied_by, unserved_names }
 
 fn with_two_ties() -> Network {
   drawn(["north=30 -- pole -- homes:19 .. east=20", "homes .. south=30"], ["pole"], reserve: 10)

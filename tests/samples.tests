@@ -75,6 +75,15 @@ pub fn unserved_names(plan: Plan) -> List<Text> {
   plan.unserved.map(id => plan.network.nodes[id].name)
 }
 
+pub fn supplied_by(plan: Plan, source: Str) -> Int { plan.node_loads[node(plan.network, source)] }
+
+pub fn pause_of(plan: Plan) -> read Plan { plan.pause() else panic("it has no pause") }
+
+pub fn crew_steps(plan: Plan) -> Text {
+  crew = plan.operations[pause_of(plan).operations.size..]
+  crew.map(operation => plan.network.describe(operation)).join(", ")
+}
+
 // A network that runs as separate trees, with ties between them. It may have faults, overloads,
 // and parts with no supply.
 pub fn radial_network(seed: Int, max_nodes: Int = 12) -> Network {

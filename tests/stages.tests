@@ -1,16 +1,7 @@
 // A plan's two stages, and the pause between them.
 
 import switching { Operation, Plan, check, plan }
-import ./samples { drawn, edge, node, steps, unserved_names }
-
-fn pause_of(result: Plan) -> read Plan { result.pause() else panic("it has no pause") }
-
-fn crew_steps(result: Plan) -> Text {
-  crew = result.operations[pause_of(result).operations.size..]
-  crew.map(operation => result.network.describe(operation)).join(", ")
-}
-
-fn supplied_by(result: Plan, source: Str) -> Int { result.node_loads[node(result.network, source)] }
+import ./samples { crew_steps, drawn, edge, node, pause_of, steps, supplied_by, unserved_names }
 
 test "the control room cuts off more than the fault, and the crew gives it back" {
   network = drawn(["north=30 -- homes:4 --m shop:3 --m mill:5 -- farm:6 .. south=20"], ["shop"])
@@ -115,6 +106,15 @@ test "an overload that only a crew can clear is reduced and reported meanwhile" 
 test "a sound consumer gets the room back from a higher priority that had it at the pause" {
   result = plan(drawn(["clinic:5!2 .. north=5 -- homes:4 --m pole"], faults: ["pole"]))
   expect unserved_names(pause_of(result)) == ["homes"] and unserved_names(result) == ["clinic"]
+}
+
+test "a faulted tie isn't closed at the pause, nor by the crew" {
+  network =
+    drawn(["north=9 -- pole -- homes:4 .. south=9", "homes ..m east=9"], ["pole", "homes-south"])
+  result = plan(network)
+  pause = pause_of(result)
+  expect steps(pause) == "open north-pole" and unserved_names(pause) == ["homes"]
+  expect crew_steps(result) == "open pole-homes, close homes-east" and result.unserved.is_empty()
 }
 
 const faulted_mast = "pump:5 .. west=5 -- flats:4 --m mast"
