@@ -55,12 +55,7 @@ fn feed_islands(edit draft: Draft) -> Bool {
 fn feed_island(edit draft: Draft, island: Set<SectionId>) -> Bool {
   network = draft.network
   for link in links_with_room(draft, island) {
-    fits = draft.try_out((edit trial) => {
-      trial.connect(link, (edge, _) => network.edges[edge].conducts())
-      trial.overloaded.is_empty()
-    })
-
-    if fits { return true }
+    if draft.connect_if_room(link, (edge, _) => network.edges[edge].conducts()) { return true }
   }
 
   false

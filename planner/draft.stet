@@ -174,6 +174,18 @@ pub fn Draft.connect(edit self, link: Link, should_cross: fn(EdgeId, NodeId) -> 
   @add_load(link.parent, @feeds[top])
 }
 
+// Connects likewise, but undoes that if it leaves an overload. Returns whether there was room.
+pub fn Draft.connect_if_room(
+  edit self,
+  link: Link,
+  should_cross: fn(EdgeId, NodeId) -> Bool,
+) -> Bool {
+  @try_out((edit trial) => {
+    trial.connect(link, should_cross)
+    trial.overloaded.is_empty()
+  })
+}
+
 // Feeds the branch under `top` through a tie instead. The tie's parent is outside the branch.
 pub fn Draft.transfer(edit self, top: NodeId, tie: Link) {
   moved = @feeds[top]

@@ -100,13 +100,10 @@ fn rejoin(edit draft: Draft, section: SectionId) -> Bool {
     each => network.edges[each.edge].conducts() and draft.is_live(each.outside)
   ) else return false
 
-  draft.try_out((edit trial) => {
-    trial.connect(
-      exit.link(),
-      (edge, next) => network.edges[edge].conducts() and sections.around(next).is_sound,
-    )
-    trial.overloaded.is_empty()
-  })
+  draft.connect_if_room(
+    exit.link(),
+    (edge, next) => network.edges[edge].conducts() and sections.around(next).is_sound,
+  )
 }
 
 // Feeds a dead section by the best route that has room. Failing that, it takes the best for which
@@ -131,12 +128,7 @@ fn serve(
       if search.feed_crowded(edit draft, cheaper, edit bottlenecks, below: cost) { return true }
     }
 
-    fits = draft.try_out((edit trial) => {
-      search.feed(edit trial, route)
-      trial.overloaded.is_empty()
-    })
-
-    if fits { return true }
+    if search.feed_if_room(edit draft, route) { return true }
     crowded.push(route)
   }
 
@@ -197,23 +189,27 @@ fn is_better(preference: Preference, a: Route, b: Route) -> Bool {
   }
 }
 
-// Feeds all the sections on a route that this search has found.
-fn Search.feed(self, edit draft: Draft, route: Route) {
+// The switches between the sections on a route that this search has found.
+fn Search.switches_on(self, draft: Draft, route: Route) -> Set<EdgeId> {
   var switches = Set<EdgeId>(), node = route.exit.inside
   while @entered_by[draft.sections.of_node[node]] is some(exit) {
     switches.add(exit.edge)
     node = exit.inside
   }
 
-  draft.connect(route.exit.link(), (edge, _) => switches.has(edge))
+  switches
+}
+
+fn Search.feed_if_room(self, edit draft: Draft, route: Route) -> Bool {
+  switches = @switches_on(draft, route)
+  draft.connect_if_room(route.exit.link(), (edge, _) => switches.has(edge))
 }
 
 // What the draft would cost with this route fed, if there's room for it. It changes nothing.
 fn Search.cost_with(self, edit draft: Draft, route: Route) -> Size? {
   var cost: Size? = none
   _ = draft.try_out((edit trial) => {
-    @feed(edit trial, route)
-    if trial.overloaded.is_empty() { cost = trial.cost }
+    if @feed_if_room(edit trial, route) { cost = trial.cost }
     false
   })
 
@@ -229,8 +225,9 @@ fn Search.feed_crowded(
   below: Int = Int.max_value(),
 ) -> Bool {
   for route in routes {
+    switches = @switches_on(draft, route)
     fits = draft.try_out((edit trial) => {
-      @feed(edit trial, route)
+      trial.connect(route.exit.link(), (edge, _) => switches.has(edge))
       transfers.make_room(edit trial, edit bottlenecks) and trial.cost < below
     })
 

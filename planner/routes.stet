@@ -31,11 +31,7 @@ pub fn Router.rules_out(self, section: SectionId) -> Bool { @reach.rules_out(sec
 // Feeds the sections on the route if there's room for them, and returns whether there was.
 pub fn Router.feed(edit self, edit draft: Draft, route: Route) -> Bool {
   switches = Set.of(route.map(link => link.edge))
-  fits = draft.try_out((edit trial) => {
-    trial.connect(route[0], (edge, _) => switches.has(edge))
-    trial.overloaded.is_empty()
-  })
-
+  fits = draft.connect_if_room(route[0], (edge, _) => switches.has(edge))
   draft.settle()
   if not fits { @note_failure(draft, crossed: route.size) }
   fits

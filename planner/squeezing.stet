@@ -152,8 +152,7 @@ fn Squeezer.by_cutting(edit self, edit draft: Draft, section: Section, link: Lin
 
   draft.try_out((edit trial) => {
     for top in cuts { trial.disconnect(top) }
-    trial.connect(link, (_, _) => false)
-    trial.overloaded.is_empty()
+    trial.connect_if_room(link, (_, _) => false)
   })
 }
 
