@@ -4,18 +4,19 @@
 import ../areas { nowhere }
 import ../trees { Link }
 import ./draft { Draft }
+import ./needs
 import ./restoring
 import ./sections { SectionId }
 import ./transfers
 
 // Returns a layout with no overload to go on from, or none if it couldn't move any branch.
 pub fn moved_whole(take draft: Draft) -> Draft? {
-  were_cut_off = Set.of(restoring.sound_but_dead(draft))
+  were_cut_off = Set.of(needs.sound_but_dead(draft))
   has_relieved = relieve_overloads(edit draft)
   draft.shed_overloads()
 
   // A branch may have moved into a section that then had to be cut off for its own overload.
-  if not restoring.sound_but_dead(draft).all(id => were_cut_off.has(id)) { return none }
+  if not needs.sound_but_dead(draft).all(id => were_cut_off.has(id)) { return none }
   has_fed = feed_islands(edit draft)
   draft.settle()
   if (has_relieved or has_fed) and restoring.restore_sound(edit draft) { draft } else { none }
@@ -42,7 +43,7 @@ fn relieve_overloads(edit draft: Draft) -> Bool {
 // Returns whether there was any.
 fn feed_islands(edit draft: Draft) -> Bool {
   var has_fed = false, seen = Set<SectionId>()
-  for start in restoring.wanted(draft) {
+  for start in needs.wanted(draft) {
     if seen.has(start) { continue }
     island = island_around(draft, start)
     seen.add_all(island)

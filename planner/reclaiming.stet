@@ -7,15 +7,15 @@
 import ../network { NodeId }
 import ../trees { Link }
 import ./draft { Draft }
-import ./restoring
+import ./needs
 import ./routes { Route, Router }
 import ./sections { SectionId }
 
 // Returns whether it gained anything. If not, it leaves the draft as it was.
 pub fn reclaim(edit draft: Draft) -> Bool {
-  if restoring.wanted(draft).is_empty() { return false }
+  if needs.wanted(draft).is_empty() { return false }
   var rebuilt = with_only_sound_supply(draft), router = Router.new(rebuilt)
-  wanted = restoring.wanted(rebuilt)
+  wanted = needs.wanted(rebuilt)
   for equals in wanted.chunks_by(id => draft.sections.all[id].worth[0].priority) {
     for id in equals {
       if not draft.serves(id) or rebuilt.serves(id) or router.rules_out(id) { continue }

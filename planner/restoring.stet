@@ -2,10 +2,12 @@
 
 import ../areas { Span, nowhere }
 import ../network { Amount, EdgeId }
+import ./displacing { Displacer }
 import ./draft { Draft }
+import ./needs
+import ./one_move { Mover }
 import ./reach { Reach }
 import ./sections { Exit, SectionId }
-import ./squeezing { Squeezer }
 import ./transfers { Bottlenecks }
 
 // Which route to try first. The one that's closest to the present layout takes fewer operations,
@@ -22,65 +24,29 @@ pub fn restore(edit draft: Draft, preference: Preference, edit bottlenecks: Bott
 
 fn serve_each(edit draft: Draft, preference: Preference, edit bottlenecks: Bottlenecks) -> Bool {
   bottlenecks.forget()
-  var has_gained = false, reach = Reach.new(), squeezer = Squeezer.new()
-  for section in wanted(draft) {
+  var has_gained = false, reach = Reach.new(), mover = Mover.new(), displacer = Displacer.new()
+  for section in needs.wanted(draft) {
     if draft.serves(section) { continue }
     is_served = serve(edit draft, section, preference, edit bottlenecks, edit reach)
-      or squeezer.serve(edit draft, section)
+      or mover.serve(edit draft, section)
+      or displacer.serve(edit draft, section)
 
     draft.settle()
     if is_served {
       has_gained = true
       reach = Reach.new()
-      squeezer = Squeezer.new()
+      mover = Mover.new()
+      displacer = Displacer.new()
     }
   }
 
   has_gained
 }
 
-// Serves those for whom one move makes room, by a switch that isn't next to them. Returns whether
-// there were any. Within a priority the lightest go first, since one failure rules out the rest.
-pub fn restore_from_afar(edit draft: Draft) -> Bool {
-  var has_gained = false, squeezer = Squeezer.new()
-  sections = draft.sections
-  order =
-    wanted(draft).sorted_by(id => (sections.all[id].worth[0].priority, -sections.all[id].load))
-  for section in reverse order {
-    if not squeezer.serve_from_afar(edit draft, section) { continue }
-    draft.settle()
-    has_gained = true
-    squeezer = Squeezer.new()
-  }
-
-  has_gained
-}
-
-// The dead sections that have consumers and no fault, the worthiest first.
-pub fn wanted(draft: Draft) -> List<SectionId> {
-  var found = List<SectionId>()
-  for id: SectionId, section in draft.sections.all {
-    if not (section.is_faulted or section.worth.is_empty() or draft.serves(id)) { found.push(id) }
-  }
-
-  found.sort_with((a, b) => draft.sections.all[a].worth > draft.sections.all[b].worth)
-  found
-}
-
-// The sections whose consumers had a sound supply, and have none now, as may be so at a pause.
-pub fn sound_but_dead(draft: Draft) -> List<SectionId> {
-  var found = List<SectionId>()
-  for id: SectionId, section in draft.sections.all {
-    if section.has_sound_consumer() and not draft.serves(id) { found.push(id) }
-  }
-
-  found
-}
-
 // Serves those before anyone else can take their room. Returns whether it served them all.
 pub fn restore_sound(edit draft: Draft) -> Bool {
   var bottlenecks = Bottlenecks.new(), reach = Reach.new()
-  for section in sound_but_dead(draft) {
+  for section in needs.sound_but_dead(draft) {
     if draft.serves(section) { continue }
     is_served = rejoin(edit draft, section)
       or serve(edit draft, section, :fewest_closes, edit bottlenecks, edit reach)

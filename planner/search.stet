@@ -3,6 +3,7 @@
 import ../network { Network }
 import ./branches
 import ./draft { Draft, Links }
+import ./one_move
 import ./reclaiming
 import ./restoring { Preference }
 import ./survey { Survey }
@@ -73,7 +74,7 @@ fn layout(take draft: Draft, preference: Preference) -> Draft {
     tidying.tidy(edit draft)
     has_gained = restoring.restore(edit draft, preference, edit bottlenecks)
       or reclaiming.reclaim(edit draft)
-      or restoring.restore_from_afar(edit draft)
+      or one_move.serve_from_afar(edit draft)
 
     if not has_gained { return draft }
   }

@@ -12,7 +12,7 @@ const max_spills = 64
 
 // How much work one layout's attempts may take, at 1 for each transfer that's weighed up and 3 for
 // each node that's searched for ties. After that, the first attempt to fail under a source is the
-// last there. It doesn't limit squeezing.stet or reclaiming.stet, on which the rules rely.
+// last there. It doesn't limit one_move.stet or reclaiming.stet, on which the rules rely.
 const max_work = 30_000_000
 
 // Feeding the branch under `top` through `tie`. `spill` is the most by which that overloads any
@@ -35,7 +35,7 @@ pub fn Bottlenecks.new() -> Bottlenecks { Bottlenecks {} }
 pub fn Bottlenecks.forget(edit self) { @excesses.clear() }
 
 // An overload is only worth another try once it's at least an eighth smaller. That's a guess, since
-// the next load may hang on a branch that can move, so squeezing.stet goes on without it.
+// the next load may hang on a branch that can move, so one_move.stet goes on without it.
 fn Bottlenecks.most_worth_trying(self, node: NodeId) -> Amount? {
   @excesses.get(node).map(earlier => earlier - earlier.ceil_div(8))
 }

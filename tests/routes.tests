@@ -3,7 +3,7 @@
 import ../network { Network }
 import ../planner/draft { Draft }
 import ../planner/limits { Limits }
-import ../planner/restoring
+import ../planner/needs
 import ../planner/routes { Router }
 import ../planner/sections { Sections }
 import ./model
@@ -19,7 +19,7 @@ fn expect_every_route(given: Network, outage: Network) -> Int {
   draft = Draft.new(outage, wiring, sections, limits)
   reached = within_reach(given, outage, was_live: List.filled(given.nodes.size, false))
   var router = Router.new(draft), found = 0
-  for id in restoring.wanted(draft) {
+  for id in needs.wanted(draft) {
     route = router.find(draft, id)
     expect (route is not none) == reached.has(sections.all[id].nodes[0])
     switches = route else continue
