@@ -1,6 +1,5 @@
 // Finds a route with room to a dead section whenever there is one, within a limit. It moves nobody.
-// The search in restoring.stet is no substitute, since it tries just one way into each section,
-// whether or not the fixed edges there can carry the load.
+// Unlike nearest.stet, it goes a node at a time, and so finds the ways round a thin fixed edge.
 
 import ../areas { Span, nowhere }
 import ../network { Amount, EdgeId, NodeId }
