@@ -9,7 +9,7 @@ import ./restoring
 import ./sections { SectionId }
 import ./transfers
 
-// Returns a layout with no overload to go on from, or none if it couldn't move any branch.
+// Returns a draft with no overload to go on from, or none if it couldn't move any branch.
 pub fn moved_whole(take draft: Draft) -> Draft? {
   were_cut_off = Set.of(needs.sound_but_dead(draft))
   has_relieved = relieve_overloads(edit draft)

@@ -2,36 +2,36 @@
 
 import ../admission
 import ../network { Network }
+import ./choosing
 import ./districts
-import ./draft { Draft, Links }
+import ./draft { Draft, Layout }
 import ./parts
-import ./search
 import ./survey { Survey }
 
-pub data Stages { pause: Links, end: Links }
+pub data Stages { pause: Layout, end: Layout }
 
 // The district has to have a safe pause. What the crew would do by remote switches alone is done
 // before the pause instead, and then the search goes on for both stages. Each round's pause serves
 // more, or else as much with more sound supplies, so it ends.
 pub fn stages_for(district: Network) -> Stages {
   view = admission.remote_view(district)
-  var pause = districts.each_with(view, search.best_for)
+  var pause = districts.each_with(view, choosing.remote_layout)
   if not has_manual_switch(district) { return Stages { pause, end: pause } }
   survey = Survey.of(district)
   var paused = survey.draft(district, pause).as_network()
-  var end = search.best_for_crew(survey, paused, known: search.best_unmarked(survey, district))
+  var end = choosing.crew_layout(survey, paused, known: choosing.unmarked_layout(survey, district))
   loop {
     end = without_idle_parts(survey, paused, end)
     pause = with_remote_parts(view, survey.standing(paused), survey.draft(paused, end))
       else return Stages { pause, end }
     paused = survey.draft(district, pause).as_network()
-    end = search.improved(survey, paused, end)
+    end = choosing.improved_layout(survey, paused, end)
   }
 }
 
 // The pause with each part of the crew stage that it can take over, or none if there's no such
 // part.
-fn with_remote_parts(view: Network, pause: Draft, end: Draft) -> Links? {
+fn with_remote_parts(view: Network, pause: Draft, end: Draft) -> Layout? {
   var remote = parts.between(pause, end).filter(part => not part.needs_crew(end))
   if remote.is_empty() { return none }
 
@@ -45,21 +45,21 @@ fn with_remote_parts(view: Network, pause: Draft, end: Draft) -> Links? {
   })
 
   if remote.is_empty() { return none }
-  search.improved(survey, view, parts.mixed(pause, end, remote))
+  choosing.improved_layout(survey, view, parts.mixed(pause, end, remote))
 }
 
 // It may be another district that leaves the network with no pause. This one is then served no
 // worse than by the two stages that it would have had.
-pub fn layout_without_pause(district: Network) -> Links {
-  if not has_manual_switch(district) { return search.best_for(district) }
+pub fn layout_without_pause(district: Network) -> Layout {
+  if not has_manual_switch(district) { return choosing.remote_layout(district) }
   survey = Survey.of(district)
   known = if has_safe_pause(district) {
     stages_for(district).end
   } else {
-    search.best_unmarked(survey, district)
+    choosing.unmarked_layout(survey, district)
   }
 
-  without_idle_parts(survey, district, search.best_for_crew(survey, district, known))
+  without_idle_parts(survey, district, choosing.crew_layout(survey, district, known))
 }
 
 fn has_manual_switch(district: Network) -> Bool { district.edges.any(edge => edge.needs_crew()) }
@@ -71,12 +71,12 @@ fn has_safe_pause(district: Network) -> Bool {
 
 // Leaves each part that gains nothing as the crew finds it. That may leave room for someone, so the
 // search goes on from there. Each round serves more, or else as much at less cost, so it ends.
-fn without_idle_parts(survey: Survey, start: Network, take links: Links) -> Links {
+fn without_idle_parts(survey: Survey, start: Network, take layout: Layout) -> Layout {
   standing = survey.standing(start)
   loop {
-    end = survey.draft(start, links)
+    end = survey.draft(start, layout)
     idle = parts.between(standing, end).filter(part => not part.gains(standing, end))
-    if idle.is_empty() { return links }
-    links = search.improved(survey, start, parts.mixed(end, standing, idle))
+    if idle.is_empty() { return layout }
+    layout = choosing.improved_layout(survey, start, parts.mixed(end, standing, idle))
   }
 }

@@ -4,7 +4,7 @@
 import graph { UnionFind }
 import ../excerpt { Excerpt }
 import ../network { Edge, EdgeId, Network, NodeId }
-import ./draft { Links }
+import ./draft { Layout }
 
 // The districts that have a working source. Their nodes and edges keep their order.
 pub fn of(network: Network) -> List<Excerpt> {
@@ -35,13 +35,13 @@ pub fn of(network: Network) -> List<Excerpt> {
 fn is_out_of_use(edge: Edge) -> Bool { edge.is_faulted and not edge.conducts() }
 
 // Copies a district's layout into that of the whole network.
-pub fn fill_in(edit whole: Links, district: Excerpt, links: Links) {
-  for at, id in district.edges { whole[id] = links.items[at] }
+pub fn fill_in(edit whole: Layout, district: Excerpt, layout: Layout) {
+  for at, id in district.edges { whole[id] = layout.items[at] }
 }
 
 // The layout in which each district has the one that `layout_for` gives it.
-pub fn each_with(network: Network, layout_for: fn(Network) -> Links) -> Links {
-  var links = Links.filled(network.edges, false)
-  for district in of(network) { fill_in(edit links, district, layout_for(district.network)) }
-  links
+pub fn each_with(network: Network, layout_for: fn(Network) -> Layout) -> Layout {
+  var layout = Layout.filled(network.edges, false)
+  for district in of(network) { fill_in(edit layout, district, layout_for(district.network)) }
+  layout
 }

@@ -1,5 +1,6 @@
-// A layout that the planner is trying out: which nodes are live, and by which edge each one is fed.
-// It's always a set of trees that stay clear of the faults, but it may be overloaded.
+// A draft is what the planner works on: which nodes are live, by which edge each one is fed, and
+// what each carries. It's always a set of trees that stay clear of the faults, but it may be
+// overloaded. A layout is what's kept of a draft once it's done.
 
 import ../areas { Span, nowhere }
 import ../network { Amount, EdgeId, Network, NodeId, Position, Wiring }
@@ -36,22 +37,22 @@ pub type Draft {
   journal: List<(NodeId, Feed)> = [],
 }
 
-// Whether each edge carries supply. That's all that it takes to make a layout again.
-pub type Links = SideTable<EdgeId, Bool>
+// Whether each edge carries supply. That's all that it takes to make a draft again.
+pub type Layout = SideTable<EdgeId, Bool>
 
 // The network as it stands, less the faults and all that's fed through them.
 pub fn Draft.new(network: Network, wiring: Wiring, sections: Sections, limits: Limits) -> Draft {
-  links = Links.filled_by(network.edges, edge => edge.conducts())
-  Draft.of(network, wiring, sections, limits, links)
+  layout = Layout.filled_by(network.edges, edge => edge.conducts())
+  Draft.of(network, wiring, sections, limits, layout)
 }
 
-// The layout with these links, and with its cost counted from this network.
+// A draft of this layout, with its cost counted from this network.
 pub fn Draft.of(
   network: Network,
   wiring: Wiring,
   sections: Sections,
   limits: Limits,
-  links: Links,
+  layout: Layout,
 ) -> Draft {
   from network, wiring, sections, limits
 
@@ -59,7 +60,7 @@ pub fn Draft.of(
   var draft = Draft { network, wiring, sections, limits, feeds }
   for id: NodeId, node in network.nodes {
     if node.is_working_source() {
-      draft.spread(id, Feed { is_live: true, limit: limits.sources[id] }, (edge, _) => links[edge])
+      draft.spread(id, Feed { is_live: true, limit: limits.sources[id] }, (edge, _) => layout[edge])
       draft.settle()
     }
   }
@@ -67,16 +68,16 @@ pub fn Draft.of(
   draft
 }
 
-pub fn Draft.links(self) -> Links {
-  var links = Links.filled(@network.edges, false)
+pub fn Draft.layout(self) -> Layout {
+  var layout = Layout.filled(@network.edges, false)
   for feed in @feeds.items {
-    if feed.link is some(link) { links[link.edge] = true }
+    if feed.link is some(link) { layout[link.edge] = true }
   }
 
-  links
+  layout
 }
 
-// The network with its switches where this layout has them.
+// The network with its switches where this draft has them.
 pub fn Draft.as_network(self) -> Network {
   var network = copy @network
   for id: EdgeId, edit edge in network.edges { edge.position = @position(id) }
@@ -120,7 +121,7 @@ pub fn Draft.hangs_by(self, node: NodeId, edge: EdgeId) -> Bool {
   @feeds[node].link is some(link) and link.edge == edge
 }
 
-// Where the switch has to be for this layout. One with no supply at either end is left alone.
+// Where the switch has to be for this draft. One with no supply at either end is left alone.
 pub fn Draft.position(self, id: EdgeId) -> Position {
   edge = @network.edges[id]
   if edge.position is :fixed or not @touches_supply(id) { return edge.position }
@@ -316,7 +317,7 @@ fn Draft.write(edit self, node: NodeId, feed: Feed) {
   @note_overload(node, was_overloaded)
 }
 
-// Like `set`, but in place, since this is done all along a path for each change of a layout.
+// Like `set`, but in place, since this is done all along a path for each change of a draft.
 fn Draft.set_load(edit self, node: NodeId, load: Amount, origin: Span) {
   @journal.push((node, @feeds[node]))
   was_overloaded = @excess_at(node) > 0

@@ -1,4 +1,4 @@
-// The most that each edge and source may carry in a layout. That's its capacity less the reserve,
+// The most that each edge and source may carry in a draft. That's its capacity less the reserve,
 // unless it's *tight*, which is to be into its reserve at the start. A tight part may go on
 // carrying its own consumers, but has to free its whole reserve to take on anyone else.
 //

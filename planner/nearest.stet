@@ -9,7 +9,7 @@ import ./reach { Reach }
 import ./sections { Exit, SectionId }
 import ./transfers { Bottlenecks }
 
-// Which approach to try first. The one that's closest to the present layout takes fewer operations,
+// Which approach to try first. The one that's closest to the present draft takes fewer operations,
 // and the one that picks up the least load on its way leaves more room for the next section.
 pub type Preference = fewest_closes | lightest
 

@@ -1,9 +1,9 @@
-// Splits the change from one layout to another into parts that share no source in either. Each
+// Splits the change from one draft to another into parts that share no source in either. Each
 // part has whole trees in both, so it can be made or left out whatever becomes of the others.
 
 import graph { UnionFind }
 import ../network { NodeId }
-import ./draft { Draft, Links }
+import ./draft { Draft, Layout }
 import ./sections { Worth, worth_of }
 
 // The nodes that its sources feed, before or after.
@@ -31,12 +31,12 @@ pub fn between(before: Draft, after: Draft) -> List<Part> {
 }
 
 // The base's layout, but with the other's in these parts.
-pub fn mixed(base: Draft, other: Draft, parts: [Part]) -> Links {
-  var links = base.links()
+pub fn mixed(base: Draft, other: Draft, parts: [Part]) -> Layout {
+  var layout = base.layout()
   nodes = parts.flat_map(part => part.nodes)
-  for link in nodes.filter_map(node => base.feeds[node].link) { links[link.edge] = false }
-  for link in nodes.filter_map(node => other.feeds[node].link) { links[link.edge] = true }
-  links
+  for link in nodes.filter_map(node => base.feeds[node].link) { layout[link.edge] = false }
+  for link in nodes.filter_map(node => other.feeds[node].link) { layout[link.edge] = true }
+  layout
 }
 
 pub fn Part.worth_in(self, draft: Draft) -> Worth {
@@ -51,7 +51,7 @@ pub fn Part.needs_crew(self, end: Draft) -> Bool {
 }
 
 // Whether it serves more, gives a sound supply back, lessens an overload or cuts off a fault.
-// `standing` is the layout that the crew finds, and `end` has no overload that could be reduced.
+// `standing` is what the crew finds, and `end` has no overload that could be reduced.
 pub fn Part.gains(self, standing: Draft, end: Draft) -> Bool {
   @worth_in(end) > @worth_in(standing) or @nodes.any(node => {
     (before, after) = (standing.feeds[node], end.feeds[node])

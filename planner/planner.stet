@@ -6,21 +6,21 @@
 
 import ../admission
 import ../network { Network, Operation }
+import ./choosing
 import ./crew
 import ./districts
-import ./draft { Links }
+import ./draft { Layout }
 import ./ordering
-import ./search
 import ./survey { Survey }
 
 // For a network with no manual switch.
 pub fn propose(network: Network) -> List<Operation> {
-  operations_for(network, districts.each_with(network, search.best_for))
+  operations_for(network, districts.each_with(network, choosing.remote_layout))
 }
 
 // The remote stage and the crew stage, for a network that has a safe pause.
 pub fn propose_stages(network: Network) -> (List<Operation>, List<Operation>) {
-  var pause = Links.filled(network.edges, false), end = copy pause
+  var pause = Layout.filled(network.edges, false), end = copy pause
   for district in districts.of(network) {
     stages = crew.stages_for(district.network)
     districts.fill_in(edit pause, district, stages.pause)
@@ -37,7 +37,7 @@ pub fn propose_without_pause(network: Network) -> List<Operation> {
   operations_for(network, districts.each_with(network, crew.layout_without_pause))
 }
 
-fn operations_for(network: Network, links: Links) -> List<Operation> {
+fn operations_for(network: Network, layout: Layout) -> List<Operation> {
   survey = Survey.of(network)
-  ordering.operations_for(survey.draft(network, links))
+  ordering.operations_for(survey.draft(network, layout))
 }

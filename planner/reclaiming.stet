@@ -2,7 +2,7 @@
 //
 // It cuts off all but the sound supplies, and then goes down the priorities. At each one, those who
 // were served get their old paths back, and then the rest get any route that has room. The first
-// such route only costs lower priorities their room, so the layout is worth more if there is one.
+// such route only costs lower priorities their room, so the draft is worth more if there is one.
 
 import ../network { NodeId }
 import ../trees { Link }

@@ -2,7 +2,7 @@
 // that, even in a draft that starts from the pause.
 
 import ../network { Network, Wiring }
-import ./draft { Draft, Links }
+import ./draft { Draft, Layout }
 import ./limits { Limits }
 import ./sections { Sections }
 
@@ -20,10 +20,10 @@ pub fn Survey.standing(self, start: Network) -> Draft {
 }
 
 // A layout that has been found already, and so has no overload that a switch could reduce.
-pub fn Survey.draft(self, start: Network, links: Links) -> Draft {
+pub fn Survey.draft(self, start: Network, layout: Layout) -> Draft {
   from self, start
 
-  var draft = Draft.of(start, @wiring, @sections, @limits, links)
+  var draft = Draft.of(start, @wiring, @sections, @limits, layout)
   draft.accept_overloads()
   draft
 }

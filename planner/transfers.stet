@@ -10,7 +10,7 @@ import ./limits { Limit }
 // turn. It bounds the search, and has no bearing on safety.
 const max_spills = 64
 
-// How much work one layout's attempts may take, at 1 for each transfer that's weighed up and 3 for
+// How much work one draft's attempts may take, at 1 for each transfer that's weighed up and 3 for
 // each node that's searched for ties. After that, the first attempt to fail under a source is the
 // last there. It doesn't limit one_move.stet or reclaiming.stet, on which the rules rely.
 const max_work = 30_000_000

@@ -1,42 +1,42 @@
-// Looks for a good layout for one district.
+// Chooses a layout for one district, by restoring several drafts and keeping the best.
 
 import ../network { Network }
 import ./branches
-import ./draft { Draft, Links }
+import ./draft { Draft, Layout }
 import ./restoring
 import ./survey { Survey }
 
-// For a district with no manual switch.
-pub fn best_for(district: Network) -> Links {
+// For a district with no manual switch, such as one that the remote stage sees.
+pub fn remote_layout(district: Network) -> Layout {
   survey = Survey.of(district)
-  best_layout(survey.standing(district))
+  best_draft(survey.standing(district)).layout()
 }
 
 // The layout that the district would get if every switch were remote.
-pub fn best_unmarked(survey: Survey, district: Network) -> Links {
+pub fn unmarked_layout(survey: Survey, district: Network) -> Layout {
   var unmarked = copy district
   for edit edge in unmarked.edges { edge.is_manual = false }
-  best_layout(survey.standing(unmarked))
+  best_draft(survey.standing(unmarked)).layout()
 }
 
 // Goes on from `start`, which is the district itself or its pause. Starting from the pause, or
 // avoiding manual switches, can lead the search astray, so it also goes on from a layout that's
 // known, and serves no less than that.
-pub fn best_for_crew(survey: Survey, start: Network, known: Links) -> Links {
+pub fn crew_layout(survey: Survey, start: Network, known: Layout) -> Layout {
   standing = survey.standing(start)
   var best = restoring.restored(survey.draft(start, known), :fewest_closes)
   var shed = without_overloads(standing)
   if restoring.restore_sound(edit shed) { best = better(by_sections(shed), best) }
-  or_by_branches(best, standing).links()
+  or_by_branches(best, standing).layout()
 }
 
 // A layout that serves more than this one, or else as much at no more cost.
-pub fn improved(survey: Survey, start: Network, links: Links) -> Links {
-  restoring.restored(survey.draft(start, links), :fewest_closes).links()
+pub fn improved_layout(survey: Survey, start: Network, layout: Layout) -> Layout {
+  restoring.restored(survey.draft(start, layout), :fewest_closes).layout()
 }
 
-fn best_layout(standing: Draft) -> Links {
-  or_by_branches(by_sections(without_overloads(standing)), standing).links()
+fn best_draft(standing: Draft) -> Draft {
+  or_by_branches(by_sections(without_overloads(standing)), standing)
 }
 
 fn without_overloads(take draft: Draft) -> Draft {
