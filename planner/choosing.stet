@@ -9,22 +9,22 @@ import ./survey { Survey }
 // For a district with no manual switch, such as one that the remote stage sees.
 pub fn remote_layout(district: Network) -> Layout {
   survey = Survey.of(district)
-  best_draft(survey.standing(district)).layout()
+  best_draft(Draft.standing(survey, district)).layout()
 }
 
 // The layout that the district would get if every switch were remote.
 pub fn unmarked_layout(survey: Survey, district: Network) -> Layout {
   var unmarked = copy district
   for edit edge in unmarked.edges { edge.is_manual = false }
-  best_draft(survey.standing(unmarked)).layout()
+  best_draft(Draft.standing(survey, unmarked)).layout()
 }
 
 // Goes on from `start`, which is the district itself or its pause. Starting from the pause, or
 // avoiding manual switches, can lead the search astray, so it also goes on from a layout that's
 // known, and serves no less than that.
 pub fn crew_layout(survey: Survey, start: Network, known: Layout) -> Layout {
-  standing = survey.standing(start)
-  var best = restoring.restored(survey.draft(start, known), :fewest_closes)
+  standing = Draft.standing(survey, start)
+  var best = restoring.restored(Draft.of(survey, start, known), :fewest_closes)
   var shed = without_overloads(standing)
   if restoring.restore_sound(edit shed) { best = better(by_sections(shed), best) }
   or_by_branches(best, standing).layout()
@@ -32,7 +32,7 @@ pub fn crew_layout(survey: Survey, start: Network, known: Layout) -> Layout {
 
 // A layout that serves more than this one, or else as much at no more cost.
 pub fn improved_layout(survey: Survey, start: Network, layout: Layout) -> Layout {
-  restoring.restored(survey.draft(start, layout), :fewest_closes).layout()
+  restoring.restored(Draft.of(survey, start, layout), :fewest_closes).layout()
 }
 
 fn best_draft(standing: Draft) -> Draft {

@@ -18,13 +18,13 @@ pub fn stages_for(district: Network) -> Stages {
   var pause = districts.each_with(view, choosing.remote_layout)
   if not has_manual_switch(district) { return Stages { pause, end: pause } }
   survey = Survey.of(district)
-  var paused = survey.draft(district, pause).as_network()
+  var paused = Draft.of(survey, district, pause).as_network()
   var end = choosing.crew_layout(survey, paused, known: choosing.unmarked_layout(survey, district))
   loop {
     end = without_idle_parts(survey, paused, end)
-    pause = with_remote_parts(view, survey.standing(paused), survey.draft(paused, end))
+    pause = with_remote_parts(view, Draft.standing(survey, paused), Draft.of(survey, paused, end))
       else return Stages { pause, end }
-    paused = survey.draft(district, pause).as_network()
+    paused = Draft.of(survey, district, pause).as_network()
     end = choosing.improved_layout(survey, paused, end)
   }
 }
@@ -72,9 +72,9 @@ fn has_safe_pause(district: Network) -> Bool {
 // Leaves each part that gains nothing as the crew finds it. That may leave room for someone, so the
 // search goes on from there. Each round serves more, or else as much at less cost, so it ends.
 fn without_idle_parts(survey: Survey, start: Network, take layout: Layout) -> Layout {
-  standing = survey.standing(start)
+  standing = Draft.standing(survey, start)
   loop {
-    end = survey.draft(start, layout)
+    end = Draft.of(survey, start, layout)
     idle = parts.between(standing, end).filter(part => not part.gains(standing, end))
     if idle.is_empty() { return layout }
     layout = choosing.improved_layout(survey, start, parts.mixed(end, standing, idle))

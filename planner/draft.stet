@@ -7,6 +7,7 @@ import ../network { Amount, EdgeId, Network, NodeId, Position, Wiring }
 import ../trees { Link }
 import ./limits { Limit, Limits }
 import ./sections { Exit, SectionId, Sections, Worth, worth_of }
+import ./survey { Survey }
 
 // `load` is what's fed at or through the node, and `origin` is that load's. `limit` is that of its
 // link, or of the source itself.
@@ -40,24 +41,28 @@ pub type Draft {
 // Whether each edge carries supply. That's all that it takes to make a draft again.
 pub type Layout = SideTable<EdgeId, Bool>
 
-// The network as it stands, less the faults and all that's fed through them.
-pub fn Draft.new(network: Network, wiring: Wiring, sections: Sections, limits: Limits) -> Draft {
-  layout = Layout.filled_by(network.edges, edge => edge.conducts())
-  Draft.of(network, wiring, sections, limits, layout)
+// The network as it stands, less the faults and all that's fed through them. `start` is the one
+// that was surveyed, or the same with some of its switches moved, and costs are counted from it.
+// It has the survey's limits, unless it's given others.
+pub fn Draft.standing(survey: Survey, start: Network, limits: read Limits? = none) -> Draft {
+  layout = Layout.filled_by(start.edges, edge => edge.conducts())
+  fed_along(survey, start, limits else survey.limits, layout)
 }
 
-// A draft of this layout, with its cost counted from this network.
-pub fn Draft.of(
-  network: Network,
-  wiring: Wiring,
-  sections: Sections,
-  limits: Limits,
-  layout: Layout,
-) -> Draft {
-  from network, wiring, sections, limits
+// A layout that has been found already, and so has no overload that a switch could reduce.
+pub fn Draft.of(survey: Survey, start: Network, layout: Layout) -> Draft {
+  from survey, start
+
+  var draft = fed_along(survey, start, survey.limits, layout)
+  draft.accept_overloads()
+  draft
+}
+
+fn fed_along(survey: Survey, network: Network, limits: Limits, layout: Layout) -> Draft {
+  from survey, network, limits
 
   feeds = SideTable<NodeId, Feed>.filled(network.nodes, Feed {})
-  var draft = Draft { network, wiring, sections, limits, feeds }
+  var draft = Draft { network, wiring: survey.wiring, sections: survey.sections, limits, feeds }
   for id: NodeId, node in network.nodes {
     if node.is_working_source() {
       draft.spread(id, Feed { is_live: true, limit: limits.sources[id] }, (edge, _) => layout[edge])

@@ -4,11 +4,12 @@
 // which lifts a piece of the network off its old feed, and closes the switch to its new one.
 
 import ../areas { anywhere }
-import ../network { EdgeId, NodeId, Operation }
+import ../network { EdgeId, Network, NodeId, Operation }
 import ../trees { Link }
-import ./draft { Draft }
+import ./draft { Draft, Layout }
 import ./limits { Limits }
 import ./sections { Worth, worth_of }
+import ./survey { Survey }
 
 // `nodes` are joined by edges that stay closed throughout, and end up being fed by `link`. `opens`
 // are the switches around them that have to open.
@@ -24,10 +25,10 @@ type Sequence {
   operations: List<Operation> = [],
 }
 
-pub fn operations_for(goal: Draft) -> List<Operation> {
-  (network, sections) = (goal.network, goal.sections)
+pub fn operations_for(survey: Survey, network: Network, layout: Layout) -> List<Operation> {
+  goal = Draft.of(survey, network, layout)
   capacities = Limits.of_capacities(network)
-  now = Draft.new(network, goal.wiring, sections, capacities)
+  now = Draft.standing(survey, network, limits: capacities)
   var sequence = Sequence { now, is_waiting: SideTable.filled(network.nodes, false) }
   var cuts = List<EdgeId>(), moves = List<Move>()
   for id: EdgeId, edge in network.edges {
@@ -43,7 +44,7 @@ pub fn operations_for(goal: Draft) -> List<Operation> {
 
   // A switch that's feeding a fault comes before one that sheds load, or guards a dead fault.
   for id: EdgeId, edge in network.edges {
-    if edge.position is :closed and not sections.is_usable[id] { sequence.stop_feeding(id) }
+    if edge.position is :closed and not survey.sections.is_usable[id] { sequence.stop_feeding(id) }
   }
 
   for id in cuts { sequence.open(id) }

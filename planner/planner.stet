@@ -9,7 +9,7 @@ import ../network { Network, Operation }
 import ./choosing
 import ./crew
 import ./districts
-import ./draft { Layout }
+import ./draft { Draft, Layout }
 import ./ordering
 import ./survey { Survey }
 
@@ -28,9 +28,9 @@ pub fn propose_stages(network: Network) -> (List<Operation>, List<Operation>) {
   }
 
   survey = Survey.of(network)
-  paused = survey.draft(network, pause).as_network()
+  paused = Draft.of(survey, network, pause).as_network()
   remote = operations_for(admission.remote_view(network), pause)
-  (remote, ordering.operations_for(survey.draft(paused, end)))
+  (remote, ordering.operations_for(survey, paused, end))
 }
 
 pub fn propose_without_pause(network: Network) -> List<Operation> {
@@ -38,6 +38,5 @@ pub fn propose_without_pause(network: Network) -> List<Operation> {
 }
 
 fn operations_for(network: Network, layout: Layout) -> List<Operation> {
-  survey = Survey.of(network)
-  ordering.operations_for(survey.draft(network, layout))
+  ordering.operations_for(Survey.of(network), network, layout)
 }

@@ -2,10 +2,9 @@
 
 import ../network { Network }
 import ../planner/draft { Draft }
-import ../planner/limits { Limits }
 import ../planner/needs
 import ../planner/routes { Router }
-import ../planner/sections { Sections }
+import ../planner/survey { Survey }
 import ./model
 import ./priorities { within_reach }
 import ./samples
@@ -13,15 +12,13 @@ import ./samples
 // `outage` is the network that was given, with more switches open or just as it is. Returns how
 // many routes there were.
 fn expect_every_route(given: Network, outage: Network) -> Int {
-  wiring = given.wiring() catch problem { panic("{problem}") }
-  limits = Limits.of(given, wiring)
-  sections = Sections.of(given, wiring, limits)
-  draft = Draft.new(outage, wiring, sections, limits)
+  survey = Survey.of(given)
+  draft = Draft.standing(survey, outage)
   reached = within_reach(given, outage, was_live: List.filled(given.nodes.size, false))
   var router = Router.new(draft), found = 0
   for id in needs.wanted(draft) {
     route = router.find(draft, id)
-    expect (route is not none) == reached.has(sections.all[id].nodes[0])
+    expect (route is not none) == reached.has(survey.sections.all[id].nodes[0])
     switches = route else continue
     var fed = copy draft
     expect not router.rules_out(id) and router.feed(edit fed, switches) and fed.serves(id)

@@ -4,8 +4,7 @@
 import random
 import ../network { EdgeId }
 import ../planner/draft { Draft }
-import ../planner/limits { Limits }
-import ../planner/sections { Sections }
+import ../planner/survey { Survey }
 import ../planner/transfers { Transfer }
 import ../trees { Link }
 import ./samples
@@ -27,10 +26,8 @@ test "a move is said to leave no overload just if it leaves none" {
   var cleared = 0
   for seed in 0..4000 {
     network = samples.with_reserve(samples.well_run_network(seed, size: 30), seed)
-    wiring = network.wiring()
-    limits = Limits.of(network, wiring)
-    sections = Sections.of(network, wiring, limits)
-    var draft = Draft.new(network, wiring, sections, limits), rng = random.stream(seed, 1)
+    survey = Survey.of(network)
+    var draft = Draft.standing(survey, network), rng = random.stream(seed, 1)
     for _ in 0..4 {
       options = all_transfers(draft)
       for option in options {
