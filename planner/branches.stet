@@ -3,17 +3,19 @@
 
 import ../areas { nowhere }
 import ../trees { Link }
+import ./costs
 import ./draft { Draft }
 import ./needs
 import ./restoring
 import ./sections { SectionId }
+import ./shedding
 import ./transfers
 
 // Returns a draft with no overload to go on from, or none if it couldn't move any branch.
 pub fn moved_whole(take draft: Draft) -> Draft? {
   were_cut_off = Set.of(needs.sound_but_dead(draft))
   has_relieved = relieve_overloads(edit draft)
-  draft.shed_overloads()
+  shedding.shed_overloads(edit draft)
 
   // A branch may have moved into a section that then had to be cut off for its own overload.
   if not needs.sound_but_dead(draft).all(id => were_cut_off.has(id)) { return none }
@@ -99,5 +101,5 @@ fn links_with_room(draft: Draft, island: Set<SectionId>) -> List<Link> {
     }
   }
 
-  links.sorted_by(link => draft.cost_of(link.edge))
+  links.sorted_by(link => costs.to_operate(draft.network, link.edge))
 }

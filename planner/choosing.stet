@@ -4,6 +4,7 @@ import ../network { Network }
 import ./branches
 import ./draft { Draft, Layout }
 import ./restoring
+import ./shedding
 import ./survey { Survey }
 
 // For a district with no manual switch, such as one that the remote stage sees.
@@ -40,7 +41,7 @@ fn best_draft(standing: Draft) -> Draft {
 }
 
 fn without_overloads(take draft: Draft) -> Draft {
-  draft.shed_overloads()
+  shedding.shed_overloads(edit draft)
   draft.settle()
   draft
 }

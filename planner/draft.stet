@@ -2,9 +2,12 @@
 // what each carries. It's always a set of trees that stay clear of the faults, but it may be
 // overloaded. A layout is what's kept of a draft once it's done.
 
+part journal
+
 import ../areas { Span, nowhere }
 import ../network { Amount, EdgeId, Network, NodeId, Position, Wiring }
 import ../trees { Link }
+import ./costs
 import ./limits { Limit, Limits }
 import ./sections { Exit, SectionId, Sections, Worth, worth_of }
 import ./survey { Survey }
@@ -136,18 +139,6 @@ pub fn Draft.position(self, id: EdgeId) -> Position {
 
 pub fn Draft.has_moved(self, id: EdgeId) -> Bool { @position(id) != @network.edges[id].position }
 
-// A manual operation costs more than all the remote ones together, so those count first.
-pub fn Draft.cost_of(self, switch: EdgeId) -> Size {
-  if @network.edges[switch].is_manual { @network.edges.size + 1 } else { 1 }
-}
-
-pub fn Draft.needs_crew_for(self, cost: Size) -> Bool { cost > @network.edges.size }
-
-// What a route pays to cross this edge.
-pub fn Draft.cost_to_close(self, id: EdgeId) -> Size {
-  if @network.edges[id].conducts() { 0 } else { @cost_of(id) }
-}
-
 // Whether the edge is an open switch that could feed either of its ends from the other.
 pub fn Draft.is_spare_tie(self, id: EdgeId) -> Bool {
   edge = @network.edges[id]
@@ -255,92 +246,11 @@ pub fn Draft.is_behind_switch(self, node: NodeId) -> Bool {
   @feeds[node].link is some(link) and @network.edges[link.edge].position is not :fixed
 }
 
-// Cuts off all that's fed through an overload, so that it can be restored by priority.
-pub fn Draft.shed_overloads(edit self) {
-  for top in @beyond_overloads() {
-    if @is_live(top) and @is_behind_switch(top) { @disconnect(top) }
-  }
-
-  // What's left is a section that overloads one of its own fixed edges.
-  for node in @overloaded.keys() {
-    if @is_live(node) and @section_top(node) is some(top) { @disconnect(top) }
-  }
-
-  @accept_overloads()
-}
-
 // No switch can help a source's own section. Its load becomes its limit, so that it can't grow.
 pub fn Draft.accept_overloads(edit self) {
   for node in @overloaded.keys() {
     @set(node, Feed { ..@feeds[node], limit: Limit.flat(@feeds[node].load) })
   }
-}
-
-// The nodes that are overloaded or fed through one that is, each after its parent.
-fn Draft.beyond_overloads(self) -> List<NodeId> {
-  var found = Set<NodeId>()
-  for source: NodeId, node in @network.nodes {
-    if not node.is_working_source() { continue }
-    for member in @branch(source) {
-      if @overloaded.has(member) or (@feeds[member].link is some(link) and found.has(link.parent)) {
-        found.add(member)
-      }
-    }
-  }
-
-  found.keys()
-}
-
-// The node by which the supply enters this one's section, unless that's a source.
-fn Draft.section_top(self, member: NodeId) -> NodeId? {
-  try @path(member).first_where(node => @is_behind_switch(node))
-}
-
-// Runs `attempt`, and undoes what it did unless it returns true.
-pub fn Draft.try_out(edit self, attempt: fn(edit Draft) -> Bool) -> Bool {
-  mark = @journal.size
-  if attempt(edit self) { return true }
-  for (node, feed) in reverse @journal.split_off(mark) { @write(node, feed) }
-  false
-}
-
-// Frees the journal. It can't be called inside `try_out`.
-pub fn Draft.settle(edit self) { @journal.clear() }
-
-fn Draft.set(edit self, node: NodeId, feed: Feed) {
-  @journal.push((node, @feeds[node]))
-  @write(node, feed)
-}
-
-fn Draft.write(edit self, node: NodeId, feed: Feed) {
-  before = @feeds[node]
-  is_rewired = before.is_live != feed.is_live or before.link != feed.link
-  was_overloaded = before.excess() > 0
-  if is_rewired { @cost -= @cost_at(node) }
-  @feeds[node] = feed
-  if is_rewired { @cost += @cost_at(node) }
-  @note_overload(node, was_overloaded)
-}
-
-// Like `set`, but in place, since this is done all along a path for each change of a draft.
-fn Draft.set_load(edit self, node: NodeId, load: Amount, origin: Span) {
-  @journal.push((node, @feeds[node]))
-  was_overloaded = @excess_at(node) > 0
-  @feeds[node].load = load
-  @feeds[node].origin = origin
-  @note_overload(node, was_overloaded)
-}
-
-inline fn Draft.note_overload(edit self, node: NodeId, was_overloaded: Bool) {
-  if @excess_at(node) > 0 {
-    @overloaded.add(node)
-  } else if was_overloaded {
-    _ = @overloaded.swap_remove(node)
-  }
-}
-
-fn Draft.cost_at(self, node: NodeId) -> Size {
-  @wiring[node].sum(edge => if @has_moved(edge) { @cost_of(edge) } else { 0 })
 }
 
 // Adds a branch's load to a node, and to all those between it and its source.

@@ -4,6 +4,7 @@
 
 import ../areas { Span, nowhere }
 import ../network { Amount, EdgeId }
+import ./costs
 import ./draft { Draft }
 import ./reach { Reach }
 import ./sections { Exit, SectionId }
@@ -30,7 +31,7 @@ pub fn serve(
       continue
     }
 
-    if draft.needs_crew_for(approach.cost)
+    if costs.needs_crew(draft.network, approach.cost)
         and frontier.cost_with(edit draft, approach) is some(cost) {
       cheaper = crowded.filter(other => other.cost < approach.cost)
       if frontier.feed_crowded(edit draft, cheaper, edit bottlenecks, below: cost) { return true }
@@ -85,7 +86,7 @@ fn Frontier.enter(edit self, draft: Draft, id: SectionId, so_far: Approach?) {
   for exit in section.exits {
     limit = draft.limits.edges[exit.edge].on(origin)
     if load > limit or @entered_by.has(draft.sections.of_node[exit.outside]) { continue }
-    cost = (so_far?.cost else 0) + draft.cost_to_close(exit.edge)
+    cost = (so_far?.cost else 0) + costs.to_cross(draft.network, exit.edge)
     @approaches.push(Approach { exit, load, origin, cost }, (a, b) => is_better(preference, a, b))
   }
 }

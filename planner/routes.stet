@@ -4,6 +4,7 @@
 import ../areas { Span, nowhere }
 import ../network { Amount, EdgeId, NodeId }
 import ../trees { Link }
+import ./costs
 import ./draft { Draft }
 import ./reach { Reach }
 import ./sections { SectionId }
@@ -143,7 +144,7 @@ fn Search.extended(self, draft: Draft, id: EdgeId, barred: Set<NodeId>) -> Way? 
     onward: (id, last),
     load: way.load + crossing.picks_up,
     origin: draft.limits.widened(way.origin.joined(crossing.origin)),
-    cost: way.cost + draft.cost_to_close(id),
+    cost: way.cost + costs.to_cross(draft.network, id),
   }
 }
 

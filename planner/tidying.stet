@@ -2,6 +2,7 @@
 
 import ../network { EdgeId, NodeId }
 import ../trees { Link }
+import ./costs
 import ./draft { Draft }
 import ./transfers
 
@@ -59,7 +60,7 @@ fn cut_off_idle_branches(edit draft: Draft) {
 // start, or it's remote and the draft may have closed a manual one.
 fn could_save(draft: Draft, switch: EdgeId) -> Bool {
   edge = draft.network.edges[switch]
-  edge.position is :closed or (not edge.is_manual and draft.needs_crew_for(draft.cost))
+  edge.position is :closed or (not edge.is_manual and costs.needs_crew(draft.network, draft.cost))
 }
 
 // Closes a spare tie and opens another switch, if there's room and that costs less.

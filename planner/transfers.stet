@@ -1,8 +1,9 @@
 // Clears a draft's overloads by moving whole branches to their neighbors.
 
 import ../areas { Span, nowhere }
-import ../network { Amount, EdgeId, NodeId, Position }
+import ../network { Amount, EdgeId, NodeId }
 import ../trees { Link }
+import ./costs
 import ./draft { Draft }
 import ./limits { Limit }
 
@@ -168,7 +169,8 @@ pub fn through(draft: Draft, tie: Link, most_spill: Int = Int.max_value()) -> Li
 
     if feed.load - room.most > most_spill { break }
     if feed.link is some(link) and draft.is_behind_switch(top) {
-      added_cost = cost_to(draft, tie.edge, :closed) + cost_to(draft, link.edge, :open)
+      added_cost = costs.to_move(draft.network, tie.edge, :closed)
+        + costs.to_move(draft.network, link.edge, :open)
       spill = Int(max(feed.load - room.most, 0))
       is_cleared = feed.load >= needed
         or (has_tight_part and spill == 0 and fits_without_first(draft, giving[at..]))
@@ -215,10 +217,4 @@ fn fits_without_first(draft: Draft, path: [NodeId]) -> Bool {
   }
 
   true
-}
-
-// Moving a switch adds an operation, unless that puts it back where it was at the start.
-fn cost_to(draft: Draft, switch: EdgeId, position: Position) -> Int {
-  cost = draft.cost_of(switch)
-  if draft.network.edges[switch].position == position { -cost } else { cost }
 }
