@@ -22,9 +22,9 @@ pub fn propose(network: Network) -> List<Operation> {
 pub fn propose_stages(network: Network) -> (List<Operation>, List<Operation>) {
   var pause = Layout.filled(network.edges, false), end = copy pause
   for district in districts.of(network) {
-    stages = crew.stages_for(district.network)
-    districts.fill_in(edit pause, district, stages.pause)
-    districts.fill_in(edit end, district, stages.end)
+    layouts = crew.layouts_for(district.network)
+    districts.fill_in(edit pause, district, layouts.pause)
+    districts.fill_in(edit end, district, layouts.end)
   }
 
   survey = Survey.of(network)
