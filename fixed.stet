@@ -16,7 +16,7 @@ pub fn Fixed.of(network: Network, wiring: Wiring) -> Fixed {
 
   var opened = copy network
   open_switches(edit opened, _ => true)
-  Fixed { flow: flow_after_opening(opened, wiring) }
+  Fixed { flow: Flow.of_well_formed(opened, wiring) }
 }
 
 pub spec fn Fixed.describes(self, network: Network) -> Bool {
@@ -71,11 +71,4 @@ pub fn open_switches(edit network: Network, should_open: pure fn(Edge) -> Bool) 
   for edit edge in network.edges {
     if edge.position is :closed and should_open(edge) { edge.position = :open }
   }
-}
-
-pub fn flow_after_opening(network: Network, wiring: Wiring) -> Flow {
-  proved require network.is_wired_by(wiring)
-  claim result.describes(network) and result.trees.span(network)
-
-  Flow.of(network, wiring) catch _ { panic("opening switches can't join anything") }
 }

@@ -41,11 +41,64 @@ pub fn Flow.of(network: Network, wiring: Wiring) -> Flow fails Problem {
   flow
 }
 
+// The same for a network that's known to have no loop or joined sources. Opening switches in such a
+// network leaves it so.
+pub fn Flow.of_well_formed(network: Network, wiring: Wiring) -> Flow {
+  proved require network.is_wired_by(wiring)
+  claim result.describes(network) and result.trees.span(network)
+
+  Flow.of(network, wiring) catch _ { panic("the network has no loop or joined sources") }
+}
+
 pub fn Flow.load_on(self, part: Part) -> Amount {
   match part {
     :node(node) => @node_loads[node]
     :edge(edge) => @edge_loads[edge]
   }
+}
+
+pub fn Flow.fed_faults(self, network: Network) -> List<Part> {
+  proved require @describes(network)
+  claim every part: Part { result.has(part) == rules.is_fed_fault(network, part) }
+
+  var faults = List<Part>()
+  for id: NodeId, node in network.nodes {
+    if node.is_faulted and @is_live[id] { faults.push(:node(id)) }
+  }
+
+  for id: EdgeId, edge in network.edges {
+    if edge.is_faulted and edge.conducts() and @is_live[edge.from] { faults.push(:edge(id)) }
+  }
+
+  faults
+}
+
+pub fn Flow.overloads(self, network: Network) -> List<Part> {
+  proved require @describes(network)
+  claim every part: Part { result.has(part) == rules.is_overloaded(network, part) }
+
+  var parts = List<Part>()
+  for id: NodeId, node in network.nodes {
+    if node.role is :source(capacity) and @node_loads[id] > capacity { parts.push(:node(id)) }
+  }
+
+  for id: EdgeId, edge in network.edges {
+    if @edge_loads[id] > edge.capacity { parts.push(:edge(id)) }
+  }
+
+  parts
+}
+
+pub fn Flow.unserved(self, network: Network) -> List<NodeId> {
+  proved require @describes(network)
+  claim every node: NodeId { result.has(node) == rules.is_unserved(network, node) }
+
+  var consumers = List<NodeId>()
+  for id: NodeId, node in network.nodes {
+    if node.role is :consumer(_, _) and not @is_live[id] { consumers.push(id) }
+  }
+
+  consumers
 }
 
 // Whether each figure is the one that the rules define.

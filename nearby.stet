@@ -5,7 +5,6 @@ part proofs/nearby
 import ./excerpt { Excerpt, most_ids }
 import ./flow { Flow }
 import ./network { EdgeId, Network, NodeId, Operation, Part, Wiring }
-import ./replay { fed_faults, overloads }
 import ./rules { Path }
 
 // Whether the tree around this switch has no loop, joined sources, fed fault or overload. It's
@@ -24,8 +23,8 @@ pub fn is_in_good_tree(network: Network, wiring: Wiring, switch: EdgeId) -> Bool
   tree = tree_around(network, wiring, start, most: network.nodes.size / 8) else return false
   tree_wiring = tree.network.wiring() catch _ { panic("a part of a network is well formed") }
   flow = Flow.of(tree.network, tree_wiring) catch _ { return false }
-  if not fed_faults(tree.network, flow).is_empty() { return false }
-  if not overloads(tree.network, flow).is_empty() { return false }
+  if not flow.fed_faults(tree.network).is_empty() { return false }
+  if not flow.overloads(tree.network).is_empty() { return false }
   prove every before: Network {
     if rules.is_step(before, :close(switch), network) and rules.is_in_order(before) {
       rules.is_safe_step(before, :close(switch), network)

@@ -1,7 +1,8 @@
 // Checks what `plan` promises of its final layout, beyond the safety of the steps that lead there.
 // `check` doesn't ask these of a caller's own list.
 
-import ./fixed { Fixed, flow_after_opening, open_switches }
+import ./fixed { Fixed, open_switches }
+import ./flow { Flow }
 import ./network { Network, NodeId, Part, Wiring }
 import ./replay { Plan }
 import ./rules
@@ -48,7 +49,7 @@ pub fn remotely_reducible_overload(pause: Plan) -> Part? {
   var opened = copy pause.network
   open_switches(edit opened, edge => not edge.is_manual)
   prove opened == rules.with_opened(pause.network, edge => not edge.is_manual)
-  least = flow_after_opening(opened, wiring)
+  least = Flow.of_well_formed(opened, wiring)
   proof rules.remote_open_carries_the_least(pause.network)
   try pause.overloaded.first_where(part => least.load_on(part) < pause.load_on(part))
 }

@@ -2,7 +2,6 @@
 // the tree around each switch that closes is worked out afresh, so nothing the planner believed is
 // trusted. Opening a switch is proved to be safe, and needs no such check.
 
-import ./fixed { flow_after_opening }
 import ./flow { Flow }
 import ./nearby
 import ./network { Amount, EdgeId, Network, NodeId, Operation, Part, Wiring }
@@ -93,18 +92,16 @@ pub fn Plan.of(start: Network, operations: [Operation]) -> Plan fails Refusal {
     if operation is :close(_) { has_closed = true }
   }
 
-  flow = known else flow_after_opening(network, wiring)
-  if fed_faults(network, flow).first() is some(fault) {
-    fail Refusal.of(network, :fed_fault(fault))
-  }
+  flow = known else Flow.of_well_formed(network, wiring)
+  if flow.fed_faults(network).first() is some(fault) { fail Refusal.of(network, :fed_fault(fault)) }
 
   needs_crew = operations.any(operation => start.edges[operation.edge()].needs_crew())
   Plan {
     operations: copy operations,
     edge_loads: flow.edge_loads,
     node_loads: flow.node_loads,
-    unserved: unserved(network, flow),
-    overloaded: overloads(network, flow),
+    unserved: flow.unserved(network),
+    overloaded: flow.overloads(network),
     network,
     stages: if needs_crew { :crew_only } else { :remote_only },
   }
@@ -139,13 +136,13 @@ fn take_step(
   // The flow from before the step may have to be worked out first.
   network.edges[switch].position = :open
   prove network == old network
-  before = known else flow_after_opening(network, wiring)
+  before = known else Flow.of_well_formed(network, wiring)
   network.edges[switch].position = :closed
   after = Flow.of(network, wiring)
 
   // Opening may take several steps to clear the faults. Nothing may close until it has, since that
   // could send more load through a fault that's already fed.
-  if fed_faults(network, after).first() is some(fault) { fail :fed_fault(fault) }
+  if after.fed_faults(network).first() is some(fault) { fail :fed_fault(fault) }
   refuse_added_overloads(network, before, after)
   after
 }
@@ -166,7 +163,7 @@ fn refuse_added_overloads(network: Network, before: Flow, after: Flow) fails Pro
       and rules.load_on(network, part) > before.load_on(part)
   }
 
-  for part in overloads(network, after) {
+  for part in after.overloads(network) {
     if after.load_on(part) > before.load_on(part) { fail :overload(part) }
   }
 }
@@ -182,48 +179,4 @@ fn operate(edit network: Network, operation: Operation) fails Problem {
     (:close(_), :open) => :closed
     else => fail :cannot_operate(id)
   }
-}
-
-pub fn fed_faults(network: Network, flow: Flow) -> List<Part> {
-  proved require flow.describes(network)
-  claim every part: Part { result.has(part) == rules.is_fed_fault(network, part) }
-
-  var faults = List<Part>()
-  for id: NodeId, node in network.nodes {
-    if node.is_faulted and flow.is_live[id] { faults.push(:node(id)) }
-  }
-
-  for id: EdgeId, edge in network.edges {
-    if edge.is_faulted and edge.conducts() and flow.is_live[edge.from] { faults.push(:edge(id)) }
-  }
-
-  faults
-}
-
-pub fn overloads(network: Network, flow: Flow) -> List<Part> {
-  proved require flow.describes(network)
-  claim every part: Part { result.has(part) == rules.is_overloaded(network, part) }
-
-  var parts = List<Part>()
-  for id: NodeId, node in network.nodes {
-    if node.role is :source(capacity) and flow.node_loads[id] > capacity { parts.push(:node(id)) }
-  }
-
-  for id: EdgeId, edge in network.edges {
-    if flow.edge_loads[id] > edge.capacity { parts.push(:edge(id)) }
-  }
-
-  parts
-}
-
-fn unserved(network: Network, flow: Flow) -> List<NodeId> {
-  proved require flow.describes(network)
-  claim every node: NodeId { result.has(node) == rules.is_unserved(network, node) }
-
-  var consumers = List<NodeId>()
-  for id: NodeId, node in network.nodes {
-    if node.role is :consumer(_, _) and not flow.is_live[id] { consumers.push(id) }
-  }
-
-  consumers
 }

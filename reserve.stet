@@ -1,7 +1,6 @@
 // Checks that a plan hasn't used the reserve to take on new load, without the planner's help.
 
 import ./areas { Areas, Span, anywhere }
-import ./fixed { flow_after_opening }
 import ./flow { Flow }
 import ./network { Amount, EdgeId, Network, NodeId, Part, Wiring }
 import ./replay { Plan }
@@ -16,8 +15,9 @@ pub fn intruder(start: Network, wiring: Wiring, plan: Plan) -> NodeId? {
   end = plan.network
   full = Set.of(parts_into_reserve(plan))
   if full.is_empty() { return none }
-  after = flow_after_opening(end, end.wiring() catch _ { panic("a plan's network is well formed") })
-  areas = Areas.of(start, wiring, flow_after_opening(start, wiring))
+  end_wiring = end.wiring() catch _ { panic("a plan's network is well formed") }
+  after = Flow.of_well_formed(end, end_wiring)
+  areas = Areas.of(start, wiring, Flow.of_well_formed(start, wiring))
   allowed = allowed_numbers(start, areas, end, after, full)
   for id: NodeId, node in end.nodes {
     if node.load() > 0 and after.is_live[id] and not allowed[id].has(areas.numbers[id]) {

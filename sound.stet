@@ -2,10 +2,9 @@
 
 part proofs/feeders
 
-import ./fixed { Fixed, flow_after_opening, open_switches }
+import ./fixed { Fixed, open_switches }
 import ./flow { Flow }
 import ./network { EdgeId, Network, NodeId, Part, Wiring }
-import ./replay { overloads }
 import ./rules { Path }
 import ./trees { fed_as_its_parent_is, reach_goes_on, reached_all_along }
 
@@ -20,7 +19,7 @@ pub fn supply(network: Network, wiring: Wiring) -> SideTable<NodeId, Bool> {
   isolate_faults(edit rest, wiring, fixed)
   shed_overloads(edit rest, wiring)
   cut_off_overloads(edit rest, wiring, fixed)
-  flow_after_opening(rest, wiring).is_live
+  Flow.of_well_formed(rest, wiring).is_live
 }
 
 fn isolate_faults(edit network: Network, wiring: Wiring, fixed: Fixed) {
@@ -42,7 +41,7 @@ fn shed_overloads(edit network: Network, wiring: Wiring) {
   claim rules.with_switches_open(network) == rules.with_switches_open(old network)
   claim network.is_wired_by(wiring)
 
-  is_beyond = beyond_overloads(network, flow_after_opening(network, wiring))
+  is_beyond = beyond_overloads(network, Flow.of_well_formed(network, wiring))
   open_switches(edit network, edge => is_beyond[edge.from] or is_beyond[edge.to])
 }
 
@@ -51,7 +50,7 @@ fn cut_off_overloads(edit network: Network, wiring: Wiring, fixed: Fixed) {
   claim network == rules.with_overloads_cut_off(old network)
   claim network.is_wired_by(wiring)
 
-  is_lost = going_with_overloads(network, flow_after_opening(network, wiring), fixed)
+  is_lost = going_with_overloads(network, Flow.of_well_formed(network, wiring), fixed)
   open_switches(edit network, edge => is_lost[edge.from] or is_lost[edge.to])
 }
 
@@ -62,7 +61,7 @@ fn beyond_overloads(network: Network, flow: Flow) -> SideTable<NodeId, Bool> {
     is_beyond == rules.is_beyond_overload(network, node)
   }
 
-  overloaded = Set.of(overloads(network, flow))
+  overloaded = Set.of(flow.overloads(network))
   var is_beyond = SideTable<NodeId, Bool>.filled(network.nodes, false)
   for rank, node in flow.trees.order {
     invariant is_beyond.items.size == network.nodes.size

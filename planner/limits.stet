@@ -6,7 +6,7 @@
 // just if the part fed all of that load at the start.
 
 import ../areas { Areas, Span, anywhere, nowhere, outside }
-import ../fixed { flow_after_opening }
+import ../flow { Flow }
 import ../network { Amount, EdgeId, Network, NodeId, Wiring }
 
 // A part may carry `own` if all of its load is from its area, and otherwise only `mixed`.
@@ -48,7 +48,7 @@ pub fn Limits.of(network: Network, wiring: Wiring) -> Limits {
 
   var limits = flat(network, capacity => network.less_reserve(capacity))
   if network.reserve == 0 { return limits }
-  start = flow_after_opening(network, wiring)
+  start = Flow.of_well_formed(network, wiring)
   areas = Areas.of(network, wiring, start)
   for node in start.trees.order {
     (load, area) = (start.node_loads[node], areas.nodes[node])
