@@ -1,13 +1,10 @@
-// Takes operations one at a time, and refuses any that isn't safe. Every Plan is made here, and
-// the tree around each switch that closes is worked out afresh, so nothing the planner believed is
-// trusted. Opening a switch is proved to be safe, and needs no such check.
+// Every Plan is made here, by taking its operations on a switchboard and reading off the result.
 
-import ./flow { Flow }
-import ./nearby
-import ./network { Amount, EdgeId, Network, NodeId, Operation, Part, Wiring }
-import ./problem { Problem, Refusal }
+import ./network { Amount, EdgeId, Network, NodeId, Operation, Part }
+import ./problem { Refusal }
 import ./reasons
 import ./rules
+import ./switchboard { Switchboard }
 
 // A safe list of operations, and the state that it leads to.
 pub type Plan {
@@ -73,26 +70,15 @@ pub fn Plan.of(start: Network, operations: [Operation]) -> Plan fails Refusal {
     reasons.stops_run(start, operations, refusal.problem, refusal.step)
   }
 
-  var network = copy start
-  wiring = network.wiring() catch problem { fail Refusal.of(network, problem) }
-  var known: Flow? = Flow.of(network, wiring) catch problem { fail Refusal.of(network, problem) }
-  var has_closed = false
+  var board = Switchboard.of(start) catch problem { fail Refusal.of(start, problem) }
   for step, operation in operations {
     // The steps so far were safe.
-    invariant rules.is_safe_run(start, operations[..step], network)
-    invariant rules.has_no_loop(network) and rules.keeps_sources_apart(network)
+    invariant board.is_valid() and rules.is_safe_run(start, operations[..step], board.network)
 
-    // Any flow that's known is that of the network they led to.
-    invariant if known is some(flow) { flow.describes(network) }
-
-    known = take_step(edit network, wiring, known, has_closed, operation) catch problem {
-      fail Refusal.of(network, problem, step)
-    }
-
-    if operation is :close(_) { has_closed = true }
+    board.take_step(operation) catch problem { fail Refusal.of(board.network, problem, step) }
   }
 
-  flow = known else Flow.of_well_formed(network, wiring)
+  (network, flow) = board.finish()
   if flow.fed_faults(network).first() is some(fault) { fail Refusal.of(network, :fed_fault(fault)) }
 
   needs_crew = operations.any(operation => start.edges[operation.edge()].needs_crew())
@@ -104,79 +90,5 @@ pub fn Plan.of(start: Network, operations: [Operation]) -> Plan fails Refusal {
     overloaded: flow.overloads(network),
     network,
     stages: if needs_crew { :crew_only } else { :remote_only },
-  }
-}
-
-// Operates one switch, and returns the new flow if it had to be worked out. Once one switch has
-// closed, no fault is fed anywhere, so a look at the tree around each later one may be enough.
-fn take_step(
-  edit network: Network,
-  wiring: Wiring,
-  take known: Flow?,
-  has_closed: Bool,
-  operation: Operation,
-) -> Flow? fails Problem {
-  proved require network.is_wired_by(wiring)
-  proved require rules.has_no_loop(network), rules.keeps_sources_apart(network)
-  proved require if known is some(flow) { flow.describes(network) }
-  proved require if has_closed { rules.is_in_order(network) }
-  claim if succeeds { network.is_wired_by(wiring) }
-  claim if succeeds and result is some(flow) { flow.describes(network) }
-  claim if succeeds { rules.is_safe_step(old network, operation, network) }
-  claim if fails problem { reasons.stops_step(old network, operation, problem) }
-
-  operate(edit network, operation)
-  :close(switch) = operation else {
-    proof rules.opening_is_safe(old network, operation, network)
-    return none
-  }
-
-  if has_closed and nearby.is_in_good_tree(network, wiring, switch) { return none }
-
-  // The flow from before the step may have to be worked out first.
-  network.edges[switch].position = :open
-  prove network == old network
-  before = known else Flow.of_well_formed(network, wiring)
-  network.edges[switch].position = :closed
-  after = Flow.of(network, wiring)
-
-  // Opening may take several steps to clear the faults. Nothing may close until it has, since that
-  // could send more load through a fault that's already fed.
-  if after.fed_faults(network).first() is some(fault) { fail :fed_fault(fault) }
-  refuse_added_overloads(network, before, after)
-  after
-}
-
-fn refuse_added_overloads(network: Network, before: Flow, after: Flow) fails Problem {
-  proved require after.describes(network)
-  proved require before.node_loads.items.size == network.nodes.size,
-    before.edge_loads.items.size == network.edges.size
-  claim if succeeds {
-    every part: Part {
-      if rules.is_overloaded(network, part) { rules.load_on(network, part) <= before.load_on(part) }
-    }
-  }
-
-  claim if fails problem {
-    problem is :overload(part)
-      and rules.is_overloaded(network, part)
-      and rules.load_on(network, part) > before.load_on(part)
-  }
-
-  for part in after.overloads(network) {
-    if after.load_on(part) > before.load_on(part) { fail :overload(part) }
-  }
-}
-
-fn operate(edit network: Network, operation: Operation) fails Problem {
-  claim if succeeds { rules.is_step(old network, operation, network) }
-  claim if fails problem { reasons.stops_step(old network, operation, problem) }
-
-  id = operation.edge()
-  edit edge = network.edges.get(Int(id)) else fail :unknown_edge(id)
-  edge.position = match (operation, edge.position) {
-    (:open(_), :closed) => :open
-    (:close(_), :open) => :closed
-    else => fail :cannot_operate(id)
   }
 }

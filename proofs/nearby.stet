@@ -83,6 +83,21 @@ spec fn closes_in(before: Network, switch: EdgeId, after: Network, tree: Excerpt
     and tree.edges.has(switch)
 }
 
+// Closing the switch in an excerpt of the network before gives an excerpt of the network after.
+proof fn twin_closes_too(
+  before: Network,
+  switch: EdgeId,
+  after: Network,
+  open_tree: Excerpt,
+  tree: Excerpt,
+) {
+  require rules.is_step(before, :close(switch), after), is_whole_tree(before, open_tree)
+  require open_tree.edges.first() == some(switch), not open_tree.edges[1..].has(switch)
+  require tree.nodes == open_tree.nodes, tree.edges == open_tree.edges
+  require rules.is_step(open_tree.network, :close(EdgeId(0)), tree.network)
+  claim closes_in(before, switch, after, tree)
+}
+
 proof fn path_was_there(
   before: Network,
   switch: EdgeId,
