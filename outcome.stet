@@ -1,15 +1,49 @@
-// Checks what `plan` promises of its final layout, beyond the safety of the steps that lead there.
-// `check` doesn't ask these of a caller's own list.
+// Checks what `plan` promises of its pause and of its end, beyond the safety of the steps that lead
+// there. `check` doesn't ask these of a caller's own list.
 
-import ./fixed { Fixed, open_switches }
+import ./fixed { open_switches }
 import ./flow { Flow }
 import ./network { Network, NodeId, Part, Wiring }
 import ./replay { Plan }
+import ./reserve
 import ./rules
 import ./sound
 
+// The switches that could have been moved so far.
+pub type Switches = remote | all
+
+pub spec fn is_relieved_by(switches: Switches, network: Network) -> Bool {
+  match switches {
+    :remote => rules.is_relieved_remotely(network)
+    :all => rules.is_relieved(network)
+  }
+}
+
+// Panics unless the plan keeps each promise. For a pause, `start` is the network as the remote
+// stage sees it.
+pub fn enforce(start: Network, wiring: Wiring, plan: Plan, switches: Switches) {
+  proved require start.is_wired_by(wiring)
+  claim rules.keeps_sound_supply(start, plan.network)
+  claim rules.spares_healthy_feeders(start, plan.network)
+  claim is_relieved_by(switches, plan.network)
+  claim rules.keeps_reserve(start, plan.network)
+
+  bug = if switches is :remote { "the remote stage has a bug" } else { "the planner has a bug" }
+  if lost_consumer(start, wiring, plan) is some(consumer) {
+    panic("{bug}: it cut off {start.nodes[consumer].name}, whose supply was sound")
+  }
+
+  if reducible_overload(plan, switches) is some(part) {
+    panic("{bug}: it could have relieved {start.name_of(part)}")
+  }
+
+  if reserve.intruder(start, wiring, plan) is some(consumer) {
+    panic("{bug}: it used a reserve for {start.nodes[consumer].name}")
+  }
+}
+
 // A consumer whose supply was sound at the start, if the plan leaves one without it.
-pub fn lost_consumer(start: Network, wiring: Wiring, plan: Plan) -> NodeId? {
+fn lost_consumer(start: Network, wiring: Wiring, plan: Plan) -> NodeId? {
   proved require start.is_wired_by(wiring)
   claim (result is none) == rules.keeps_sound_supply(start, plan.network)
   claim if result is none { rules.spares_healthy_feeders(start, plan.network) }
@@ -20,38 +54,25 @@ pub fn lost_consumer(start: Network, wiring: Wiring, plan: Plan) -> NodeId? {
   try plan.unserved.first_where(consumer => is_sound[consumer])
 }
 
-// An overload that would be smaller with more switches open, if the plan leaves one.
-pub fn reducible_overload(plan: Plan) -> Part? {
-  claim (result is none) == rules.is_relieved(plan.network)
+// An overload that would be smaller with more of these switches open, if the plan leaves one.
+fn reducible_overload(plan: Plan, switches: Switches) -> Part? {
+  claim (result is none) == is_relieved_by(switches, plan.network)
 
   if plan.overloaded.is_empty() { return none }
   wiring = plan.network.wiring() catch _ { panic("a plan's network is well formed") }
-  least = Fixed.of(plan.network, wiring).flow
-  proof rules.all_open_carries_the_least(plan.network)
-  for at, part in plan.overloaded {
-    invariant every earlier in plan.overloaded[..at] {
-      rules.load_on(plan.network, earlier)
-        <= rules.load_on(rules.with_switches_open(plan.network), earlier)
+  var opened = copy plan.network
+  open_switches(edit opened, edge => switches is :all or not edge.is_manual)
+  prove opened
+    == if switches is :all {
+      rules.with_switches_open(plan.network)
+    } else {
+      rules.with_opened(plan.network, edge => not edge.is_manual)
     }
 
-    if least.load_on(part) < plan.load_on(part) { return part }
-  }
-
-  none
-}
-
-// The same, with only remote switches to open.
-pub fn remotely_reducible_overload(pause: Plan) -> Part? {
-  claim if result is none { rules.is_relieved_remotely(pause.network) }
-
-  if pause.overloaded.is_empty() { return none }
-  wiring = pause.network.wiring() catch _ { panic("a plan's network is well formed") }
-  var opened = copy pause.network
-  open_switches(edit opened, edge => not edge.is_manual)
-  prove opened == rules.with_opened(pause.network, edge => not edge.is_manual)
   least = Flow.of_well_formed(opened, wiring)
-  proof rules.remote_open_carries_the_least(pause.network)
-  try pause.overloaded.first_where(part => least.load_on(part) < pause.load_on(part))
+  proof rules.all_open_carries_the_least(plan.network)
+  proof rules.remote_open_carries_the_least(plan.network)
+  try plan.overloaded.first_where(part => least.load_on(part) < plan.load_on(part))
 }
 
 // Whether the end serves someone whom the pause doesn't, or lessens an overload.

@@ -4,9 +4,9 @@ import ./tests/samples { drawn, edge, node }
 test "an overload is noticed if opening a switch would reduce it, even without clearing it" {
   network = drawn(["north=4 == a:5 -- b:1", "south=9 --1 c:2"])
   (lane, breaker) = (edge(network, "a-b"), edge(network, "south-c"))
-  expect reducible_overload(check(network, [:open(breaker)])) == :node(node(network, "north"))
-  expect reducible_overload(check(network, [:open(lane)])) == :edge(breaker)
-  expect reducible_overload(check(network, [:open(lane), :open(breaker)])) is none
+  expect reducible_overload(check(network, [:open(breaker)]), :all) == :node(node(network, "north"))
+  expect reducible_overload(check(network, [:open(lane)]), :all) == :edge(breaker)
+  expect reducible_overload(check(network, [:open(lane), :open(breaker)]), :all) is none
 }
 
 test "cutting off a sound supply is noticed, and cutting off a faulted or overloaded one isn't" {
@@ -21,6 +21,6 @@ test "cutting off a sound supply is noticed, and cutting off a faulted or overlo
 
 test "at a pause, an overload is noticed only if opening a remote switch would reduce it" {
   network = drawn(["north=4 --m a:5 -- b:1"])
-  expect remotely_reducible_overload(check(network, [])) == :node(node(network, "north"))
-  expect remotely_reducible_overload(check(network, [:open(edge(network, "a-b"))])) is none
+  expect reducible_overload(check(network, []), :remote) == :node(node(network, "north"))
+  expect reducible_overload(check(network, [:open(edge(network, "a-b"))]), :remote) is none
 }

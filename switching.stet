@@ -8,11 +8,9 @@ pub module
 
 import ./admission
 import ./network as parts
-import ./outcome
 import ./problem
 import ./reasons
 import ./replay
-import ./reserve
 import ./rules
 import ./stages
 
@@ -71,20 +69,6 @@ pub fn plan(network: Network) -> Plan fails Refusal {
 
   wiring = admission.admit(network) catch reason { fail Refusal.of(network, reason) }
   checked = stages.plan(network, wiring)
-  if outcome.lost_consumer(network, wiring, checked) is some(consumer) {
-    panic(
-      "the planner has a bug: it cut off {network.nodes[consumer].name}, whose supply was sound"
-    )
-  }
-
-  if outcome.reducible_overload(checked) is some(part) {
-    panic("the planner has a bug: it could have relieved {network.name_of(part)}")
-  }
-
-  if reserve.intruder(network, wiring, checked) is some(consumer) {
-    panic("the planner has a bug: it used a reserve for {network.nodes[consumer].name}")
-  }
-
   proof rules.more_load_is_new_load(network, checked.operations, checked.network)
   spec paused = checked.pause() else checked
   proof rules.more_load_is_new_load(network, paused.operations, paused.network)

@@ -45,6 +45,7 @@ pub proof fn all_open_carries_the_least(network: Network) {
 
 pub proof fn remote_open_carries_the_least(network: Network) {
   spec opened = with_opened(network, edge => not edge.is_manual)
+  claim only_opens_remotely(network, opened)
   claim every other: Network {
     every part: Part {
       if only_opens_remotely(network, other) { load_on(opened, part) <= load_on(other, part) }

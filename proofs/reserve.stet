@@ -25,3 +25,15 @@ pub proof fn more_load_is_new_load(start: Network, operations: [Operation], end:
 
   safe_run_moves_only_switches(start, operations, end)
 }
+
+// The remote stage sees the same paths, and so the same load as new.
+pub proof fn marks_make_no_load_new(start: Network, end: Network) {
+  require keeps_reserve(without_crew(start), end)
+  claim keeps_reserve(start, end)
+
+  prove every path: Path {
+    every node in 0..end.nodes.size {
+      if supplies(without_crew(start), path, node) { supplies(start, path, node) }
+    }
+  }
+}
