@@ -17,7 +17,7 @@ test "the check agrees with the plain model, on plans that were made for no rese
   set_time_limit(120s)
   var caught = 0
   for seed in 0..3000 {
-    plain = samples.with_more_ties(samples.radial_network(seed, max_nodes: 16), seed)
+    plain = samples.meshed_network(seed, max_nodes: 16)
     operations = plan(plain).operations catch _ { continue }
     network = samples.with_reserve(plain, seed)
     result = check(network, operations)

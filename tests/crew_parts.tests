@@ -41,13 +41,11 @@ fn after_part(start: Network, end: Network, part: Part) -> Network {
   after
 }
 
-fn served(network: Network) -> List<Int> { model.worth(network, model.live_nodes(network)) }
-
 // It can only cut off a fault if there was no pause.
 fn gains(given: Network, start: Network, after: Network) -> Bool {
   (was_live, is_live) = (model.live_nodes(start), model.live_nodes(after))
   (before, now) = (model.excesses(start), model.excesses(after))
-  served(after) > served(start)
+  model.served(after) > model.served(start)
     or model.soundly_supplied(given).any(at => is_live[at] and not was_live[at])
     or List.filled_by(now.size, at => now[at] < before[at]).has(true)
     or model.fed_faults(after) != model.fed_faults(start)
@@ -68,8 +66,8 @@ pub fn expect_each_part_needs_a_crew(given: Network, pause: Network, end: Networ
     if part.switches.any(at => given.edges[at].is_manual) { continue }
     after = after_part(pause, end, part)
     is_live = model.live_nodes(after)
-    expect served(after) < served(pause)
-      or model.soundly_supplied(model.without_crew(given)).any(at => not is_live[at])
+    expect model.served(after) < model.served(pause)
+      or model.soundly_supplied(model.with_manual_switches_fixed(given)).any(at => not is_live[at])
   }
 }
 
@@ -87,7 +85,7 @@ fn with_job_nearby(take network: Network, seed: Int) -> Network {
 }
 
 fn beside_a_job(seed: Int) -> Network {
-  plain = samples.with_more_ties(samples.radial_network(seed, max_nodes: 20), seed)
+  plain = samples.meshed_network(seed, max_nodes: 20)
   marked = samples.with_marks(plain, seed)
   with_job_nearby(if seed % 3 == 0 { samples.with_reserve(marked, seed) } else { marked }, seed)
 }
@@ -119,7 +117,9 @@ test "nobody waits for a part that moves only remote switches" {
     result = plan(network)
     pause = result.pause() else continue
     expect_each_part_needs_a_crew(network, pause.network, result.network)
-    if pause.unserved != plan(model.without_crew(network)).unserved { taken_over += 1 }
+    if pause.unserved != plan(model.with_manual_switches_fixed(network)).unserved {
+      taken_over += 1
+    }
   }
 
   expect taken_over >= 6

@@ -60,14 +60,11 @@ fn joined(districts: [Network], seed: Int) -> (Network, List<Int>) {
   (whole, homes)
 }
 
-fn served(result: Plan, is_counted: fn(Int) -> Bool) -> List<Int> {
-  model.worth(
-    result.network,
-    List.filled_by(
-      result.network.nodes.size,
-      at => is_counted(at) and not result.unserved.has(NodeId(at)),
-    ),
-  )
+// What's served of the district with this number.
+fn worth_in(result: Plan, homes: [Int], home: Int) -> List<Int> {
+  is_served =
+    List.filled_by(homes.size, at => homes[at] == home and not result.unserved.has(NodeId(at)))
+  model.worth(result.network, is_served)
 }
 
 // Returns whether a district that has a pause of its own had to do without.
@@ -77,9 +74,9 @@ fn expect_no_worse_than_alone(districts: [Network], seed: Int) -> Bool {
   plans = districts.map(district => plan(district))
   expect (together.pause() is none) == plans.any(alone => alone.pause() is none)
   for home, alone in plans {
-    expect served(together, at => homes[at] == home) >= served(alone, _ => true)
+    expect worth_in(together, homes, home) >= model.served(alone.network)
     if together.pause() is some(pause) and alone.pause() is some(own) {
-      expect served(pause, at => homes[at] == home) >= served(own, _ => true)
+      expect worth_in(pause, homes, home) >= model.served(own.network)
     }
   }
 
@@ -103,7 +100,7 @@ test "no district is served worse than alone, at the end or at the pause" {
   for seed in 0..1500 {
     plain = List
       .filled_by(3, at => 3 * seed + at)
-      .map(own => samples.with_more_ties(samples.radial_network(own, max_nodes: 24), own))
+      .map(own => samples.meshed_network(own, max_nodes: 24))
       .filter(network => not model.has_inseparable_fault(network))
     if plain.is_empty() { continue }
     without_own_pause += Int(expect_no_worse_than_alone(varied(plain, seed), seed))

@@ -44,15 +44,12 @@ test "an overload is relieved by a remote move rather than a manual one" {
   expect steps(result) == "open north-pole, open west-mill, close mill-south"
 }
 
-fn served(result: Plan) -> List<Int> {
-  model.worth(result.network, model.live_nodes(result.network))
-}
-
 test "the end serves no less than it would with every switch remote" {
   set_time_limit(120s)
   for seed in 0..5000 {
-    network = samples.with_more_ties(samples.radial_network(seed, max_nodes: 30), seed)
+    network = samples.meshed_network(seed, max_nodes: 30)
     if model.has_inseparable_fault(network) { continue }
-    expect served(plan(samples.with_marks(network, seed))) >= served(plan(network))
+    marked = samples.with_marks(network, seed)
+    expect model.served(plan(marked).network) >= model.served(plan(network).network)
   }
 }

@@ -75,10 +75,12 @@ pub fn worth(network: Network, is_counted: [Bool]) -> List<Int> {
   totals
 }
 
+pub fn served(network: Network) -> List<Int> { worth(network, live_nodes(network)) }
+
 // An edge feeds the consumers who would lose their supply without it.
 pub fn edge_loads(network: Network) -> List<Int> {
-  served = total_load(network, live_nodes(network))
-  List.filled_by(network.edges.size, at => served - total_load(network, live_nodes(network, at)))
+  total = total_load(network, live_nodes(network))
+  List.filled_by(network.edges.size, at => total - total_load(network, live_nodes(network, at)))
 }
 
 // What each node supplies, which is 0 for all but the working sources.
@@ -157,7 +159,7 @@ pub fn has_inseparable_fault(network: Network) -> Bool {
 }
 
 // The network with each closed manual switch as a fixed edge, and without the open ones.
-pub fn without_crew(network: Network) -> Network {
+pub fn with_manual_switches_fixed(network: Network) -> Network {
   var result = copy network
   result.edges.retain(edge => not (edge.is_manual and edge.position == :open))
   for edit edge in result.edges {

@@ -56,7 +56,7 @@ test "a move makes room for a clinic whose tie is beyond a mast" {
 }
 
 // The drawn tests try steps with `check`, which is proved, and is much faster than the plain model.
-fn after_steps(network: Network, operations: [Operation]) -> Plan? {
+fn plan_if_safe(network: Network, operations: [Operation]) -> Plan? {
   check(network, operations) catch _ { return none }
 }
 
@@ -71,7 +71,7 @@ fn is_one_switch_away(given: Network, network: Network, consumer: NodeId) -> Boo
   model.open_around(edit parted, section)
   edge_ids(network).any(id => {
     section[Int(network.edges[id].from)] != section[Int(network.edges[id].to)]
-      and after_steps(parted, [:close(id)]) is some(after)
+      and plan_if_safe(parted, [:close(id)]) is some(after)
       and not after.unserved.has(consumer)
       and not model.uses_reserve(given, after.network)
   })
@@ -82,7 +82,7 @@ fn useful_switches(given: Network, network: Network, unserved: Size) -> List<Edg
   is_live = model.live_nodes(network)
   edge_ids(network).filter(id => {
     is_live[Int(network.edges[id].from)] != is_live[Int(network.edges[id].to)]
-      and after_steps(network, [:close(id)]) is some(after)
+      and plan_if_safe(network, [:close(id)]) is some(after)
       and after.unserved.size < unserved
       and not model.uses_reserve(given, after.network)
   })
@@ -93,16 +93,12 @@ fn within_one_move(result: Plan) -> List<Network> {
   var layouts: List<Network> = [result.network]
   for switch in edge_ids(result.network).filter(id => result.edge_loads[id] > 0) {
     for tie in edge_ids(result.network).filter(id => result.network.edges[id].position == :open) {
-      after = after_steps(result.network, [:open(switch), :close(tie)]) else continue
+      after = plan_if_safe(result.network, [:open(switch), :close(tie)]) else continue
       if after.unserved == result.unserved { layouts.push(after.network) }
     }
   }
 
   layouts
-}
-
-fn crowded_network(seed: Int) -> Network {
-  samples.with_more_ties(samples.radial_network(seed, max_nodes: 24), seed)
 }
 
 pub fn expect_no_gain_by_one_move(given: Network, result: Plan) {
@@ -116,7 +112,7 @@ test "nobody is left whom one switch would serve, once one branch had moved to m
   set_time_limit(120s)
   var unserved = 0
   for seed in 0..4000 {
-    network = crowded_network(seed)
+    network = samples.meshed_network(seed, max_nodes: 24)
     if model.has_inseparable_fault(network) { continue }
     result = plan(network)
     if result.unserved.is_empty() { continue }
@@ -144,7 +140,7 @@ test "nor where the consumer is several closed switches away from that one" {
 
 // The plan's layout, less each branch that has only unsound consumers below this priority, unless
 // it feeds the node `kept`.
-fn without_lesser(end: Network, sound: [Int], priority: Int, kept: NodeId) -> Network {
+fn without_lesser_branches(end: Network, sound: [Int], priority: Int, kept: NodeId) -> Network {
   was_live = model.live_nodes(end)
   var network = copy end
   for at, edge in end.edges {
@@ -168,7 +164,7 @@ test "nobody is left whom one switch would serve, if less important consumers ga
   set_time_limit(120s)
   var tried = 0
   for seed in 0..10_000 {
-    network = crowded_network(seed)
+    network = samples.meshed_network(seed, max_nodes: 24)
     if model.has_inseparable_fault(network) { continue }
     result = plan(network)
     (end, sound) = (result.network, model.soundly_supplied(network))
@@ -180,7 +176,7 @@ test "nobody is left whom one switch would serve, if less important consumers ga
         for (inside, outside) in [(edge.from, edge.to), (edge.to, edge.from)] {
           if not (section[Int(inside)] and is_live[Int(outside)]) { continue }
           tried += 1
-          rest = without_lesser(end, sound, priority, outside)
+          rest = without_lesser_branches(end, sound, priority, outside)
           expect not is_one_switch_away(network, rest, consumer)
         }
       }

@@ -64,15 +64,15 @@ fn expect_right_choice(now: Network, end: Network, move: Move, waiting: [Move]) 
 // `steps` are the move's openings, and then its closing.
 fn expect_short_interruption(now: Network, end: Network, move: Move, steps: [Operation]) {
   alone = after_move_alone(now, end, move) else return
-  expect after_steps(now, steps) == alone
+  expect with_switches_moved(now, steps) == alone
 
   member = move.piece.find(true) else panic("no nodes")
   if model.live_nodes(now)[member] {
-    expect model.live_nodes(after_steps(now, steps[..steps.size - 2]))[member]
+    expect model.live_nodes(with_switches_moved(now, steps[..steps.size - 2]))[member]
   }
 }
 
-fn after_steps(start: Network, operations: [Operation]) -> Network {
+fn with_switches_moved(start: Network, operations: [Operation]) -> Network {
   var network = copy start
   for operation in operations {
     network.edges[operation.edge()].position = if operation is :open(_) { :open } else { :closed }
@@ -84,9 +84,10 @@ fn after_steps(start: Network, operations: [Operation]) -> Network {
 // Returns how many operations isolate a fault or shed load.
 fn expect_cuts_first(start: Network, end: Network, operations: [Operation]) -> Int {
   for step in 0..operations.size {
-    faults = model.fed_faults(after_steps(start, operations[..step])).count(is_fed => is_fed)
+    faults =
+      model.fed_faults(with_switches_moved(start, operations[..step])).count(is_fed => is_fed)
     if faults == 0 { break }
-    expect model.fed_faults(after_steps(start, operations[..=step])).count(is_fed => is_fed)
+    expect model.fed_faults(with_switches_moved(start, operations[..=step])).count(is_fed => is_fed)
       < faults
   }
 
@@ -111,7 +112,7 @@ pub fn expect_stage_in_order(start: Network, result: Plan) -> Int {
 
   var done = expect_cuts_first(start, end, operations)
   for at, move in moves {
-    now = after_steps(start, operations[..done])
+    now = with_switches_moved(start, operations[..done])
     last = operations.find(:close(move.tie)) else panic("it came from there")
     expect_right_choice(now, end, move, moves[at..])
     expect_short_interruption(now, end, move, operations[done..=last])
@@ -123,14 +124,14 @@ pub fn expect_stage_in_order(start: Network, result: Plan) -> Int {
 }
 
 test "the operations come in the promised order" (seed: u32) {
-  _ = expect_right_order(samples.with_more_ties(samples.radial_network(seed, max_nodes: 30), seed))
+  _ = expect_right_order(samples.meshed_network(seed, max_nodes: 30))
 }
 
 test "so they do in thousands of plans that have several moves" {
   set_time_limit(120s)
   var with_choices = 0
   for seed in 0..10_000 {
-    network = samples.with_more_ties(samples.radial_network(seed, max_nodes: 16), seed)
+    network = samples.meshed_network(seed, max_nodes: 16)
     if expect_right_order(network) >= 2 { with_choices += 1 }
   }
 

@@ -123,7 +123,7 @@ test "a plan is found in time where very many routes interlock, and none has roo
 
 // The layout with every switch open that isn't on the path to a sound consumer, or to one of at
 // least this priority. Like the other drawn tests, it relies on `check`, which is proved.
-fn without_lesser(end: Network, sound: [Int], priority: Int) -> Network {
+fn with_only_needed_paths(end: Network, sound: [Int], priority: Int) -> Network {
   // With a load of 1 on each of those, and none on the rest, a switch on such a path has a load.
   var marked = copy end, network = copy end
   for at, edit node in marked.nodes {
@@ -172,7 +172,7 @@ pub fn expect_priorities_kept_by(result: Plan, network: Network) -> Int {
     left_out =
       result.unserved.filter(id => network.nodes[id].role is :consumer(_, own) and own == priority)
     if left_out.is_empty() { continue }
-    rest = without_lesser(result.network, sound, priority)
+    rest = with_only_needed_paths(result.network, sound, priority)
     reached = within_reach(network, rest, was_live: List.filled(network.nodes.size, false))
     expect left_out.filter(id => reached.has(id)) == []
   }
@@ -184,7 +184,7 @@ test "nobody is left whom any route would serve, if less important consumers gav
   set_time_limit(120s)
   var unserved = 0
   for seed in 0..6000 {
-    network = samples.with_more_ties(samples.radial_network(seed, max_nodes: 20), seed)
+    network = samples.meshed_network(seed, max_nodes: 20)
     unserved += expect_priorities_kept(network)
   }
 

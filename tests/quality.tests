@@ -5,8 +5,6 @@ import switching { Network, plan }
 import ./model
 import ./samples
 
-fn served(network: Network) -> List<Int> { model.worth(network, model.live_nodes(network)) }
-
 // The most that any layout within the rules serves, and the least effort that reaches that from
 // `start`, which is the network as it was given or its pause.
 fn best_possible(given: Network, start: Network) -> (List<Int>, (Int, Int)) {
@@ -21,7 +19,7 @@ fn best_possible(given: Network, start: Network) -> (List<Int>, (Int, Int)) {
     }
 
     (manual, all) = model.effort(start, network)
-    score = (served(network), -manual, -all)
+    score = (model.served(network), -manual, -all)
     if score <= best or model.has_loop(network) or model.joins_sources(network) { continue }
     if model.fed_faults(network).has(true) or model.excesses(network) != unavoidable { continue }
     if model.unserved(network).any(at => sound.has(at)) { continue }
@@ -39,7 +37,8 @@ test "nearly all small networks get the best layout, in the fewest operations" {
     if model.has_inseparable_fault(network) { continue }
     result = plan(network)
     if not result.operations.is_empty() { needing_work += 1 }
-    if (served(result.network), (0, result.operations.size)) != best_possible(network, network) {
+    if (model.served(result.network), (0, result.operations.size))
+        != best_possible(network, network) {
       misses.push(seed)
     }
   }
@@ -60,7 +59,7 @@ test "nearly all small networks get the best crew stage, with the least effort" 
     start = result.pause()?.network else network
     effort = model.effort(start, result.network)
     if effort.1 > 0 { with_crews += 1 }
-    if (served(result.network), effort) != best_possible(network, start) { misses.push(seed) }
+    if (model.served(result.network), effort) != best_possible(network, start) { misses.push(seed) }
   }
 
   expect with_crews >= 200
@@ -77,7 +76,8 @@ test "nearly all small networks with a reserve get the best layout, in the fewes
     if model.has_inseparable_fault(network) { continue }
     result = plan(network)
     if not result.operations.is_empty() { needing_work += 1 }
-    if (served(result.network), (0, result.operations.size)) != best_possible(network, network) {
+    if (model.served(result.network), (0, result.operations.size))
+        != best_possible(network, network) {
       misses.push(seed)
     }
   }
@@ -94,10 +94,10 @@ test "larger networks are served no worse than before, in no more operations" {
   set_time_limit(120s)
   var totals = List.filled(6, 0), operations = 0
   for seed in 0..5000 {
-    network = samples.with_more_ties(samples.radial_network(seed, max_nodes: 40), seed)
+    network = samples.meshed_network(seed, max_nodes: 40)
     if model.has_inseparable_fault(network) { continue }
     result = plan(network)
-    for at, amount in served(result.network) { totals[at] += amount }
+    for at, amount in model.served(result.network) { totals[at] += amount }
     operations += result.operations.size
   }
 
@@ -111,7 +111,7 @@ test "towns with manual switches are served no worse than before, in no more man
   for seed in 0..500 {
     network = samples.with_marks(samples.town_with_a_loss(seed), seed)
     result = plan(network)
-    for at, amount in served(result.network) { totals[at] += amount }
+    for at, amount in model.served(result.network) { totals[at] += amount }
     manual += result.operations.count(operation => network.edges[operation.edge()].is_manual)
   }
 

@@ -23,7 +23,7 @@ test "no plan uses the reserve to take on new load" {
   set_time_limit(120s)
   var at_stake = 0
   for seed in 0..3000 {
-    plain = samples.with_more_ties(samples.radial_network(seed, max_nodes: 20), seed)
+    plain = samples.meshed_network(seed, max_nodes: 20)
     network = samples.with_reserve(plain, seed)
     if expect_reserve_kept(network) { at_stake += 1 }
     if expect_reserve_kept(samples.with_marks(network, seed)) { at_stake += 1 }
@@ -35,14 +35,12 @@ test "no plan uses the reserve to take on new load" {
 test "nobody is left whom one switch and one move would serve outside the reserve" {
   set_time_limit(120s)
   for seed in 0..4000 {
-    plain = samples.with_more_ties(samples.radial_network(seed, max_nodes: 16), seed)
+    plain = samples.meshed_network(seed, max_nodes: 16)
     network = samples.with_reserve(plain, seed)
     if model.has_inseparable_fault(network) { continue }
     next_door.expect_no_gain_by_one_move(network, plan(network))
   }
 }
-
-fn served(network: Network) -> List<Int> { model.worth(network, model.live_nodes(network)) }
 
 // All that the other tests ask of a plan, with every switch remote and then with some manual.
 fn expect_every_rule(plain: Network, seed: Int) {
@@ -56,13 +54,13 @@ fn expect_every_rule(plain: Network, seed: Int) {
 
   marked = samples.with_marks(network, seed)
   _ = stage_rules.expect_rules(marked)
-  expect served(plan(marked).network) >= served(result.network)
+  expect model.served(plan(marked).network) >= model.served(result.network)
 }
 
 test "a plan with a reserve keeps every other rule" {
   set_time_limit(120s)
   for seed in 0..2000 {
-    expect_every_rule(samples.with_more_ties(samples.radial_network(seed, 16), seed), seed)
+    expect_every_rule(samples.meshed_network(seed, max_nodes: 16), seed)
   }
 }
 
@@ -80,8 +78,8 @@ test "so it does in a town that loses a feeder or a substation" {
 }
 
 test "so it does with the largest amounts" (seed: u32) {
-  plain = samples.with_more_ties(samples.radial_network(seed), seed)
-  rules.expect_rules(samples.with_reserve(rules.with_largest_amounts(plain), seed))
+  plain = samples.meshed_network(seed)
+  rules.expect_rules(samples.with_reserve(samples.with_largest_amounts(plain), seed))
 }
 
 test "if one tie would serve everyone outside the reserve, so does the plan, in no more operations" {

@@ -94,9 +94,7 @@ test "a plan keeps every rule" (seed: u32) {
 
 test "a plan keeps every rule when there are many ties" {
   set_time_limit(120s)
-  for seed in 0..2000 {
-    expect_rules(samples.with_more_ties(samples.radial_network(seed), seed))
-  }
+  for seed in 0..2000 { expect_rules(samples.meshed_network(seed)) }
 }
 
 test "a plan keeps every rule when routes have to get round thin fixed edges" {
@@ -104,21 +102,6 @@ test "a plan keeps every rule when routes have to get round thin fixed edges" {
   for seed in 0..2000 { expect_rules(samples.tangled_outage(seed)) }
 }
 
-pub fn with_largest_amounts(take network: Network) -> Network {
-  most = Int.max_value()
-  scale = most / max(network.nodes.sum(node => node.load()), 1)
-  for edit edge in network.edges { edge.capacity = edge.capacity.checked_mul(scale) else most }
-  for edit node in network.nodes {
-    node.role = match node.role {
-      :source(capacity) => :source(capacity.checked_mul(scale) else most)
-      :consumer(load, priority) => :consumer(load * scale, priority * most)
-      :junction => :junction
-    }
-  }
-
-  network
-}
-
 test "a plan keeps every rule with the largest amounts and priorities" (seed: u32) {
-  expect_rules(with_largest_amounts(samples.with_more_ties(samples.radial_network(seed), seed)))
+  expect_rules(samples.with_largest_amounts(samples.meshed_network(seed)))
 }

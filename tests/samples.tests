@@ -325,9 +325,9 @@ pub fn any_network(seed: Int) -> Network {
   network
 }
 
-// Adds one open tie for each node, so that there are many ways to move a branch.
-pub fn with_more_ties(take network: Network, seed: Int) -> Network {
-  var rng = random.stream(seed, 2)
+// A radial network with one more open tie for each node, so there are many ways to move a branch.
+pub fn meshed_network(seed: Int, max_nodes: Int = 12) -> Network {
+  var rng = random.stream(seed, 2), network = radial_network(seed, max_nodes)
   size = network.nodes.size
   for _ in 0..size {
     (from, to) = (NodeId(rng.below(size)), NodeId(rng.below(size)))
@@ -352,6 +352,23 @@ pub fn with_reserve(take network: Network, seed: Int) -> Network {
     0 => 100
     1..=5 => rng.between(1, 99)
     else => rng.between(1, 40)
+  }
+
+  network
+}
+
+// Scales the loads to add up to nearly the largest Int, and the priorities to the ends of its
+// range.
+pub fn with_largest_amounts(take network: Network) -> Network {
+  most = Int.max_value()
+  scale = most / max(network.nodes.sum(node => node.load()), 1)
+  for edit edge in network.edges { edge.capacity = edge.capacity.checked_mul(scale) else most }
+  for edit node in network.nodes {
+    node.role = match node.role {
+      :source(capacity) => :source(capacity.checked_mul(scale) else most)
+      :consumer(load, priority) => :consumer(load * scale, priority * most)
+      :junction => :junction
+    }
   }
 
   network

@@ -10,7 +10,7 @@ import ./rules
 import ./samples
 
 // The pause as a plan for the network in which no switch is manual, and the open ones aren't there.
-fn without_crew(network: Network, pause: Plan) -> Plan {
+fn as_remote_plan(network: Network, pause: Plan) -> Plan {
   operations = pause.operations.map(operation => {
     id = Int(operation.edge())
     gone = network.edges[..id].count(edge => edge.is_manual and edge.position == :open)
@@ -21,21 +21,20 @@ fn without_crew(network: Network, pause: Plan) -> Plan {
     }
   })
 
-  check(model.without_crew(network), operations)
+  check(model.with_manual_switches_fixed(network), operations)
 }
 
 // The remote stage is the plan for a network with no manual switch, which the other tests judge,
 // unless it has taken over some of the crew's work. It then has to keep the same rules.
 fn expect_remote_rules(network: Network, pause: Plan) {
-  fixed = model.without_crew(network)
+  fixed = model.with_manual_switches_fixed(network)
   alone = plan(fixed)
   if pause.unserved == alone.unserved {
     expect samples.steps(pause) == samples.steps(alone)
   } else {
-    expect model.worth(fixed, model.live_nodes(pause.network))
-      >= model.worth(fixed, model.live_nodes(alone.network))
-    expect_crew_rules(fixed, without_crew(network, pause))
-    expect_rules_at_the_end(fixed, without_crew(network, pause))
+    expect model.served(pause.network) >= model.served(alone.network)
+    expect_crew_rules(fixed, as_remote_plan(network, pause))
+    expect_rules_at_the_end(fixed, as_remote_plan(network, pause))
   }
 
   expect pause.overloaded.size == alone.overloaded.size
@@ -77,7 +76,8 @@ pub fn expect_rules(network: Network) -> Shape {
 
   result = plan(network)
   expect_rules_at_the_end(network, result)
-  expect (result.pause() is none) == model.has_inseparable_fault(model.without_crew(network))
+  expect (result.pause() is none)
+    == model.has_inseparable_fault(model.with_manual_switches_fixed(network))
   pause = result.pause() else {
     expect_crew_rules(network, result)
     _ = crew_parts.expect_each_part_gains(network, network, result.network)
@@ -97,18 +97,18 @@ pub fn expect_rules(network: Network) -> Shape {
   :two_stages
 }
 
-fn with_many_ties(seed: Int, max_nodes: Int) -> Network {
-  samples.with_marks(samples.with_more_ties(samples.radial_network(seed, max_nodes), seed), seed)
+fn marked_mesh(seed: Int, max_nodes: Int) -> Network {
+  samples.with_marks(samples.meshed_network(seed, max_nodes), seed)
 }
 
 test "both stages keep every rule" (seed: u32) {
   _ = expect_rules(samples.with_marks(samples.radial_network(seed, max_nodes: 30), seed))
-  _ = expect_rules(with_many_ties(seed, max_nodes: 20))
+  _ = expect_rules(marked_mesh(seed, max_nodes: 20))
 }
 
 test "so they do in thousands of plans of each shape" {
   set_time_limit(120s)
-  shapes = List.filled_by(8000, seed => expect_rules(with_many_ties(seed, max_nodes: 16)))
+  shapes = List.filled_by(8000, seed => expect_rules(marked_mesh(seed, max_nodes: 16)))
   expect Shape.all.all(shape => shapes.count(each => each == shape) >= 500)
 }
 
@@ -129,16 +129,16 @@ test "so they do in a town that loses a feeder or a substation" {
 test "so they do where the remote stage takes over some of the crew's work" {
   set_time_limit(120s)
   for seed in [2773, 5826, 8038, 8164, 16063, 25652, 65903, 66443, 73963, 77833] {
-    _ = expect_rules(with_many_ties(seed, max_nodes: 14))
+    _ = expect_rules(marked_mesh(seed, max_nodes: 14))
   }
 
   for seed in [314, 8121, 10302, 15699, 17545, 20885] {
-    _ = expect_rules(with_many_ties(seed, max_nodes: 40))
+    _ = expect_rules(marked_mesh(seed, max_nodes: 40))
   }
 }
 
 test "so they do with the largest amounts and priorities" (seed: u32) {
-  network = rules.with_largest_amounts(with_many_ties(seed, max_nodes: 12))
+  network = samples.with_largest_amounts(marked_mesh(seed, max_nodes: 12))
   if model.has_inseparable_fault(network) { return }
   result = plan(network)
   rules.expect_sound_supply_kept(network, result)
