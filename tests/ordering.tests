@@ -1,4 +1,8 @@
-import switching { plan }
+// The order of the operations.
+
+import switching { Network, plan }
+import ./judges/order { expect_stage_in_order }
+import ./model
 import ./samples { drawn, steps }
 
 test "a fault that's being fed is cut off before anything else" {
@@ -72,4 +76,25 @@ test "room is made nearest the tie first, since that makes room further up too" 
     "north --0 c:5 .. south",
   ])
   expect steps(plan(network)).starts_with("open south-a, open hub-b, close a-hub")
+}
+
+// Returns how many moves there were.
+fn plan_and_judge(start: Network) -> Int {
+  if model.has_inseparable_fault(start) { return 0 }
+  expect_stage_in_order(start, plan(start))
+}
+
+test "the operations come in the promised order" (seed: u32) {
+  _ = plan_and_judge(samples.meshed_network(seed, max_nodes: 30))
+}
+
+test "so they do in thousands of plans that have several moves" {
+  set_time_limit(120s)
+  var with_choices = 0
+  for seed in 0..10_000 {
+    network = samples.meshed_network(seed, max_nodes: 16)
+    if plan_and_judge(network) >= 2 { with_choices += 1 }
+  }
+
+  expect with_choices >= 3000
 }

@@ -1,7 +1,8 @@
 // Nobody is left without supply for the sake of less important consumers whose supply wasn't sound,
 // however many switches lie on the way to them.
 
-import switching { EdgeId, Network, NodeId, Plan, check, plan }
+import switching { Network, plan }
+import ./judges/any_route { expect_priorities_kept }
 import ./model
 import ./samples { drawn, edge, steps, supplied_by, unserved_names }
 
@@ -121,63 +122,10 @@ test "a plan is found in time where very many routes interlock, and none has roo
   expect unserved_names(result).has("clinic") and supplied_by(result, "north") == 42
 }
 
-// The layout with every switch open that isn't on the path to a sound consumer, or to one of at
-// least this priority. Like the other drawn tests, it relies on `check`, which is proved.
-fn with_only_needed_paths(end: Network, sound: [Int], priority: Int) -> Network {
-  // With a load of 1 on each of those, and none on the rest, a switch on such a path has a load.
-  var marked = copy end, network = copy end
-  for at, edit node in marked.nodes {
-    :consumer(_, own) = node.role else continue
-    node.role = :consumer(Int(own >= priority or sound.has(at)), own)
-  }
-
-  flow = check(marked, []) catch refusal { panic("{refusal}") }
-  for id: EdgeId, edit edge in network.edges {
-    if edge.position == :closed and flow.edge_loads[id] == 0 { edge.position = :open }
-  }
-
-  network
-}
-
-// The nodes that some route would serve outside the reserve. It tries every route, a switch at a
-// time, going on from the nodes that have supply and didn't have it before the last switch closed.
-pub fn within_reach(given: Network, network: Network, was_live: [Bool]) -> Set<NodeId> {
-  is_live = model.live_nodes(network)
-  var found = Set<NodeId>()
-  for id: NodeId, _ in network.nodes {
-    if is_live[Int(id)] { found.add(id) }
-  }
-
-  for id: EdgeId, edge in network.edges {
-    (from, to) = (Int(edge.from), Int(edge.to))
-    if is_live[from] == is_live[to] or was_live[from] or was_live[to] { continue }
-    after = check(network, [:close(id)]) catch _ { continue }
-    if model.uses_reserve(given, after.network) { continue }
-    found.add_all(within_reach(given, after.network, is_live))
-  }
-
-  found
-}
-
 // Returns how many consumers were unserved.
-fn expect_priorities_kept(network: Network) -> Int {
+fn plan_and_judge(network: Network) -> Int {
   if model.has_inseparable_fault(network) { return 0 }
-  expect_priorities_kept_by(plan(network), network)
-}
-
-pub fn expect_priorities_kept_by(result: Plan, network: Network) -> Int {
-  if result.unserved.is_empty() { return 0 }
-  sound = model.soundly_supplied(network)
-  for priority in -1..=1 {
-    left_out =
-      result.unserved.filter(id => network.nodes[id].role is :consumer(_, own) and own == priority)
-    if left_out.is_empty() { continue }
-    rest = with_only_needed_paths(result.network, sound, priority)
-    reached = within_reach(network, rest, was_live: List.filled(network.nodes.size, false))
-    expect left_out.filter(id => reached.has(id)) == []
-  }
-
-  result.unserved.size
+  expect_priorities_kept(network, plan(network))
 }
 
 test "nobody is left whom any route would serve, if less important consumers gave up their room" {
@@ -185,7 +133,7 @@ test "nobody is left whom any route would serve, if less important consumers gav
   var unserved = 0
   for seed in 0..6000 {
     network = samples.meshed_network(seed, max_nodes: 20)
-    unserved += expect_priorities_kept(network)
+    unserved += plan_and_judge(network)
   }
 
   expect unserved >= 6000
@@ -194,9 +142,7 @@ test "nobody is left whom any route would serve, if less important consumers gav
 test "nor where the routes have to get round thin fixed edges" {
   set_time_limit(120s)
   var unserved = 0
-  for seed in 0..10_000 {
-    unserved += expect_priorities_kept(samples.tangled_outage(seed))
-  }
+  for seed in 0..10_000 { unserved += plan_and_judge(samples.tangled_outage(seed)) }
 
   expect unserved >= 10_000
 }
@@ -204,9 +150,7 @@ test "nor where the routes have to get round thin fixed edges" {
 test "nor in a town that loses a feeder or a substation" {
   set_time_limit(120s)
   var unserved = 0
-  for seed in 0..400 {
-    unserved += expect_priorities_kept(samples.town_with_a_loss(seed))
-  }
+  for seed in 0..400 { unserved += plan_and_judge(samples.town_with_a_loss(seed)) }
 
   expect unserved >= 400
 }

@@ -2,10 +2,10 @@
 
 import random
 import switching { EdgeId, Network, plan }
+import ./judges/any_route
+import ./judges/one_switch
+import ./judges/order
 import ./model
-import ./next_door
-import ./order_rules
-import ./priorities
 import ./rules
 import ./samples
 import ./stage_rules
@@ -38,7 +38,7 @@ test "nobody is left whom one switch and one move would serve outside the reserv
     plain = samples.meshed_network(seed, max_nodes: 16)
     network = samples.with_reserve(plain, seed)
     if model.has_inseparable_fault(network) { continue }
-    next_door.expect_no_gain_by_one_move(network, plan(network))
+    one_switch.expect_no_gain_by_one_move(network, plan(network))
   }
 }
 
@@ -48,9 +48,9 @@ fn expect_every_rule(plain: Network, seed: Int) {
   rules.expect_rules(network)
   if model.has_inseparable_fault(network) { return }
   result = plan(network)
-  _ = priorities.expect_priorities_kept_by(result, network)
-  _ = order_rules.expect_stage_in_order(network, result)
-  next_door.expect_no_gain_by_one_move(network, result)
+  _ = any_route.expect_priorities_kept(network, result)
+  _ = order.expect_stage_in_order(network, result)
+  one_switch.expect_no_gain_by_one_move(network, result)
 
   marked = samples.with_marks(network, seed)
   _ = stage_rules.expect_rules(marked)

@@ -5,8 +5,8 @@ import ../planner/draft { Draft }
 import ../planner/needs
 import ../planner/routes { Router }
 import ../planner/survey { Survey }
+import ./judges/any_route { within_reach }
 import ./model
-import ./priorities { within_reach }
 import ./samples
 
 // `outage` is the network that was given, with more switches open or just as it is. Returns how

@@ -1,12 +1,12 @@
 // The rules for the two stages, judged by the plain model on random networks with manual switches.
 
 import switching { EdgeId, Network, Operation, Plan, Refusal, check, plan }
-import ./crew_parts
+import ./judges/any_route
+import ./judges/basics
+import ./judges/jobs
+import ./judges/one_switch
+import ./judges/order
 import ./model
-import ./next_door
-import ./order_rules
-import ./priorities
-import ./rules
 import ./samples
 
 // The pause as a plan for the network in which no switch is manual, and the open ones aren't there.
@@ -40,24 +40,24 @@ fn expect_remote_rules(network: Network, pause: Plan) {
   expect pause.overloaded.size == alone.overloaded.size
   expect pause.operations.all(operation => not network.edges[operation.edge()].is_manual)
   expect pause == check(network, pause.operations)
-  rules.expect_safe_and_exact(network, pause)
+  basics.expect_safe_and_exact(network, pause)
   expect not model.uses_reserve(network, pause.network)
 }
 
 fn expect_crew_rules(start: Network, crew: Plan) {
-  rules.expect_safe_and_exact(start, crew)
-  rules.expect_dead_switches_left_alone(crew)
-  rules.expect_no_idle_branch(start, crew)
-  _ = order_rules.expect_stage_in_order(start, crew)
+  basics.expect_safe_and_exact(start, crew)
+  basics.expect_dead_switches_left_alone(crew)
+  basics.expect_no_idle_branch(start, crew)
+  _ = order.expect_stage_in_order(start, crew)
 }
 
 fn expect_rules_at_the_end(network: Network, result: Plan) {
-  rules.expect_sound_supply_kept(network, result)
-  rules.expect_overloads_relieved(result)
+  basics.expect_sound_supply_kept(network, result)
+  basics.expect_overloads_relieved(result)
   expect not model.uses_reserve(network, result.network)
-  rules.expect_no_easy_gain(network, result)
-  _ = priorities.expect_priorities_kept_by(result, network)
-  if not result.unserved.is_empty() { next_door.expect_no_gain_by_one_move(network, result) }
+  one_switch.expect_no_easy_gain(network, result)
+  _ = any_route.expect_priorities_kept(network, result)
+  if not result.unserved.is_empty() { one_switch.expect_no_gain_by_one_move(network, result) }
 }
 
 fn is_worth_a_crew(pause: Network, end: Network) -> Bool {
@@ -80,7 +80,7 @@ pub fn expect_rules(network: Network) -> Shape {
     == model.has_inseparable_fault(model.with_manual_switches_fixed(network))
   pause = result.pause() else {
     expect_crew_rules(network, result)
-    _ = crew_parts.expect_each_part_gains(network, network, result.network)
+    _ = jobs.expect_each_job_gains(network, network, result.network)
     return :no_pause
   }
 
@@ -92,8 +92,8 @@ pub fn expect_rules(network: Network) -> Shape {
   expect result.edge_loads == crew.edge_loads and result.unserved == crew.unserved
   expect_crew_rules(pause.network, crew)
   expect is_worth_a_crew(pause.network, result.network)
-  _ = crew_parts.expect_each_part_gains(network, pause.network, result.network)
-  crew_parts.expect_each_part_needs_a_crew(network, pause.network, result.network)
+  _ = jobs.expect_each_job_gains(network, pause.network, result.network)
+  jobs.expect_each_job_needs_a_crew(network, pause.network, result.network)
   :two_stages
 }
 
@@ -141,7 +141,7 @@ test "so they do with the largest amounts and priorities" (seed: u32) {
   network = samples.with_largest_amounts(marked_mesh(seed, max_nodes: 12))
   if model.has_inseparable_fault(network) { return }
   result = plan(network)
-  rules.expect_sound_supply_kept(network, result)
-  rules.expect_overloads_relieved(result)
+  basics.expect_sound_supply_kept(network, result)
+  basics.expect_overloads_relieved(result)
   if result.pause() is some(pause) { expect_remote_rules(network, pause) }
 }

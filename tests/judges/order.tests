@@ -1,9 +1,8 @@
-// NOTES.md's rules for the order of the operations, judged by the plain model on random networks.
-// It takes the plan's final layout as given, and works out afresh which step may come next.
+// Judges the order of a stage's operations, by NOTES.md's rules. It takes the stage's final layout
+// as given, and works out afresh which step may come next.
 
-import switching { EdgeId, Network, Operation, Plan, plan }
-import ./model
-import ./samples
+import switching { EdgeId, Network, Operation, Plan }
+import ../model
 
 // Closing `tie` feeds the nodes in `piece`, which stay joined from start to end, from `parent`.
 data Move { tie: EdgeId, parent: Int, piece: List<Bool> }
@@ -101,11 +100,6 @@ fn expect_cuts_first(start: Network, end: Network, operations: [Operation]) -> I
 }
 
 // Returns how many moves there were.
-fn expect_right_order(start: Network) -> Int {
-  if model.has_inseparable_fault(start) { return 0 }
-  expect_stage_in_order(start, plan(start))
-}
-
 pub fn expect_stage_in_order(start: Network, result: Plan) -> Int {
   (operations, end) = (result.operations, result.network)
   moves = operations.filter(each => each is :close(_)).map(each => move_by(start, end, each.edge()))
@@ -121,19 +115,4 @@ pub fn expect_stage_in_order(start: Network, result: Plan) -> Int {
 
   expect done == operations.size
   moves.size
-}
-
-test "the operations come in the promised order" (seed: u32) {
-  _ = expect_right_order(samples.meshed_network(seed, max_nodes: 30))
-}
-
-test "so they do in thousands of plans that have several moves" {
-  set_time_limit(120s)
-  var with_choices = 0
-  for seed in 0..10_000 {
-    network = samples.meshed_network(seed, max_nodes: 16)
-    if expect_right_order(network) >= 2 { with_choices += 1 }
-  }
-
-  expect with_choices >= 3000
 }
