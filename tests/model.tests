@@ -62,13 +62,20 @@ fn total_load(network: Network, is_counted: [Bool]) -> Int {
   total
 }
 
-// The load and the number of the marked consumers at each priority, from 1 down to -1.
+// A random network's priorities are 1, 0 and -1, or else those times the largest Int.
+fn rank_of(priority: Int) -> Int {
+  require priority.abs() <= 1 or priority.abs() == Int.max_value()
+
+  1 - priority.sign()
+}
+
+// The load and the number of the marked consumers at each priority, from the highest down.
 pub fn worth(network: Network, is_counted: [Bool]) -> List<Int> {
   var totals = List.filled(6, 0)
   for at, node in network.nodes {
     if is_counted[at] and node.role is :consumer(load, priority) {
-      totals[2 * (1 - priority)] += load
-      totals[2 * (1 - priority) + 1] += 1
+      totals[2 * rank_of(priority)] += load
+      totals[2 * rank_of(priority) + 1] += 1
     }
   }
 
@@ -168,6 +175,11 @@ pub fn with_manual_switches_fixed(network: Network) -> Network {
   }
 
   result
+}
+
+pub fn with_no_marks(take network: Network) -> Network {
+  for edit edge in network.edges { edge.is_manual = false }
+  network
 }
 
 // How many of the switches that differ between the two are manual, and how many differ in all.

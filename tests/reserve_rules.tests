@@ -1,14 +1,10 @@
-// The rules for a network with a reserve, judged by the plain model on random networks.
+// The rules about the reserve, each by itself on random networks. every_rule.tests has the rest.
 
 import random
 import switching { EdgeId, Network, plan }
-import ./judges/any_route
 import ./judges/one_switch
-import ./judges/order
 import ./model
-import ./rules
 import ./samples
-import ./stage_rules
 
 // Returns whether the plan for no reserve would have used it.
 fn expect_reserve_kept(network: Network) -> Bool {
@@ -40,46 +36,6 @@ test "nobody is left whom one switch and one move would serve outside the reserv
     if model.has_inseparable_fault(network) { continue }
     one_switch.expect_no_gain_by_one_move(network, plan(network))
   }
-}
-
-// All that the other tests ask of a plan, with every switch remote and then with some manual.
-fn expect_every_rule(plain: Network, seed: Int) {
-  network = samples.with_reserve(plain, seed)
-  rules.expect_rules(network)
-  if model.has_inseparable_fault(network) { return }
-  result = plan(network)
-  _ = any_route.expect_priorities_kept(network, result)
-  _ = order.expect_stage_in_order(network, result)
-  one_switch.expect_no_gain_by_one_move(network, result)
-
-  marked = samples.with_marks(network, seed)
-  _ = stage_rules.expect_rules(marked)
-  expect model.served(plan(marked).network) >= model.served(result.network)
-}
-
-test "a plan with a reserve keeps every other rule" {
-  set_time_limit(120s)
-  for seed in 0..2000 {
-    expect_every_rule(samples.meshed_network(seed, max_nodes: 16), seed)
-  }
-}
-
-test "so it does where most parts are into their reserve at the start" {
-  set_time_limit(120s)
-  for seed in 0..1000 {
-    expect_every_rule(samples.with_line_fault(samples.full_tangle(seed), seed), seed)
-    expect_every_rule(samples.with_line_fault(samples.well_run_network(seed, 16), seed), seed)
-  }
-}
-
-test "so it does in a town that loses a feeder or a substation" {
-  set_time_limit(120s)
-  for seed in 0..6 { expect_every_rule(samples.town_with_a_loss(seed), seed) }
-}
-
-test "so it does with the largest amounts" (seed: u32) {
-  plain = samples.meshed_network(seed)
-  rules.expect_rules(samples.with_reserve(samples.with_largest_amounts(plain), seed))
 }
 
 test "if one tie would serve everyone outside the reserve, so does the plan, in no more operations" {

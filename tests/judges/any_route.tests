@@ -45,14 +45,16 @@ pub fn within_reach(given: Network, network: Network, was_live: [Bool]) -> Set<N
 pub fn expect_priorities_kept(given: Network, result: Plan) -> Int {
   if result.unserved.is_empty() { return 0 }
   sound = model.soundly_supplied(given)
-  for priority in -1..=1 {
-    left_out =
-      result.unserved.filter(id => given.nodes[id].role is :consumer(_, own) and own == priority)
-    if left_out.is_empty() { continue }
+  for priority, left_out in result.unserved.group_by(id => priority_of(given, id)) {
     rest = with_only_needed_paths(result.network, sound, priority)
     reached = within_reach(given, rest, was_live: List.filled(given.nodes.size, false))
     expect left_out.filter(id => reached.has(id)) == []
   }
 
   result.unserved.size
+}
+
+fn priority_of(network: Network, consumer: NodeId) -> Int {
+  :consumer(_, priority) = network.nodes[consumer].role else panic("only consumers are unserved")
+  priority
 }
