@@ -13,7 +13,7 @@ test "new load in a reserve is noticed, even if the total goes down, and a part'
   expect intruder(network, wiring, swapped) == expected
 }
 
-test "the check agrees with the plain model, on plans that were made for no reserve" {
+test "the reserve's check agrees with the plain model, on plans that were made for no reserve" {
   set_time_limit(120s)
   var caught = 0
   for seed in 0..3000 {

@@ -1,3 +1,6 @@
+// Trying a list of one's own with `check`.
+
+import random
 import switching { EdgeId, Network, NodeId, Operation, Refusal, check }
 import ./model
 import ./samples { drawn, edge, node, supplied_by, unserved_names }
@@ -137,4 +140,20 @@ test "steps are accepted exactly when the plain model finds them safe" (
   expect plan.network == network and plan.edge_loads.items == model.edge_loads(network)
   expect plan.unserved.map(id => Int(id)) == model.unserved(network)
   expect plan.overloaded.size == model.excesses(network).count(excess => excess > 0)
+}
+
+// This would take minutes if the whole network were checked again for every step.
+test "a step takes no longer to check for all the feeders that it doesn't touch" {
+  set_time_limit(30s)
+  var network = Network {}, rng = random.new(6), operations = List<Operation>()
+  for at in 0..20_000 {
+    homes = network.add_consumer("c{at}", load: rng.between(1, 9))
+    breaker = network.add_edge("e{at}", network.add_source("a{at}", 9), homes, 9, :closed)
+    tie = network.add_edge("tie {at}", network.add_source("b{at}", 9), homes, 9, :open)
+    if rng.chance(0.7) { operations.push(:open(breaker)) } else { continue }
+    if rng.chance(0.7) { operations.push(:close(tie)) }
+  }
+
+  closes = operations.count(operation => operation is :close(_))
+  expect check(network, operations).unserved.size == operations.size - 2 * closes
 }

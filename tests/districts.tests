@@ -109,7 +109,7 @@ test "no district is served worse than alone, at the end or at the pause" {
   expect without_own_pause >= 300
 }
 
-test "nor is any of several towns that each lose a feeder or a substation" {
+test "no town is served worse than alone, among several that each lose a feeder or a substation" {
   set_time_limit(120s)
   for seed in 0..20 {
     towns = List.filled_by(5, at => samples.town_with_a_loss(5 * seed + at))

@@ -54,15 +54,23 @@ test "both stages keep every rule in a town that loses a feeder or a substation"
   }
 }
 
-test "both stages keep every rule where the remote stage takes over some of the crew's work" {
-  set_time_limit(120s)
-  for seed in [2773, 5826, 8038, 8164, 16063, 25652, 65903, 66443, 73963, 77833] {
-    _ = expect_every_rule(marked_mesh(seed, max_nodes: 14))
-  }
+// The pause only serves more than the plan with manual switches fixed if it has taken over a job.
+fn expect_every_rule_with_takeover(network: Network) {
+  alone = plan(model.with_manual_switches_fixed(network))
+  expect model.served(samples.pause_of(plan(network)).network) > model.served(alone.network)
+  _ = expect_every_rule(network)
+}
 
-  for seed in [314, 8121, 10302, 15699, 17545, 20885] {
-    _ = expect_every_rule(marked_mesh(seed, max_nodes: 40))
-  }
+// Such networks are rare, so these seeds were found by a search.
+test "both stages keep every rule where the pause takes over a job in a small network" {
+  seed = each(2773, 5826, 8038, 8164, 16063, 25652, 65903, 66443, 73963, 77833)
+  expect_every_rule_with_takeover(marked_mesh(seed, max_nodes: 14))
+}
+
+test "both stages keep every rule where the pause takes over a job in a larger network" {
+  set_time_limit(120s)
+  seed = each(314, 8121, 10302, 15699, 17545, 20885)
+  expect_every_rule_with_takeover(marked_mesh(seed, max_nodes: 40))
 }
 
 test "both stages keep every rule with the largest amounts and priorities" (seed: u32) {

@@ -1,3 +1,5 @@
+// Cutting off faults, by examples.
+
 import switching { Network, Refusal, plan }
 import ./samples { drawn, node, steps, unserved_names }
 

@@ -12,12 +12,12 @@ test "a remote tie is closed rather than a manual one" {
   expect steps(result) == "open north-pole, open pole-homes, close homes-south"
 }
 
-test "so are several remote ties" {
+test "several remote ties are closed rather than one manual one" {
   result = with_faulted_pole(["north=9 --m pole", "east=9 ..m homes:4 .. mast .. hub .. south=9"])
   expect steps(result) == "open north-pole, close hub-south, close mast-hub, close homes-mast"
 }
 
-test "so is a remote tie for which a remote move can make room" {
+test "a remote move makes room for a remote tie, rather than a manual tie being closed" {
   result =
     with_faulted_pole(["north=9 --m pole", "east=9 ..m homes:4 .. south=5 -- shop:3 .. west=3"])
 

@@ -88,7 +88,7 @@ test "the operations come in the promised order" (seed: u32) {
   _ = plan_and_judge(samples.meshed_network(seed, max_nodes: 30))
 }
 
-test "so they do in thousands of plans that have several moves" {
+test "the operations come in the promised order in thousands of plans that have several moves" {
   set_time_limit(120s)
   var with_choices = 0
   for seed in 0..10_000 {

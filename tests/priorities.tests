@@ -139,7 +139,7 @@ test "nobody is left whom any route would serve, if less important consumers gav
   expect unserved >= 6000
 }
 
-test "nor where the routes have to get round thin fixed edges" {
+test "nobody is left for less important consumers where routes have to get round thin fixed edges" {
   set_time_limit(120s)
   var unserved = 0
   for seed in 0..10_000 { unserved += plan_and_judge(samples.tangled_outage(seed)) }
@@ -147,7 +147,7 @@ test "nor where the routes have to get round thin fixed edges" {
   expect unserved >= 10_000
 }
 
-test "nor in a town that loses a feeder or a substation" {
+test "nobody is left for less important consumers in a town that loses a feeder or a substation" {
   set_time_limit(120s)
   var unserved = 0
   for seed in 0..400 { unserved += plan_and_judge(samples.town_with_a_loss(seed)) }

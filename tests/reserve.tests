@@ -74,7 +74,7 @@ test "a load may leave just the reserve free, however large the amounts" {
   expect result.unserved.size == extra
 }
 
-test "an edge has a reserve too" {
+test "an edge's reserve is kept free, as a source's is" {
   lines = ["north=30 -- pole -- clinic:6!2 -- mill:4", "clinic ..10 south=100"]
   result = plan(drawn(lines, ["pole"], reserve: 10))
   expect steps(result) == "open north-pole, open pole-clinic, open clinic-mill, close clinic-south"
@@ -82,7 +82,7 @@ test "an edge has a reserve too" {
   expect result.edge_loads[edge(result.network, "clinic-south")] == 6
 }
 
-test "the reserve isn't room for a high priority either" {
+test "the reserve isn't room, even for a high priority" {
   lines = ["north=30 -- pole -- clinic:10!2 .. south=10", "pole -- shop:5 .. south"]
   result = plan(drawn(lines, ["pole"], reserve: 10))
   expect steps(result) == "open north-pole, open pole-shop, close shop-south"
@@ -146,7 +146,7 @@ test "a part that's into its reserve takes on nobody else, even if its total wou
   expect steps(plan(drawn(lines, reserve: 10))) == ""
 }
 
-test "nor in place of load that a fault has cut off" {
+test "a part that's into its reserve takes on nobody in place of load that a fault has cut off" {
   lines = ["south=10 -- homes:5 -- shop:5", "homes .. farm:4"]
   expect unserved_names(plan(drawn(lines, ["shop"], reserve: 10))) == ["shop"]
   expect unserved_names(plan(drawn(lines, ["shop"], reserve: 11))) == ["shop", "farm"]

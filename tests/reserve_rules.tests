@@ -62,7 +62,7 @@ test "if one tie would serve everyone outside the reserve, so does the plan, in 
 }
 
 // A branch is put on a tie, so the way back is a known answer, unless that would use the reserve.
-test "so it does if one move would clear every overload outside the reserve" {
+test "if one move would clear every overload outside the reserve, so does the plan" {
   set_time_limit(120s)
   var tried = 0
   for seed in 0..4000 {

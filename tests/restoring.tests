@@ -1,3 +1,5 @@
+// Restoring supply and relieving overloads, by examples.
+
 import switching { Network, plan }
 import ./samples { drawn, edge, node, steps, unserved_names }
 
@@ -110,7 +112,7 @@ test "a chain that's too long for the search is left as it was" {
   expect steps(result) == "" and unserved_names(result) == ["new"]
 }
 
-test "transfers that overload no neighbor don't count toward that limit" {
+test "transfers that overload no neighbor don't count toward the limit on a chain's length" {
   ties = List.filled_by(100, at => "north -- c{at}:1 .. s{at}=1").join("\n")
   result = plan(drawn("new:100 .. north=100\n{ties}".lines()))
   expect result.unserved.is_empty() and result.operations.size == 201

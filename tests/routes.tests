@@ -39,7 +39,7 @@ test "a route is found to just the sections that have one, and it has room" {
   expect found >= 10_000
 }
 
-test "so it is with a reserve, where the room depends on whom a route picks up" {
+test "a route is found to just the sections that have one, where a reserve limits its load" {
   set_time_limit(120s)
   var found = 0
   for seed in 0..5000 {

@@ -137,7 +137,7 @@ test "a crew that's needed at a mast doesn't cut off a school elsewhere" {
   expect crew_steps(result) == "open pump-west, open flats-mast, close west-flats"
 }
 
-test "nor does it interrupt two consumers, just to serve the same two" {
+test "a crew that's needed at a mast doesn't interrupt two consumers, just to serve the same two" {
   result = plan(
     drawn(
       [
@@ -166,7 +166,7 @@ test "nobody waits for a crew that would only move remote switches" {
   expect result.pause() == result
 }
 
-test "nor for one that's only needed elsewhere" {
+test "nobody whom remote switches would serve waits for a crew that's only needed elsewhere" {
   result = plan(drawn(thin_manual_span + ["west=9 -- flats:4 --m stub", "stub .. farm"], ["stub"]))
   pause = pause_of(result)
   expect steps(pause)
@@ -182,7 +182,7 @@ test "remote switches wait for the crew if they'd take away a supply that's soun
   expect crew_steps(result) == "open north-shop, close clinic-north"
 }
 
-test "so they do if they'd give a sound supply back, and leave the pause serving less" {
+test "remote switches wait for the crew if they'd give a sound supply back, but serve less" {
   result = plan(
     drawn(
       [

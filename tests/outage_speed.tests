@@ -1,9 +1,8 @@
 // Large outages. These tests are about time: each takes minutes if the planner crosses the whole
-// outage again for every consumer that it can't serve, or every overload that it can't clear, or
-// if the whole network is checked again for every step.
+// outage again for every consumer that it can't serve, or every overload that it can't clear.
 
 import random
-import switching { Network, NodeId, Operation, check, plan }
+import switching { Network, NodeId, plan }
 
 const plenty = 1_000_000_000
 
@@ -26,7 +25,7 @@ test "a blackout with no supply left is reported at once" {
   expect result.operations.is_empty() and result.unserved.size == 60_000
 }
 
-test "so is an outage of any shape whose one neighbor has little room or none, by many ties" {
+test "an outage of any shape is planned in time if many ties lead to a neighbor with little room" {
   set_time_limit(60s)
   (size, room) = (5_000, each(0, 200))
   var network = lost_feeder(seed: 2, size: size, spread: each(1, 20, size)), rng = random.new(3)
@@ -42,7 +41,7 @@ test "so is an outage of any shape whose one neighbor has little room or none, b
   expect plan(network).node_loads[hub] == room
 }
 
-test "so is one whose neighbor is into its reserve, and only has room for its own consumers" {
+test "an outage is planned in time if its neighbor only has room for its own consumers" {
   set_time_limit(60s)
   size = 5_000
   var network = lost_feeder(seed: 2, size: size, spread: each(1, 20, size)), rng = random.new(3)
@@ -58,7 +57,7 @@ test "so is one whose neighbor is into its reserve, and only has room for its ow
   expect plan(network).node_loads[hub] == 9_500
 }
 
-test "so is one whose consumers hang from junctions, and whose full neighbor can't move a branch" {
+test "an outage behind junctions is planned in time if its full neighbor can't move a branch" {
   set_time_limit(60s)
   size = 3_000
   var network = lost_feeder(seed: 5, size: size, spread: each(1, 20)), rng = random.new(3)
@@ -78,7 +77,7 @@ test "so is one whose consumers hang from junctions, and whose full neighbor can
   expect plan(network).unserved.size == size
 }
 
-test "so is one like that with loads of every size, whose neighbor can only move too little" {
+test "an outage with loads of every size is planned in time if its neighbor can move too little" {
   set_time_limit(120s)
   size = 2_000
   var network = lost_feeder(seed: 5, size: size, spread: each(1, 20)), rng = random.new(3)
@@ -100,7 +99,7 @@ test "so is one like that with loads of every size, whose neighbor can only move
   expect plan(network).unserved.size == size
 }
 
-test "so is one whose neighbor is beyond a thin fixed edge that has no supply yet" {
+test "an outage is planned in time if its neighbor is beyond a thin fixed edge with no supply" {
   set_time_limit(30s)
   (size, room) = (10_000, each(0, 20))
   var network = lost_feeder(seed: 4, size: size, spread: 20)
@@ -117,7 +116,7 @@ test "so is one whose neighbor is beyond a thin fixed edge that has no supply ye
   expect plan(network).node_loads[mast] == room
 }
 
-test "so is a long line whose every edge is overloaded, with many ties to a full neighbor" {
+test "a long line that's overloaded all along is planned in time, with many ties to a full source" {
   set_time_limit(30s)
   size = 2_000
   var network = Network {}, last = network.add_source("north", plenty)
@@ -162,19 +161,4 @@ test "a long line that's full all along gets its own load back at once, whatever
   network.add_edge("tie", network.add_source("south", plenty), NodeId(1), plenty, :open)
   result = plan(network)
   expect result.operations.size == 2 and result.unserved.is_empty()
-}
-
-test "a step takes no longer to check for all the feeders that it doesn't touch" {
-  set_time_limit(30s)
-  var network = Network {}, rng = random.new(6), operations = List<Operation>()
-  for at in 0..20_000 {
-    homes = network.add_consumer("c{at}", load: rng.between(1, 9))
-    breaker = network.add_edge("e{at}", network.add_source("a{at}", 9), homes, 9, :closed)
-    tie = network.add_edge("tie {at}", network.add_source("b{at}", 9), homes, 9, :open)
-    if rng.chance(0.7) { operations.push(:open(breaker)) } else { continue }
-    if rng.chance(0.7) { operations.push(:close(tie)) }
-  }
-
-  closes = operations.count(operation => operation is :close(_))
-  expect check(network, operations).unserved.size == operations.size - 2 * closes
 }

@@ -71,7 +71,7 @@ test "nobody is left whom one switch would serve, once one branch had moved to m
   expect unserved >= 4000
 }
 
-test "nor where the consumer is several closed switches away from that one" {
+test "nobody is left whom one move and one switch would serve, however far off that switch is" {
   set_time_limit(120s)
   var unserved = 0
   for seed in 0..3000 {
