@@ -3,7 +3,8 @@
 
 import random
 import switching { Network, NodeId }
-import ./large { timed_plan, town }
+import ./support/networks { town }
+import ./support/trial { Trial }
 
 // Three lines of consumers, each with 5% to spare, but the first source has lost a fifth.
 fn three_lines(size: Int, ties: Int) -> Network {
@@ -51,29 +52,13 @@ fn short_feeders(count: Int, size: Int) -> Network {
   network
 }
 
-fn is_served_in_time(title: Str, network: Network, least_load: Int, limit: Duration) -> Bool {
-  start = Clock.monotonic()
-  result = timed_plan(title, network)
-  took = Clock.monotonic() - start
-  load =
-    network.nodes.sum(node => node.load()) - result.unserved.sum(id => network.nodes[id].load())
-  if load >= least_load and took <= limit { return true }
-  Log.line("{title}: it served {load} in {took}, and should serve {least_load} in {limit}")
-  false
-}
-
-fn main() -> u8 {
+fn main() {
   // These loads are 99.5% of what a search with no limit on its work serves.
-  var outcomes: List<Bool> = [
-    is_served_in_time("three long lines", three_lines(2_000, ties: 400), 61_397, 20s),
-    is_served_in_time("a city in a heat wave", town(11, -5), 1_081_050, 150s),
-  ]
-
+  Trial.run("three long lines", three_lines(2_000, ties: 400)).expect_load(61_397, limit: 20s)
+  Trial.run("a city in a heat wave", town(11, -5)).expect_load(1_081_050, limit: 150s)
   for (count, size) in [(4, 1_500), (20, 500), (200, 100)] {
     network = short_feeders(count, size)
     least_load = network.nodes.sum(node => node.load()) * 94 / 100
-    outcomes.push(is_served_in_time("{count} short feeders", network, least_load, 30s))
+    Trial.run("{count} short feeders", network).expect_load(least_load, limit: 30s)
   }
-
-  if outcomes.all(is_good => is_good) { 0 } else { 1 }
 }
