@@ -31,6 +31,7 @@ pub fn is_safe_to_close(network: Network, wiring: Wiring, switch: EdgeId) -> Boo
       rules.is_safe_step(network, :close(switch), after)
     }
   } by {
+    // The excerpt is now one of the network after the step.
     twin_closes_too(network, switch, after, open_tree, tree)
     good_tree_is_enough(network, switch, after, tree)
   }

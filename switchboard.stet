@@ -50,6 +50,8 @@ pub fn Switchboard.take_step(edit self, operation: Operation) fails Problem {
   match operation {
     :open(switch) => {
       @move(switch, :open)
+
+      // Each path that's left was there before.
       proof rules.opening_is_safe(old @network, operation, @network)
     }
     :close(switch) if @is_clear_of_faults and nearby.is_safe_to_close(@network, @wiring, switch) =>

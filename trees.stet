@@ -98,7 +98,6 @@ fn Trees.grow(edit self, network: Network, wiring: Wiring, root: NodeId) {
       invariant next < @order.size and @order[next] == parent and @are_grown(network, next)
       invariant every id in wiring[parent][..done] { @have_followed(network.edges[id], next + 1) }
       invariant @are_sound(network) and @extend(old self)
-      invariant @places[root].rank != unplaced and @places[root].link is none
       invariant every rank in first..@order.size { @places[@order[rank]].root == root }
 
       child = network.edges[edge].other_end(parent)

@@ -70,8 +70,6 @@ proof fn reached_with_its_root(trees: Trees, network: Network, from: NodeId, nod
   claim rules.reaches(network, from, node) == rules.reaches(network, from, trees.places[node].root)
   decreases trees.rank_of(Int(node))
 
-  prove trees.is_well_placed(network, node)
-
   if trees.places[node].link is some(link) {
     reached_with_its_root(trees, network, from, link.parent)
 
