@@ -7,26 +7,26 @@
 pub module
 
 import ./admission
-import ./network as parts
+import ./network as networks
 import ./problem
 import ./reasons
 import ./replay
 import ./rules
 import ./stages
 
-pub type Network = parts.Network
-pub type Node = parts.Node
-pub type NodeId = parts.NodeId
-pub type Role = parts.Role
-pub type Edge = parts.Edge
-pub type EdgeId = parts.EdgeId
-pub type Position = parts.Position
-pub type Amount = parts.Amount
-pub type Percent = parts.Percent
-pub type Part = parts.Part
+pub type Network = networks.Network
+pub type Node = networks.Node
+pub type NodeId = networks.NodeId
+pub type Role = networks.Role
+pub type Edge = networks.Edge
+pub type EdgeId = networks.EdgeId
+pub type Position = networks.Position
+pub type Amount = networks.Amount
+pub type Percent = networks.Percent
+pub type Part = networks.Part
 pub type Problem = problem.Problem
 pub type Refusal = problem.Refusal
-pub type Operation = parts.Operation
+pub type Operation = networks.Operation
 pub type Plan = replay.Plan
 
 // Finds a safe list of operations that isolates the faults, relieves the overloads and restores

@@ -18,7 +18,8 @@
 // 5. one_move.stet closes a switch that's further from the section. It keeps the rest of way 2's
 //    promise, which holds wherever that switch is.
 //
-// branches.stet isn't one of these. It makes a second draft for them to start from.
+// branches.stet isn't one of these. It makes another draft for them to start from, which keeps the
+// promise that everyone is served if one tie or one move would do that.
 
 import ./displacing { Displacer }
 import ./draft { Draft }
